@@ -1,0 +1,55 @@
+// The chance range: the numbers of successes that luck usually gives a place of one size.
+import ./odds { Odds }
+import ./score { Score, Successes, Tries }
+
+// A result is outside the range if luck goes that far, that way, in under 1 of `rarity` years.
+pub table Level | rarity: Int | label: Str {
+  usual         | 40          | "95%"
+  strict        | 1000        | "99.8%"
+}
+
+pub table Verdict | label: Str {
+  below           | "Below the range"
+  within          | "Within luck"
+  above           | "Above the range"
+}
+
+pub type ChanceRange {
+  pub readonly tries: Tries,
+  pub readonly low: Successes,
+  pub readonly high: Successes,
+}
+  claim @low <= @high <= @tries
+
+pub fn ChanceRange.new(odds: Odds, level: Level) -> ChanceRange {
+  claim result.tries == odds.tries
+  claim every count: Successes {
+    (count < result.low) == (odds.at_most(count) * level.rarity < odds.total())
+  }
+
+  claim every count: Successes {
+    (count > result.high) == (odds.at_least(count) * level.rarity < odds.total())
+  }
+
+  // Luck alone seldom puts a place under suspicion: at most 5% of the odds lie outside, or 0.2%.
+  spec outside = 2 * odds.total() - odds.at_least(result.low) - odds.at_most(result.high)
+  claim outside * 1000 <= odds.total() * (if level == :usual { 50 } else { 2 })
+
+  var low = odds.fewest, high = odds.most()
+  while is_rare(odds.at_most(low), odds, level) { low += 1 }
+  while is_rare(odds.at_least(high), odds, level) { high -= 1 }
+  ChanceRange { tries: odds.tries, low, high }
+}
+
+fn is_rare(weight: Int, odds: Odds, level: Level) -> Bool { weight * level.rarity < odds.total() }
+
+pub fn ChanceRange.verdict(self, score: Score) -> Verdict {
+  // A place is never judged by the range for some other size.
+  require score.tries == @tries
+  claim (result == :within) == (@low <= score.successes <= @high)
+  claim (result == :above) == (score.successes > @high)
+
+  if score.successes < @low { return :below }
+  if score.successes > @high { return :above }
+  :within
+}

@@ -1,0 +1,70 @@
+// The binomial distribution: how likely each number of successes is, when every try has the same
+// chance. Each number gets a whole weight, so that the rules built on this are free of rounding.
+import ./score { Successes, Tries }
+
+// The weight of the likeliest number. A number whose weight would be under 1 is left out.
+const peak_weight = 10_000_000_000
+
+// `running[i]` is the weight of all the numbers below `fewest + i`.
+pub type Odds { pub readonly tries: Tries, pub readonly fewest: Successes, running: List<Int> }
+  claim @running.size >= 2 and @fewest + @running.size - 2 <= @tries
+  claim @running[0] == 0 and @running[@running.size - 1] > 0
+  claim every later in 0..@running.size {
+    every earlier in 0..later { @running[earlier] <= @running[later] }
+  }
+
+pub fn Odds.new(tries: Tries, chance: F64) -> Odds {
+  claim result.tries == tries
+
+  likeliest = (F64(tries + 1) * chance).floor().to_int_clamped(0, tries)
+
+  // One success fewer is one failure more, so the same walk serves for both sides.
+  below = weights_above(tries - likeliest, tries, (1.0 - chance) / chance)
+  above = weights_above(likeliest, tries, chance / (1.0 - chance))
+  weights = below.reversed() + [Weight(peak_weight)] + above
+  Odds { tries, fewest: likeliest - below.size, running: running_totals(weights) }
+}
+
+type Weight = Int where it >= 1
+
+// Each weight comes from the one before it, which avoids the factorials of large numbers.
+fn weights_above(likeliest: Successes, tries: Tries, odds_for: F64) -> List<Weight> {
+  proved require likeliest <= tries
+  claim likeliest + result.size <= tries
+
+  var weights = List<Weight>(), weight = F64(peak_weight)
+  for count in likeliest..tries {
+    weight *= odds_for * F64(tries - count) / F64(count + 1)
+    if weight < 1.0 { break }
+    weights.push(weight.ceil().to_int_clamped(1, peak_weight))
+  }
+
+  weights
+}
+
+fn running_totals(weights: [Weight]) -> List<Int> {
+  claim result.size == weights.size + 1 and result[0] == 0
+  claim every later in 0..result.size {
+    every earlier in 0..later { result[earlier] < result[later] }
+  }
+
+  var totals: List<Int> = [0]
+  for at, weight in weights { totals.push(totals[at] + weight) }
+  totals
+}
+
+pub fn Odds.most(self) -> Successes { @fewest + @running.size - 2 }
+
+pub fn Odds.total(self) -> Int { @running[@running.size - 1] }
+
+// The weight of this many successes or fewer.
+pub fn Odds.at_most(self, count: Successes) -> Int { @fewer_than(count + 1) }
+
+// The weight of this many successes or more.
+pub fn Odds.at_least(self, count: Successes) -> Int { @total() - @fewer_than(count) }
+
+pub fn Odds.share(self, weight: Int) -> F64 { F64(weight) / F64(@total()) }
+
+fn Odds.fewer_than(self, count: Int) -> Int {
+  @running[(count - @fewest).clamp(0, @running.size - 1)]
+}

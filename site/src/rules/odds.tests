@@ -1,0 +1,26 @@
+// This deals out one try at a time, as a Galton board does.
+fn slow_chances(tries: Int, chance: F64) -> List<F64> {
+  var chances: List<F64> = [1.0]
+  for _ in 0..tries {
+    var next = List.filled(chances.size + 1, 0.0)
+    for count, so_far in chances {
+      next[count] += so_far * (1.0 - chance)
+      next[count + 1] += so_far * chance
+    }
+
+    chances = next
+  }
+
+  chances
+}
+
+test "the odds match a Galton board's" (size: u8, in_255: u8) {
+  (tries, chance) = (Int(size) + 1, F64(in_255) / 255.0)
+  odds = Odds(tries, chance)
+  var below = 0.0
+  for count, exactly in slow_chances(tries, chance) {
+    expect (odds.share(odds.at_least(count)) - (1.0 - below)).abs() < 1e-8
+    below += exactly
+    expect (odds.share(odds.at_most(count)) - below).abs() < 1e-8
+  }
+}
