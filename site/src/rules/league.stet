@@ -1,0 +1,35 @@
+// A league is the table that someone has entered: some places, and a score for each.
+import ./score { Score }
+
+// With more than this, the dots would hide each other, and the replays would lag.
+pub const max_places = 1000
+
+pub type Name = Text where not it.is_empty()
+
+pub data Place { name: Name, score: Score }
+
+// What the tries and the successes are called, such as "Tickets bought" and "Prizes won".
+pub data Headings { tries: Text = "Tries", successes: Text = "Successes" }
+
+pub type League { pub readonly headings: Headings, pub readonly places: List<Place> }
+  claim @places.size <= max_places
+  // The rest of the page knows a place by its name.
+  claim every later in 0..@places.size {
+    every earlier in 0..later { @places[earlier].name != @places[later].name }
+  }
+
+pub type Refusal = name_taken | full
+
+pub fn League.new(take headings: Headings) -> League { League { headings, places: [] } }
+
+pub fn League.scores(self) -> List<Score> { @places.map(place => place.score) }
+
+pub fn League.add(edit self, place: Place) {
+  claim fails
+    == (old @places.any(other => other.name == place.name) or old @places.size == max_places)
+  claim if fails { identical(self, old self) } else { @places == old @places + [place] }
+
+  if @places.any(other => other.name == place.name) { fail Refusal.name_taken }
+  if @places.size == max_places { fail Refusal.full }
+  @places.push(place)
+}
