@@ -38,3 +38,7 @@ pub fn Standing.verdict(self) -> Verdict {
 
   @range.verdict(@score)
 }
+
+pub fn Standing.is_tied(self, standings: [Standing]) -> Bool {
+  standings.count(other => other.rank == @rank) > 1
+}

@@ -1,0 +1,37 @@
+// What the page tests share. They work out where things should be from their own sums, and then
+// look at the canvas's pixels there.
+import test_tabs { BrowserTab, css, open_blank_tab, wait }
+
+// The page skips its animations here, so a test sees each picture as it ends up.
+pub fn open_still_page(address: Str = "/", browser: Str = "tab") -> BrowserTab {
+  tab = open_blank_tab(browser: browser)
+  tab.set_reduced_motion(true)
+  tab.resize(1280, 800)
+  tab.visit(address)
+  let_it_paint()
+  tab
+}
+
+pub fn let_it_paint() { wait(60ms) }
+
+pub fn canvas_size(tab: BrowserTab) -> (F64, F64) {
+  box = tab.bounding_box(css("canvas"))
+  (box.width, box.height)
+}
+
+pub type Paint = blank | white | blue | teal | gold | rose | other
+
+pub fn paint_at(tab: BrowserTab, at: (F64, F64)) -> Paint {
+  color = tab.color_at(css("canvas"), at.0, at.1)
+  paint_of(color.r, color.g, color.b, color.a)
+}
+
+table paint_of(red: Int, green: Int, blue: Int, opacity: Int) -> Paint {
+  _         | _         | _         | 0..=8 => :blank
+  225..=245 | 230..=250 | 240..=255 | _     => :white
+  90..=120  | 120..=150 | 210..=240 | _     => :blue
+  40..=90   | 205..=245 | 190..=230 | _     => :teal
+  245..=255 | 185..=205 | 50..=75   | _     => :gold
+  245..=255 | 95..=115  | 130..=150 | _     => :rose
+  _         | _         | _         | _     => :other
+}

@@ -1,0 +1,15 @@
+// Positions on the canvas, in CSS pixels from its top left corner.
+
+pub data Point { x: F64 = 0.0, y: F64 = 0.0 }
+
+pub fn Point.new(x: F64, y: F64) -> Point { Point { x, y } }
+
+pub data Area { left: F64 = 0.0, top: F64 = 0.0, right: F64, bottom: F64 }
+
+pub fn Area.width(self) -> F64 { @right - @left }
+
+pub fn Area.height(self) -> F64 { @bottom - @top }
+
+pub fn Area.is_narrow(self) -> Bool { @width() < 560.0 }
+
+pub fn mix(from: F64, to: F64, share: F64) -> F64 { from + (to - from) * share }

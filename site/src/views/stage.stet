@@ -1,0 +1,55 @@
+// The canvas, and the loop that paints it.
+import browser
+import ../picture/chart { Chart }
+import ../picture/geometry { Area }
+import ../picture/ink { Pen }
+import ../picture/paint { paint }
+import ../state/tables
+
+var bounds = Area { right: 800.0, bottom: 560.0 }
+var needs_paint = true
+
+live chart = Chart(tables.league.headings, tables.standings, @bounds)
+
+task notice_changes {
+  restart on @chart
+
+  @needs_paint = true
+}
+
+fn measure(canvas: HTMLCanvasElement) {
+  @bounds = Area { right: F64(canvas.client_width), bottom: F64(canvas.client_height) }
+}
+
+// The loop sleeps while the picture is still.
+fn keep_painted(canvas: HTMLCanvasElement) {
+  pen = canvas.get_context("2d") else return
+  measure(canvas)
+  ResizeObserver(_ => measure(canvas)).observe(canvas)
+  loop {
+    await until @needs_paint
+    _ = await Window.next_frame()
+    @needs_paint = false
+    wipe(pen)
+    paint(pen, @chart)
+  }
+}
+
+// The canvas gets a pixel for each of the screen's, and the pen goes on counting in CSS pixels.
+fn wipe(pen: Pen) {
+  (canvas, density) = (pen.canvas, window.device_pixel_ratio)
+  width = (@bounds.right * density).round().to_int_clamped(1, 16_384)
+  height = (@bounds.bottom * density).round().to_int_clamped(1, 16_384)
+  if canvas.width != width { canvas.width = width }
+  if canvas.height != height { canvas.height = height }
+  pen.set_transform(density, 0, 0, density, 0, 0)
+  pen.clear_rect(0, 0, @bounds.right, @bounds.bottom)
+}
+
+pub view Stage() {
+  <canvas
+    role="img"
+    aria-label="The places, ranked by rate"
+    on.mount={await keep_painted(element)}
+  ></canvas>
+}

@@ -1,0 +1,18 @@
+// How numbers and lists are written out.
+import ./rules/score { Score }
+
+// A rate that's close to 0% or 100% gets more decimals, so that it never reads as one of those.
+pub fn percent(rate: F64) -> Text {
+  gap = min(rate, 1.0 - rate) * 100.0
+  places = if gap <= 0.0 or gap >= 1.0 { 1 } else { 2 - gap.log10().floor().to_int_clamped(-12, 0) }
+  "{(rate * 100.0).round_to(places).without_exponent()}%"
+}
+
+pub fn out_of(score: Score) -> Text {
+  "{score.successes.with_commas()} out of {score.tries.with_commas()}"
+}
+
+// As on a results board, an equals sign marks a shared rank.
+pub fn rank_label(rank: Int, is_shared: Bool) -> Text {
+  if is_shared { "={rank}" } else { "{rank}" }
+}

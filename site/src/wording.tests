@@ -1,0 +1,5 @@
+expect [0.0, 0.3, 1.0 / 24.0, 1.0].map(percent) == ["0%", "30%", "4.2%", "100%"]
+expect percent(0.0000123456) == "0.00123%"
+expect percent(0.99996) == "99.996%"
+expect percent(1.0 / 2e9) == "0.00000005%"
+expect out_of(Score(1226, 1300)) == "1,226 out of 1,300"
