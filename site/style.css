@@ -21,6 +21,7 @@
   --accent: #253459;
   --border: #263354;
   --input: #6f7fa3;
+  --primary-text: var(--luck);
   --foreground: var(--chalk);
   --muted-foreground: var(--mist);
 }

@@ -63,6 +63,8 @@ pub fn Odds.at_most(self, count: Successes) -> Int { @fewer_than(count + 1) }
 // The weight of this many successes or more.
 pub fn Odds.at_least(self, count: Successes) -> Int { @total() - @fewer_than(count) }
 
+pub fn Odds.exactly(self, count: Successes) -> Int { @at_most(count) - @fewer_than(count) }
+
 pub fn Odds.share(self, weight: Int) -> F64 { F64(weight) / F64(@total()) }
 
 fn Odds.fewer_than(self, count: Int) -> Int {

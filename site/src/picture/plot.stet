@@ -1,0 +1,90 @@
+// The axes of the plot of rate against size. Sizes are on a log scale, which gives the small places
+// as much room as the large ones.
+import ./geometry { Area, Point, mix }
+import ../rules/funnel { Funnel }
+import ../rules/score { Score }
+
+pub data Span { low: F64, high: F64 }
+
+fn Span.share(self, value: F64) -> F64 { (value - @low) / (@high - @low) }
+
+pub fn Span.has(self, value: F64) -> Bool { @low <= value <= @high }
+
+pub data Tick { at: F64, label: Text }
+
+pub data Plot { area: Area, log_sizes: Span, rates: Span }
+
+pub fn Plot.new(scores: [Score], funnel: Funnel, canvas: Area) -> Plot {
+  sizes = scores.map(score => F64(score.tries))
+  log_sizes = Span {
+    low: ((sizes.min() else 1.0) * 0.8).log10(),
+    high: ((sizes.max() else 1.0) * 1.4).log10(),
+  }
+
+  area = Area { top: 56.0, right: canvas.right - 18.0, bottom: canvas.bottom - 64.0 }
+  var plot = Plot { area, log_sizes, rates: rates_to_show(scores, funnel) }
+
+  longest_label = plot.rate_ticks().map(tick => tick.label.size).max() else 0
+  plot.area.left = 26.0 + 8.0 * F64(longest_label)
+  plot
+}
+
+fn rates_to_show(scores: [Score], funnel: Funnel) -> Span {
+  edges = funnel.sections.flat_map(section => [section.low_rate(), section.high_rate()])
+  rates = scores.map(score => score.rate()) + edges
+  (low, high) = (rates.min() else 0.0, rates.max() else 0.0)
+  if low == high { return Span { low: 0.0, high: 1.0 } }
+  margin = (high - low) * 0.06
+  Span { low: max(low - margin, 0.0), high: min(high + margin, 1.0) }
+}
+
+pub fn Plot.x(self, tries: Int) -> F64 {
+  mix(@area.left, @area.right, @log_sizes.share(F64(tries).log10()))
+}
+
+// A rate that's off the scale stays at its edge. Only a freak imaginary year has one.
+pub fn Plot.y(self, rate: F64) -> F64 {
+  mix(@area.bottom, @area.top, @rates.share(rate).clamp(0.0, 1.0))
+}
+
+pub fn Plot.point(self, score: Score) -> Point { Point(@x(score.tries), @y(score.rate())) }
+
+pub fn Plot.rate_ticks(self) -> List<Tick> {
+  step = round_step((@rates.high - @rates.low) / 7.0)
+  first = (@rates.low / step - 1e-6).ceil().to_int_clamped()
+  last = (@rates.high / step + 1e-6).floor().to_int_clamped()
+  List.filled_by(last - first + 1, i => {
+    rate = F64(first + i) * step
+    Tick { at: @y(rate), label: "{(rate * 100.0).round_to(10).without_exponent()}%" }
+  })
+}
+
+// The least of 1, 2, 5, 10, 20 and so on, or of their tenths, that's at least `rough`.
+fn round_step(rough: F64) -> F64 {
+  unit = F64(10.0).pow(rough.log10().floor())
+  unit * ([1.0, 2.0, 5.0].first_where(times => times * unit >= rough) else 10.0)
+}
+
+// Rounder sizes get the first choice of room.
+pub fn Plot.size_ticks(self) -> List<Tick> {
+  var ticks = List<Tick>()
+  for digit in [1, 3, 5, 2, 7, 4, 6, 8, 9] {
+    if digit > 3 and @log_sizes.high - @log_sizes.low > 2.0 { break }
+    for power in 0..=9 {
+      size = digit * Int(10).pow(power)
+      at = @x(size)
+      if @area.left <= at <= @area.right - 8.0 and ticks.all(tick => (tick.at - at).abs() > 52.0) {
+        ticks.push(Tick { at, label: short_count(size) })
+      }
+    }
+  }
+
+  ticks
+}
+
+fn short_count(count: Int) -> Text {
+  if count >= 1_000_000_000 { return "{count / 1_000_000_000}bn" }
+  if count >= 1_000_000 { return "{count / 1_000_000}m" }
+  if count >= 10_000 { return "{count / 1000}k" }
+  count.with_commas()
+}
