@@ -60,6 +60,76 @@ h1, h2 {
   canvas {
     display: block;
     width: 100%;
-    height: clamp(450px, 100svh - 215px, 760px);
+    height: clamp(450px, 100svh - 205px, 760px);
+  }
+
+  figcaption {
+    display: flex;
+    flex-wrap: wrap;
+    gap: 6px 18px;
+    align-items: center;
+    min-height: 48px;
+    margin: 0;
+    padding: 6px 18px;
+    border-top: 1px solid var(--border);
+    color: var(--mist);
+    font-size: 0.8rem;
   }
 }
+
+.theater {
+  display: grid;
+  grid-template: "story stage" auto "place stage" 1fr / minmax(280px, 340px) minmax(0, 1fr);
+  gap: 14px 32px;
+  margin-top: 16px;
+  padding: 0;
+
+  .story { grid-area: story }
+  .stage { grid-area: stage; align-self: start }
+}
+
+.steps [role=tab] { font-size: 0.95rem }
+
+.step-number {
+  display: inline-grid;
+  place-items: center;
+  width: 1.4rem;
+  height: 1.4rem;
+  border-radius: 50%;
+  background: var(--secondary);
+  font-size: 0.75rem;
+
+  [aria-selected=true] & { background: var(--luck); color: var(--night) }
+}
+
+.next-step {
+  width: 100%;
+  min-height: 46px;
+  font-size: 1rem;
+  font-weight: 600;
+  box-shadow: 0 0 28px #40e0d038;
+}
+
+.level { display: flex; gap: 10px; align-items: center; margin-inline-start: auto }
+
+.within { --tone: var(--chalk) }
+.above { --tone: var(--gold) }
+.below { --tone: var(--rose) }
+
+.key::before {
+  content: "";
+  display: inline-block;
+  width: 9px;
+  height: 9px;
+  margin-inline-end: 7px;
+  border-radius: 50%;
+  background: var(--tone);
+}
+
+.key.luck::before {
+  width: 18px;
+  border-block: 1px solid var(--luck);
+  border-radius: 0;
+  background: #40e0d044;
+}
+

@@ -1,5 +1,7 @@
 import site
+import widgets/tabs
 import ./views/stage { Stage }
+import ./views/steps { Legend, NextStep, Steps }
 
 const config = site.Config { base: "./" }
 
@@ -9,7 +11,11 @@ view Page() {
       <h1>"Small villages " <em>"win everything"</em></h1>
     </header>
     <main>
-      <figure class="stage"><Stage/></figure>
+      <Steps/>
+      <tabs.Panel id="steps" class="theater">
+        <div class="story"><NextStep/></div>
+        <figure class="stage"><Stage/><Legend/></figure>
+      </tabs.Panel>
     </main>
   </div>
 }

@@ -1,5 +1,6 @@
 import test_tabs
-import ./helpers { canvas_size, open_still_page, paint_at }
+import ./examples
+import ./helpers { canvas_size, open_still_page, paint_at, press, raffle_point }
 
 with test_tabs
 
@@ -14,4 +15,24 @@ test "the page opens on the ranked list, with each bar as long as its rate" {
   expect paint_at(tab, (196.0 + longest * 2.0 / 3.0, 44.0 + spacing * 1.5)) == :white
   expect paint_at(tab, (196.0 + longest * 0.9, 44.0 + spacing * 1.5)) == :blank
   expect paint_at(tab, (196.0, 44.0 + spacing * 19.5)) == :white
+}
+
+test "melting the table plots every place, and lights only the one that's outside" {
+  tab = open_still_page()
+  press(tab, "Melt the table")
+  for place in examples.raffle().places {
+    at = raffle_point(tab, F64(place.score.successes), F64(place.score.tries))
+    expect paint_at(tab, at) == if place.name == "Market Harrow" { :gold } else { :white }
+  }
+}
+
+test "the glow covers the chance range, and stops there" {
+  tab = open_still_page()
+  press(tab, "Melt the table")
+
+  // With 45 tickets, luck gives from 1 to 9 prizes.
+  expect paint_at(tab, raffle_point(tab, 1.2, 45.0)) == :teal
+  expect paint_at(tab, raffle_point(tab, 8.0, 45.0)) == :teal
+  expect paint_at(tab, raffle_point(tab, 11.0, 45.0)) == :blank
+  expect paint_at(tab, raffle_point(tab, 100.0, 2000.0)) == :blank
 }

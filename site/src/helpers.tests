@@ -35,3 +35,17 @@ table paint_of(red: Int, green: Int, blue: Int, opacity: Int) -> Paint {
   245..=255 | 95..=115  | 130..=150 | _     => :rose
   _         | _         | _         | _     => :other
 }
+
+// Where a rate and a size belong on the raffle's plot. Its sizes run from 8 to 6,020. Its rates run
+// from 0 to 6% past the funnel's top, which is 3.395 out of 8.
+pub fn raffle_point(tab: BrowserTab, successes: F64, tries: F64) -> (F64, F64) {
+  (width, height) = canvas_size(tab)
+  across = (tries / 8.0).ln() / (6020.0 / 8.0).ln()
+  up = successes / tries / (3.395 / 8.0 * 1.06)
+  (50.0 + across * (width - 68.0), height - 64.0 - up * (height - 120.0))
+}
+
+pub fn press(tab: BrowserTab, target: Str) {
+  tab.click(target)
+  let_it_paint()
+}

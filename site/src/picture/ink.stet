@@ -2,6 +2,7 @@
 import browser
 import math { tau }
 import ./geometry { Point }
+import ../rules/chance { Verdict }
 
 pub type Pen = CanvasRenderingContext2D
 
@@ -14,6 +15,12 @@ pub table Ink | rgb: Str {
   luck        | "64 224 208"
   gold        | "255 196 61"
   rose        | "255 105 140"
+}
+
+pub table ink_for(verdict: Verdict) -> Ink {
+  :within => :chalk
+  :above  => :gold
+  :below  => :rose
 }
 
 pub fn Ink.at(self, opacity: F64) -> Text { "rgb({@rgb} / {opacity.to_fixed(3)})" }

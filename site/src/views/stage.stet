@@ -3,16 +3,19 @@ import browser
 import ../picture/chart { Chart }
 import ../picture/geometry { Area }
 import ../picture/ink { Pen }
+import ../picture/marks { marks_for }
 import ../picture/paint { paint }
 import ../state/tables
+import ../state/tour
 
 var bounds = Area { right: 800.0, bottom: 560.0 }
 var needs_paint = true
 
-live chart = Chart(tables.league.headings, tables.standings, @bounds)
+live chart = Chart(tables.league.headings, tables.standings, tables.funnel, @bounds)
+live marks = marks_for(@chart, tour.scene)
 
 task notice_changes {
-  restart on @chart
+  restart on @chart, @marks
 
   @needs_paint = true
 }
@@ -31,7 +34,7 @@ fn keep_painted(canvas: HTMLCanvasElement) {
     _ = await Window.next_frame()
     @needs_paint = false
     wipe(pen)
-    paint(pen, @chart)
+    paint(pen, @chart, tour.scene, @marks)
   }
 }
 
@@ -49,7 +52,7 @@ fn wipe(pen: Pen) {
 pub view Stage() {
   <canvas
     role="img"
-    aria-label="The places, ranked by rate"
+    aria-label={tour.scene.description}
     on.mount={await keep_painted(element)}
   ></canvas>
 }

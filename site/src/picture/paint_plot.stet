@@ -1,0 +1,84 @@
+// Paints the plot's axes and its funnel.
+import browser
+import ./chart { Chart }
+import ./geometry { Point, mix }
+import ./ink { Ink, Pen, fitted, font, line, write }
+import ../wording
+
+// The glow is this many faint copies of the funnel, each slimmer than the last.
+const glow_layers = 9
+
+pub fn paint_axes(pen: Pen, chart: Chart) {
+  area = chart.plot.area
+  pen.font = font(12)
+  for tick in chart.plot.rate_ticks() {
+    line(pen, Point(area.left, tick.at), Point(area.right, tick.at), Ink.mist.at(0.12))
+    write(pen, tick.label, Point(area.left - 10.0, tick.at), :mist, align: :right)
+  }
+
+  for tick in chart.plot.size_ticks() {
+    line(pen, Point(tick.at, area.top), Point(tick.at, area.bottom), Ink.mist.at(0.07))
+    write(pen, tick.label, Point(tick.at, area.bottom + 20.0), :mist, align: :center)
+  }
+
+  pen.font = font(12, weight: 600)
+  write(pen, fitted(pen, chart.rate_title(), chart.canvas.right - 150.0), Point(18.0, 24.0), :mist)
+  sizes = "← smaller     {fitted(pen, chart.headings.tries, area.width() - 170.0)}     larger →"
+  write(
+    pen,
+    sizes,
+    Point(mix(area.left, area.right, 0.5), area.bottom + 44.0),
+    :mist,
+    align: :center,
+  )
+}
+
+pub fn paint_funnel(pen: Pen, chart: Chart) {
+  area = chart.plot.area
+  pen.save()
+  pen.begin_path()
+  pen.rect(area.left + 1.0, 0, area.width() - 2.0, chart.canvas.bottom)
+  pen.clip()
+
+  for layer in 1..=glow_layers {
+    trace_funnel(pen, chart, F64(layer) / F64(glow_layers))
+    pen.fill_style = Ink.luck.at(if layer == glow_layers { 0.1 } else { 0.028 })
+    pen.fill()
+  }
+
+  pen.shadow_color = Ink.luck.at(1.0)
+  pen.shadow_blur = 14
+  pen.stroke_style = Ink.luck.at(0.95)
+  pen.line_width = 1.5
+  pen.line_join = :round
+  pen.stroke()
+  pen.restore()
+}
+
+// `spread` is 1 for the funnel itself, and less for a copy that's squeezed toward its middle.
+fn trace_funnel(pen: Pen, chart: Chart, spread: F64) {
+  plot = chart.plot
+  middle = plot.y(chart.funnel.chance)
+  pen.begin_path()
+  for section in reverse chart.funnel.sections {
+    pen.line_to(plot.x(section.tries), mix(middle, plot.y(section.high_rate()), spread))
+  }
+
+  for section in chart.funnel.sections {
+    pen.line_to(plot.x(section.tries), mix(middle, plot.y(section.low_rate()), spread))
+  }
+}
+
+pub fn paint_overall_rate(pen: Pen, chart: Chart) {
+  (area, y) = (chart.plot.area, chart.plot.y(chart.funnel.chance))
+  pen.set_line_dash([2.0, 6.0])
+  line(pen, Point(area.left, y), Point(area.right, y), Ink.luck.at(0.9))
+  pen.set_line_dash(List<F64>())
+  pen.font = font(12)
+  write(
+    pen,
+    "{wording.percent(chart.funnel.chance)} overall",
+    Point(area.left + 8.0, y - 12.0),
+    :luck,
+  )
+}

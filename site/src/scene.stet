@@ -1,0 +1,7 @@
+// The steps of the story, in order. `invitation` is on the button that leads to each.
+pub table Scene | label: Str | invitation: Str       | description: Str {
+  ranking       | "Ranking"  | "Back to the ranking" | "The places, ranked by rate"
+  funnel        | "Funnel"   | "Melt the table"      | "A plot of rate against size"
+}
+
+pub fn Scene.next(self) -> Scene { Scene.all[(Int(self) + 1) % Scene.all.size] }

@@ -1,0 +1,6 @@
+// Where the reader has got to in the story.
+import ../scene { Scene }
+
+pub var scene = Scene.ranking
+
+pub fn go_to(next: Scene) { @scene = next }
