@@ -1,4 +1,4 @@
-import test_tabs
+import test_tabs { wait }
 import ./examples
 import ./helpers { canvas_size, open_still_page, paint_at, press, raffle_point }
 
@@ -35,4 +35,15 @@ test "the glow covers the chance range, and stops there" {
   expect paint_at(tab, raffle_point(tab, 8.0, 45.0)) == :teal
   expect paint_at(tab, raffle_point(tab, 11.0, 45.0)) == :blank
   expect paint_at(tab, raffle_point(tab, 100.0, 2000.0)) == :blank
+}
+
+test "the dots fly to the plot, even if the melt is interrupted and begun again" {
+  tab = open_still_page()
+  tab.set_reduced_motion(false)
+  tab.set_frame_rate(20)
+  market_harrow = raffle_point(tab, 126.0, 900.0)
+  for step in ["Funnel", "Ranking", "Funnel"] { press(tab, step) }
+  expect paint_at(tab, market_harrow) != :gold
+  wait(2.5s)
+  expect paint_at(tab, market_harrow) == :gold
 }

@@ -13,3 +13,9 @@ pub fn Area.height(self) -> F64 { @bottom - @top }
 pub fn Area.is_narrow(self) -> Bool { @width() < 560.0 }
 
 pub fn mix(from: F64, to: F64, share: F64) -> F64 { from + (to - from) * share }
+
+// Rises smoothly from 0 to 1 as `progress` goes from `start` to `end`.
+pub fn eased(progress: F64, start: F64, end: F64) -> F64 {
+  share = ((progress - start) / (end - start)).clamp(0.0, 1.0)
+  share * share * (3.0 - 2.0 * share)
+}

@@ -62,3 +62,11 @@ pub fn line(pen: Pen, from: Point, to: Point, color: Str, width: F64 = 1.0) {
   pen.line_to(to.x, to.y)
   pen.stroke()
 }
+
+pub fn with_opacity(pen: Pen, opacity: F64, paint: fn()) {
+  if opacity <= 0.0 { return }
+  pen.save()
+  pen.global_alpha = pen.global_alpha * opacity
+  paint()
+  pen.restore()
+}

@@ -1,23 +1,50 @@
 // Paints the ranked list, apart from its dots.
 import browser
 import ./chart { Chart }
-import ./geometry { Point }
-import ./ink { Ink, Pen, fitted, font, line, write }
+import ./geometry { Point, eased }
+import ./ink { Ink, Pen, fitted, font, line, with_opacity, write }
 import ../rules/standings { Standing }
 import ../wording
 
-pub fn paint_ladder(pen: Pen, chart: Chart) {
-  paint_headings(pen, chart)
-  for i, rung in chart.ladder.rungs {
-    if rung.is_folded { continue }
-    line(pen, Point(chart.ladder.bars.left, rung.tip.y), rung.tip, Ink.bar.at(0.6), width: 9.0)
-    paint_words(pen, chart, chart.standings[i], rung.tip)
-  }
+const bar_width = 9.0
+const drop_spacing = 9.0
 
-  folded = chart.ladder.rungs.filter(rung => rung.is_folded)
-  if folded.first() is some(rung) {
-    write(pen, "… {folded.size} more …", Point(names_left(chart), rung.tip.y), :mist)
+// `melted` goes from 0, where the list is whole, to 1, where it has dripped away.
+pub fn paint_ladder(pen: Pen, chart: Chart, melted: F64) {
+  with_opacity(pen, 1.0 - eased(melted, 0.0, 0.4), () => {
+    pen.translate(0, 160.0 * melted * melted)
+    paint_headings(pen, chart)
+    for i, rung in chart.ladder.rungs {
+      if not rung.is_folded { paint_words(pen, chart, chart.standings[i], rung.tip) }
+    }
+
+    paint_fold(pen, chart)
+  })
+
+  for rung in chart.ladder.rungs.filter(it => not it.is_folded) {
+    start = Point(chart.ladder.bars.left, rung.tip.y)
+    line(pen, start, rung.tip, Ink.bar.at(0.7 - 0.7 * eased(melted, 0.0, 0.15)), width: bar_width)
+    if melted > 0.0 { paint_drops(pen, start, rung.tip.x, melted) }
   }
+}
+
+fn paint_drops(pen: Pen, start: Point, end: F64, melted: F64) {
+  var x = start.x
+  while x < end {
+    // This looks random, but is the same in every frame, so the drops need no memory.
+    stickiness = ((x * 12.9898 + start.y * 78.233).sin() * 43_758.5).floor_mod(1.0)
+    fall = ((melted - 0.4 * stickiness) / 0.6).clamp(0.0, 1.0)
+    (top, bottom) = (start.y + 170.0 * fall * fall, start.y + 220.0 * fall * fall)
+    color = Ink.bar.at(0.7 * (1.0 - fall))
+    line(pen, Point(x, top), Point(x, bottom), color, width: bar_width * (1.0 - 0.8 * fall))
+    x += drop_spacing
+  }
+}
+
+fn paint_fold(pen: Pen, chart: Chart) {
+  folded = chart.ladder.rungs.filter(rung => rung.is_folded)
+  rung = folded.first() else return
+  write(pen, "… {folded.size} more …", Point(names_left(chart), rung.tip.y), :mist)
 }
 
 fn names_left(chart: Chart) -> F64 {

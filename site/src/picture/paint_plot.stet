@@ -33,7 +33,8 @@ pub fn paint_axes(pen: Pen, chart: Chart) {
   )
 }
 
-pub fn paint_funnel(pen: Pen, chart: Chart) {
+// The funnel opens out from its middle line, as `opening` goes from 0 to 1.
+pub fn paint_funnel(pen: Pen, chart: Chart, opening: F64) {
   area = chart.plot.area
   pen.save()
   pen.begin_path()
@@ -41,7 +42,7 @@ pub fn paint_funnel(pen: Pen, chart: Chart) {
   pen.clip()
 
   for layer in 1..=glow_layers {
-    trace_funnel(pen, chart, F64(layer) / F64(glow_layers))
+    trace_funnel(pen, chart, opening * F64(layer) / F64(glow_layers))
     pen.fill_style = Ink.luck.at(if layer == glow_layers { 0.1 } else { 0.028 })
     pen.fill()
   }

@@ -4,6 +4,7 @@ import ../picture/chart { Chart }
 import ../picture/geometry { Area }
 import ../picture/ink { Pen }
 import ../picture/marks { marks_for }
+import ../picture/motion { Motion }
 import ../picture/paint { paint }
 import ../state/tables
 import ../state/tour
@@ -15,7 +16,7 @@ live chart = Chart(tables.league.headings, tables.standings, tables.funnel, @bou
 live marks = marks_for(@chart, tour.scene)
 
 task notice_changes {
-  restart on @chart, @marks
+  restart on @chart, @marks, tour.scene
 
   @needs_paint = true
 }
@@ -29,13 +30,21 @@ fn keep_painted(canvas: HTMLCanvasElement) {
   pen = canvas.get_context("2d") else return
   measure(canvas)
   ResizeObserver(_ => measure(canvas)).observe(canvas)
+  var motion = Motion {}, last_frame = 0.0
   loop {
     await until @needs_paint
-    _ = await Window.next_frame()
-    @needs_paint = false
+    now = await Window.next_frame()
+    @needs_paint = motion.advance(seconds_to_move(now - last_frame), tour.scene, @marks)
+    last_frame = now
     wipe(pen)
-    paint(pen, @chart, tour.scene, @marks)
+    paint(pen, @chart, @marks, motion)
   }
+}
+
+// A long gap means that the loop was asleep, so it counts as a short one. For someone who asks for
+// less motion, a single step is long enough for everything to arrive.
+fn seconds_to_move(gap_ms: F64) -> F64 {
+  if tour.prefers_stillness() { 60.0 } else { min(gap_ms, 50.0) / 1000.0 }
 }
 
 // The canvas gets a pixel for each of the screen's, and the pen goes on counting in CSS pixels.
