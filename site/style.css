@@ -13,17 +13,15 @@
   --serif: "Iowan Old Style", "Palatino Linotype", Palatino, Georgia, serif;
   --radius: 10px;
 
-  --background: #0e1629;
-  --card: #141e36;
-  --popover: #18233f;
-  --muted: #18233f;
-  --secondary: #1e2b4b;
-  --accent: #253459;
+  --background: light-dark(white, #0e1629);
+  --card: light-dark(white, #141e36);
+  --popover: light-dark(white, #18233f);
+  --muted: light-dark(white, #18233f);
+  --secondary: light-dark(white, #1e2b4b);
+  --accent: light-dark(white, #253459);
   --border: #263354;
-  --input: #6f7fa3;
-  --primary-text: var(--luck);
-  --foreground: var(--chalk);
-  --muted-foreground: var(--mist);
+  --input: #7686aa;
+  --muted-foreground: light-dark(#555, #96a5c2);
 }
 
 .page {
@@ -86,6 +84,16 @@ h1, h2 {
 
   .story { grid-area: story }
   .stage { grid-area: stage; align-self: start }
+}
+
+.story {
+  display: flex;
+  flex-direction: column;
+  gap: 12px;
+  overflow-wrap: anywhere;
+
+  h2 { font-size: clamp(1.4rem, 2.4vw, 1.9rem); line-height: 1.15; text-wrap: balance }
+  > p { color: #bcc8de; font-size: 0.97rem; line-height: 1.45 }
 }
 
 .steps [role=tab] { font-size: 0.95rem }

@@ -1,7 +1,8 @@
 import site
 import widgets/tabs
+import ./views/narration { Narration }
 import ./views/stage { Stage }
-import ./views/steps { Legend, NextStep, Steps }
+import ./views/steps { Legend, Steps }
 
 const config = site.Config { base: "./" }
 
@@ -13,7 +14,7 @@ view Page() {
     <main>
       <Steps/>
       <tabs.Panel id="steps" class="theater">
-        <div class="story"><NextStep/></div>
+        <Narration/>
         <figure class="stage"><Stage/><Legend/></figure>
       </tabs.Panel>
     </main>

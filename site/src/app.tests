@@ -1,4 +1,4 @@
-import test_tabs { wait }
+import test_tabs { css, wait }
 import ./examples
 import ./helpers { canvas_size, open_still_page, paint_at, press, raffle_point }
 
@@ -46,4 +46,18 @@ test "the dots fly to the plot, even if the melt is interrupted and begun again"
   expect paint_at(tab, market_harrow) != :gold
   wait(2.5s)
   expect paint_at(tab, market_harrow) == :gold
+}
+
+test "the story names the suspect, and then the place that really stands out" {
+  tab = open_still_page()
+  expect tab.texts(css(".story h2")) == ["Little Wickle comes first. Suspicious?"]
+  expect tab.is_visible(
+    "The top rate is 30%, against 10% overall. Nether Mumble comes last, with 0%."
+  )
+  tab.click("Melt the table")
+  expect tab.texts(css(".story h2")) == ["Little Wickle may just be lucky."]
+  expect tab.has_text(css(".story"), "Only Market Harrow, ranked 5th, lies outside.")
+  expect tab.has_text(css(".story"), "1 place in 20 out there")
+  tab.click("99.8%")
+  expect tab.has_text(css(".story"), "1 place in 500 out there")
 }

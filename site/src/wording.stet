@@ -16,3 +16,23 @@ pub fn out_of(score: Score) -> Text {
 pub fn rank_label(rank: Int, is_shared: Bool) -> Text {
   if is_shared { "={rank}" } else { "{rank}" }
 }
+
+pub fn ordinal(number: Int) -> Text { "{number}{ordinal_ending(number / 10 % 10, number % 10)}" }
+
+table ordinal_ending(tens: Int, units: Int) -> Str {
+  1 | _ => "th"
+  _ | 1 => "st"
+  _ | 2 => "nd"
+  _ | 3 => "rd"
+  _ | _ => "th"
+}
+
+pub fn listed(names: [Text]) -> Text {
+  match names {
+    [] => "none"
+    [only] => only
+    [first, second] => "{first} and {second}"
+    [first, second, third] => "{first}, {second} and {third}"
+    [first, ..] => "{first} and {names.size - 1} others"
+  }
+}

@@ -1,5 +1,5 @@
 // Ranks as a sports league gives them. After two scores share second place, the next is fourth.
-import ./score { Score }
+import ./score { Score, order_carries }
 
 pub fn ranks(scores: [Score]) -> List<Int> {
   claim result.size == scores.size
@@ -33,17 +33,12 @@ pub fn ranks(scores: [Score]) -> List<Int> {
 
 fn ahead_of(score: Score, scores: [Score]) -> Size { scores.count(other => other.beats(score)) }
 
-// Whatever beats a score also beats those that are no better.
-pub proof fn beats_those_below(top: Score, middle: Score, bottom: Score) {
-  claim if top.beats(middle) and not bottom.beats(middle) { top.beats(bottom) }
-}
-
 proof fn fewer_are_ahead(a: Score, b: Score, scores: [Score]) {
   claim if not b.beats(a) { ahead_of(a, scores) <= ahead_of(b, scores) }
   claim if a.beats(b) and scores.has(a) { ahead_of(a, scores) < ahead_of(b, scores) }
 
   if scores.size > 0 {
-    beats_those_below(scores[scores.size - 1], a, b)
+    order_carries(scores[scores.size - 1], a, b)
     fewer_are_ahead(a, b, scores[..scores.size - 1])
   }
 }

@@ -1,0 +1,85 @@
+// What the page says beside each picture. It's worked out from the table that's open, so that it's
+// true of anyone's own numbers too.
+import ./rules/chance { Level }
+import ./rules/finish { finishes }
+import ./rules/score { overall_rate }
+import ./rules/standings { Standing }
+import ./wording { listed, ordinal, percent }
+
+pub data Passage { headline: Text, paragraphs: List<Text> }
+
+pub const no_places = Passage {
+  headline: "Bring your own numbers.",
+  paragraphs: [
+    "Any table of tries and successes will do: tickets and prizes, shots and goals, or visits and sales.",
+  ],
+}
+
+pub fn of_ranking(standings: [Standing]) -> Passage {
+  (winners, losers) = both_ends(standings)
+  (best, worst) = (percent(winners[0].score.rate()), percent(losers[0].score.rate()))
+  if standings.size == 1 {
+    return Passage {
+      headline: "{winners[0].name} needs some rivals.",
+      paragraphs: ["It has a rate of {best}. Add more places to compare it with."],
+    }
+  }
+
+  if winners.size == standings.size {
+    return Passage {
+      headline: "It's a dead heat.",
+      paragraphs: ["Every place has a rate of {best}."],
+    }
+  }
+
+  overall = percent(overall_rate(standings.map(it => it.score)))
+  Passage {
+    headline: "{coming(winners)} first. Suspicious?",
+    paragraphs: [
+      "The top rate is {best}, against {overall} overall. {coming(losers)} last, with {worst}.",
+      "Before anyone calls for an inquiry, see what the ranking ignores: how big each place is.",
+    ],
+  }
+}
+
+pub fn of_funnel(standings: [Standing], level: Level) -> Passage {
+  (winners, _) = both_ends(standings)
+  lucky = winners.filter(it => it.verdict() == :within)
+  headline = if winners.size == standings.size {
+    "There's nothing to explain."
+  } else if lucky.is_empty() {
+    "Luck struggles to explain {names(winners)}."
+  } else {
+    "{names(lucky)} may just be lucky."
+  }
+
+  glow = "Luck alone keeps a place in the glow at least {level.label} of the time. The fewer the tries, the wider it gets."
+  Passage { headline, paragraphs: [glow, about_outliers(standings, level)] }
+}
+
+fn about_outliers(standings: [Standing], level: Level) -> Text {
+  outside = standings.filter(it => it.verdict() != :within).sorted_by(it => it.rank)
+  finding = match outside[..] {
+    [] => return "No place lies outside it. Luck could have written this whole table."
+    [only] => "Only {only.name}, ranked {ordinal(only.rank)}, lies outside."
+    else => "{outside.size} places lie outside: {names(outside)}."
+  }
+
+  "{finding} That's worth a look, but it isn't proof: luck puts up to 1 place in {level.rarity / 2} out there."
+}
+
+fn both_ends(standings: [Standing]) -> (List<Standing>, List<Standing>) {
+  var winners = List<Standing>(), losers = List<Standing>()
+  for i, finish in finishes(standings.map(it => it.score)) {
+    if finish.is_first { winners.push(standings[i]) }
+    if finish.is_last { losers.push(standings[i]) }
+  }
+
+  (winners, losers)
+}
+
+fn names(standings: [Standing]) -> Text { listed(standings.map(it => it.name)) }
+
+fn coming(standings: [Standing]) -> Text {
+  names(standings) + (if standings.size == 1 { " comes" } else { " come equal" })
+}
