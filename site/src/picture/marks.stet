@@ -2,32 +2,44 @@
 import ./chart { Chart }
 import ./geometry { Point, mix }
 import ../rules/chance { Verdict }
+import ../rules/finish { Finish, finishes }
+import ../rules/score { Score }
 import ../scene { Scene }
 
 // A dot is highlighted only if its verdict isn't `:within`.
-pub data Mark { name: Text, at: Point, radius: F64, verdict: Verdict = :within }
+pub data Mark {
+  name: Text,
+  at: Point,
+  radius: F64,
+  verdict: Verdict = :within,
+  finish: Finish = Finish {},
+}
 
 // The marks are in the league's order.
 pub fn marks_for(chart: Chart, scene: Scene) -> List<Mark> {
-  List.filled_by(chart.standings.size, index => match scene {
-    :ranking => on_ladder(chart, index)
-    :funnel => in_funnel(chart, index)
-  })
-}
-
-fn on_ladder(chart: Chart, index: Size) -> Mark {
-  rung = chart.ladder.rungs[index]
-  Mark {
-    name: chart.standings[index].name,
-    at: rung.tip,
-    radius: if rung.is_folded { 2.5 } else { 6.0 },
+  match scene {
+    :ranking => on_ladder(chart)
+    :funnel => in_funnel(chart, chart.standings.map(it => it.score))
   }
 }
 
-fn in_funnel(chart: Chart, index: Size) -> Mark {
-  standing = chart.standings[index]
-  at = chart.plot.point(standing.score)
-  Mark { name: standing.name, at, radius: radius_at(chart, at), verdict: standing.verdict() }
+fn on_ladder(chart: Chart) -> List<Mark> {
+  List.filled_by(chart.standings.size, i => {
+    rung = chart.ladder.rungs[i]
+    radius = if rung.is_folded { 2.5 } else { 6.0 }
+    Mark { name: chart.standings[i].name, at: rung.tip, radius }
+  })
+}
+
+fn in_funnel(chart: Chart, scores: [Score]) -> List<Mark> {
+  var marks = List<Mark>()
+  for i, finish in finishes(scores) {
+    (standing, at) = (chart.standings[i], chart.plot.point(scores[i]))
+    verdict = standing.range.verdict(scores[i])
+    marks.push(Mark { name: standing.name, at, radius: radius_at(chart, at), verdict, finish })
+  }
+
+  marks
 }
 
 // Larger places get larger dots, and all of them shrink when the plot is crowded.

@@ -1,13 +1,15 @@
 // Paints one frame of the picture, from the back to the front.
 import browser
 import ./chart { Chart }
-import ./geometry { eased }
+import ./geometry { Area, eased }
 import ./ink { Pen, with_opacity }
+import ./labels { Room, labels_for }
 import ./marks { Mark }
 import ./motion { Motion }
 import ./paint_dots { paint_dot }
+import ./paint_labels { paint_labels }
 import ./paint_ladder { paint_ladder }
-import ./paint_plot { paint_axes, paint_funnel, paint_overall_rate }
+import ./paint_plot { overall_label_area, paint_axes, paint_funnel, paint_overall_rate }
 
 pub fn paint(pen: Pen, chart: Chart, marks: [Mark], motion: Motion) {
   layers = motion.layers
@@ -22,4 +24,14 @@ pub fn paint(pen: Pen, chart: Chart, marks: [Mark], motion: Motion) {
   for mark in marks {
     if motion.dots.get(mark.name) is some(dot) { paint_dot(pen, dot, mark) }
   }
+
+  if motion.scene != :ranking { paint_names(pen, chart, marks, motion) }
+}
+
+fn paint_names(pen: Pen, chart: Chart, marks: [Mark], motion: Motion) {
+  area = chart.plot.area
+  var room = Room(Area { ..area, top: area.top - 22.0, bottom: area.bottom + 9.0 }, marks)
+  room.reserve(overall_label_area(chart))
+  has_room_for_all = area.width() / F64(marks.size) > 30.0
+  paint_labels(pen, labels_for(marks, has_room_for_all), room, motion)
 }

@@ -1,7 +1,7 @@
 // Paints the plot's axes and its funnel.
 import browser
 import ./chart { Chart }
-import ./geometry { Point, mix }
+import ./geometry { Area, Point, mix }
 import ./ink { Ink, Pen, fitted, font, line, write }
 import ../wording
 
@@ -76,10 +76,15 @@ pub fn paint_overall_rate(pen: Pen, chart: Chart) {
   line(pen, Point(area.left, y), Point(area.right, y), Ink.luck.at(0.9))
   pen.set_line_dash(List<F64>())
   pen.font = font(12)
-  write(
-    pen,
-    "{wording.percent(chart.funnel.chance)} overall",
-    Point(area.left + 8.0, y - 12.0),
-    :luck,
+  label = overall_label_area(chart)
+  text = "{wording.percent(chart.funnel.chance)} overall"
+  write(pen, text, Point(label.left, mix(label.top, label.bottom, 0.5)), :luck)
+}
+
+pub fn overall_label_area(chart: Chart) -> Area {
+  Area.around(
+    Point(chart.plot.area.left + 58.0, chart.plot.y(chart.funnel.chance) - 12.0),
+    50.0,
+    8.0,
   )
 }

@@ -1,0 +1,32 @@
+import ../rules/finish { Finish }
+
+fn mark_at(name: Str, x: F64, y: F64) -> Mark { Mark { name, at: Point(x, y), radius: 5.0 } }
+
+test "the two ends and the outliers are named before anyone else" {
+  marks = [
+    mark_at("Ely", 0.0, 0.0),
+    Mark { ..mark_at("Rye", 0.0, 0.0), verdict: :below },
+    Mark { ..mark_at("Usk", 0.0, 0.0), finish: Finish { is_last: true } },
+    Mark { ..mark_at("Wem", 0.0, 0.0), finish: Finish { is_first: true }, verdict: :above },
+  ]
+  expect labels_for(marks, true).map(it => it.text) == ["Wem · first", "Usk · last", "Rye", "Ely"]
+  expect labels_for(marks, false).size == 3
+}
+
+test "no name covers another, or runs off the plot" (points: List<(u8, u8)>) {
+  plot = Area { right: 255.0, bottom: 255.0 }
+  marks = points.map(((x, y)) => mark_at("Ely", F64(x), F64(y)))
+  var room = Room(plot, marks), placed = List<Point>()
+  for mark in marks {
+    at = room.find(mark, 60.0) else continue
+    expect 30.0 <= at.x <= 225.0 and 8.0 <= at.y <= 247.0
+    expect placed.all(other => (other.x - at.x).abs() >= 60.0 or (other.y - at.y).abs() >= 16.0)
+    placed.push(at)
+  }
+}
+
+test "a dot that's by itself is always named, even in a corner" (x: u8, y: u8) {
+  mark = mark_at("Ely", F64(x), F64(y))
+  var room = Room(Area { right: 255.0, bottom: 255.0 }, [mark])
+  expect room.find(mark, 60.0) is not none
+}
