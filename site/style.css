@@ -30,6 +30,8 @@
   padding: 0 clamp(12px, 2.5vw, 32px) 48px;
 }
 
+.page :is(h1, h2, h3, p) { margin: 0 }
+
 h1, h2 {
   font-family: var(--serif);
   font-weight: 500;
@@ -61,6 +63,9 @@ h1, h2 {
     height: clamp(450px, 100svh - 205px, 760px);
   }
 
+  canvas:focus-visible { outline-offset: -3px; border-radius: 16px 16px 0 0 }
+  .is-on-a-place { cursor: pointer }
+
   figcaption {
     display: flex;
     flex-wrap: wrap;
@@ -83,6 +88,7 @@ h1, h2 {
   padding: 0;
 
   .story { grid-area: story }
+  .place { grid-area: place }
   .stage { grid-area: stage; align-self: start }
 }
 
@@ -141,3 +147,25 @@ h1, h2 {
   background: #40e0d044;
 }
 
+
+.verdict { color: var(--tone); font-size: 0.82rem; white-space: nowrap }
+.verdict.within { color: var(--mist) }
+
+.hint { display: flex; gap: 8px; align-items: center; color: var(--mist); font-size: 0.85rem }
+
+.facts {
+  display: grid;
+  gap: 8px;
+  padding: 12px 14px;
+  border: 1px solid var(--border);
+  border-radius: 12px;
+  background: var(--card);
+  font-size: 0.88rem;
+
+  header { display: flex; gap: 10px; align-items: baseline; justify-content: space-between }
+  h3 { font-size: 1rem; overflow-wrap: anywhere }
+  dl { display: grid; grid-template-columns: auto 1fr; gap: 2px 12px; margin: 0 }
+  dt { color: var(--mist); font: inherit }
+  dd { margin: 0; text-align: end; font-variant-numeric: tabular-nums }
+  p { color: var(--luck) }
+}

@@ -1,6 +1,7 @@
 import site
 import widgets/tabs
 import ./views/narration { Narration }
+import ./views/place_card { PlaceCard }
 import ./views/stage { Stage }
 import ./views/steps { Legend, Steps }
 
@@ -16,6 +17,7 @@ view Page() {
       <tabs.Panel id="steps" class="theater">
         <Narration/>
         <figure class="stage"><Stage/><Legend/></figure>
+        <PlaceCard/>
       </tabs.Panel>
     </main>
   </div>

@@ -2,9 +2,10 @@
 // true of anyone's own numbers too.
 import ./rules/chance { Level }
 import ./rules/finish { finishes }
-import ./rules/score { overall_rate }
+import ./rules/odds { Odds }
+import ./rules/score { Score, overall_rate }
 import ./rules/standings { Standing }
-import ./wording { listed, ordinal, percent }
+import ./wording { how_often, listed, ordinal, percent }
 
 pub data Passage { headline: Text, paragraphs: List<Text> }
 
@@ -66,6 +67,15 @@ fn about_outliers(standings: [Standing], level: Level) -> Text {
   }
 
   "{finding} That's worth a look, but it isn't proof: luck puts up to 1 place in {level.rarity / 2} out there."
+}
+
+pub fn of_odds(score: Score, chance: F64) -> Text {
+  odds = Odds(score.tries, chance)
+  if score.rate() >= chance {
+    "Luck alone does at least this well {how_often(odds.share(odds.at_least(score.successes)))}."
+  } else {
+    "Luck alone does at least this badly {how_often(odds.share(odds.at_most(score.successes)))}."
+  }
 }
 
 fn both_ends(standings: [Standing]) -> (List<Standing>, List<Standing>) {

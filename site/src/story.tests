@@ -1,5 +1,4 @@
 import ./rules/league { Headings, League, Place }
-import ./rules/score { Score }
 import ./rules/standings { standings_of }
 
 // The places are called A, B, C and so on.

@@ -1,4 +1,5 @@
 // How numbers and lists are written out.
+import ./rules/chance { ChanceRange }
 import ./rules/score { Score }
 
 // A rate that's close to 0% or 100% gets more decimals, so that it never reads as one of those.
@@ -10,6 +11,17 @@ pub fn percent(rate: F64) -> Text {
 
 pub fn out_of(score: Score) -> Text {
   "{score.successes.with_commas()} out of {score.tries.with_commas()}"
+}
+
+pub fn from_to(range: ChanceRange) -> Text {
+  if range.low == range.high { return range.low.with_commas() }
+  "{range.low.with_commas()} to {range.high.with_commas()}"
+}
+
+pub fn how_often(chance: F64) -> Text {
+  if chance >= 0.1 { return "in {percent(chance)} of years" }
+  if chance < 0.0001 { return "less than once in 10,000 years" }
+  "about once in {(1.0 / chance).round().to_int_clamped().with_commas()} years"
 }
 
 // As on a results board, an equals sign marks a shared rank.

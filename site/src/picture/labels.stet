@@ -9,20 +9,19 @@ const gap = 5.0
 const most_at_each_end = 3
 const most_outliers = 8
 
-pub data Label { mark: Mark, text: Text, is_notable: Bool = true }
+pub data Label { mark: Mark, text: Text }
 
-// The most important come first. `names_all` asks for the ordinary places too.
-pub fn labels_for(marks: [Mark], names_all: Bool) -> List<Label> {
+// The most important come first. `is_wanted` picks any other places to name.
+pub fn labels_for(marks: [Mark], is_wanted: fn(Mark) -> Bool) -> List<Label> {
   firsts = marks.filter(mark => mark.finish.is_first and not mark.finish.is_last)
   lasts = marks.filter(mark => mark.finish.is_last and not mark.finish.is_first)
   others = marks.filter(mark => mark.finish.is_first == mark.finish.is_last)
-  outliers = others.filter(mark => mark.verdict != :within)
-  ordinary = others.filter(mark => names_all and mark.verdict == :within)
+  outliers = others.filter(mark => mark.verdict != :within and not is_wanted(mark))
 
   named(firsts, most_at_each_end, " · first")
     + named(lasts, most_at_each_end, " · last")
+    + named(others.filter(mark => is_wanted(mark)), marks.size, "")
     + named(outliers, most_outliers, "")
-    + ordinary.map(mark => Label { mark, text: mark.name, is_notable: false })
 }
 
 fn named(marks: [Mark], limit: Size, ending: Str) -> List<Label> {

@@ -2,15 +2,15 @@ import ../rules/finish { Finish }
 
 fn mark_at(name: Str, x: F64, y: F64) -> Mark { Mark { name, at: Point(x, y), radius: 5.0 } }
 
-test "the two ends and the outliers are named before anyone else" {
+test "the two ends and the outliers are named, and others if they're asked for" {
   marks = [
     mark_at("Ely", 0.0, 0.0),
     Mark { ..mark_at("Rye", 0.0, 0.0), verdict: :below },
     Mark { ..mark_at("Usk", 0.0, 0.0), finish: Finish { is_last: true } },
     Mark { ..mark_at("Wem", 0.0, 0.0), finish: Finish { is_first: true }, verdict: :above },
   ]
-  expect labels_for(marks, true).map(it => it.text) == ["Wem · first", "Usk · last", "Rye", "Ely"]
-  expect labels_for(marks, false).size == 3
+  expect labels_for(marks, _ => false).map(it => it.text) == ["Wem · first", "Usk · last", "Rye"]
+  expect labels_for(marks, _ => true).map(it => it.mark.name) == ["Wem", "Usk", "Ely", "Rye"]
 }
 
 test "no name covers another, or runs off the plot" (points: List<(u8, u8)>) {

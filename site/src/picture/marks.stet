@@ -6,6 +6,8 @@ import ../rules/finish { Finish, finishes }
 import ../rules/score { Score }
 import ../scene { Scene }
 
+const pointer_reach = 28.0
+
 // A dot is highlighted only if its verdict isn't `:within`.
 pub data Mark {
   name: Text,
@@ -47,4 +49,17 @@ fn radius_at(chart: Chart, at: Point) -> F64 {
   area = chart.plot.area
   room = (area.width() / F64(chart.standings.size) / 24.0).sqrt().clamp(0.35, 1.0)
   mix(4.5, 8.0, (at.x - area.left) / area.width()) * room
+}
+
+// The place that a pointer means. In the ranking, all of a place's line counts.
+pub fn name_near(pointer: Point, marks: [Mark], scene: Scene) -> Text? {
+  nearest = try marks.min_by(mark => (miss(pointer, mark, scene), (mark.at.x - pointer.x).abs()))
+  if miss(pointer, nearest, scene) <= pointer_reach { nearest.name } else { none }
+}
+
+fn miss(pointer: Point, mark: Mark, scene: Scene) -> F64 {
+  match scene {
+    :ranking => (mark.at.y - pointer.y).abs()
+    :funnel => mark.at.distance_to(pointer)
+  }
 }

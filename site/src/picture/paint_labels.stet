@@ -9,16 +9,15 @@ import ./motion { Motion }
 const approach = 40.0
 
 pub fn paint_labels(pen: Pen, labels: [Label], take room: Room, motion: Motion) {
+  pen.font = font(13, weight: 600)
   for label in labels {
     dot = motion.dots.get(label.mark.name) else continue
-    pen.font = if label.is_notable { font(13, weight: 600) } else { font(11) }
     text = fitted(pen, label.text, 220.0)
     center = room.find(label.mark, pen.measure_text(text).width) else continue
-    color = if label.is_notable { ink_for(label.mark.verdict) } else { Ink.mist }
     opacity = 1.0 - dot.at.distance_to(label.mark.at) / approach
     with_opacity(pen, opacity, () => {
-      if label.is_notable { outline(pen, text, center) }
-      write(pen, text, center, color, align: :center)
+      outline(pen, text, center)
+      write(pen, text, center, ink_for(label.mark.verdict), align: :center)
     })
   }
 }

@@ -1,11 +1,14 @@
 // The canvas, and the loop that paints it.
 import browser
 import ../picture/chart { Chart }
-import ../picture/geometry { Area }
+import ../picture/geometry { Area, Point }
 import ../picture/ink { Pen }
-import ../picture/marks { marks_for }
+import ../picture/marks { marks_for, name_near }
 import ../picture/motion { Motion }
 import ../picture/paint { paint }
+import ../picture/paint_focus { Focus }
+import ../rules/odds { Odds }
+import ../state/pointing
 import ../state/tables
 import ../state/tour
 
@@ -15,8 +18,13 @@ var needs_paint = true
 live chart = Chart(tables.league.headings, tables.standings, tables.funnel, @bounds)
 live marks = marks_for(@chart, tour.scene)
 
+live focus = pointing.index.map(index => {
+  standing = tables.standings[index]
+  Focus { name: standing.name, odds: Odds(standing.score.tries, tables.funnel.chance) }
+})
+
 task notice_changes {
-  restart on @chart, @marks, tour.scene
+  restart on @chart, @marks, @focus, tour.scene
 
   @needs_paint = true
 }
@@ -37,7 +45,7 @@ fn keep_painted(canvas: HTMLCanvasElement) {
     @needs_paint = motion.advance(seconds_to_move(now - last_frame), tour.scene, @marks)
     last_frame = now
     wipe(pen)
-    paint(pen, @chart, @marks, motion)
+    paint(pen, @chart, @marks, @focus, motion)
   }
 }
 
@@ -58,10 +66,31 @@ fn wipe(pen: Pen) {
   pen.clear_rect(0, 0, @bounds.right, @bounds.bottom)
 }
 
+fn name_under(event: PointerEvent) -> Text? {
+  name_near(Point(event.x, event.y), @marks, tour.scene)
+}
+
+fn press_key(event: KeyEvent) {
+  match event.key {
+    "ArrowDown" | "ArrowRight" => pointing.step(1)
+    "ArrowUp" | "ArrowLeft" => pointing.step(-1)
+    "Escape" => pointing.choose(none)
+    else => return
+  }
+
+  event.prevent_default()
+}
+
 pub view Stage() {
   <canvas
     role="img"
     aria-label={tour.scene.description}
+    tabindex="0"
+    class.is-on-a-place={pointing.is_on_a_place}
+    on.pointermove={if not event.touch { pointing.point_at(name_under(event)) }}
+    on.pointerleave={pointing.point_at(none)}
+    on.click={pointing.choose(name_under(event))}
+    on.keydown={press_key(event)}
     on.mount={await keep_painted(element)}
   ></canvas>
 }
