@@ -1,0 +1,55 @@
+// The imaginary years that have been played for one set of real scores.
+import random { Rng }
+import ./finish { finishes }
+import ./replay { replay }
+import ./score { Score, overall_rate }
+
+const years_remembered = 40
+
+// Places that tie for first or last each get the trophy.
+pub data Trophies { firsts: Int = 0, lasts: Int = 0 }
+
+pub type History {
+  pub readonly real: List<Score>,
+  pub readonly years: Int,
+  pub readonly recent: List<List<Score>>,
+  pub readonly trophies: List<Trophies>,
+}
+  // However many years are played, each place keeps its real number of tries.
+  claim every year in @recent { has_same_tries(year, @real) }
+  claim @trophies.size == @real.size
+  claim every won in @trophies { 0 <= won.firsts <= @years and 0 <= won.lasts <= @years }
+
+spec fn has_same_tries(year: [Score], real: [Score]) -> Bool {
+  year.size == real.size and every i in 0..real.size { year[i].tries == real[i].tries }
+}
+
+pub fn History.new(real: [Score]) -> History {
+  History { real, years: 0, recent: [], trophies: List.filled(real.size, Trophies {}) }
+}
+
+// Until a year has been played, this is the real one.
+pub fn History.latest(self) -> List<Score> {
+  claim has_same_tries(result, @real)
+
+  @recent.last() else @real
+}
+
+pub fn History.play_year(edit self, edit rng: Rng) {
+  claim @real == old @real and @years == old @years + 1
+
+  // Each year starts from the real one, so the chance doesn't wander.
+  year = replay(@real, overall_rate(@real), edit rng)
+  @trophies = awarded(@trophies, year)
+  @years += 1
+  if @recent.size >= years_remembered { _ = @recent.remove(0) }
+  @recent.push(year)
+}
+
+fn awarded(trophies: [Trophies], year: [Score]) -> List<Trophies> {
+  ends = finishes(year)
+  List.filled_by(trophies.size, i => Trophies {
+    firsts: trophies[i].firsts + Int(ends[i].is_first),
+    lasts: trophies[i].lasts + Int(ends[i].is_last),
+  })
+}
