@@ -51,6 +51,7 @@ h1, h2 {
 }
 
 .stage {
+  position: relative;
   margin: 0;
   overflow: hidden;
   border: 1px solid var(--border);
@@ -60,7 +61,7 @@ h1, h2 {
   canvas {
     display: block;
     width: 100%;
-    height: clamp(450px, 100svh - 205px, 760px);
+    height: clamp(450px, 100svh - 195px, 760px);
   }
 
   canvas:focus-visible { outline-offset: -3px; border-radius: 16px 16px 0 0 }
@@ -168,4 +169,37 @@ h1, h2 {
   dt { color: var(--mist); font: inherit }
   dd { margin: 0; text-align: end; font-variant-numeric: tabular-nums }
   p { color: var(--luck) }
+}
+
+.this-year { display: flex; justify-content: space-between; padding: 8px 15px; font-size: 0.88rem }
+
+.year {
+  position: absolute;
+  inset: 9px 18px auto auto;
+  color: var(--luck);
+  font: italic 1.35rem var(--serif);
+  font-variant-numeric: lining-nums tabular-nums;
+  pointer-events: none;
+}
+
+.transport {
+  display: grid;
+  grid-template-columns: repeat(3, 1fr);
+  gap: 6px;
+
+  button { padding-inline: 6px; white-space: nowrap }
+  [aria-pressed=true] { color: var(--luck); box-shadow: inset 0 0 0 1px var(--luck) }
+}
+
+/* Each line keeps its height from year to year, so that the button below doesn't move. */
+.finishers {
+  display: grid;
+  grid-template-columns: auto 1fr;
+  gap: 4px 12px;
+  margin: 0;
+  font-size: 0.9rem;
+  line-height: 1.35;
+
+  dt { color: var(--mist); font: inherit }
+  dd { height: 2lh; margin: 0; overflow: hidden }
 }

@@ -1,7 +1,9 @@
 import site
 import widgets/tabs
+import ./state/tour
 import ./views/narration { Narration }
 import ./views/place_card { PlaceCard }
+import ./views/replay_panel { YearBadge }
 import ./views/stage { Stage }
 import ./views/steps { Legend, Steps }
 
@@ -16,7 +18,11 @@ view Page() {
       <Steps/>
       <tabs.Panel id="steps" class="theater">
         <Narration/>
-        <figure class="stage"><Stage/><Legend/></figure>
+        <figure class="stage">
+          <Stage/>
+          if tour.scene == :replay { <YearBadge/> }
+          <Legend/>
+        </figure>
         <PlaceCard/>
       </tabs.Panel>
     </main>

@@ -1,7 +1,7 @@
 // What the page says beside each picture. It's worked out from the table that's open, so that it's
 // true of anyone's own numbers too.
 import ./rules/chance { Level }
-import ./rules/finish { finishes }
+import ./rules/finish { Finish, finishes }
 import ./rules/odds { Odds }
 import ./rules/score { Score, overall_rate }
 import ./rules/standings { Standing }
@@ -17,7 +17,8 @@ pub const no_places = Passage {
 }
 
 pub fn of_ranking(standings: [Standing]) -> Passage {
-  (winners, losers) = both_ends(standings)
+  winners = places_that(standings, it => it.is_first)
+  losers = places_that(standings, it => it.is_last)
   (best, worst) = (percent(winners[0].score.rate()), percent(losers[0].score.rate()))
   if standings.size == 1 {
     return Passage {
@@ -44,7 +45,7 @@ pub fn of_ranking(standings: [Standing]) -> Passage {
 }
 
 pub fn of_funnel(standings: [Standing], level: Level) -> Passage {
-  (winners, _) = both_ends(standings)
+  winners = places_that(standings, it => it.is_first)
   lucky = winners.filter(it => it.verdict() == :within)
   headline = if winners.size == standings.size {
     "There's nothing to explain."
@@ -69,6 +70,20 @@ fn about_outliers(standings: [Standing], level: Level) -> Text {
   "{finding} That's worth a look, but it isn't proof: luck puts up to 1 place in {level.rarity / 2} out there."
 }
 
+pub fn of_replay(chance: F64) -> Passage {
+  Passage {
+    headline: "Same places, fresh luck.",
+    paragraphs: [
+      "Each keeps its number of tries, and every try has the same {percent(chance)} chance. Watch who flickers, and who barely moves.",
+    ],
+  }
+}
+
+pub fn of_finishers(standings: [Standing], year: [Score], is_wanted: fn(Finish) -> Bool) -> Text {
+  found = positions_that(year, is_wanted)
+  "{listed(found.map(i => standings[i].name))}, with {percent(year[found[0]].rate())}"
+}
+
 pub fn of_odds(score: Score, chance: F64) -> Text {
   odds = Odds(score.tries, chance)
   if score.rate() >= chance {
@@ -78,14 +93,13 @@ pub fn of_odds(score: Score, chance: F64) -> Text {
   }
 }
 
-fn both_ends(standings: [Standing]) -> (List<Standing>, List<Standing>) {
-  var winners = List<Standing>(), losers = List<Standing>()
-  for i, finish in finishes(standings.map(it => it.score)) {
-    if finish.is_first { winners.push(standings[i]) }
-    if finish.is_last { losers.push(standings[i]) }
-  }
+fn positions_that(scores: [Score], is_wanted: fn(Finish) -> Bool) -> List<Int> {
+  ends = finishes(scores)
+  List.filled_by(scores.size, i => i).filter(i => is_wanted(ends[i]))
+}
 
-  (winners, losers)
+fn places_that(standings: [Standing], is_wanted: fn(Finish) -> Bool) -> List<Standing> {
+  positions_that(standings.map(it => it.score), is_wanted).map(i => standings[i])
 }
 
 fn names(standings: [Standing]) -> Text { listed(standings.map(it => it.name)) }

@@ -48,3 +48,7 @@ pub fn listed(names: [Text]) -> Text {
     [first, ..] => "{first} and {names.size - 1} others"
   }
 }
+
+pub fn year_label(years_played: Int) -> Text {
+  if years_played == 0 { "The real year" } else { "Imaginary year {years_played.with_commas()}" }
+}

@@ -3,6 +3,7 @@ import ./chart { Chart }
 import ./geometry { Point, mix }
 import ../rules/chance { Verdict }
 import ../rules/finish { Finish, finishes }
+import ../rules/history { History }
 import ../rules/score { Score }
 import ../scene { Scene }
 
@@ -15,13 +16,15 @@ pub data Mark {
   radius: F64,
   verdict: Verdict = :within,
   finish: Finish = Finish {},
+  is_off_scale: Bool = false,
 }
 
 // The marks are in the league's order.
-pub fn marks_for(chart: Chart, scene: Scene) -> List<Mark> {
+pub fn marks_for(chart: Chart, scene: Scene, history: History) -> List<Mark> {
   match scene {
     :ranking => on_ladder(chart)
-    :funnel => in_funnel(chart, chart.standings.map(it => it.score))
+    :funnel => in_funnel(chart, history.real)
+    :replay => in_funnel(chart, history.latest())
   }
 }
 
@@ -37,8 +40,14 @@ fn in_funnel(chart: Chart, scores: [Score]) -> List<Mark> {
   var marks = List<Mark>()
   for i, finish in finishes(scores) {
     (standing, at) = (chart.standings[i], chart.plot.point(scores[i]))
-    verdict = standing.range.verdict(scores[i])
-    marks.push(Mark { name: standing.name, at, radius: radius_at(chart, at), verdict, finish })
+    marks.push(Mark {
+      name: standing.name,
+      at,
+      radius: radius_at(chart, at),
+      verdict: standing.range.verdict(scores[i]),
+      finish,
+      is_off_scale: not chart.plot.rates.has(scores[i].rate()),
+    })
   }
 
   marks
@@ -51,9 +60,10 @@ fn radius_at(chart: Chart, at: Point) -> F64 {
   mix(4.5, 8.0, (at.x - area.left) / area.width()) * room
 }
 
-// The place that a pointer means. In the ranking, all of a place's line counts.
+// The place that a pointer means. In the ranking, all of a place's line counts, and where the dots
+// keep jumping, all of its column does.
 pub fn name_near(pointer: Point, marks: [Mark], scene: Scene) -> Text? {
-  nearest = try marks.min_by(mark => (miss(pointer, mark, scene), (mark.at.x - pointer.x).abs()))
+  nearest = try marks.min_by(mark => (miss(pointer, mark, scene), mark.at.distance_to(pointer)))
   if miss(pointer, nearest, scene) <= pointer_reach { nearest.name } else { none }
 }
 
@@ -61,5 +71,6 @@ fn miss(pointer: Point, mark: Mark, scene: Scene) -> F64 {
   match scene {
     :ranking => (mark.at.y - pointer.y).abs()
     :funnel => mark.at.distance_to(pointer)
+    :replay => (mark.at.x - pointer.x).abs()
   }
 }

@@ -6,7 +6,7 @@ import ../scene { Scene }
 
 // These are how hard the springs pull, in radians a second.
 const drifting = 4.6
-const darting = 20.0
+const darting = 30.0
 
 const drift_seconds = 1.7
 const golden_angle = 2.39996
@@ -47,7 +47,7 @@ pub fn Motion.advance(edit self, seconds: F64, scene: Scene, marks: [Mark]) -> B
 
 fn Motion.enter(edit self, scene: Scene) {
   if @scene == :ranking { @burst() }
-  @drift_left = drift_seconds
+  if not (@scene.has_funnel() and scene.has_funnel()) { @drift_left = drift_seconds }
   @scene = scene
 }
 
@@ -61,7 +61,7 @@ fn Motion.burst(edit self) {
 }
 
 fn Layers.after(self, seconds: F64, scene: Scene) -> Layers {
-  is_plot = scene != :ranking
+  is_plot = scene.has_funnel()
   Layers {
     ladder: faded(@ladder, seconds / (if scene == :ranking { 0.8 } else { -1.2 })),
     axes: faded(@axes, seconds / (if is_plot { 1.0 } else { -0.3 })),
@@ -74,7 +74,7 @@ fn faded(level: F64, change: F64) -> F64 { (level + change).clamp(0.0, 1.0) }
 fn Dot.after(self, seconds: F64, mark: Mark, pull: F64) -> Dot {
   (x, across) = spring(@at.x - mark.at.x, @velocity.x, pull, seconds)
   (y, down) = spring(@at.y - mark.at.y, @velocity.y, pull, seconds)
-  if x.hypot(y) > 0.4 or across.hypot(down) > 20.0 {
+  if x.hypot(y) > 0.7 or across.hypot(down) > 30.0 {
     radius = mix(mark.radius, @radius, (-pull * seconds).exp())
     return Dot { at: Point(mark.at.x + x, mark.at.y + y), velocity: Point(across, down), radius }
   }

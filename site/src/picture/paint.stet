@@ -5,37 +5,50 @@ import ./geometry { Area, eased }
 import ./ink { Pen, with_opacity }
 import ./labels { Room, labels_for }
 import ./marks { Mark }
-import ./motion { Motion }
+import ./motion { Layers, Motion }
 import ./paint_dots { paint_dot }
 import ./paint_focus { Focus, paint_odds, paint_ring }
 import ./paint_labels { paint_labels }
 import ./paint_ladder { paint_ladder }
-import ./paint_plot { overall_label_area, paint_axes, paint_funnel, paint_overall_rate }
+import ./paint_plot {
+  overall_label_area, paint_axes, paint_funnel, paint_overall_rate, paint_past_years,
+}
+import ../rules/score { Score }
 
-pub fn paint(pen: Pen, chart: Chart, marks: [Mark], focus: Focus?, motion: Motion) {
-  layers = motion.layers
-  opening = eased(layers.funnel, 0.4, 1.0)
+// What the picture should show, once it has stopped moving.
+pub data Subject { chart: Chart, marks: List<Mark>, focus: Focus?, past_years: List<List<Score>> }
+
+pub fn paint(pen: Pen, subject: Subject, motion: Motion) {
+  if subject.marks.is_empty() { return }
+  paint_backdrop(pen, subject, motion.layers)
+  if motion.layers.ladder > 0.0 { paint_ladder(pen, subject.chart, 1.0 - motion.layers.ladder) }
+
+  for mark in subject.marks {
+    dot = motion.dots.get(mark.name) else continue
+    paint_dot(pen, dot, mark)
+    if subject.focus?.name == mark.name { paint_ring(pen, dot) }
+  }
+
+  if motion.scene.has_funnel() { paint_names(pen, subject, motion) }
+}
+
+fn paint_backdrop(pen: Pen, subject: Subject, layers: Layers) {
+  chart = subject.chart
   with_opacity(pen, eased(layers.axes, 0.3, 1.0), () => paint_axes(pen, chart))
+  opening = eased(layers.funnel, 0.4, 1.0)
   with_opacity(pen, opening, () => {
     paint_funnel(pen, chart, opening)
     paint_overall_rate(pen, chart)
-    if focus is some(place) { paint_odds(pen, chart.plot, place.odds) }
+    if subject.focus is some(place) { paint_odds(pen, chart.plot, place.odds) }
+    paint_past_years(pen, chart, subject.past_years)
   })
-
-  if layers.ladder > 0.0 { paint_ladder(pen, chart, 1.0 - layers.ladder) }
-  for mark in marks {
-    if motion.dots.get(mark.name) is some(dot) { paint_dot(pen, dot, mark) }
-  }
-
-  if focus is some(place) and motion.dots.get(place.name) is some(dot) { paint_ring(pen, dot) }
-  if motion.scene != :ranking { paint_names(pen, chart, marks, focus, motion) }
 }
 
-fn paint_names(pen: Pen, chart: Chart, marks: [Mark], focus: Focus?, motion: Motion) {
-  area = chart.plot.area
-  var room = Room(Area { ..area, top: area.top - 22.0, bottom: area.bottom + 9.0 }, marks)
-  room.reserve(overall_label_area(chart))
-  has_room_for_all = area.width() / F64(marks.size) > 75.0
-  labels = labels_for(marks, mark => has_room_for_all or focus?.name == mark.name)
+fn paint_names(pen: Pen, subject: Subject, motion: Motion) {
+  area = subject.chart.plot.area
+  var room = Room(Area { ..area, top: area.top - 22.0 }, subject.marks)
+  room.reserve(overall_label_area(subject.chart))
+  has_room_for_all = area.width() / F64(subject.marks.size) > 75.0
+  labels = labels_for(subject.marks, mark => has_room_for_all or subject.focus?.name == mark.name)
   paint_labels(pen, labels, room, motion)
 }

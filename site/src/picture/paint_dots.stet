@@ -18,6 +18,22 @@ pub fn paint_dot(pen: Pen, dot: Dot, mark: Mark) {
   disc(pen, dot.at, dot.radius + 1.5, Ink.night.at(0.7))
   disc(pen, dot.at, dot.radius, Ink.chalk.at(1.0))
   if dot.glow > 0.0 { paint_highlight(pen, dot, ink_for(mark.verdict)) }
+  if mark.is_off_scale { paint_arrowhead(pen, dot, mark) }
+}
+
+// This says that the dot belongs further out than the plot goes.
+fn paint_arrowhead(pen: Pen, dot: Dot, mark: Mark) {
+  way = if mark.verdict == :above { -1.0 } else { 1.0 }
+  tip = Point(dot.at.x, dot.at.y + way * (dot.radius + 9.0))
+  for side in [-5.0, 5.0] {
+    line(
+      pen,
+      tip,
+      Point(tip.x + side, tip.y - way * 5.0),
+      ink_for(mark.verdict).at(dot.glow),
+      width: 2.0,
+    )
+  }
 }
 
 fn paint_highlight(pen: Pen, dot: Dot, color: Ink) {

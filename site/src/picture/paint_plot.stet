@@ -2,11 +2,14 @@
 import browser
 import ./chart { Chart }
 import ./geometry { Area, Point, mix }
-import ./ink { Ink, Pen, fitted, font, line, write }
+import ./ink { Ink, Pen, disc, fitted, font, line, write }
+import ../rules/score { Score }
 import ../wording
 
 // The glow is this many faint copies of the funnel, each slimmer than the last.
 const glow_layers = 9
+
+const most_specks = 2000
 
 pub fn paint_axes(pen: Pen, chart: Chart) {
   area = chart.plot.area
@@ -87,4 +90,14 @@ pub fn overall_label_area(chart: Chart) -> Area {
     50.0,
     8.0,
   )
+}
+
+// Each recent year leaves a speck, and together they fill the funnel in.
+pub fn paint_past_years(pen: Pen, chart: Chart, years: [List<Score>]) {
+  shown = min(years.size, most_specks / max(chart.standings.size, 1))
+  for year in years[years.size - shown..] {
+    for score in year.filter(it => chart.plot.rates.has(it.rate())) {
+      disc(pen, chart.plot.point(score), 2.4, Ink.chalk.at(0.14))
+    }
+  }
 }

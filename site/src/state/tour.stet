@@ -1,8 +1,39 @@
-// Where the reader has got to in the story.
+// Where the reader has got to in the story, and how fast its years go by.
+import ./replays
+import ./tables
 import ../scene { Scene }
 
 pub var scene = Scene.ranking
+pub var is_playing = false
+pub var is_fast = false
 
-pub fn go_to(next: Scene) { @scene = next }
+pub fn go_to(next: Scene) {
+  if next == @scene { return }
+  @scene = next
+  @is_playing = next == :replay and not prefers_stillness()
+  if next == :replay { replays.play(1) }
+}
+
+pub fn play_or_pause() { @is_playing = not @is_playing }
+
+pub fn play_one_year() {
+  @is_playing = false
+  replays.play(1)
+}
+
+pub fn switch_speed() {
+  @is_fast = not @is_fast
+  if @is_fast { @is_playing = true }
+}
+
+task let_years_pass {
+  run while @is_playing and not tables.scores.is_empty()
+  restart on @is_fast
+
+  loop {
+    await sleep(if @is_fast { 125ms } else { 800ms })
+    replays.play(1)
+  }
+}
 
 pub fn prefers_stillness() -> Bool { Window.matches_media("(prefers-reduced-motion: reduce)") }

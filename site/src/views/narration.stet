@@ -1,4 +1,5 @@
 // The words beside the picture.
+import ./replay_panel { ReplayPanel }
 import ./steps { NextStep }
 import ../state/tables
 import ../state/tour
@@ -11,6 +12,7 @@ fn current_passage() -> Passage {
   match tour.scene {
     :ranking => story.of_ranking(tables.standings)
     :funnel => story.of_funnel(tables.standings, tables.level)
+    :replay => story.of_replay(tables.funnel.chance)
   }
 }
 
@@ -18,6 +20,9 @@ pub view Narration() {
   <div class="story">
     <h2 aria-live="polite">{@passage.headline}</h2>
     for paragraph in @passage.paragraphs { <p>{paragraph}</p> }
-    <NextStep/>
+    if not tables.standings.is_empty() {
+      if tour.scene == :replay { <ReplayPanel/> }
+      <NextStep/>
+    }
   </div>
 }

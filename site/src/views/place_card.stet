@@ -1,8 +1,11 @@
 // The facts about the place that the reader is looking at.
 import icons { Icon }
+import ../rules/score { Score }
 import ../rules/standings { Standing }
 import ../state/pointing
+import ../state/replays
 import ../state/tables
+import ../state/tour
 import ../story
 import ../wording
 
@@ -10,6 +13,9 @@ pub view PlaceCard() {
   <section class="place" aria-label="One place" aria-live="polite">
     if pointing.index is some(index) {
       <Facts standing={tables.standings[index]}/>
+      if tour.scene == :replay {
+        <ThisYear standing={tables.standings[index]} score={replays.history.latest()[index]}/>
+      }
     } else if not tables.standings.is_empty() {
       <p class="hint"><Icon name={icons.pointer}/>"Pick any dot to see its odds."</p>
     }
@@ -36,4 +42,12 @@ view Facts(standing: Standing) {
     </dl>
     <p>{story.of_odds(standing.score, tables.funnel.chance)}</p>
   </div>
+}
+
+// This changes too often for a screen reader to announce.
+view ThisYear(standing: Standing, score: Score) {
+  <p class="this-year" aria-live="off">
+    <span class="muted">{wording.year_label(replays.history.years)}</span>
+    <span class="key {standing.range.verdict(score).name}">{wording.out_of(score)}</span>
+  </p>
 }

@@ -5,10 +5,11 @@ import ../picture/geometry { Area, Point }
 import ../picture/ink { Pen }
 import ../picture/marks { marks_for, name_near }
 import ../picture/motion { Motion }
-import ../picture/paint { paint }
+import ../picture/paint { Subject, paint }
 import ../picture/paint_focus { Focus }
 import ../rules/odds { Odds }
 import ../state/pointing
+import ../state/replays
 import ../state/tables
 import ../state/tour
 
@@ -16,15 +17,18 @@ var bounds = Area { right: 800.0, bottom: 560.0 }
 var needs_paint = true
 
 live chart = Chart(tables.league.headings, tables.standings, tables.funnel, @bounds)
-live marks = marks_for(@chart, tour.scene)
+live marks = marks_for(@chart, tour.scene, replays.history)
 
 live focus = pointing.index.map(index => {
   standing = tables.standings[index]
   Focus { name: standing.name, odds: Odds(standing.score.tries, tables.funnel.chance) }
 })
 
+live past_years = if tour.scene == :replay { replays.history.recent } else { [] }
+live subject = Subject { chart: @chart, marks: @marks, focus: @focus, past_years: @past_years }
+
 task notice_changes {
-  restart on @chart, @marks, @focus, tour.scene
+  restart on @subject, tour.scene
 
   @needs_paint = true
 }
@@ -45,7 +49,7 @@ fn keep_painted(canvas: HTMLCanvasElement) {
     @needs_paint = motion.advance(seconds_to_move(now - last_frame), tour.scene, @marks)
     last_frame = now
     wipe(pen)
-    paint(pen, @chart, @marks, @focus, motion)
+    paint(pen, @subject, motion)
   }
 }
 
