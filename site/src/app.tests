@@ -1,4 +1,4 @@
-import test_tabs { css, wait }
+import test_tabs { BrowserTab, css, wait }
 import ./examples
 import ./helpers { canvas_size, open_still_page, paint_at, press, raffle_point }
 
@@ -60,4 +60,51 @@ test "the story names the suspect, and then the place that really stands out" {
   expect tab.has_text(css(".story"), "1 place in 20 out there")
   tab.click("99.8%")
   expect tab.has_text(css(".story"), "1 place in 500 out there")
+}
+
+fn numbers_in(tab: BrowserTab, selector: Str) -> List<F64> {
+  text = tab.texts(css(selector))[0].replace(",", "").replace("%", "")
+  text.words().list().filter_map(word => (word.strip_suffix(".") else word).to_float())
+}
+
+test "the trophies add up to the story's figures, and to the lengths of the bars" {
+  set_time_limit(120s)
+  tab = open_still_page()
+  tab.click("Replay")
+  tab.click("Count the trophies")
+  wait(1s)
+  expect tab.texts(css(".story h2")) == ["Small places win the most. They lose the most, too."]
+
+  (width, height) = canvas_size(tab)
+  shelves = List.filled_by(20, shelf => 44.0 + (F64(shelf) + 0.5) * (height - 60.0) / 20.0)
+  var firsts = List<F64>(), lasts = List<F64>()
+  for y in shelves {
+    tab.point_at(css("canvas"), 10.0, y)
+    counts = numbers_in(tab, ".this-year")
+    firsts.push(counts[0])
+    lasts.push(counts[1])
+  }
+
+  // The seven smallest places bought 198 of the 13,000 tickets.
+  shares = [firsts, lasts].map(won => (won[..7].sum() / won.sum() * 100.0).round_to(1))
+  expect numbers_in(tab, ".story p") == [7.0, 1.5, 1000.0, shares[0], shares[1]]
+
+  middle = (270.0 + width - 70.0) / 2.0
+  scale = (middle - 270.0) / ((firsts + lasts).max() else 1.0)
+  expect paint_at(tab, (middle + firsts[0] * scale, shelves[0])) == :blue
+  expect paint_at(tab, (middle + firsts[0] * scale + 10.0, shelves[0])) != :blue
+  expect paint_at(tab, (middle - lasts[1] * scale, shelves[1])) == :plum
+  expect paint_at(tab, (middle - lasts[1] * scale - 10.0, shelves[1])) != :plum
+}
+
+test "a count that's interrupted is finished later, and another thousand years can be added" {
+  tab = open_still_page()
+  press(tab, "Trophies")
+  press(tab, "Ranking")
+  tab.click("Trophies")
+  wait(1s)
+  expect tab.has_text(css(".story"), "In 1,000 years")
+  tab.click("Play 1,000 more years")
+  wait(1s)
+  expect tab.has_text(css(".story"), "In 2,000 years")
 }

@@ -19,7 +19,7 @@ pub fn canvas_size(tab: BrowserTab) -> (F64, F64) {
   (box.width, box.height)
 }
 
-pub type Paint = blank | white | blue | teal | gold | rose | other
+pub type Paint = blank | white | blue | plum | teal | gold | rose | other
 
 pub fn paint_at(tab: BrowserTab, at: (F64, F64)) -> Paint {
   color = tab.color_at(css("canvas"), at.0, at.1)
@@ -30,6 +30,7 @@ table paint_of(red: Int, green: Int, blue: Int, opacity: Int) -> Paint {
   _         | _         | _         | 0..=8 => :blank
   225..=245 | 230..=250 | 240..=255 | _     => :white
   90..=120  | 120..=150 | 210..=240 | _     => :blue
+  165..=185 | 120..=145 | 220..=240 | _     => :plum
   40..=90   | 205..=245 | 190..=230 | _     => :teal
   245..=255 | 185..=205 | 50..=75   | _     => :gold
   245..=255 | 95..=115  | 130..=150 | _     => :rose

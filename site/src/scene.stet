@@ -3,6 +3,7 @@ pub table Scene | label: Str | invitation: Str          | description: Str {
   ranking       | "Ranking"  | "Back to the ranking"    | "The places, ranked by rate"
   funnel        | "Funnel"   | "Melt the table"         | "A plot of rate against size"
   replay        | "Replay"   | "Replay imaginary years" | "The same plot, for an imaginary year"
+  trophies      | "Trophies" | "Count the trophies"     | "How often each came first and last"
 }
 
 pub fn Scene.next(self) -> Scene { Scene.all[(Int(self) + 1) % Scene.all.size] }

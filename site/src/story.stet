@@ -2,9 +2,11 @@
 // true of anyone's own numbers too.
 import ./rules/chance { Level }
 import ./rules/finish { Finish, finishes }
+import ./rules/history { History }
 import ./rules/odds { Odds }
 import ./rules/score { Score, overall_rate }
 import ./rules/standings { Standing }
+import ./rules/sweep { sweep_of }
 import ./wording { how_often, listed, ordinal, percent }
 
 pub data Passage { headline: Text, paragraphs: List<Text> }
@@ -77,6 +79,48 @@ pub fn of_replay(chance: F64) -> Passage {
       "Each keeps its number of tries, and every try has the same {percent(chance)} chance. Watch who flickers, and who barely moves.",
     ],
   }
+}
+
+pub fn of_trophies(history: History, is_counting: Bool) -> Passage {
+  sweep = sweep_of(history) else return Passage {
+    headline: if is_counting { counting } else { "Nobody here is the small one." },
+    paragraphs: [
+      "Luck favors small places with both ends of the table, but it takes a mix of sizes to see that.",
+    ],
+  }
+
+  who = if sweep.places == 1 {
+    "The smallest place has"
+  } else {
+    "The {sweep.places} smallest places have"
+  }
+
+  tally =
+    "{who} {percent(sweep.tries)} of the tries. In {history.years.with_noun("year")} of pure luck, "
+      + "that earned {percent(sweep.firsts)} of the first places, and {percent(sweep.lasts)} of the last."
+  lions_share = max(0.5, F64(sweep.places) / F64(history.real.size))
+  headline = if is_counting {
+    counting
+  } else {
+    trophy_headline(sweep.firsts > lions_share, sweep.lasts > lions_share)
+  }
+
+  Passage {
+    headline,
+    paragraphs: [
+      tally,
+      "Nobody cheated. So when you next meet a league table, ask how big the winner is.",
+    ],
+  }
+}
+
+const counting = "Counting up the firsts and the lasts…"
+
+table trophy_headline(wins_most: Bool, loses_most: Bool) -> Str {
+  true  | true  => "Small places win the most. They lose the most, too."
+  true  | false => "Small places win the most."
+  false | true  => "Small places lose the most."
+  false | false => "Here the trophies are spread around."
 }
 
 pub fn of_finishers(standings: [Standing], year: [Score], is_wanted: fn(Finish) -> Bool) -> Text {

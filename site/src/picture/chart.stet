@@ -1,4 +1,5 @@
 // A league, laid out for a canvas of one size.
+import ./cabinet { Cabinet }
 import ./geometry { Area }
 import ./ladder { Ladder }
 import ./plot { Plot }
@@ -13,11 +14,20 @@ pub data Chart {
   funnel: Funnel,
   ladder: Ladder,
   plot: Plot,
+  cabinet: Cabinet,
 }
 
 pub fn Chart.new(headings: Headings, standings: [Standing], funnel: Funnel, canvas: Area) -> Chart {
-  plot = Plot(standings.map(it => it.score), funnel, canvas)
-  Chart { canvas, headings, standings, funnel, ladder: Ladder(standings, canvas), plot }
+  scores = standings.map(it => it.score)
+  Chart {
+    canvas,
+    headings,
+    standings,
+    funnel,
+    ladder: Ladder(standings, canvas),
+    plot: Plot(scores, funnel, canvas),
+    cabinet: Cabinet(scores, canvas),
+  }
 }
 
 pub fn Chart.rate_title(self) -> Text { "{@headings.successes} ÷ {@headings.tries}" }

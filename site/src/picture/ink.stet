@@ -12,6 +12,7 @@ pub table Ink | rgb: Str {
   chalk       | "236 241 250"
   mist        | "150 165 194"
   bar         | "104 134 226"
+  plum        | "176 132 232"
   luck        | "64 224 208"
   gold        | "255 196 61"
   rose        | "255 105 140"

@@ -25,6 +25,7 @@ pub fn marks_for(chart: Chart, scene: Scene, history: History) -> List<Mark> {
     :ranking => on_ladder(chart)
     :funnel => in_funnel(chart, history.real)
     :replay => in_funnel(chart, history.latest())
+    :trophies => in_cabinet(chart)
   }
 }
 
@@ -33,6 +34,13 @@ fn on_ladder(chart: Chart) -> List<Mark> {
     rung = chart.ladder.rungs[i]
     radius = if rung.is_folded { 2.5 } else { 6.0 }
     Mark { name: chart.standings[i].name, at: rung.tip, radius }
+  })
+}
+
+fn in_cabinet(chart: Chart) -> List<Mark> {
+  radius = (chart.cabinet.spacing * 0.22).clamp(1.5, 6.0)
+  List.filled_by(chart.standings.size, i => {
+    Mark { name: chart.standings[i].name, at: chart.cabinet.point(i), radius }
   })
 }
 
@@ -60,7 +68,7 @@ fn radius_at(chart: Chart, at: Point) -> F64 {
   mix(4.5, 8.0, (at.x - area.left) / area.width()) * room
 }
 
-// The place that a pointer means. In the ranking, all of a place's line counts, and where the dots
+// The place that a pointer means. In a list, all of a place's line counts, and where the dots
 // keep jumping, all of its column does.
 pub fn name_near(pointer: Point, marks: [Mark], scene: Scene) -> Text? {
   nearest = try marks.min_by(mark => (miss(pointer, mark, scene), mark.at.distance_to(pointer)))
@@ -69,7 +77,7 @@ pub fn name_near(pointer: Point, marks: [Mark], scene: Scene) -> Text? {
 
 fn miss(pointer: Point, mark: Mark, scene: Scene) -> F64 {
   match scene {
-    :ranking => (mark.at.y - pointer.y).abs()
+    :ranking | :trophies => (mark.at.y - pointer.y).abs()
     :funnel => mark.at.distance_to(pointer)
     :replay => (mark.at.x - pointer.x).abs()
   }

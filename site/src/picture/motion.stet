@@ -20,7 +20,7 @@ pub data Dot {
 }
 
 // How much of each layer is showing, from 0 to 1.
-pub data Layers { ladder: F64 = 1.0, axes: F64 = 0.0, funnel: F64 = 0.0 }
+pub data Layers { ladder: F64 = 1.0, axes: F64 = 0.0, funnel: F64 = 0.0, cabinet: F64 = 0.0 }
 
 pub data Motion {
   dots: Map<Text, Dot> = Map(),
@@ -66,6 +66,7 @@ fn Layers.after(self, seconds: F64, scene: Scene) -> Layers {
     ladder: faded(@ladder, seconds / (if scene == :ranking { 0.8 } else { -1.2 })),
     axes: faded(@axes, seconds / (if is_plot { 1.0 } else { -0.3 })),
     funnel: faded(@funnel, seconds / (if is_plot { 1.6 } else { -0.4 })),
+    cabinet: faded(@cabinet, seconds / (if scene == :trophies { 1.5 } else { -0.3 })),
   }
 }
 

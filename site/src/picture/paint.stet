@@ -5,7 +5,8 @@ import ./geometry { Area, eased }
 import ./ink { Pen, with_opacity }
 import ./labels { Room, labels_for }
 import ./marks { Mark }
-import ./motion { Layers, Motion }
+import ./motion { Motion }
+import ./paint_cabinet { paint_cabinet }
 import ./paint_dots { paint_dot }
 import ./paint_focus { Focus, paint_odds, paint_ring }
 import ./paint_labels { paint_labels }
@@ -13,16 +14,14 @@ import ./paint_ladder { paint_ladder }
 import ./paint_plot {
   overall_label_area, paint_axes, paint_funnel, paint_overall_rate, paint_past_years,
 }
-import ../rules/score { Score }
+import ../rules/history { History }
 
 // What the picture should show, once it has stopped moving.
-pub data Subject { chart: Chart, marks: List<Mark>, focus: Focus?, past_years: List<List<Score>> }
+pub data Subject { chart: Chart, marks: List<Mark>, focus: Focus?, history: History }
 
 pub fn paint(pen: Pen, subject: Subject, motion: Motion) {
   if subject.marks.is_empty() { return }
-  paint_backdrop(pen, subject, motion.layers)
-  if motion.layers.ladder > 0.0 { paint_ladder(pen, subject.chart, 1.0 - motion.layers.ladder) }
-
+  paint_backdrop(pen, subject, motion)
   for mark in subject.marks {
     dot = motion.dots.get(mark.name) else continue
     paint_dot(pen, dot, mark)
@@ -32,16 +31,21 @@ pub fn paint(pen: Pen, subject: Subject, motion: Motion) {
   if motion.scene.has_funnel() { paint_names(pen, subject, motion) }
 }
 
-fn paint_backdrop(pen: Pen, subject: Subject, layers: Layers) {
+fn paint_backdrop(pen: Pen, subject: Subject, motion: Motion) {
   chart = subject.chart
+  layers = motion.layers
   with_opacity(pen, eased(layers.axes, 0.3, 1.0), () => paint_axes(pen, chart))
   opening = eased(layers.funnel, 0.4, 1.0)
   with_opacity(pen, opening, () => {
     paint_funnel(pen, chart, opening)
     paint_overall_rate(pen, chart)
     if subject.focus is some(place) { paint_odds(pen, chart.plot, place.odds) }
-    paint_past_years(pen, chart, subject.past_years)
+    if motion.scene == :replay { paint_past_years(pen, chart, subject.history.recent) }
   })
+
+  growth = eased(layers.cabinet, 0.3, 1.0)
+  with_opacity(pen, growth, () => paint_cabinet(pen, chart, subject.history, growth))
+  if layers.ladder > 0.0 { paint_ladder(pen, chart, 1.0 - layers.ladder) }
 }
 
 fn paint_names(pen: Pen, subject: Subject, motion: Motion) {

@@ -3,9 +3,17 @@ import ./replays
 import ./tables
 import ../scene { Scene }
 
+const years_in_a_count = 1000
+const years_in_a_frame = 20
+
 pub var scene = Scene.ranking
 pub var is_playing = false
 pub var is_fast = false
+
+// The trophies are counted at a round number of years, so the rest of those are rushed through.
+pub live is_counting = @scene == :trophies
+  and not tables.scores.is_empty()
+  and (replays.history.years == 0 or replays.history.years % years_in_a_count != 0)
 
 pub fn go_to(next: Scene) {
   if next == @scene { return }
@@ -34,6 +42,19 @@ task let_years_pass {
     await sleep(if @is_fast { 125ms } else { 800ms })
     replays.play(1)
   }
+}
+
+task rush_through_years {
+  run while @is_counting
+
+  while @is_counting {
+    replays.play(min(years_in_a_frame, years_in_a_count - replays.history.years % years_in_a_count))
+    _ = await Window.next_frame()
+  }
+}
+
+pub fn count_further() {
+  if not @is_counting { replays.play(years_in_a_frame) }
 }
 
 pub fn prefers_stillness() -> Bool { Window.matches_media("(prefers-reduced-motion: reduce)") }

@@ -1,6 +1,7 @@
 // The words beside the picture.
 import ./replay_panel { ReplayPanel }
 import ./steps { NextStep }
+import ../state/replays
 import ../state/tables
 import ../state/tour
 import ../story { Passage }
@@ -13,15 +14,21 @@ fn current_passage() -> Passage {
     :ranking => story.of_ranking(tables.standings)
     :funnel => story.of_funnel(tables.standings, tables.level)
     :replay => story.of_replay(tables.funnel.chance)
+    :trophies => story.of_trophies(replays.history, tour.is_counting)
   }
 }
 
 pub view Narration() {
   <div class="story">
     <h2 aria-live="polite">{@passage.headline}</h2>
-    for paragraph in @passage.paragraphs { <p>{paragraph}</p> }
+    for i, paragraph in @passage.paragraphs key i { <p>{paragraph}</p> }
     if not tables.standings.is_empty() {
       if tour.scene == :replay { <ReplayPanel/> }
+      if tour.scene == :trophies {
+        <button aria-disabled={tour.is_counting} on.click={tour.count_further()}>
+          "Play 1,000 more years"
+        </button>
+      }
       <NextStep/>
     }
   </div>

@@ -15,6 +15,11 @@ pub view PlaceCard() {
       <Facts standing={tables.standings[index]}/>
       if tour.scene == :replay {
         <ThisYear standing={tables.standings[index]} score={replays.history.latest()[index]}/>
+      } else if tour.scene == :trophies and not tour.is_counting {
+        won = replays.history.trophies[index]
+        <p class="this-year">
+          "First in {won.firsts.with_noun("imaginary year")}, and last in {won.lasts.with_commas()}."
+        </p>
       }
     } else if not tables.standings.is_empty() {
       <p class="hint"><Icon name={icons.pointer}/>"Pick any dot to see its odds."</p>

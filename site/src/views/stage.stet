@@ -24,8 +24,7 @@ live focus = pointing.index.map(index => {
   Focus { name: standing.name, odds: Odds(standing.score.tries, tables.funnel.chance) }
 })
 
-live past_years = if tour.scene == :replay { replays.history.recent } else { [] }
-live subject = Subject { chart: @chart, marks: @marks, focus: @focus, past_years: @past_years }
+live subject = Subject { chart: @chart, marks: @marks, focus: @focus, history: replays.history }
 
 task notice_changes {
   restart on @subject, tour.scene

@@ -32,6 +32,10 @@ pub view Legend() {
   <figcaption>
     if tour.scene == :ranking {
       <span>"Equal fractions share a rank, marked with ="</span>
+    } else if tour.scene == :trophies {
+      <span>
+        "Imaginary years in which each place came first or last. A tie counts for all who share it."
+      </span>
     } else {
       <span class="key within">"Within luck"</span>
       <span class="key above">"Above the range"</span>

@@ -1,0 +1,25 @@
+// Lays out the trophy cabinet. It has a shelf for each place, with the smallest at the top.
+import ./geometry { Area, Point, mix }
+import ../rules/score { Score }
+
+const deepest_shelf = 44.0
+
+// `shelves` has each place's shelf, counting from the top, in the league's order.
+pub data Cabinet { bars: Area, spacing: F64, shelves: List<Int> }
+
+pub fn Cabinet.new(scores: [Score], canvas: Area) -> Cabinet {
+  (left, right) = if canvas.is_narrow() { (152.0, 46.0) } else { (270.0, 70.0) }
+  bars = Area { left, top: 44.0, right: canvas.right - right, bottom: canvas.bottom - 16.0 }
+  var shelves = List.filled(scores.size, 0)
+  for shelf, index in List.filled_by(scores.size, i => i).sorted_by(i => scores[i].tries) {
+    shelves[index] = shelf
+  }
+
+  Cabinet { bars, spacing: min(bars.height() / F64(scores.size), deepest_shelf), shelves }
+}
+
+pub fn Cabinet.middle(self) -> F64 { mix(@bars.left, @bars.right, 0.5) }
+
+pub fn Cabinet.point(self, index: Size) -> Point {
+  Point(@middle(), @bars.top + (F64(@shelves[index]) + 0.5) * @spacing)
+}

@@ -1,0 +1,22 @@
+import random
+import ./score { Score }
+
+fn sweep_after(years: Int, real: [Score]) -> Sweep? {
+  var history = History(real), rng = random.new(5)
+  for _ in 0..years { history.play_year(edit rng) }
+  sweep_of(history)
+}
+
+test "a place with one try at 1 in 5 takes a fifth of the firsts, and the rest of the lasts" {
+  sweep = sweep_after(4000, [Score(100, 499), Score(0, 1), Score(100, 500)]) else panic("no sweep")
+  expect (sweep.places, sweep.tries) == (1, 0.001)
+  expect 0.18 < sweep.firsts < 0.22 and 0.78 < sweep.lasts < 0.82
+}
+
+test "places of one size are never split into small and large" {
+  expect sweep_after(5, [Score(1, 9), Score(2, 9), Score(3, 50)])?.places == 2
+  expect sweep_after(5, [Score(1, 9), Score(2, 9), Score(3, 9)]) is none
+}
+
+expect sweep_after(0, [Score(1, 9), Score(3, 50)]) is none
+expect sweep_after(5, []) is none
