@@ -203,3 +203,18 @@ h1, h2 {
   dt { color: var(--mist); font: inherit }
   dd { height: 2lh; margin: 0; overflow: hidden }
 }
+
+.sources small { display: block; color: var(--mist) }
+
+.results {
+  display: grid;
+  grid-template-columns: minmax(0, 1fr);
+  gap: 14px;
+  margin-top: 40px;
+
+  > header { display: flex; flex-wrap: wrap; gap: 8px; align-items: center }
+  header h2 { margin-inline-end: auto; font-size: 1.6rem }
+  tbody .link { color: var(--chalk); text-decoration: none }
+  tr:has(.above) { --row-background: #2a2a2c }
+  tr:has(.below) { --row-background: #2a2036 }
+}

@@ -1,9 +1,12 @@
 import site
 import widgets/tabs
+import ./state/tables
 import ./state/tour
+import ./views/masthead { Masthead }
 import ./views/narration { Narration }
 import ./views/place_card { PlaceCard }
 import ./views/replay_panel { YearBadge }
+import ./views/results { Results }
 import ./views/stage { Stage }
 import ./views/steps { Legend, Steps }
 
@@ -11,20 +14,19 @@ const config = site.Config { base: "./" }
 
 view Page() {
   <div class="page dark">
-    <header class="masthead">
-      <h1>"Small villages " <em>"win everything"</em></h1>
-    </header>
+    <Masthead/>
     <main>
       <Steps/>
       <tabs.Panel id="steps" class="theater">
         <Narration/>
-        <figure class="stage">
+        <figure id="stage" class="stage">
           <Stage/>
           if tour.scene == :replay { <YearBadge/> }
           <Legend/>
         </figure>
         <PlaceCard/>
       </tabs.Panel>
+      <Results key={tables.source}/>
     </main>
   </div>
 }

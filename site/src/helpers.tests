@@ -1,6 +1,6 @@
 // What the page tests share. They work out where things should be from their own sums, and then
 // look at the canvas's pixels there.
-import test_tabs { BrowserTab, css, open_blank_tab, wait }
+import test_tabs { BrowserTab, css, open_blank_tab, role, wait }
 
 // The page skips its animations here, so a test sees each picture as it ends up.
 pub fn open_still_page(address: Str = "/", browser: Str = "tab") -> BrowserTab {
@@ -49,4 +49,18 @@ pub fn raffle_point(tab: BrowserTab, successes: F64, tries: F64) -> (F64, F64) {
 pub fn press(tab: BrowserTab, target: Str) {
   tab.click(target)
   let_it_paint()
+}
+
+pub fn choose_table(tab: BrowserTab, title: Str) {
+  tab.click("Table")
+  press(tab, role(:option, title))
+}
+
+// Rows and columns count from 1.
+pub fn row(tab: BrowserTab, number: Int) -> Text {
+  tab.texts(css("tbody tr:nth-child({number}) > *"))[..7].join(" | ")
+}
+
+pub fn column(tab: BrowserTab, number: Int) -> List<Text> {
+  tab.texts(css("tbody tr > :nth-child({number})"))
 }

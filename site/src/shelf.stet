@@ -1,0 +1,19 @@
+// The tables that the reader can choose from.
+import ./examples
+import ./rules/league { Headings, League }
+
+pub table Source | title: Str            | blurb: Str {
+  raffle         | "The county raffle"   | "Is Little Wickle cheating?"
+  operations     | "Hospital recoveries" | "Where would you have your operation?"
+  exams          | "School passes"       | "Are the best schools really the small ones?"
+  own            | "Your own table"      | "Type or paste any tries and successes."
+}
+
+pub fn Source.original(self) -> League {
+  match self {
+    :raffle => examples.raffle()
+    :operations => examples.operations()
+    :exams => examples.exams()
+    :own => League(Headings {})
+  }
+}

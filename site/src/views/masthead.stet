@@ -1,0 +1,24 @@
+// The title, and the choice of table.
+import widgets/menus
+import ../shelf { Source }
+import ../state/tables
+
+pub view Masthead() {
+  <header class="masthead">
+    <h1>"Small villages " <em>"win everything"</em></h1>
+    <div class="row">
+      <menus.Select aria-label="Table" popup_class="sources">
+        view label() { {tables.source.title} }
+        for source in Source.all {
+          <menus.Option
+            aria-label={source.title}
+            selected={source == tables.source}
+            on.click={tables.open(source)}
+          >
+            <span>{source.title}<small>{source.blurb}</small></span>
+          </menus.Option>
+        }
+      </menus.Select>
+    </div>
+  </header>
+}

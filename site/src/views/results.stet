@@ -1,0 +1,89 @@
+// The real results, as a table.
+import fields
+import extra/data_table
+import ../rules/chance { Verdict }
+import ../rules/standings { Standing }
+import ../state/pointing
+import ../state/tables
+import ../wording
+
+// These are the values that the columns sort by. `index` leads back to the place's standing.
+data Row {
+  index: Int,
+  name: Text,
+  rank: Int,
+  tries: Int,
+  successes: Int,
+  rate: F64,
+  verdict: Verdict,
+}
+
+Row is fields.Fields
+
+live rows = List.filled_by(tables.standings.size, index => row_for(index, tables.standings[index]))
+
+live columns = [
+  data_table.column("name", "Place"),
+  data_table.column("rank", "Rank", searchable: false),
+  data_table.column("tries", tables.league.headings.tries, searchable: false),
+  data_table.column("successes", tables.league.headings.successes, searchable: false),
+  data_table.column("rate", "Rate", searchable: false),
+  data_table.column("range", "Luck's range", numeric: true, has_data: false),
+  data_table.column("verdict", "Verdict", searchable: false),
+]
+
+fn row_for(index: Int, standing: Standing) -> Row {
+  Row {
+    index,
+    name: standing.name,
+    rank: standing.rank,
+    tries: standing.score.tries,
+    successes: standing.score.successes,
+    rate: standing.score.rate(),
+    verdict: standing.verdict(),
+  }
+}
+
+pub view Results() {
+  live table = data_table.table(@rows, row => row.name, @columns, default_sort: "rank")
+
+  <section id="results" class="results">
+    <header>
+      <h2>"The numbers"</h2>
+      <data_table.Search table={@table} label="Find a place"/>
+    </header>
+    <data_table.Table
+      table={@table}
+      label="The real results"
+      empty="There are no places yet."
+      cards={false}
+      class="pin-first"
+    >
+      view cell(row, field) {
+        if tables.standings.get(row.index) is some(standing) {
+          <Cell standing={standing} field={field}/>
+        }
+      }
+    </data_table.Table>
+    if @rows.size > 25 { <data_table.Footer table={@table}/> }
+  </section>
+}
+
+view Cell(standing: Standing, field: Str) {
+  match field {
+    "name" => <button class="link" on.click={show_in_picture(standing.name)}>
+      {standing.name}
+    </button>
+    "rank" => "{wording.rank_label(standing.rank, standing.is_tied(tables.standings))}"
+    "tries" => "{standing.score.tries.with_commas()}"
+    "successes" => "{standing.score.successes.with_commas()}"
+    "rate" => "{wording.percent(standing.score.rate())}"
+    "range" => "{wording.from_to(standing.range)}"
+    else => <span class="key verdict {standing.verdict().name}">{standing.verdict().label}</span>
+  }
+}
+
+fn show_in_picture(name: Str) {
+  pointing.choose(name)
+  Window.scroll_into_view("stage")
+}

@@ -1,0 +1,33 @@
+import test_tabs { css }
+import ../helpers { choose_table, column, open_still_page, press, row }
+
+with test_tabs
+
+test "the table lists the real results by rank, with equal fractions sharing one" {
+  tab = open_still_page()
+  expect column(tab, 2).join(" ") == "1 =2 =2 4 5 6 7 8 9 10 11 12 13 14 15 16 =17 =17 19 20"
+  expect row(tab, 3) == "Owl Bottom | =2 | 35 | 7 | 20% | 0 to 7 | Within luck"
+  tab.click("Replay")
+  expect row(tab, 5) == "Market Harrow | 5 | 900 | 126 | 14% | 73 to 108 | Above the range"
+  tab.click("Dimple")
+  expect tab.texts(css(".facts h3")) == ["Dimple"]
+}
+
+test "another table brings its own headings, ranges and years" {
+  tab = open_still_page()
+  tab.click("Replay")
+  tab.type("Find a place", "mumble")
+  expect column(tab, 1) == ["Upper Mumble", "Nether Mumble"]
+  choose_table(tab, "Hospital recoveries")
+  expect tab.is_visible("The real year") and tab.is_visible("Full recoveries")
+  expect row(tab, 14) == "Canal Street | 14 | 640 | 541 | 84.5% | 565 to 594 | Below the range"
+}
+
+test "an empty table invites some numbers, at every step" {
+  tab = open_still_page()
+  choose_table(tab, "Your own table")
+  for step in ["Funnel", "Replay", "Trophies", "Ranking"] {
+    press(tab, step)
+    expect tab.is_visible("Bring your own numbers.") and column(tab, 2).is_empty()
+  }
+}
