@@ -17,10 +17,10 @@
   --card: light-dark(white, #141e36);
   --popover: light-dark(white, #18233f);
   --muted: light-dark(white, #18233f);
-  --secondary: light-dark(white, #1e2b4b);
-  --accent: light-dark(white, #253459);
+  --secondary: light-dark(white, #1c2846);
+  --accent: light-dark(white, #212f52);
   --border: #263354;
-  --input: #7686aa;
+  --input: light-dark(#777, #7686aa);
   --muted-foreground: light-dark(#555, #96a5c2);
 }
 
@@ -163,8 +163,8 @@ h1, h2 {
   background: var(--card);
   font-size: 0.88rem;
 
-  header { display: flex; gap: 10px; align-items: baseline; justify-content: space-between }
-  h3 { font-size: 1rem; overflow-wrap: anywhere }
+  header { display: flex; gap: 6px; align-items: center; margin-inline-end: -6px }
+  h3 { flex: 1; font-size: 1rem; overflow-wrap: anywhere }
   dl { display: grid; grid-template-columns: auto 1fr; gap: 2px 12px; margin: 0 }
   dt { color: var(--mist); font: inherit }
   dd { margin: 0; text-align: end; font-variant-numeric: tabular-nums }
@@ -217,4 +217,10 @@ h1, h2 {
   tbody .link { color: var(--chalk); text-decoration: none }
   tr:has(.above) { --row-background: #2a2a2c }
   tr:has(.below) { --row-background: #2a2036 }
+}
+
+dialog {
+  h2 { font-size: 1.5rem; overflow-wrap: anywhere }
+  .counts { display: grid; grid-template-columns: 1fr 1fr; gap: 12px; align-items: end }
+  .aside { margin-inline-end: auto }
 }

@@ -2,6 +2,7 @@ import site
 import widgets/tabs
 import ./state/tables
 import ./state/tour
+import ./views/editors { OpenEditor }
 import ./views/masthead { Masthead }
 import ./views/narration { Narration }
 import ./views/place_card { PlaceCard }
@@ -28,5 +29,6 @@ view Page() {
       </tabs.Panel>
       <Results key={tables.source}/>
     </main>
+    <OpenEditor/>
   </div>
 }

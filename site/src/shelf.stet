@@ -1,4 +1,5 @@
-// The tables that the reader can choose from.
+// The tables that the reader can choose from, and the changes that they've made to each.
+import json { Json }
 import ./examples
 import ./rules/league { Headings, League }
 
@@ -17,3 +18,14 @@ pub fn Source.original(self) -> League {
     :own => League(Headings {})
   }
 }
+
+pub type Shelf { changed: Map<Source, League> = Map() }
+
+pub Source is Json
+pub Shelf is Json
+
+pub fn Shelf.new() -> Shelf { Shelf {} }
+
+pub fn Shelf.league(self, source: Source) -> League { @changed.get(source) else source.original() }
+
+pub fn Shelf.put(edit self, source: Source, league: League) { @changed[source] = league }

@@ -1,4 +1,5 @@
 // A league is the table that someone has entered: some places, and a score for each.
+import json { Json }
 import ./score { Score }
 
 // With more than this, the dots would hide each other, and the replays would lag.
@@ -14,9 +15,14 @@ pub data Headings { tries: Text = "Tries", successes: Text = "Successes" }
 pub type League { pub readonly headings: Headings, pub readonly places: List<Place> }
   claim @places.size <= max_places
   // The rest of the page knows a place by its name.
+  // allow(slow-guard): The claim above keeps the list short.
   claim every later in 0..@places.size {
     every earlier in 0..later { @places[earlier].name != @places[later].name }
   }
+
+pub Place is Json
+pub Headings is Json
+pub League is Json
 
 pub type Refusal = name_taken | full
 
@@ -32,4 +38,24 @@ pub fn League.add(edit self, place: Place) {
   if @places.any(other => other.name == place.name) { fail Refusal.name_taken }
   if @places.size == max_places { fail Refusal.full }
   @places.push(place)
+}
+
+pub fn League.change(edit self, index: Size, place: Place) {
+  require index < @places.size
+  claim if fails {
+    identical(self, old self)
+  } else {
+    @places == (old @places).with_item_at(index, place)
+  }
+
+  is_renamed = place.name != @places[index].name
+  if is_renamed and @places.any(other => other.name == place.name) { fail Refusal.name_taken }
+  @places[index] = place
+}
+
+pub fn League.remove(edit self, index: Size) {
+  require index < @places.size
+  claim @places == (old @places)[..index] + (old @places)[index + 1..]
+
+  _ = @places.remove(index)
 }

@@ -1,5 +1,6 @@
 // A score is a number of successes out of a number of tries. Scores are compared as exact
 // fractions, so rounding can neither make a tie nor break one.
+import json { Json }
 
 // This has room for the population of any country, and two such counts can still be multiplied.
 pub const max_tries = 2_000_000_000
@@ -8,6 +9,8 @@ pub type Tries = Int where 1 <= it <= max_tries
 pub type Successes = Int where 0 <= it <= max_tries
 
 pub data Score { successes: Successes, tries: Tries } where successes <= tries
+
+pub Score is Json
 
 pub fn Score.new(successes: Successes, tries: Tries) -> Score {
   require successes <= tries

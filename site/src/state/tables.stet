@@ -1,17 +1,64 @@
-// The table that's open, and what the rules make of it.
+// The table that's open, what the rules make of it, and the ways to change it.
+import storage
+import extra/undo
 import ../rules/chance { Level }
 import ../rules/funnel { Funnel }
+import ../rules/league { League, Place }
 import ../rules/standings { standings_of }
-import ../shelf { Source }
+import ../shelf { Shelf, Source }
 
-pub var source = Source.raffle
+data Version { source: Source, league: League }
+
+// Undo would erase what another tab has saved, so it's forgotten when that happens.
+live saved = storage.slot("villages.tables", Shelf(), on.outside_change: @versions.clear())
+live last_opened = storage.slot("villages.opened", Source.raffle)
+
+pub var source = @last_opened.value
 pub var level = Level.usual
+var versions = undo.History<Version>.new(max_steps: 100)
 
-pub live league = @source.original()
+pub live league = @saved.value.league(@source)
 pub live scores = @league.scores()
 pub live standings = standings_of(@league, @level)
 pub live funnel = Funnel(@scores, @level)
+pub live is_changed = @league != @source.original()
+pub live can_undo = @versions.can_undo()
 
 pub fn set_level(chosen: Level) { @level = chosen }
 
-pub fn open(chosen: Source) { @source = chosen }
+pub fn open(chosen: Source) {
+  @source = chosen
+  @last_opened.set(chosen)
+}
+
+pub fn save_place(old_name: Text?, place: Place) {
+  var next = copy @league
+  match next.places.find_where(it => old_name == it.name) {
+    some(index) => next.change(index, place)
+    none => next.add(place)
+  }
+
+  replace_league(next)
+}
+
+pub fn remove_place(name: Str) {
+  var next = copy @league
+  next.remove(next.places.find_where(it => it.name == name) else return)
+  replace_league(next)
+}
+
+pub fn replace_league(next: League) {
+  if next == @league { return }
+  @versions.record(Version { source: @source, league: @league })
+  store(Version { source: @source, league: next })
+}
+
+// This opens the table that it changes, so that nothing is undone out of sight.
+pub fn undo_change() {
+  var version = Version { source: @source, league: @league }
+  if not @versions.undo(edit version) { return }
+  store(version)
+  open(version.source)
+}
+
+fn store(version: Version) { @saved.change(it => it.put(version.source, version.league)) }

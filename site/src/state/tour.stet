@@ -45,9 +45,8 @@ task let_years_pass {
 }
 
 task rush_through_years {
-  run while @is_counting
-
-  while @is_counting {
+  loop {
+    await until @is_counting
     replays.play(min(years_in_a_frame, years_in_a_count - replays.history.years % years_in_a_count))
     _ = await Window.next_frame()
   }

@@ -1,5 +1,6 @@
 // The facts about the place that the reader is looking at.
 import icons { Icon }
+import ./editors
 import ../rules/score { Score }
 import ../rules/standings { Standing }
 import ../state/pointing
@@ -34,6 +35,13 @@ view Facts(standing: Standing) {
     <header>
       <h3>{standing.name}</h3>
       <span class="key verdict {standing.verdict().name}">{standing.verdict().label}</span>
+      <button
+        class="ghost icon small"
+        aria-label="Change these numbers"
+        on.click={editors.edit_place(standing.name)}
+      >
+        <Icon name={icons.pencil}/>
+      </button>
     </header>
     <dl>
       <dt>"Real result"</dt>

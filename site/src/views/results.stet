@@ -1,6 +1,8 @@
 // The real results, as a table.
 import fields
+import icons { Icon }
 import extra/data_table
+import ./editors
 import ../rules/chance { Verdict }
 import ../rules/standings { Standing }
 import ../state/pointing
@@ -30,6 +32,7 @@ live columns = [
   data_table.column("rate", "Rate", searchable: false),
   data_table.column("range", "Luck's range", numeric: true, has_data: false),
   data_table.column("verdict", "Verdict", searchable: false),
+  data_table.actions_column("Edit"),
 ]
 
 fn row_for(index: Int, standing: Standing) -> Row {
@@ -51,6 +54,7 @@ pub view Results() {
     <header>
       <h2>"The numbers"</h2>
       <data_table.Search table={@table} label="Find a place"/>
+      <Tools/>
     </header>
     <data_table.Table
       table={@table}
@@ -69,6 +73,20 @@ pub view Results() {
   </section>
 }
 
+view Tools() {
+  <button on.click={editors.add_place()}><Icon name={icons.plus}/>"Add a place"</button>
+  <button class="ghost" disabled={not tables.can_undo} on.click={tables.undo_change()}>
+    <Icon name={icons.undo_2}/>"Undo"
+  </button>
+  <button
+    class="ghost"
+    disabled={not tables.is_changed}
+    on.click={tables.replace_league(tables.source.original())}
+  >
+    "Reset"
+  </button>
+}
+
 view Cell(standing: Standing, field: Str) {
   match field {
     "name" => <button class="link" on.click={show_in_picture(standing.name)}>
@@ -79,7 +97,16 @@ view Cell(standing: Standing, field: Str) {
     "successes" => "{standing.score.successes.with_commas()}"
     "rate" => "{wording.percent(standing.score.rate())}"
     "range" => "{wording.from_to(standing.range)}"
-    else => <span class="key verdict {standing.verdict().name}">{standing.verdict().label}</span>
+    "verdict" => <span class="key verdict {standing.verdict().name}">
+      {standing.verdict().label}
+    </span>
+    else => <button
+      class="ghost icon small"
+      aria-label="Edit {standing.name}"
+      on.click={editors.edit_place(standing.name)}
+    >
+      <Icon name={icons.pencil}/>
+    </button>
   }
 }
 

@@ -86,8 +86,8 @@ fn press_key(event: KeyEvent) {
 
 pub view Stage() {
   <canvas
-    role="img"
-    aria-label={tour.scene.description}
+    role="application"
+    aria-label="{tour.scene.description}. The arrow keys pick a place."
     tabindex="0"
     class.is-on-a-place={pointing.is_on_a_place}
     on.pointermove={if not event.touch { pointing.point_at(name_under(event)) }}

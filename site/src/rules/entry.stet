@@ -1,0 +1,44 @@
+// Reads a place from what someone typed, or says what's wrong with it.
+import unicode
+import ./league { Headings, Name, Place, Refusal, max_places }
+import ./score { Score, Successes, Tries, max_tries }
+
+pub data Mistake { message: Text }
+
+pub fn read_place(name: Str, tries: Str, successes: Str, headings: Headings) -> Place {
+  tidy_name = Name.of(tidied(name)) else fail Mistake { message: "The place needs a name." }
+  tried = Tries.of(read_count(tries, headings.tries))
+    else fail Mistake { message: "“{headings.tries}” must be at least 1, or there's no rate." }
+  won = read_count(successes, headings.successes)
+  if won > tried {
+    fail Mistake { message: "“{headings.successes}” can't be more than “{headings.tries}”." }
+  }
+
+  Place { name: tidy_name, score: Score(won, tried) }
+}
+
+pub fn tidied(text: Str) -> Text { unicode.trim(text).words().list().join(" ") }
+
+pub fn mistake_for(refusal: Refusal, name: Str) -> Mistake {
+  match refusal {
+    :name_taken => Mistake { message: "There's already a place called {name}." }
+    :full => Mistake { message: "A table can have at most {max_places.with_commas()} places." }
+  }
+}
+
+fn read_count(text: Str, heading: Str) -> Successes {
+  digits = digits_of(text) else fail Mistake { message: "“{heading}” must be a whole number." }
+  if digits.to_int() is some(count) and count <= max_tries { return count }
+  fail Mistake { message: "“{heading}” can be at most {max_tries.with_commas()}." }
+}
+
+// Commas or spaces may mark the thousands. Anywhere else they're refused, since 1,5 may mean 1.5.
+fn digits_of(text: Str) -> Text? {
+  var marked: Text = unicode.trim(text)
+  for space in [" ", "\u{a0}", "\u{202f}"] { marked = marked.replace(space, ",") }
+  groups = marked.split(',').list()
+  are_digits = groups.all(group => not group.is_empty() and group.bytes.all(it => it.is_digit()))
+  are_thousands = groups.size == 1
+    or (groups[0].size <= 3 and groups[0][0] != '0' and groups[1..].all(group => group.size == 3))
+  if are_digits and are_thousands { groups.join("") } else { none }
+}
