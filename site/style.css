@@ -224,3 +224,19 @@ dialog {
   .counts { display: grid; grid-template-columns: 1fr 1fr; gap: 12px; align-items: end }
   .aside { margin-inline-end: auto }
 }
+
+.text-form {
+  width: min(40rem, 100vw - 24px);
+
+  textarea { width: 100%; height: 38svh; field-sizing: fixed; font-family: ui-monospace, monospace }
+}
+
+.first-entry {
+  position: absolute;
+  inset: 0 0 48px;
+  display: grid;
+  gap: 12px;
+  place-content: center;
+
+  p { color: var(--mist); font: italic 1.4rem var(--serif) }
+}

@@ -2,7 +2,7 @@ import site
 import widgets/tabs
 import ./state/tables
 import ./state/tour
-import ./views/editors { OpenEditor }
+import ./views/editors { FirstEntry, OpenEditor }
 import ./views/masthead { Masthead }
 import ./views/narration { Narration }
 import ./views/place_card { PlaceCard }
@@ -22,7 +22,11 @@ view Page() {
         <Narration/>
         <figure id="stage" class="stage">
           <Stage/>
-          if tour.scene == :replay { <YearBadge/> }
+          if tables.scores.is_empty() {
+            <FirstEntry/>
+          } else if tour.scene == :replay {
+            <YearBadge/>
+          }
           <Legend/>
         </figure>
         <PlaceCard/>

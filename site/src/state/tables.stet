@@ -17,12 +17,14 @@ pub var source = @last_opened.value
 pub var level = Level.usual
 var versions = undo.History<Version>.new(max_steps: 100)
 
-pub live league = @saved.value.league(@source)
+pub live league = league_at(@source)
 pub live scores = @league.scores()
 pub live standings = standings_of(@league, @level)
 pub live funnel = Funnel(@scores, @level)
 pub live is_changed = @league != @source.original()
 pub live can_undo = @versions.can_undo()
+
+pub fn league_at(wanted: Source) -> League { @saved.value.league(wanted) }
 
 pub fn set_level(chosen: Level) { @level = chosen }
 

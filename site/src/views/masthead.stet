@@ -1,5 +1,7 @@
 // The title, and the choice of table.
+import icons { Icon }
 import widgets/menus
+import ./editors
 import ../shelf { Source }
 import ../state/tables
 
@@ -19,6 +21,9 @@ pub view Masthead() {
           </menus.Option>
         }
       </menus.Select>
+      <button on.click={editors.edit_text(:own)}>
+        <Icon name={icons.clipboard_paste}/>"Use your numbers"
+      </button>
     </div>
   </header>
 }

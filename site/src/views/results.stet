@@ -75,6 +75,9 @@ pub view Results() {
 
 view Tools() {
   <button on.click={editors.add_place()}><Icon name={icons.plus}/>"Add a place"</button>
+  <button on.click={editors.edit_text(tables.source)}>
+    <Icon name={icons.file_text}/>"Edit as text"
+  </button>
   <button class="ghost" disabled={not tables.can_undo} on.click={tables.undo_change()}>
     <Icon name={icons.undo_2}/>"Undo"
   </button>

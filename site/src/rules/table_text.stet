@@ -1,0 +1,88 @@
+// A whole league as text, such as a CSV file or cells that were copied from a spreadsheet.
+import csv
+import unicode
+import ./entry { Mistake, mistake_for, read_place, tidied }
+import ./league { Headings, League }
+
+data Line { number: Int, name: Text, tries: Text, successes: Text }
+
+pub fn write_table(league: League) -> Text {
+  var writer = csv.Writer.for_programs(',', line_ending: :lf)
+  writer.write_row(["Place", league.headings.tries, league.headings.successes])
+  for place in league.places {
+    writer.write_row([place.name, "{place.score.tries}", "{place.score.successes}"])
+  }
+
+  writer.take_text()
+}
+
+// The tries come before the successes, unless the whole table only makes sense the other way round.
+pub fn read_table(text: Str) -> League {
+  lines = split_lines(text)
+  league_from(lines) catch mistake {
+    swapped = lines.map(line => Line { ..line, tries: line.successes, successes: line.tries })
+    league_from(swapped) catch other {
+      // The order that got further is the one that was meant.
+      fail if other.line > mistake.line { other } else { mistake }
+    }
+  }
+}
+
+pub data BadLine { line: Int, mistake: Mistake }
+
+pub fn BadLine.message(self) -> Text { "Line {@line}: {@mistake.message}" }
+
+fn league_from(lines: [Line]) -> League {
+  var league = League(Headings {})
+  for i, line in lines {
+    if i == 0 and has_letters(line.tries) and has_letters(line.successes) {
+      league = League(Headings { tries: line.tries, successes: line.successes })
+      continue
+    }
+
+    place = read_place(line.name, line.tries, line.successes, league.headings) catch mistake {
+      fail BadLine { line: line.number, mistake }
+    }
+
+    league.add(place) catch refusal {
+      fail BadLine { line: line.number, mistake: mistake_for(refusal, place.name) }
+    }
+  }
+
+  league
+}
+
+fn has_letters(cell: Str) -> Bool { cell.chars.any(letter => unicode.is_letter(letter)) }
+
+fn split_lines(text: Str) -> List<Line> {
+  separator = csv.guess_separator(text)
+  leniency = csv.Leniency { quotes: :allow_stray, trim_around_quotes: true }
+  repaired = csv.repair(text, separator, leniency: leniency)
+  var reader = csv.reader(repaired, separator), lines = List<Line>()
+  while has_next(edit reader) {
+    var cells = reader.row.map(cell => tidied(cell))
+    while cells.last() == "" { _ = cells.pop() }
+    if cells.is_empty() { continue }
+    [name, tries, successes] = cells
+      else fail BadLine { line: reader.line, mistake: miscounted(cells.size) }
+    lines.push(Line { number: reader.line, name, tries, successes })
+  }
+
+  lines
+}
+
+fn has_next(edit reader: csv.Reader) -> Bool {
+  reader.next() catch error {
+    fail BadLine {
+      line: error.line,
+      mistake: Mistake { message: "This can't be read, since {error.kind.message()}." },
+    }
+  }
+}
+
+fn miscounted(cells: Int) -> Mistake {
+  advice = if cells > 3 { " Put quotes round anything that has a comma in it." } else { "" }
+  Mistake {
+    message: "This needs a name and two numbers, but has {cells.with_noun("part")}.{advice}",
+  }
+}

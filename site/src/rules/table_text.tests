@@ -1,0 +1,40 @@
+import ./league { Name, Place }
+import ./score { Score }
+
+fn complaint(text: Str) -> Text {
+  _ = read_table(text) catch bad_line { return bad_line.message() }
+  ""
+}
+
+test "the usual ways of writing a table all read the same" {
+  text = each(
+    "Ely,1200,30\nRye,8,0",
+    "\nEly, \"1,200\", 30\n  \nRye, 8, 0,\n,,\n",
+    "Ely\t1,200\t30\r\nRye\t8\t0\r\n",
+    "\u{feff}Town;Tries;Successes\nEly;1 200;30\nRye;8;0",
+    "Town,Successes,Tries\nEly,30,1200\nRye,0,8",
+  )
+  expect write_table(read_table(text)) == "Place,Tries,Successes\nEly,1200,30\nRye,8,0\n"
+}
+
+expect complaint("Ely,9,3\n\nRye,8,9") == "Line 3: “Successes” can't be more than “Tries”."
+expect complaint("Ely,3,9\nRye,x,9") == "Line 2: “Successes” must be a whole number."
+expect complaint("Ely,9,3\nEly,8,1") == "Line 2: There's already a place called Ely."
+expect complaint("Ely,9") == "Line 1: This needs a name and two numbers, but has 2 parts."
+expect complaint("Ely,1,200,30").ends_with("Put quotes round anything that has a comma in it.")
+expect complaint("Ely,9,3\n\"Rye,8,1") == "Line 2: This can't be read, since a quote isn't closed."
+
+test "a slip in the first line isn't taken for a heading" {
+  expect complaint(each("Ely,9,three", "Ely,9.5,3.5")).starts_with("Line 1:")
+}
+
+test "a league reads back as it was written" (rows: List<(List<u8>, Score)>) {
+  pieces = ["a", "é", "7", " ", ",", ";", "|", "\"", "=", "\\"]
+  var league = League(Headings { tries: "Shots, 2026", successes: "Goals" })
+  for (picks, score) in rows {
+    name = Name.of(tidied(picks.map(pick => pieces[pick % 10]).join(""))) else continue
+    if not league.places.any(it => it.name == name) { league.add(Place { name, score }) }
+  }
+
+  expect read_table(write_table(league)) == league
+}

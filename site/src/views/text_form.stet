@@ -1,0 +1,99 @@
+// The form for pasting or typing a whole table, or opening a file that has one.
+import uploads
+import widgets/dialog
+import ../rules/league { League }
+import ../rules/table_text { read_table, write_table }
+import ../shelf { Source }
+import ../state/tables
+import ../state/tour
+
+const sample = "Village, Tickets bought, Prizes won\nLittle Wickle, 10, 3\nGreat Aldbury, 4300, 416"
+
+// A full table is a small part of this, so a larger file was chosen by mistake.
+const largest_file = 1_000_000
+
+type Reading = blank | good(League) | bad(Text)
+
+fn reading_of(text: Str) -> Reading {
+  league = read_table(text) catch bad_line { return :bad(bad_line.message()) }
+  if league.places.is_empty() { :blank } else { :good(league) }
+}
+
+fn summary(league: League) -> Text {
+  tries = league.places.sum(it => Int(it.score.tries)).with_commas()
+  successes = league.places.sum(it => Int(it.score.successes)).with_commas()
+  "{league.places.size.with_noun("place")}. {league.headings.tries}: {tries}. {league.headings.successes}: {successes}."
+}
+
+fn text_of(league: League) -> Text {
+  if league.places.is_empty() { "" } else { write_table(league) }
+}
+
+pub view TextForm(source: Source, on.close) {
+  var text = text_of(tables.league_at(source))
+  var file_problem: Text? = none
+
+  live reading = @file_problem.map(problem => Reading.bad(problem)) else reading_of(@text)
+
+  action open_file(files: List<File>) {
+    restart if running
+
+    file = files.first() else return
+    if Files.size(file) > largest_file {
+      @file_problem = "That file is too large to be a table of places."
+    } else if await Files.read_text(file) is some(contents) {
+      (@text, @file_problem) = (contents, none)
+    } else {
+      @file_problem = "That file can't be read. Save it as CSV in UTF-8, or paste its cells here."
+    }
+  }
+
+  fn save() {
+    :good(league) = @reading else return
+    if source != tables.source { tour.go_to(:ranking) }
+    tables.open(source)
+    tables.replace_league(league)
+    on.close()
+  }
+
+  // A stray click outside mustn't throw away a table that was typed by hand.
+  <dialog.AlertDialog class="text-form" aria-label={source.title} on.close={on.close()}>
+    <form on.submit={save()}>
+      <h2>{source.title}</h2>
+      <p class="muted">
+        "Give each place a line, with its name, its tries and its successes. "
+        "A first line of headings says what they're called. "
+        "Cells from a spreadsheet paste straight in, and nothing leaves your browser."
+      </p>
+      <uploads.DropZone on.files={open_file(value)}>
+        // A spreadsheet may copy a picture of its cells too, which mustn't be taken for a file.
+        <textarea
+          aria-label="The table as text"
+          autofocus
+          spellcheck="false"
+          placeholder={sample}
+          value={edit @text}
+          on.paste={event.stop_propagation()}
+          on.input={@file_problem = none}
+        ></textarea>
+      </uploads.DropZone>
+      match @reading {
+        :blank => {}
+        :good(league) => <p class="alert success" role="status">{summary(league)}</p>
+        :bad(problem) => <p class="alert danger" role="alert">{problem}</p>
+      }
+      <footer>
+        <uploads.FileButton
+          class="aside"
+          accept=".csv,.tsv,.txt"
+          multiple={false}
+          on.files={open_file(value)}
+        >
+          "Open a file"
+        </uploads.FileButton>
+        <button type="button" on.click={on.close()}>"Cancel"</button>
+        <button class="primary" disabled={@reading is not :good(_)}>"Use this table"</button>
+      </footer>
+    </form>
+  </dialog.AlertDialog>
+}

@@ -1,0 +1,40 @@
+import test_tabs { css, role }
+import ../helpers { choose_table, column, open_still_page, row }
+
+with test_tabs
+
+test "a pasted table becomes your own, and leaves the example as it was" {
+  tab = open_still_page()
+  tab.click("Use your numbers")
+  expect tab.is_disabled("Use this table")
+  tab.paste("The table as text", "Club\tShots\tGoals\nRovers\t10\t9\nUnited\t100\t46")
+  expect tab.is_visible("2 places. Shots: 110. Goals: 55.")
+  tab.click("Use this table")
+  expect row(tab, 1) == "Rovers | 1 | 10 | 9 | 90% | 2 to 8 | Above the range"
+  expect row(tab, 2) == "United | 2 | 100 | 46 | 46% | 40 to 60 | Within luck"
+  choose_table(tab, "The county raffle")
+  expect column(tab, 1).size == 20
+}
+
+test "a bad line is pointed out, and Cancel keeps the table" {
+  tab = open_still_page()
+  tab.click("Edit as text")
+  expect tab.value("The table as text").lines()[6] == "Dimple,40,2"
+  tab.type("The table as text", "Ely,9,3\nRye,4.0,2")
+  expect tab.texts(role(:alert)) == ["Line 2: “Tries” must be a whole number."]
+  expect tab.is_disabled("Use this table")
+  tab.click("Cancel")
+  expect column(tab, 1).size == 20 and tab.is_disabled("Undo")
+}
+
+test "a dropped file fills the form, unless it isn't text" {
+  tab = open_still_page()
+  tab.add_file("photo.png", "image/png", [137, 80, 255, 254])
+  tab.add_file("wards.csv", "text/csv", "North,40,3\nSouth,9,2".bytes)
+  tab.click("Use your numbers")
+  tab.drop_files(css("textarea"), ["photo.png"])
+  expect tab.has_text(role(:alert), "That file can't be read.")
+  tab.drop_files(css("textarea"), ["wards.csv"])
+  tab.click("Use this table")
+  expect column(tab, 1) == ["South", "North"]
+}
