@@ -1,5 +1,6 @@
 import site
 import widgets/tabs
+import widgets/toasts
 import ./state/tables
 import ./state/tour
 import ./views/editors { FirstEntry, OpenEditor }
@@ -34,5 +35,6 @@ view Page() {
       <Results key={tables.source}/>
     </main>
     <OpenEditor/>
+    <toasts.ToastList/>
   </div>
 }

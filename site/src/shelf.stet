@@ -8,6 +8,7 @@ pub table Source | title: Str            | blurb: Str {
   operations     | "Hospital recoveries" | "Where would you have your operation?"
   exams          | "School passes"       | "Are the best schools really the small ones?"
   own            | "Your own table"      | "Type or paste any tries and successes."
+  shared | "Shared with you" | "From the last link that you opened."
 }
 
 pub fn Source.original(self) -> League {
@@ -15,7 +16,7 @@ pub fn Source.original(self) -> League {
     :raffle => examples.raffle()
     :operations => examples.operations()
     :exams => examples.exams()
-    :own => League(Headings {})
+    :own | :shared => League(Headings {})
   }
 }
 

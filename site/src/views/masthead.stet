@@ -2,8 +2,12 @@
 import icons { Icon }
 import widgets/menus
 import ./editors
+import ./sharing { ShareButton }
 import ../shelf { Source }
 import ../state/tables
+
+live has_shared = not tables.league_at(:shared).places.is_empty()
+live sources = Source.all.filter(source => source != :shared or @has_shared)
 
 pub view Masthead() {
   <header class="masthead">
@@ -11,7 +15,7 @@ pub view Masthead() {
     <div class="row">
       <menus.Select aria-label="Table" popup_class="sources">
         view label() { {tables.source.title} }
-        for source in Source.all {
+        for source in @sources {
           <menus.Option
             aria-label={source.title}
             selected={source == tables.source}
@@ -24,6 +28,7 @@ pub view Masthead() {
       <button on.click={editors.edit_text(:own)}>
         <Icon name={icons.clipboard_paste}/>"Use your numbers"
       </button>
+      <ShareButton/>
     </div>
   </header>
 }

@@ -1,0 +1,24 @@
+import test_tabs
+import ../helpers { choose_table, column, open_still_page }
+
+with test_tabs
+
+test "a friend gets the same table from a link, and keeps their changes to it" {
+  tab = open_still_page()
+  choose_table(tab, "School passes")
+  tab.click("Share")
+  copied = tab.copied() else panic("nothing was copied")
+
+  friend = open_still_page(address: "/#{copied.cut('#').1 else ""}", browser: "friend")
+  expect column(friend, 1) == column(tab, 1) and friend.is_visible("Shared with you")
+  friend.click("Edit Central")
+  friend.click("Remove")
+  friend.reload()
+  expect column(friend, 1).size == 17
+}
+
+test "a damaged link is reported, and the page opens as usual" {
+  tab = open_still_page(address: "/#table-400-UGxhY2U")
+  expect tab.is_visible("That link is damaged. It may have been cut short.")
+  expect column(tab, 1).first() == "Little Wickle"
+}
