@@ -15,7 +15,7 @@
 
   --background: light-dark(white, #0e1629);
   --card: light-dark(white, #141e36);
-  --popover: light-dark(white, #18233f);
+  --popover: light-dark(white, #121b32);
   --muted: light-dark(white, #18233f);
   --secondary: light-dark(white, #1c2846);
   --accent: light-dark(white, #212f52);
@@ -100,6 +100,7 @@ h1, h2 {
   overflow-wrap: anywhere;
 
   h2 { font-size: clamp(1.4rem, 2.4vw, 1.9rem); line-height: 1.15; text-wrap: balance }
+  > .premise { color: var(--luck); font: italic 1.1rem / 1.3 var(--serif) }
   > p { color: #bcc8de; font-size: 0.97rem; line-height: 1.45 }
 }
 
@@ -120,6 +121,7 @@ h1, h2 {
 .next-step {
   width: 100%;
   min-height: 46px;
+  margin-top: 4px;
   font-size: 1rem;
   font-weight: 600;
   box-shadow: 0 0 28px #40e0d038;
@@ -204,6 +206,7 @@ h1, h2 {
   dd { height: 2lh; margin: 0; overflow: hidden }
 }
 
+.sources [role=option] { padding-block: 7px }
 .sources small { display: block; color: var(--mist) }
 
 .results {
@@ -214,7 +217,17 @@ h1, h2 {
 
   > header { display: flex; flex-wrap: wrap; gap: 8px; align-items: center }
   header h2 { margin-inline-end: auto; font-size: 1.6rem }
-  tbody .link { color: var(--chalk); text-decoration: none }
+
+  tbody .link {
+    color: var(--chalk);
+    text-decoration: none;
+    white-space: nowrap;
+    display: block;
+    max-width: min(20rem, 36vw);
+    overflow: hidden;
+    text-overflow: ellipsis;
+  }
+
   tr:has(.above) { --row-background: #2a2a2c }
   tr:has(.below) { --row-background: #2a2036 }
 }
@@ -239,4 +252,38 @@ dialog {
   place-content: center;
 
   p { color: var(--mist); font: italic 1.4rem var(--serif) }
+}
+
+.small-print {
+  display: grid;
+  grid-template-columns: repeat(auto-fit, minmax(16rem, 1fr));
+  gap: 24px 40px;
+  margin-top: 48px;
+
+  div h2 { margin-bottom: 6px; font-size: 1.25rem }
+  p { color: var(--mist); font-size: 0.9rem }
+}
+
+/* On a phone, the button goes above the picture, so that the melt happens in full view. */
+@media (width < 860px) {
+  .theater { display: flex; flex-direction: column; gap: 12px }
+  .theater .stage { align-self: stretch }
+  .story { display: contents }
+  .story h2 { order: -3; min-height: 2lh; align-content: center }
+  .next-step { order: -2 }
+  .stage { order: -1 }
+  .story > p { order: 1 }
+  .story > .premise { display: none }
+}
+
+@media (width < 560px) {
+  .masthead { padding-block: 12px 6px }
+  .masthead .row { --gap: 6px }
+  .masthead button { font-size: 0.85rem }
+  .results > header button svg, .step-number { display: none }
+  .steps [role=tab] { flex: 1 }
+  .stage canvas { height: 450px }
+  .stage figcaption { gap: 6px 12px; padding-inline: 12px }
+  .level { margin-inline-start: 0 }
+  .year { top: 34px; font-size: 1.1rem }
 }

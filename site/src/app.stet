@@ -9,6 +9,7 @@ import ./views/narration { Narration }
 import ./views/place_card { PlaceCard }
 import ./views/replay_panel { YearBadge }
 import ./views/results { Results }
+import ./views/small_print { SmallPrint }
 import ./views/stage { Stage }
 import ./views/steps { Legend, Steps }
 
@@ -34,6 +35,7 @@ view Page() {
       </tabs.Panel>
       <Results key={tables.source}/>
     </main>
+    <SmallPrint/>
     <OpenEditor/>
     <toasts.ToastList/>
   </div>

@@ -108,3 +108,25 @@ test "a count that's interrupted is finished later, and another thousand years c
   wait(1s)
   expect tab.has_text(css(".story"), "In 2,000 years")
 }
+
+test "the page fits a phone, where a tap picks a place" {
+  tab = open_still_page()
+  tab.resize(360, 740, pixel_ratio: 2.0)
+  for step in ["Trophies", "Replay", "Ranking", "Funnel"] {
+    press(tab, step)
+    expect not tab.overflows_horizontally(css("html"))
+  }
+
+  (x, y) = raffle_point(tab, 126.0, 900.0)
+  expect paint_at(tab, (x, y)) == :gold
+  tab.finger_down(css("canvas"), x, y)
+  tab.finger_up()
+  expect tab.texts(css(".facts h3")) == ["Market Harrow"]
+}
+
+test "nothing breaks under random clicks and keys" {
+  set_time_limit(120s)
+  tab = open_still_page()
+  tab.set_frame_rate(4)
+  tab.run_random_steps(60)
+}

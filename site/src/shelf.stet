@@ -8,7 +8,16 @@ pub table Source | title: Str            | blurb: Str {
   operations     | "Hospital recoveries" | "Where would you have your operation?"
   exams          | "School passes"       | "Are the best schools really the small ones?"
   own            | "Your own table"      | "Type or paste any tries and successes."
-  shared | "Shared with you" | "From the last link that you opened."
+  shared         | "Shared with you"     | "From the last link that you opened."
+}
+
+pub fn Source.premise(self) -> Text? {
+  match self {
+    :raffle => "The county raffle has been drawn, and tongues are wagging."
+    :operations => "The local paper has ranked the hospitals, from best to worst."
+    :exams => "The exam results are in, and everyone wants the top school's secret."
+    :own | :shared => none
+  }
 }
 
 pub fn Source.original(self) -> League {

@@ -20,6 +20,9 @@ fn current_passage() -> Passage {
 
 pub view Narration() {
   <div class="story">
+    if tour.scene == :ranking and tables.source.premise() is some(premise) {
+      <p class="premise">{premise}</p>
+    }
     <h2 aria-live="polite">{@passage.headline}</h2>
     for i, paragraph in @passage.paragraphs key i { <p>{paragraph}</p> }
     if not tables.standings.is_empty() {

@@ -92,6 +92,7 @@ pub view Stage() {
     class.is-on-a-place={pointing.is_on_a_place}
     on.pointermove={if not event.touch { pointing.point_at(name_under(event)) }}
     on.pointerleave={pointing.point_at(none)}
+    // allow(a11y): The arrow keys pick a place too, and so do the buttons in the table.
     on.click={pointing.choose(name_under(event))}
     on.keydown={press_key(event)}
     on.mount={await keep_painted(element)}
