@@ -75,7 +75,7 @@ fn name_under(event: PointerEvent) -> Text? {
 
 fn press_key(event: KeyEvent) {
   match event.key {
-    "ArrowDown" | "ArrowRight" => pointing.step(1)
+    "ArrowDown" | "ArrowRight" | "Enter" | " " => pointing.step(1)
     "ArrowUp" | "ArrowLeft" => pointing.step(-1)
     "Escape" => pointing.choose(none)
     else => return
@@ -86,13 +86,13 @@ fn press_key(event: KeyEvent) {
 
 pub view Stage() {
   <canvas
-    role="application"
+    role="button"
+    aria-roledescription="chart"
     aria-label="{tour.scene.description}. The arrow keys pick a place."
     tabindex="0"
     class.is-on-a-place={pointing.is_on_a_place}
     on.pointermove={if not event.touch { pointing.point_at(name_under(event)) }}
     on.pointerleave={pointing.point_at(none)}
-    // allow(a11y): The arrow keys pick a place too, and so do the buttons in the table.
     on.click={pointing.choose(name_under(event))}
     on.keydown={press_key(event)}
     on.mount={await keep_painted(element)}
