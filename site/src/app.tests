@@ -1,6 +1,9 @@
 import test_tabs { BrowserTab, css, wait }
 import ./examples
 import ./helpers { canvas_size, open_still_page, paint_at, press, raffle_point }
+import ./link
+import ./rules/league { Headings, League, Place, max_places }
+import ./rules/score { Score }
 
 with test_tabs
 
@@ -129,4 +132,16 @@ test "nothing breaks under random clicks and keys" {
   tab = open_still_page()
   tab.set_frame_rate(4)
   tab.run_random_steps(60)
+}
+
+test "the largest table goes through every step" {
+  set_time_limit(120s)
+  var league = League(Headings {})
+  for i in 1..=max_places {
+    league.add(Place { name: "County {i}", score: Score(i * i / 500, 10 * i * i + 500) })
+  }
+
+  tab = open_still_page(address: "/#{link.pack(league)}")
+  for step in ["Funnel", "Replay", "One year", "Trophies"] { press(tab, step) }
+  expect tab.has_text(css(".story"), "The 334 smallest places have 3.7% of the tries.")
 }

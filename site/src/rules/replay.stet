@@ -2,9 +2,6 @@
 import random { Rng }
 import ./score { Score, Successes, Tries }
 
-// Up to this many tries are quicker to play one at a time.
-const few_tries = 32
-
 pub fn replay(scores: [Score], chance: F64, edit rng: Rng) -> List<Score> {
   claim result.size == scores.size
   claim every i, real in scores { result[i].tries == real.tries }
@@ -18,47 +15,57 @@ pub fn replay(scores: [Score], chance: F64, edit rng: Rng) -> List<Score> {
   year
 }
 
-// Think of each try as a random point from 0 to 1, which succeeds if it's under `chance`. Drawing
-// just the middle point settles half of them at once, so a billion tries take about 25 draws.
-// This is exact, and is from Knuth's Seminumerical Algorithms, section 3.4.1.
+// This has the same odds as playing every try, but a billion tries take no longer than a hundred.
 fn draw_successes(tries: Tries, chance: F64, edit rng: Rng) -> Successes {
+  // Both methods count the rarer outcome, which may be failure.
+  rarer = min(chance, 1.0 - chance)
+  count = if F64(tries) * rarer < 10.0 {
+    draw_few(tries, rarer, edit rng)
+  } else {
+    draw_many(tries, rarer, edit rng)
+  }
+
+  if chance > 0.5 { tries - count } else { count }
+}
+
+// Skips from one success to the next, until the tries run out.
+fn draw_few(tries: Tries, chance: F64, edit rng: Rng) -> Successes {
   claim result <= tries
 
-  var successes = 0, unsettled = Int(tries), line = chance
-  while unsettled > few_tries {
-    lower_half = unsettled / 2 + 1
-    middle = draw_point(lower_half, unsettled, edit rng)
-    if middle < line {
-      successes += lower_half
-      unsettled -= lower_half
-      line = (line - middle) / (1.0 - middle)
-    } else {
-      unsettled = lower_half - 1
-      line /= middle
-    }
+  if chance <= 0.0 { return 0 }
+  var tries_used = 0.0
+  for count in 0..tries {
+    tries_used += ((1.0 - rng.float()).ln() / (-chance).log1p()).floor() + 1.0
+    if tries_used > F64(tries) { return count }
   }
 
-  for _ in 0..unsettled {
-    if rng.chance(line) { successes += 1 }
-  }
-
-  successes
+  tries
 }
 
-// The point that comes at `position`, counting from 1, when `count` random points are sorted.
-fn draw_point(position: Int, count: Int, edit rng: Rng) -> F64 {
-  before = draw_gamma(F64(position), edit rng)
-  before / (before + draw_gamma(F64(count + 1 - position), edit rng))
-}
+// Proposes counts from a rough bell, and keeps each in proportion to its true chance. The method
+// and its constants are BTRS, from Hörmann's "The generation of binomial random variates" (1993).
+fn draw_many(tries: Tries, chance: F64, edit rng: Rng) -> Successes {
+  claim result <= tries
 
-// This is Marsaglia and Tsang's method, which needs a shape of at least 1.
-fn draw_gamma(shape: F64, edit rng: Rng) -> F64 {
-  scale = shape - 1.0 / 3.0
+  mean = F64(tries) * chance
+  spread = (mean * (1.0 - chance)).sqrt()
+  body = 1.15 + 2.53 * spread
+  tails = -0.0873 + 0.0248 * body + 0.01 * chance
   loop {
-    normal = rng.normal()
-    cube = (1.0 + normal / (9.0 * scale).sqrt()).powi(3)
-    if cube <= 0.0 { continue }
-    limit = normal * normal / 2.0 + scale * (1.0 - cube + cube.ln())
-    if rng.float().ln() < limit { return scale * cube }
+    (offset, height) = (rng.float() - 0.5, rng.float())
+    inset = 0.5 - offset.abs()
+    proposal = ((2.0 * tails / inset + body) * offset + mean + 0.5).floor()
+    count = proposal.to_int(low: 0, high: tries) else continue
+    if inset >= 0.07 and height <= 0.92 - 4.2 / body { return count }
+
+    bell = (2.83 + 5.1 / body) * spread / (tails / (inset * inset) + body)
+    peak = log_weight((mean + chance).floor(), tries, chance)
+    if (height * bell).ln() <= log_weight(proposal, tries, chance) - peak { return count }
   }
+}
+
+// The log of a count's chance, apart from a term that's the same for every count.
+fn log_weight(count: F64, tries: Tries, chance: F64) -> F64 {
+  arrangements = -(count + 1.0).ln_gamma() - (F64(tries) - count + 1.0).ln_gamma()
+  arrangements + count * (chance / (1.0 - chance)).ln()
 }

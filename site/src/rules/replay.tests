@@ -10,7 +10,7 @@ test "a sure thing always succeeds, and a hopeless one never does" (tries: Tries
 // The draws and the odds share no code. This is a Kolmogorov-Smirnov test, which a correct pair
 // fails for about one seed in a thousand.
 test "replays follow the odds that the funnel is drawn from" {
-  tries = each(1, 10, 33, 34, 70, 5000, max_tries)
+  tries = each(1, 10, 19, 20, 33, 34, 70, 500, 5000, max_tries)
   chance = each(0.02, 0.5, 0.9)
   years = 4000
   var rng = random.new(7)

@@ -4,11 +4,13 @@ import ./tables
 import ../scene { Scene }
 
 const years_in_a_count = 1000
-const years_in_a_frame = 20
 
 pub var scene = Scene.ranking
 pub var is_playing = false
 pub var is_fast = false
+
+// A long table gets fewer years in each frame, so that the page keeps answering.
+live years_in_a_frame = (4000 / max(tables.scores.size, 1)).clamp(1, 20)
 
 // The trophies are counted at a round number of years, so the rest of those are rushed through.
 pub live is_counting = @scene == :trophies
@@ -47,13 +49,14 @@ task let_years_pass {
 task rush_through_years {
   loop {
     await until @is_counting
-    replays.play(min(years_in_a_frame, years_in_a_count - replays.history.years % years_in_a_count))
+    years_left = years_in_a_count - replays.history.years % years_in_a_count
+    replays.play(min(@years_in_a_frame, years_left))
     _ = await Window.next_frame()
   }
 }
 
 pub fn count_further() {
-  if not @is_counting { replays.play(years_in_a_frame) }
+  if not @is_counting { replays.play(@years_in_a_frame) }
 }
 
 pub fn prefers_stillness() -> Bool { Window.matches_media("(prefers-reduced-motion: reduce)") }
