@@ -22,6 +22,11 @@ pub fn standings_of(league: League, level: Level) -> List<Standing> {
       and result[i].rank == ranking.ranks(league.scores())[i]
   }
 
+  // Each place has the range for its own size, at the whole league's rate.
+  claim every i, place in league.places {
+    result[i].range == ChanceRange(Odds(place.score.tries, overall_rate(league.scores())), level)
+  }
+
   scores = league.scores()
   (ranks, chance) = (ranking.ranks(scores), overall_rate(scores))
   var standings = List<Standing>()
