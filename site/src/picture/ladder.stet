@@ -1,9 +1,12 @@
 // Lays out the ranked list, which has a rung for each place.
 import ./geometry { Area, Point, mix }
 import ../rules/standings { Standing }
+import ../wording
 
 const thinnest_rung = 19.0
 const thickest_rung = 44.0
+const shortest_bars = 40.0
+const digit_width = 7.5
 
 // `tip` is the end of the place's bar, where its dot sits.
 pub data Rung { tip: Point, is_folded: Bool }
@@ -13,8 +16,9 @@ pub data Rung { tip: Point, is_folded: Bool }
 pub data Ladder { bars: Area, rungs: List<Rung> }
 
 pub fn Ladder.new(standings: [Standing], canvas: Area) -> Ladder {
-  (left, right) = if canvas.is_narrow() { (146.0, 68.0) } else { (196.0, 200.0) }
-  bars = Area { left, top: 44.0, right: canvas.right - right, bottom: canvas.bottom - 16.0 }
+  left = if canvas.is_narrow() { 146.0 } else { 196.0 }
+  right = max(canvas.right - room_for_figures(standings, canvas), left + shortest_bars)
+  bars = Area { left, top: 44.0, right, bottom: canvas.bottom - 16.0 }
   lines = min(standings.size, (bars.height() / thinnest_rung).floor().to_int_clamped(3, 100))
   spacing = min(bars.height() / F64(lines), thickest_rung)
   best = standings.map(it => it.score.rate()).max() else 0.0
@@ -30,6 +34,14 @@ pub fn Ladder.new(standings: [Standing], canvas: Area) -> Ladder {
   }
 
   Ladder { bars, rungs }
+}
+
+// Each bar is followed by its rate, and on a wide canvas by its score.
+fn room_for_figures(standings: [Standing], canvas: Area) -> F64 {
+  rate = standings.map(it => wording.percent(it.score.rate()).size).max() else 0
+  if canvas.is_narrow() { return 30.0 + digit_width * F64(rate) }
+  score = standings.map(it => wording.out_of(it.score).size).max() else 0
+  max(200.0, 42.0 + digit_width * F64(rate + score))
 }
 
 fn line_for(position: Int, count: Int, lines: Int) -> Int {

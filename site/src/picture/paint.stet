@@ -22,7 +22,9 @@ pub data Subject { chart: Chart, marks: List<Mark>, focus: Focus?, history: Hist
 pub fn paint(pen: Pen, subject: Subject, motion: Motion) {
   if subject.marks.is_empty() { return }
   paint_backdrop(pen, subject, motion)
-  for mark in subject.marks {
+
+  // The highlighted dots go on top, where a crowd can't hide them.
+  for mark in subject.marks.sorted_by(it => it.verdict != :within) {
     dot = motion.dots.get(mark.name) else continue
     paint_dot(pen, dot, mark)
     if subject.focus?.name == mark.name { paint_ring(pen, dot) }
