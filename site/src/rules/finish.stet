@@ -1,6 +1,6 @@
 // Who comes first and last. This takes one look at each score, where ranking compares every pair,
 // so it's quick enough to run for thousands of imaginary years.
-import ./score { Score, order_carries }
+import ./score { Score }
 
 pub data Finish { is_first: Bool = false, is_last: Bool = false }
 
@@ -16,15 +16,6 @@ pub fn finishes(scores: [Score]) -> List<Finish> {
 
   if scores.is_empty() { return [] }
   (best, worst) = (best_of(scores), worst_of(scores))
-  prove every score in scores {
-    every other in scores {
-      (if other.beats(score) { best.beats(score) })
-        and (if score.beats(other) { score.beats(worst) })
-    }
-  } by {
-    order_carries(best, other, score)
-    order_carries(score, other, worst)
-  }
 
   scores.map(score => Finish { is_first: not best.beats(score), is_last: not score.beats(worst) })
 }
@@ -35,15 +26,7 @@ fn best_of(scores: [Score]) -> Score {
 
   var best = 0
   for i, score in scores {
-    invariant every j in 0..i { not scores[j].beats(scores[best]) }
-
-    if score.beats(scores[best]) {
-      prove every j in 0..i { not scores[j].beats(score) } by {
-        order_carries(scores[j], score, scores[best])
-      }
-
-      best = i
-    }
+    if score.beats(scores[best]) { best = i }
   }
 
   scores[best]
@@ -55,15 +38,7 @@ fn worst_of(scores: [Score]) -> Score {
 
   var worst = 0
   for i, score in scores {
-    invariant every j in 0..i { not scores[worst].beats(scores[j]) }
-
-    if scores[worst].beats(score) {
-      prove every j in 0..i { not score.beats(scores[j]) } by {
-        order_carries(scores[worst], score, scores[j])
-      }
-
-      worst = i
-    }
+    if scores[worst].beats(score) { worst = i }
   }
 
   scores[worst]

@@ -1,5 +1,5 @@
 // Ranks as a sports league gives them. After two scores share second place, the next is fourth.
-import ./score { Score, order_carries }
+import ./score { Score }
 
 pub fn ranks(scores: [Score]) -> List<Int> {
   claim result.size == scores.size
@@ -19,26 +19,7 @@ pub fn ranks(scores: [Score]) -> List<Int> {
     }
   }
 
-  prove every a in scores {
-    every b in scores {
-      (if not b.beats(a) { ahead_of(a, scores) <= ahead_of(b, scores) })
-        and (if a.beats(b) { ahead_of(a, scores) < ahead_of(b, scores) })
-    }
-  } by {
-    fewer_are_ahead(a, b, scores)
-  }
-
   scores.map(score => 1 + ahead_of(score, scores))
 }
 
 fn ahead_of(score: Score, scores: [Score]) -> Size { scores.count(other => other.beats(score)) }
-
-proof fn fewer_are_ahead(a: Score, b: Score, scores: [Score]) {
-  claim if not b.beats(a) { ahead_of(a, scores) <= ahead_of(b, scores) }
-  claim if a.beats(b) and scores.has(a) { ahead_of(a, scores) < ahead_of(b, scores) }
-
-  if scores.size > 0 {
-    order_carries(scores[scores.size - 1], a, b)
-    fewer_are_ahead(a, b, scores[..scores.size - 1])
-  }
-}

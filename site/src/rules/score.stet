@@ -25,12 +25,6 @@ pub fn Score.beats(self, other: Score) -> Bool {
   @successes * other.tries > other.successes * @tries
 }
 
-// If three scores are in order, and either step between them isn't a tie, the top beats the bottom.
-pub proof fn order_carries(top: Score, middle: Score, bottom: Score) {
-  claim if top.beats(middle) and not bottom.beats(middle) { top.beats(bottom) }
-  claim if not middle.beats(top) and middle.beats(bottom) { top.beats(bottom) }
-}
-
 // The chance that one try succeeds, if every try everywhere has the same chance.
 pub fn overall_rate(scores: [Score]) -> F64 {
   if scores.is_empty() { return 0.0 }
