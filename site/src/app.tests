@@ -18,6 +18,15 @@ test "the page opens on the ranked list, with each bar as long as its rate" {
   expect paint_at(tab, (196.0 + longest * 2.0 / 3.0, 44.0 + spacing * 1.5)) == :white
   expect paint_at(tab, (196.0 + longest * 0.9, 44.0 + spacing * 1.5)) == :blank
   expect paint_at(tab, (196.0, 44.0 + spacing * 19.5)) == :white
+
+  // Only a shared rank has anything to the left of its digit, which is its equals sign.
+  has_sign = [0.5, 1.5, 2.5, 3.5].map(line => {
+    List
+      .filled_by(7, i => paint_at(tab, (39.0, 41.0 + spacing * line + F64(i))))
+      .any(it => it != :blank)
+  })
+
+  expect has_sign == [false, true, true, false]
 }
 
 test "melting the table plots every place, and lights only the one that's outside" {
@@ -38,6 +47,17 @@ test "the glow covers the chance range, and stops there" {
   expect paint_at(tab, raffle_point(tab, 8.0, 45.0)) == :teal
   expect paint_at(tab, raffle_point(tab, 11.0, 45.0)) == :blank
   expect paint_at(tab, raffle_point(tab, 100.0, 2000.0)) == :blank
+
+  press(tab, "99.8%")
+  expect paint_at(tab, raffle_point(tab, 11.0, 45.0, top: 4.876)) == :teal
+  expect paint_at(tab, raffle_point(tab, 126.0, 900.0, top: 4.876)) == :gold
+}
+
+test "a dotted line marks the overall rate" {
+  tab = open_still_page()
+  press(tab, "Funnel")
+  (x, y) = raffle_point(tab, 3.2, 32.0)
+  expect List.filled_by(8, i => tab.color_at(css("canvas"), x + F64(i), y).a).any(it => it > 130)
 }
 
 test "the dots fly to the plot, even if the melt is interrupted and begun again" {

@@ -38,11 +38,11 @@ table paint_of(red: Int, green: Int, blue: Int, opacity: Int) -> Paint {
 }
 
 // Where a rate and a size belong on the raffle's plot. Its sizes run from 8 to 6,020. Its rates run
-// from 0 to 6% past the funnel's top, which is 3.395 out of 8.
-pub fn raffle_point(tab: BrowserTab, successes: F64, tries: F64) -> (F64, F64) {
+// from 0 to 6% past the funnel's upper edge, which is at `top` prizes for 8 tickets.
+pub fn raffle_point(tab: BrowserTab, successes: F64, tries: F64, top: F64 = 3.395) -> (F64, F64) {
   (width, height) = canvas_size(tab)
   across = (tries / 8.0).ln() / (6020.0 / 8.0).ln()
-  up = successes / tries / (3.395 / 8.0 * 1.06)
+  up = successes / tries / (top / 8.0 * 1.06)
   (50.0 + across * (width - 68.0), height - 64.0 - up * (height - 120.0))
 }
 

@@ -35,6 +35,25 @@ test "leaving the replay stops it, and brings the real results back" {
   expect year_shown(tab) == "Imaginary year 2"
 }
 
+// Nether Mumble usually wins one, two or three prizes.
+fn ink_above_nether_mumble(tab: BrowserTab) -> Int {
+  [1.0, 2.0, 3.0].sum(prizes => {
+    (x, y) = raffle_point(tab, prizes, 14.0)
+    tab.color_at(css("canvas"), x, y).a
+  })
+}
+
+test "imaginary years leave no specks on the real plot" {
+  tab = open_still_page()
+  press(tab, "Funnel")
+  clean = ink_above_nether_mumble(tab)
+  for step in ["Replay", "One year", "One year", "One year"] { press(tab, step) }
+  expect tab.has_text(css(".story"), "the same 10% chance")
+  expect ink_above_nether_mumble(tab) > clean
+  press(tab, "Funnel")
+  expect ink_above_nether_mumble(tab) == clean
+}
+
 data Shown { name: Text, successes: F64, tries: F64, paint: Paint }
 
 fn numbers_in(text: Str) -> List<F64> {
