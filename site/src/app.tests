@@ -113,11 +113,12 @@ test "the trophies add up to the story's figures, and to the lengths of the bars
   expect numbers_in(tab, ".story p") == [7.0, 1.5, 1000.0, shares[0], shares[1]]
 
   middle = (270.0 + width - 70.0) / 2.0
-  scale = (middle - 270.0) / ((firsts + lasts).max() else 1.0)
-  expect paint_at(tab, (middle + firsts[0] * scale, shelves[0])) == :blue
-  expect paint_at(tab, (middle + firsts[0] * scale + 10.0, shelves[0])) != :blue
-  expect paint_at(tab, (middle - lasts[1] * scale, shelves[1])) == :plum
-  expect paint_at(tab, (middle - lasts[1] * scale - 10.0, shelves[1])) != :plum
+  firsts_end = middle + (middle - 270.0) * firsts[2] / (firsts.max() else 1.0)
+  lasts_end = middle - (middle - 270.0) * lasts[1] / (lasts.max() else 1.0)
+  expect paint_at(tab, (firsts_end, shelves[2])) == :blue
+  expect paint_at(tab, (firsts_end + 10.0, shelves[2])) != :blue
+  expect paint_at(tab, (lasts_end, shelves[1])) == :plum
+  expect paint_at(tab, (lasts_end - 10.0, shelves[1])) != :plum
 }
 
 test "a count that's interrupted is finished later, and another thousand years can be added" {

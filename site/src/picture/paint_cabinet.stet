@@ -1,5 +1,6 @@
 // Paints the trophy cabinet, with each place's lasts to the left and its firsts to the right.
 import browser
+import ./cabinet { Cabinet }
 import ./chart { Chart }
 import ./geometry { Point }
 import ./ink { Ink, Pen, fitted, font, line, write }
@@ -18,19 +19,28 @@ pub fn paint_cabinet(pen: Pen, chart: Chart, history: History, growth: F64) {
     pen.fill_rect(0, cabinet.bars.top, chart.canvas.right, F64(sweep.places) * cabinet.spacing)
   }
 
-  most = history.trophies.map(won => max(won.firsts, won.lasts)).max() else 0
-  scale = growth * cabinet.bars.width() / 2.0 / F64(max(most, 1))
-  thickness = (cabinet.spacing * 0.55).clamp(1.0, 16.0)
   label_every = (line_height / cabinet.spacing).ceil().to_int_clamped(1, 1000)
-  for i, won in history.trophies {
-    (start, is_labeled) = (cabinet.point(i), cabinet.shelves[i] % label_every == 0)
-    if is_labeled { paint_name(pen, chart, chart.standings[i], start.y) }
-    for (count, way, color) in [(won.lasts, -1.0, Ink.plum), (won.firsts, 1.0, Ink.bar)] {
-      if count == 0 { continue }
-      end = Point(start.x + way * scale * F64(count), start.y)
-      line(pen, start, end, color.at(0.9), width: thickness)
-      if label_every == 1 { paint_count(pen, count, end, way) }
+  for i, standing in chart.standings {
+    if cabinet.shelves[i] % label_every == 0 {
+      paint_name(pen, chart, standing, cabinet.point(i).y)
     }
+  }
+
+  reach = growth * cabinet.bars.width() / 2.0
+  paint_side(pen, cabinet, history.trophies.map(won => won.lasts), -reach, :plum)
+  paint_side(pen, cabinet, history.trophies.map(won => won.firsts), reach, :bar)
+}
+
+// Each side has its own scale. When successes are rare, so many places tie for last with nothing
+// that the firsts would otherwise be too short to see.
+fn paint_side(pen: Pen, cabinet: Cabinet, counts: [Int], reach: F64, color: Ink) {
+  most = counts.max() else return
+  for i, count in counts {
+    if count == 0 { continue }
+    start = cabinet.point(i)
+    end = Point(start.x + reach * F64(count) / F64(most), start.y)
+    line(pen, start, end, color.at(0.9), width: (cabinet.spacing * 0.55).clamp(1.0, 16.0))
+    if cabinet.spacing >= line_height { paint_count(pen, count, end, reach.sign()) }
   }
 }
 

@@ -34,7 +34,7 @@ pub view Legend() {
       <span>"Equal fractions share a rank, marked with ="</span>
     } else if tour.scene == :trophies {
       <span>
-        "Imaginary years in which each place came first or last. A tie counts for all who share it."
+        "Years spent first or last. A tie counts for all who share it, and each side has its own scale."
       </span>
     } else {
       <span class="key within">"Within luck"</span>
