@@ -25,7 +25,8 @@ Point at a dot, tap it or use the arrow keys to see its odds. The three examples
 - Only tested: that the draws are random, with the right odds.
 
 **A place is highlighted only when it lies outside the chance range for its own size.** The range comes from the binomial distribution, at the whole table's rate. A result is outside if luck goes that far, in that direction, in under 1 year in 40, or 1 in 1,000 for 99.8%.
-- Proved: each place is judged by the range for its own size, and is called outside just when it's past one of its ends. The range leaves out exactly the rare results, which have at most 5% or 0.2% of the odds. Smoothing the funnel's edge moves no possible result across it.
+- Proved: each place gets the range for its own size, and a result is called outside just when it's past one of its ends. The range leaves out exactly the rare results, which have at most 5% or 0.2% of the odds. Smoothing the funnel's edge moves no possible result across it.
+- Checked on every call: that an imaginary result is judged by a range of its own size.
 - Only tested: the overall rate and the odds themselves, which are worked out in floating point, and that the canvas and the table color each place by its verdict.
 
 **Equal fractions always share a rank.**
