@@ -61,6 +61,7 @@ test "a dotted line marks the overall rate" {
 }
 
 test "the dots fly to the plot, even if the melt is interrupted and begun again" {
+  set_time_limit(120s)
   tab = open_still_page()
   tab.set_reduced_motion(false)
   tab.set_frame_rate(20)

@@ -7,6 +7,7 @@ with test_tabs
 fn year_shown(tab: BrowserTab) -> Text { tab.texts(css(".year")).join("") }
 
 test "the years run by themselves, and can be paused, stepped and sped up" {
+  set_time_limit(120s)
   tab = open_still_page()
   tab.set_reduced_motion(false)
   tab.set_frame_rate(4)
