@@ -43,6 +43,7 @@ Everything else is only tested, including the drawing, the story's words and fig
 - The table under the picture always has the real results. Changing a number starts the imaginary years afresh.
 - A freak year that's off the plot is drawn at its edge, with an arrowhead. A long ranking folds its middle.
 - In pasted text the tries come first, unless the table only makes sense the other way round.
+- The first line is the headings if both of its counts are words, and the form says when it has guessed so. If they could be miswritten counts, such as `1e3, 1e2`, `10 tickets, 3 prizes` or `n/a, n/a`, the line is refused, unless it begins with `Place`.
 - A link opens as "Shared with you", in place of the last one, and leaves your own table alone.
 - If your device asks for less motion, nothing flies, and the replay waits for Play.
 

@@ -4,11 +4,14 @@ import unicode
 import ./entry { Mistake, mistake_for, read_place, tidied }
 import ./league { Headings, League }
 
+// A first line that begins with this word is the headings, however much they look like counts.
+const place_heading = "Place"
+
 data Line { number: Int, name: Text, tries: Text, successes: Text }
 
 pub fn write_table(league: League) -> Text {
   var writer = csv.Writer.for_programs(',', line_ending: :lf)
-  writer.write_row(["Place", league.headings.tries, league.headings.successes])
+  writer.write_row([place_heading, league.headings.tries, league.headings.successes])
   for place in league.places {
     writer.write_row([place.name, "{place.score.tries}", "{place.score.successes}"])
   }
@@ -32,16 +35,24 @@ pub data BadLine { line: Int, mistake: Mistake }
 
 pub fn BadLine.message(self) -> Text { "Line {@line}: {@mistake.message}" }
 
+// No rule can tell `Ely, ten, three` from `Club, Shots, Goals`. So this returns the name on a line
+// that was guessed to be the headings, for the reader to check.
+pub fn guessed_heading(text: Str) -> Text? {
+  first = try split_lines(text).first()
+  if first.is_headings() and first.name != place_heading { first.name } else { none }
+}
+
 fn league_from(lines: [Line]) -> League {
   var league = League(Headings {})
   for i, line in lines {
-    if i == 0 and has_letters(line.tries) and has_letters(line.successes) {
+    if i == 0 and line.is_headings() {
       league = League(Headings { tries: line.tries, successes: line.successes })
       continue
     }
 
     place = read_place(line.name, line.tries, line.successes, league.headings) catch mistake {
-      fail BadLine { line: line.number, mistake }
+      advice = if i == 0 and line.has_words() { heading_advice } else { "" }
+      fail BadLine { line: line.number, mistake: Mistake { message: mistake.message + advice } }
     }
 
     league.add(place) catch refusal {
@@ -50,6 +61,34 @@ fn league_from(lines: [Line]) -> League {
   }
 
   league
+}
+
+const heading_advice = " If this line is the headings, begin it with “{place_heading}”."
+
+fn Line.is_headings(self) -> Bool {
+  @has_words() and (@name == place_heading or not @may_be_counts())
+}
+
+fn Line.has_words(self) -> Bool { has_letters(@tries) and has_letters(@successes) }
+
+// This catches `10 tickets, 3 prizes`, `about 10, about 3` and `n/a, n/a`, but not
+// `Shots 2026, Goals 2026`.
+fn Line.may_be_counts(self) -> Bool {
+  (tried, won) = (digits_in(@tries), digits_in(@successes))
+  has_two_numbers = not tried.is_empty() and not won.is_empty() and tried != won
+  leads_with_digit(@tries)
+    or leads_with_digit(@successes)
+    or has_two_numbers
+    or @tries == @successes
+}
+
+fn leads_with_digit(cell: Str) -> Bool {
+  (lead, _) = unicode.split_prefix_where(cell, it => not unicode.is_letter(it))
+  not digits_in(lead).is_empty()
+}
+
+fn digits_in(cell: Str) -> Text {
+  unicode.split_where(cell, it => not unicode.is_digit(it)).join("")
 }
 
 fn has_letters(cell: Str) -> Bool { cell.chars.any(letter => unicode.is_letter(letter)) }

@@ -28,6 +28,39 @@ test "a slip in the first line isn't taken for a heading" {
   expect complaint(each("Ely,9,three", "Ely,9.5,3.5")).starts_with("Line 1:")
 }
 
+test "a first place whose counts have letters in them is refused, and not lost" {
+  counts = each(
+    "1e3,1e2",
+    "1e3,1E3",
+    "10 tickets,3 prizes",
+    "10 tickets,10 prizes",
+    "~10k,none",
+    "lots,3 prizes",
+    "１０枚,なし",
+    "about 10,about 3",
+    "n/a,n/a",
+  )
+  expect complaint("Ely,{counts}\nRye,8,1")
+    == "Line 1: “Tries” must be a whole number. If this line is the headings, begin it with “Place”."
+}
+
+test "headings may have a number in them" {
+  (name, tries, successes) = each(
+    ("Club", "Shots 2026", "Goals 2026"),
+    ("Club", "Shots", "Goals (2026)"),
+    ("Place", "1st serves", "1st serves in"),
+  )
+  league = read_table("{name},{tries},{successes}\nRye,8,1")
+  expect write_table(league) == "Place,{tries},{successes}\nRye,8,1\n"
+}
+
+test "only the first line can be the headings" {
+  expect complaint("Ely,9,3\nPlace,Shots,Goals") == "Line 2: “Tries” must be a whole number."
+}
+
+expect guessed_heading("\nEly,ten,three\nRye,8,1") == "Ely"
+expect guessed_heading(each("", "Ely,10,3", "Place,Shots,Goals\nRye,8,1")) is none
+
 test "a league reads back as it was written" (rows: List<(List<u8>, Score)>) {
   pieces = ["a", "é", "7", " ", ",", ";", "|", "\"", "=", "\\"]
   var league = League(Headings { tries: "Shots, 2026", successes: "Goals" })

@@ -2,7 +2,7 @@
 import uploads
 import widgets/dialog
 import ../rules/league { League }
-import ../rules/table_text { read_table, write_table }
+import ../rules/table_text { guessed_heading, read_table, write_table }
 import ../shelf { Source }
 import ../state/tables
 import ../state/tour
@@ -12,11 +12,14 @@ const sample = "Village, Tickets bought, Prizes won\nLittle Wickle, 10, 3\nGreat
 // A full table is a small part of this, so a larger file was chosen by mistake.
 const largest_file = 1_000_000
 
-type Reading = blank | good(League) | bad(Text)
+type Reading = blank | good(League, guess: Text?) | bad(Text)
 
 fn reading_of(text: Str) -> Reading {
-  league = read_table(text) catch bad_line { return :bad(bad_line.message()) }
-  if league.places.is_empty() { :blank } else { :good(league) }
+  (league, guess) = (read_table(text), guessed_heading(text)) catch bad_line {
+    return :bad(bad_line.message())
+  }
+
+  if league.places.is_empty() { :blank } else { :good(league, guess) }
 }
 
 fn summary(league: League) -> Text {
@@ -49,7 +52,7 @@ pub view TextForm(source: Source, on.close) {
   }
 
   fn save() {
-    :good(league) = @reading else return
+    :good(league, _) = @reading else return
     if source != tables.source { tour.go_to(:ranking) }
     tables.open(source)
     tables.replace_league(league)
@@ -79,7 +82,12 @@ pub view TextForm(source: Source, on.close) {
       </uploads.DropZone>
       match @reading {
         :blank => {}
-        :good(league) => <p class="alert success" role="status">{summary(league)}</p>
+        :good(league, guess) => <p class="alert success" role="status">
+          {summary(league)}
+          if guess is some(name) {
+            " The “{name}” line is read as the headings, and not as a place."
+          }
+        </p>
         :bad(problem) => <p class="alert danger" role="alert">{problem}</p>
       }
       <footer>
@@ -92,7 +100,7 @@ pub view TextForm(source: Source, on.close) {
           "Open a file"
         </uploads.FileButton>
         <button type="button" on.click={on.close()}>"Cancel"</button>
-        <button class="primary" disabled={@reading is not :good(_)}>"Use this table"</button>
+        <button class="primary" disabled={@reading is not :good(_, _)}>"Use this table"</button>
       </footer>
     </form>
   </dialog.AlertDialog>

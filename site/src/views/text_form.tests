@@ -8,7 +8,9 @@ test "a pasted table becomes your own, and leaves the example as it was" {
   tab.click("Use your numbers")
   expect tab.is_disabled("Use this table")
   tab.paste("The table as text", "Club\tShots\tGoals\nRovers\t10\t9\nUnited\t100\t46")
-  expect tab.is_visible("2 places. Shots: 110. Goals: 55.")
+  expect tab.is_visible(
+    "2 places. Shots: 110. Goals: 55. The “Club” line is read as the headings, and not as a place."
+  )
   tab.click("Use this table")
   expect row(tab, 1) == "Rovers | 1 | 10 | 9 | 90% | 2 to 8 | Above the range"
   expect row(tab, 2) == "United | 2 | 100 | 46 | 46% | 40 to 60 | Within luck"
@@ -25,6 +27,15 @@ test "a bad line is pointed out, and Cancel keeps the table" {
   expect tab.is_disabled("Use this table")
   tab.click("Cancel")
   expect column(tab, 1).size == 20 and tab.is_disabled("Undo")
+}
+
+test "a first line that may be a place is refused, until it's marked as the headings" {
+  tab = open_still_page()
+  tab.click("Use your numbers")
+  tab.type("The table as text", "Ely,2026 tickets,2026 prizes\nRye,8,1")
+  expect tab.has_text(role(:alert), "begin it with “Place”") and tab.is_disabled("Use this table")
+  tab.type("The table as text", "Place,2026 tickets,2026 prizes\nRye,8,1")
+  expect tab.is_visible("1 place. 2026 tickets: 8. 2026 prizes: 1.")
 }
 
 test "a dropped file fills the form, unless it isn't text" {
