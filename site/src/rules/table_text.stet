@@ -94,11 +94,30 @@ fn digits_in(cell: Str) -> Text {
 fn has_letters(cell: Str) -> Bool { cell.chars.any(letter => unicode.is_letter(letter)) }
 
 fn split_lines(text: Str) -> List<Line> {
-  separator = csv.guess_separator(text)
+  // The guess can be misled by semicolons or bars in the cells. So it gives way to the commas that
+  // `write_table` uses, and if it doesn't work, to a spreadsheet's tabs.
+  if text.starts_with("{place_heading},") and try_split_at(',', text) is some(lines) {
+    return lines
+  }
+
+  split_at(csv.guess_separator(text), text) catch bad_line {
+    try_split_at('\t', text) else fail bad_line
+  }
+}
+
+fn try_split_at(separator: csv.Separator, text: Str) -> List<Line>? {
+  split_at(separator, text) catch _ { return none }
+}
+
+fn split_at(separator: csv.Separator, text: Str) -> List<Line> {
   leniency = csv.Leniency { quotes: :allow_stray, trim_around_quotes: true }
   repaired = csv.repair(text, separator, leniency: leniency)
   var reader = csv.reader(repaired, separator), lines = List<Line>()
   while has_next(edit reader) {
+    if reader.row.any(cell => has_swallowed_a_line(cell, separator)) {
+      fail unreadable(reader.line, :unclosed_quote)
+    }
+
     var cells = reader.row.map(cell => tidied(cell))
     while cells.last() == "" { _ = cells.pop() }
     if cells.is_empty() { continue }
@@ -110,13 +129,17 @@ fn split_lines(text: Str) -> List<Line> {
   lines
 }
 
+// Two stray quotes, such as ditto marks, make one cell of all that's between them.
+fn has_swallowed_a_line(cell: Str, separator: csv.Separator) -> Bool {
+  (cell.has('\n') or cell.has('\r')) and cell.bytes.count(it => it == separator) >= 2
+}
+
 fn has_next(edit reader: csv.Reader) -> Bool {
-  reader.next() catch error {
-    fail BadLine {
-      line: error.line,
-      mistake: Mistake { message: "This can't be read, since {error.kind.message()}." },
-    }
-  }
+  reader.next() catch error { fail unreadable(error.line, error.kind) }
+}
+
+fn unreadable(line: Int, why: csv.ErrorKind) -> BadLine {
+  BadLine { line, mistake: Mistake { message: "This can't be read, since {why.message()}." } }
 }
 
 fn miscounted(cells: Int) -> Mistake {

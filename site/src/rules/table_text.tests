@@ -61,11 +61,47 @@ test "only the first line can be the headings" {
 expect guessed_heading("\nEly,ten,three\nRye,8,1") == "Ely"
 expect guessed_heading(each("", "Ely,10,3", "Place,Shots,Goals\nRye,8,1")) is none
 
-test "a league reads back as it was written" (rows: List<(List<u8>, Score)>) {
+test "two stray quotes don't swallow the places between them" {
+  text = each("Wem,5,1\n\"Ely,9,3\nUsk,7,2\nRye\",8,1", "Wem\t5\t1\r\n\"\t9\t3\r\n\"\t8\t1")
+  expect complaint(text) == "Line 2: This can't be read, since a quote isn't closed."
+}
+
+test "a spreadsheet's cell may have a line break in it" {
+  expect write_table(read_table("Town\t\"Tickets\nbought\"\tPrizes\n\"Ely,\nCambs\"\t9\t3"))
+    == "Place,Tickets bought,Prizes\n\"Ely, Cambs\",9,3\n"
+}
+
+test "each line becomes a place, unless it's refused or the reader is told" {
+  cells = ["8", "3", "1e3", "9 tickets", "n/a", "ten", "", "\"", "4\""]
+  (name, separator) = (each("Ely", "\"Ely"), each(",", "\t"))
+  first = [name, each(cells), each(cells)].join(separator)
+  text = "{first}\n{[each("Rye", "Rye\""), "8", "1"].join(separator)}"
+  league = read_table(text) catch _ { return }
+  expect league.places.size == if guessed_heading(text) is none { 2 } else { 1 }
+}
+
+test "semicolons in the headings aren't taken for the separator" {
+  league = read_table("Town\tDraws; raffles; bingo; lotto\tPrizes\nEly; Cambs\t8\t1")
+  expect read_table(write_table(league)) == league
+}
+
+fn awkward_text(picks: [u8]) -> Text {
   pieces = ["a", "é", "7", " ", ",", ";", "|", "\"", "=", "\\"]
-  var league = League(Headings { tries: "Shots, 2026", successes: "Goals" })
+  tidied(picks.map(pick => pieces[pick % 10]).join(""))
+}
+
+test "a league reads back as it was written" (
+  titles: (List<u8>, List<u8>)?,
+  rows: List<(List<u8>, Score)>,
+) {
+  // Headings only come from a table that was read, so each has a letter.
+  headings = titles.map(((tried, won)) => {
+    Headings { tries: awkward_text(tried) + "s", successes: awkward_text(won) + "s" }
+  })
+
+  var league = League(headings else Headings { tries: "Shots, 2026", successes: "Goals" })
   for (picks, score) in rows {
-    name = Name.of(tidied(picks.map(pick => pieces[pick % 10]).join(""))) else continue
+    name = Name.of(awkward_text(picks)) else continue
     if not league.places.any(it => it.name == name) { league.add(Place { name, score }) }
   }
 
