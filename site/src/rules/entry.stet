@@ -38,7 +38,8 @@ fn digits_of(text: Str) -> Text? {
   for space in [" ", "\u{a0}", "\u{202f}"] { marked = marked.replace(space, ",") }
   groups = marked.split(',').list()
   are_digits = groups.all(group => not group.is_empty() and group.bytes.all(it => it.is_digit()))
+  if not are_digits { return none }
   are_thousands = groups.size == 1
     or (groups[0].size <= 3 and groups[0][0] != '0' and groups[1..].all(group => group.size == 3))
-  if are_digits and are_thousands { groups.join("") } else { none }
+  if are_thousands { groups.join("") } else { none }
 }

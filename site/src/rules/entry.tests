@@ -10,7 +10,21 @@ test "spaces are tidied, and thousands may be marked" {
 }
 
 test "a count has to be a whole number" {
-  count = each("", "-3", "2.5", "1.200", "1,5", "0,125", "1234,567", "12%", "1e3", "ten")
+  count = each(
+    "",
+    "-3",
+    "2.5",
+    "1.200",
+    "1,5",
+    "0,125",
+    "1234,567",
+    "12%",
+    "1e3",
+    "ten",
+    ",",
+    ",500",
+    "5,",
+  )
   expect complaint("Ely", "9000", count) == "“Successes” must be a whole number."
 }
 
