@@ -27,6 +27,8 @@ pub fn mistake_for(refusal: Refusal, name: Str) -> Mistake {
 }
 
 fn read_count(text: Str, heading: Str) -> Successes {
+  claim never panics
+
   digits = digits_of(text) else fail Mistake { message: "“{heading}” must be a whole number." }
   if digits.to_int() is some(count) and count <= max_tries { return count }
   fail Mistake { message: "“{heading}” can be at most {max_tries.with_commas()}." }

@@ -28,7 +28,11 @@ pub type Refusal = name_taken | full
 
 pub fn League.new(take headings: Headings) -> League { League { headings, places: [] } }
 
-pub fn League.scores(self) -> List<Score> { @places.map(place => place.score) }
+pub fn League.scores(self) -> List<Score> {
+  claim result.size == @places.size and every i, place in @places { result[i] == place.score }
+
+  @places.map(place => place.score)
+}
 
 pub fn League.add(edit self, place: Place) {
   claim fails
@@ -42,6 +46,7 @@ pub fn League.add(edit self, place: Place) {
 
 pub fn League.change(edit self, index: Size, place: Place) {
   require index < @places.size
+  claim fails == any i, other in old @places { i != index and other.name == place.name }
   claim if fails {
     identical(self, old self)
   } else {

@@ -21,6 +21,10 @@ pub fn write_table(league: League) -> Text {
 
 // The tries come before the successes, unless the whole table only makes sense the other way round.
 pub fn read_table(text: Str) -> League {
+  claim if succeeds {
+    any split_lines(whole) returned lines { whole == text and has_every_place(result, lines) }
+  }
+
   lines = split_lines(text)
   league_from(lines) catch mistake {
     swapped = lines.map(line => Line { ..line, tries: line.successes, successes: line.tries })
@@ -29,6 +33,13 @@ pub fn read_table(text: Str) -> League {
       fail if other.line > mistake.line { other } else { mistake }
     }
   }
+}
+
+// No place is lost: each line but the headings becomes one, in order.
+spec fn has_every_place(league: League, lines: [Line]) -> Bool {
+  skipped = if lines.size > 0 and lines[0].is_headings() { 1 } else { 0 }
+  league.places.size == lines.size - skipped
+    and every i, place in league.places { place.name == tidied(lines[i + skipped].name) }
 }
 
 pub data BadLine { line: Int, mistake: Mistake }
@@ -43,6 +54,8 @@ pub fn guessed_heading(text: Str) -> Text? {
 }
 
 fn league_from(lines: [Line]) -> League {
+  claim if succeeds { has_every_place(result, lines) }
+
   var league = League(Headings {})
   for i, line in lines {
     if i == 0 and line.is_headings() {
