@@ -39,7 +39,7 @@ Everything else is only tested, including the drawing, the story's words and fig
 - A table has up to 1,000 places with different names, and each has from 1 to 2,000,000,000 tries.
 - After two places share second, the next is fourth. A tie for first or last gives each place the trophy.
 - "Highlighted" means the gold or rose glow. Any dot may get a plain name, or a ring while it's picked.
-- The "small places" are the smallest third, along with any others of the same size.
+- The "small places" are the smallest third, along with any others of the same size. A place of the largest size is never one of them.
 - The table under the picture always has the real results. Changing a number starts the imaginary years afresh.
 - A freak year that's off the plot is drawn at its edge, with an arrowhead. A long ranking folds its middle.
 - In pasted text the tries come first, unless the table only makes sense the other way round.

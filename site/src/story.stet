@@ -6,7 +6,7 @@ import ./rules/history { History }
 import ./rules/odds { Odds }
 import ./rules/score { Score, overall_rate }
 import ./rules/standings { Standing }
-import ./rules/sweep { sweep_of }
+import ./rules/sweep { are_all_one_size, sweep_of }
 import ./wording { how_often, listed, ordinal, percent }
 
 pub data Passage { headline: Text, paragraphs: List<Text> }
@@ -82,27 +82,29 @@ pub fn of_replay(chance: F64) -> Passage {
 }
 
 pub fn of_trophies(history: History, is_counting: Bool) -> Passage {
-  sweep = sweep_of(history) else return Passage {
-    headline: if is_counting { counting } else { "Nobody here is the small one." },
-    paragraphs: [
-      "Luck favors small places with both ends of the table, but it takes a mix of sizes to see that.",
-    ],
+  spec is_one_size = are_all_one_size(history.real)
+  claim (result.headline == nobody_is_small) == (is_one_size and not is_counting)
+  claim result.paragraphs.has(needs_a_mix) == is_one_size
+
+  if are_all_one_size(history.real) {
+    headline = if is_counting { counting } else { nobody_is_small }
+    return Passage { headline, paragraphs: [needs_a_mix] }
   }
 
+  sweep = sweep_of(history) else return Passage { headline: counting, paragraphs: [] }
   who = if sweep.places == 1 {
     "The smallest place has"
   } else {
     "The {sweep.places} smallest places have"
   }
 
-  tally =
-    "{who} {percent(sweep.tries)} of the tries. In {history.years.with_noun("year")} of pure luck, "
-      + "that earned {percent(sweep.firsts)} of the first places, and {percent(sweep.lasts)} of the last."
+  tally = "{who} {percent(sweep.tries.rate())} of the tries. In {history.years.with_noun("year")} of pure luck, "
+    + "that earned {percent(sweep.firsts.rate())} of the first places, and {percent(sweep.lasts.rate())} of the last."
   lions_share = max(0.5, F64(sweep.places) / F64(history.real.size))
   headline = if is_counting {
     counting
   } else {
-    trophy_headline(sweep.firsts > lions_share, sweep.lasts > lions_share)
+    trophy_headline(sweep.firsts.rate() > lions_share, sweep.lasts.rate() > lions_share)
   }
 
   Passage {
@@ -115,6 +117,10 @@ pub fn of_trophies(history: History, is_counting: Bool) -> Passage {
 }
 
 const counting = "Counting up the firsts and the lasts…"
+const nobody_is_small = "Nobody here is the small one."
+
+const needs_a_mix =
+  "Luck favors small places with both ends of the table, but it takes a mix of sizes to see that."
 
 table trophy_headline(wins_most: Bool, loses_most: Bool) -> Str {
   true  | true  => "Small places win the most. They lose the most, too."

@@ -1,3 +1,4 @@
+import random
 import ./rules/league { Headings, League, Place }
 import ./rules/standings { standings_of }
 
@@ -31,4 +32,26 @@ test "a winner that's outside the funnel isn't called lucky" {
 test "a table with no outliers says so" {
   passage = of_funnel(lettered([Score(4, 10), Score(6, 10)]), :usual)
   expect passage.paragraphs[1].starts_with("No place lies outside it.")
+}
+
+fn trophies_after(years: Int, real: [Score]) -> Passage {
+  var history = History(real), rng = random.new(5)
+  for _ in 0..years { history.play_year(edit rng) }
+  of_trophies(history, years < 1000)
+}
+
+const one_tiny_place = [Score(3, 10), Score(100, 1000), Score(95, 1000), Score(104, 1000)]
+
+test "one tiny place among equals is the small one" {
+  passage = trophies_after(1000, one_tiny_place)
+  expect passage.paragraphs[0].starts_with(
+    "The smallest place has 0.332% of the tries. In 1,000 years"
+  )
+  expect trophies_after(0, one_tiny_place).paragraphs.is_empty()
+}
+
+test "nobody is small when all the sizes are equal" {
+  passage = trophies_after(1000, one_tiny_place[each(1, 3)..])
+  expect passage.headline == "Nobody here is the small one."
+  expect passage.paragraphs[0].ends_with("it takes a mix of sizes to see that.")
 }

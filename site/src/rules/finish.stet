@@ -14,6 +14,10 @@ pub fn finishes(scores: [Score]) -> List<Finish> {
     result[i].is_last == every other in scores { not score.beats(other) }
   }
 
+  claim if not scores.is_empty() {
+    result.any(it => it.is_first) and result.any(it => it.is_last)
+  }
+
   if scores.is_empty() { return [] }
   (best, worst) = (best_of(scores), worst_of(scores))
 

@@ -27,6 +27,10 @@ pub type History {
   // Each place has a trophy for every year in which it came first or last, and for no other.
   claim every i, won in @trophies { won.firsts == @played.count(year => came_first(i, year)) }
   claim every i, won in @trophies { won.lasts == @played.count(year => came_last(i, year)) }
+  // Somebody always comes first, and somebody last.
+  claim if @years > 0 and @real.size > 0 {
+    @trophies.any(won => won.firsts > 0) and @trophies.any(won => won.lasts > 0)
+  }
 
 spec fn has_same_tries(year: [Score], real: [Score]) -> Bool {
   year.size == real.size and every i in 0..real.size { year[i].tries == real[i].tries }
