@@ -57,9 +57,18 @@ pub fn of_funnel(standings: [Standing], level: Level) -> Passage {
     "{names(lucky)} may just be lucky."
   }
 
-  glow = "Luck alone keeps a place in the glow at least {level.label} of the time. The fewer the tries, the wider it gets."
-  Passage { headline, paragraphs: [glow, about_outliers(standings, level)] }
+  Passage { headline, paragraphs: [about_glow(standings, level), about_outliers(standings, level)] }
 }
+
+fn about_glow(standings: [Standing], level: Level) -> Text {
+  if is_certain(overall_rate(standings.map(it => it.score))) {
+    return "Every try came out the same way, so luck has no room, and the glow is only a line."
+  }
+
+  "Luck alone keeps a place in the glow at least {level.label} of the time. The fewer the tries, the wider it gets."
+}
+
+fn is_certain(chance: F64) -> Bool { chance == 0.0 or chance == 1.0 }
 
 fn about_outliers(standings: [Standing], level: Level) -> Text {
   outside = standings.filter(it => it.verdict() != :within).sorted_by(it => it.rank)
@@ -72,13 +81,21 @@ fn about_outliers(standings: [Standing], level: Level) -> Text {
   "{finding} That's worth a look, but it isn't proof: luck puts up to 1 place in {level.rarity / 2} out there."
 }
 
-pub fn of_replay(chance: F64) -> Passage {
+pub fn of_replay(scores: [Score]) -> Passage {
+  chance = overall_rate(scores)
+  outlook = replay_outlook(is_certain(chance), are_all_one_size(scores))
   Passage {
     headline: "Same places, fresh luck.",
     paragraphs: [
-      "Each keeps its number of tries, and every try has the same {percent(chance)} chance. Watch who flickers, and who barely moves.",
+      "Each keeps its number of tries, and every try has the same {percent(chance)} chance. {outlook}",
     ],
   }
+}
+
+table replay_outlook(is_foregone: Bool, is_one_size: Bool) -> Str {
+  true  | _     => "So every year comes out the same."
+  false | true  => "Watch how far luck alone can move a place."
+  false | false => "Watch who flickers, and who barely moves."
 }
 
 pub fn of_trophies(history: History, is_counting: Bool) -> Passage {
@@ -126,7 +143,7 @@ table trophy_headline(wins_most: Bool, loses_most: Bool) -> Str {
   true  | true  => "Small places win the most. They lose the most, too."
   true  | false => "Small places win the most."
   false | true  => "Small places lose the most."
-  false | false => "Here the trophies are spread around."
+  false | false => "Small places don't sweep the board here."
 }
 
 pub fn of_finishers(standings: [Standing], year: [Score], is_wanted: fn(Finish) -> Bool) -> Text {

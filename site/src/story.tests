@@ -55,3 +55,95 @@ test "nobody is small when all the sizes are equal" {
   expect passage.headline == "Nobody here is the small one."
   expect passage.paragraphs[0].ends_with("it takes a mix of sizes to see that.")
 }
+
+test "the headline says which trophies the small places took" {
+  (small, large, headline) = each(
+    // One try usually succeeds at 80%, and usually fails at 20%.
+    (Score(1, 1), Score(800, 1000), "Small places win the most."),
+    (Score(1, 1), Score(200, 1000), "Small places lose the most."),
+    // This takes over a third of each, but under a half.
+    (Score(125, 250), Score(500, 1000), "Small places don't sweep the board here."),
+  )
+  expect trophies_after(1000, [large, small, large]).headline == headline
+}
+
+test "small places don't win the most just by being the most" {
+  // The large place is first whenever all four tries fail, which is in two years out of five.
+  real = List.filled(4, Score(0, 1)) + [Score(200, 1000)]
+  expect trophies_after(1000, real).headline == "Small places lose the most."
+}
+
+test "trophies that all go to one giant aren't said to be spread around" {
+  passage = trophies_after(1000, List.filled_by(5, i => Score(0, i + 1)) + [Score(100, 1_000_000)])
+  expect passage.paragraphs[0].ends_with("0% of the first places, and 40% of the last.")
+  expect passage.headline == "Small places don't sweep the board here."
+}
+
+test "no funnel or flicker is promised when luck has no room" {
+  scores = [Score(0, 10), Score(0, 100)]
+  expect of_funnel(lettered(scores), :usual).paragraphs[0].ends_with("the glow is only a line.")
+  expect of_replay(scores).paragraphs[0].ends_with("0% chance. So every year comes out the same.")
+}
+
+// This counts every way that a place's tries could go, in whole numbers, and calls none of the
+// rules.
+fn is_plainly_outside(score: Score, scores: [Score]) -> Bool {
+  won = scores.sum(it => Int(it.successes))
+  lost = scores.sum(it => it.tries - it.successes)
+  var ways: List<Int> = [1]
+  for _ in 0..score.tries {
+    ways = List.filled_by(
+      ways.size + 1,
+      n => (ways.get(n) else 0) * lost + (ways.get(n - 1) else 0) * won,
+    )
+  }
+
+  40 * min(ways[..score.successes + 1].sum(), ways[score.successes..].sum()) < ways.sum()
+}
+
+fn letters_where(scores: [Score], is_wanted: fn(Score) -> Bool) -> List<Text> {
+  List
+    .filled_by(scores.size, i => i)
+    .filter(i => is_wanted(scores[i]))
+    .map(i => "{"ABC"[i..i + 1]}")
+}
+
+test "the story is true of every table of three places from a small world" {
+  world = [
+    Score(0, 1), Score(1, 1), Score(0, 4), Score(2, 4), Score(4, 4), Score(0, 8), Score(1, 8),
+    Score(4, 8), Score(8, 8),
+  ]
+  scores = [each(world), each(world), each(world)]
+  winners = letters_where(scores, score => scores.all(it => it.rate() <= score.rate()))
+  losers = letters_where(scores, score => scores.all(it => it.rate() >= score.rate()))
+  outside = letters_where(scores, score => is_plainly_outside(score, scores))
+  lucky = winners.filter(name => not outside.has(name))
+
+  (ranking, funnel) = (of_ranking(lettered(scores)), of_funnel(lettered(scores), :usual))
+  if winners.size == 3 {
+    expect ranking.headline == "It's a dead heat."
+    expect funnel.headline == "There's nothing to explain." and outside.is_empty()
+  } else {
+    expect ranking.headline.starts_with("{listed(winners)} come")
+    expect ranking.paragraphs[0].contains("overall. {listed(losers)} come")
+    expect funnel.headline
+      == if lucky.is_empty() {
+        "Luck struggles to explain {listed(winners)}."
+      } else {
+        "{listed(lucky)} may just be lucky."
+      }
+  }
+
+  for name in ["A", "B", "C"] {
+    expect funnel.paragraphs[1].contains(name) == outside.has(name)
+  }
+
+  expect funnel.paragraphs[1].starts_with(
+    ["No place", "Only", "2 places", "3 places"][outside.size]
+  )
+
+  has_luck = scores.any(it => it.successes > 0) and scores.any(it => it.successes < it.tries)
+  has_mix = scores.any(it => it.tries != scores[0].tries)
+  expect funnel.paragraphs[0].contains("the wider it gets") == has_luck
+  expect of_replay(scores).paragraphs[0].contains("who flickers") == (has_luck and has_mix)
+}

@@ -13,7 +13,7 @@ fn current_passage() -> Passage {
   match tour.scene {
     :ranking => story.of_ranking(tables.standings)
     :funnel => story.of_funnel(tables.standings, tables.level)
-    :replay => story.of_replay(tables.funnel.chance)
+    :replay => story.of_replay(tables.scores)
     :trophies => story.of_trophies(replays.history, tour.is_counting)
   }
 }
