@@ -64,7 +64,7 @@ fn paint_words(pen: Pen, chart: Chart, standing: Standing, tip: Point) {
   write(pen, name, Point(left, tip.y), :chalk)
 
   pen.font = font(size - 1)
-  rank = wording.rank_label(standing.rank, standing.is_tied(chart.standings))
+  rank = wording.rank_label(standing.rank, standing.is_tied)
   write(pen, rank, Point(left - 10.0, tip.y), :mist, align: :right)
   write(pen, wording.percent(standing.score.rate()), Point(tip.x + 14.0, tip.y), :chalk)
   if chart.canvas.is_narrow() { return }

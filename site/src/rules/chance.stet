@@ -8,6 +8,9 @@ pub table Level | rarity: Int | label: Str {
   strict        | 1000        | "99.8%"
 }
 
+// The claims below read `rarity` as the code does, so this holds it to what the page promises.
+claim Level.usual.rarity == 40 and Level.strict.rarity == 1000
+
 pub table Verdict | label: Str {
   below           | "Below the range"
   within          | "Within luck"
@@ -43,11 +46,18 @@ pub fn ChanceRange.new(odds: Odds, level: Level) -> ChanceRange {
 
 fn is_rare(weight: Int, odds: Odds, level: Level) -> Bool { weight * level.rarity < odds.total() }
 
+// The range is for the score's own size, and the verdict names the side of it that the score is on.
+pub spec fn ChanceRange.gives(self, score: Score, verdict: Verdict) -> Bool {
+  score.tries == @tries
+    and (verdict == :below) == (score.successes < @low)
+    and (verdict == :above) == (score.successes > @high)
+}
+
 pub fn ChanceRange.verdict(self, score: Score) -> Verdict {
   // A place is never judged by the range for some other size.
   require score.tries == @tries
   claim (result == :within) == (@low <= score.successes <= @high)
-  claim (result == :above) == (score.successes > @high)
+  claim @gives(score, result)
 
   if score.successes < @low { return :below }
   if score.successes > @high { return :above }

@@ -9,9 +9,12 @@ pub type Standing {
   pub readonly name: Text,
   pub readonly score: Score,
   pub readonly rank: Int,
+  pub readonly is_tied: Bool,
   pub readonly range: ChanceRange,
 }
   claim @range.tries == @score.tries
+
+spec fn are_equal(a: Score, b: Score) -> Bool { a.successes * b.tries == b.successes * a.tries }
 
 // The standings are in the league's own order.
 pub fn standings_of(league: League, level: Level) -> List<Standing> {
@@ -22,6 +25,11 @@ pub fn standings_of(league: League, level: Level) -> List<Standing> {
       and result[i].rank == ranking.ranks(league.scores())[i]
   }
 
+  // A place gets an equals sign just when another has the same fraction.
+  claim every i, a in result {
+    a.is_tied == any j, b in result { j != i and are_equal(a.score, b.score) }
+  }
+
   // Each place has the range for its own size, at the whole league's rate.
   claim every i, place in league.places {
     result[i].range == ChanceRange(Odds(place.score.tries, overall_rate(league.scores())), level)
@@ -29,21 +37,41 @@ pub fn standings_of(league: League, level: Level) -> List<Standing> {
 
   scores = league.scores()
   (ranks, chance) = (ranking.ranks(scores), overall_rate(scores))
+  prove every i, a in scores {
+    every j, b in scores { (ranks[i] == ranks[j]) == are_equal(a, b) }
+  }
+
   var standings = List<Standing>()
   for i, place in league.places {
+    invariant standings.size == i
+    invariant every at, done in standings {
+      done.score == scores[at] and done.is_tied == is_shared(at, ranks)
+    }
+
     range = ChanceRange(Odds(place.score.tries, chance), level)
-    standings.push(Standing { name: place.name, score: place.score, rank: ranks[i], range })
+    is_tied = is_shared(i, ranks)
+    standings.push(Standing {
+      name: place.name,
+      score: place.score,
+      rank: ranks[i],
+      is_tied,
+      range,
+    })
   }
 
   standings
 }
 
-pub fn Standing.verdict(self) -> Verdict {
-  claim (result == :within) == (@range.low <= @score.successes <= @range.high)
+fn is_shared(index: Size, ranks: [Int]) -> Bool {
+  require index < ranks.size
+  claim result == any other, rank in ranks { other != index and rank == ranks[index] }
 
-  @range.verdict(@score)
+  ranks[..index].has(ranks[index]) or ranks[index + 1..].has(ranks[index])
 }
 
-pub fn Standing.is_tied(self, standings: [Standing]) -> Bool {
-  standings.count(other => other.rank == @rank) > 1
+pub fn Standing.verdict(self) -> Verdict {
+  claim (result == :within) == (@range.low <= @score.successes <= @range.high)
+  claim @range.gives(@score, result)
+
+  @range.verdict(@score)
 }

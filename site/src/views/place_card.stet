@@ -48,7 +48,7 @@ view Facts(standing: Standing) {
       <dd>"{wording.out_of(standing.score)} ({wording.percent(standing.score.rate())})"</dd>
       <dt>"Rank"</dt>
       <dd>
-        if standing.is_tied(tables.standings) { "Equal {@rank}" } else { {@rank} }
+        if standing.is_tied { "Equal {@rank}" } else { {@rank} }
       </dd>
       <dt>"Luck's range"</dt>
       <dd>{wording.from_to(standing.range)}</dd>

@@ -95,7 +95,7 @@ view Cell(standing: Standing, field: Str) {
     "name" => <button class="link" on.click={show_in_picture(standing.name)}>
       {standing.name}
     </button>
-    "rank" => "{wording.rank_label(standing.rank, standing.is_tied(tables.standings))}"
+    "rank" => "{wording.rank_label(standing.rank, standing.is_tied)}"
     "tries" => "{standing.score.tries.with_commas()}"
     "successes" => "{standing.score.successes.with_commas()}"
     "rate" => "{wording.percent(standing.score.rate())}"
