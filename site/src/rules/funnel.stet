@@ -9,21 +9,48 @@ const steps = 140
 // A cut through the funnel at one size. Its ends are in thousandths of a success.
 pub data Section { tries: Tries, low: Int, high: Int }
 
+// The section is at the range's size, and holds just the same results.
+pub spec fn Section.outlines(self, range: ChanceRange) -> Bool {
+  @tries == range.tries and every count: Successes {
+    (@low <= count * 1000 <= @high) == (range.low <= count <= range.high)
+  }
+}
+
 pub data Funnel { chance: F64, sections: List<Section> }
 
 // There's a section at each place's own size, so no dot is drawn against a guessed edge.
 pub fn Funnel.new(scores: [Score], level: Level) -> Funnel {
+  claim identical(result.chance, overall_rate(scores))
+  claim every score in scores {
+    any section in result.sections { section.tries == score.tries }
+  }
+
+  claim every section in result.sections {
+    section.outlines(ChanceRange(Odds(section.tries, overall_rate(scores)), level))
+  }
+
+  // The edge never doubles back.
+  claim every i in 1..result.sections.size {
+    result.sections[i - 1].tries < result.sections[i].tries
+  }
+
   chance = overall_rate(scores)
   Funnel { chance, sections: sizes_for(scores).map(tries => Section(Odds(tries, chance), level)) }
 }
 
 fn sizes_for(scores: [Score]) -> List<Tries> {
+  claim every score in scores { result.has(score.tries) }
+  claim every i in 1..result.size { result[i - 1] < result[i] }
+
   own_sizes = scores.map(score => score.tries)
   smallest = (F64(own_sizes.min() else return []) * 0.8).floor().clamp(1.0, F64(max_tries))
   largest = (F64(own_sizes.max() else return []) * 1.4).ceil()
 
+  prove every i, score in scores { own_sizes[i] == score.tries and own_sizes.has(score.tries) }
   var sizes = Set.of(own_sizes)
   for step in 0..=steps {
+    invariant every score in scores { sizes.has(score.tries) }
+
     size = smallest * (largest / smallest).pow(F64(step) / F64(steps))
     sizes.add(size.round().to_int_clamped(1, max_tries))
   }
@@ -35,10 +62,7 @@ fn sizes_for(scores: [Score]) -> List<Tries> {
 // toward the next whole number, by as much as that number is close to being let in.
 pub fn Section.new(odds: Odds, level: Level) -> Section {
   // The smoothing never moves a possible result into the funnel, or out of it.
-  spec exact = ChanceRange(odds, level)
-  claim every count: Successes {
-    (result.low <= count * 1000 <= result.high) == (exact.low <= count <= exact.high)
-  }
+  claim result.outlines(ChanceRange(odds, level))
 
   range = ChanceRange(odds, level)
   below = reach(odds.at_most(range.low), odds.exactly(range.low), odds, level)
