@@ -3,29 +3,26 @@ import ./cabinet { Cabinet }
 import ./geometry { Area }
 import ./ladder { Ladder }
 import ./plot { Plot }
-import ../rules/funnel { Funnel }
 import ../rules/league { Headings }
-import ../rules/standings { Standing }
+import ../rules/survey { Survey }
 
 pub data Chart {
   canvas: Area,
   headings: Headings,
-  standings: List<Standing>,
-  funnel: Funnel,
+  survey: Survey,
   ladder: Ladder,
   plot: Plot,
   cabinet: Cabinet,
 }
 
-pub fn Chart.new(headings: Headings, standings: [Standing], funnel: Funnel, canvas: Area) -> Chart {
-  scores = standings.map(it => it.score)
+pub fn Chart.new(headings: Headings, survey: Survey, canvas: Area) -> Chart {
+  scores = survey.standings.map(it => it.score)
   Chart {
     canvas,
     headings,
-    standings,
-    funnel,
-    ladder: Ladder(standings, canvas),
-    plot: Plot(scores, funnel, canvas),
+    survey,
+    ladder: Ladder(survey.standings, canvas),
+    plot: Plot(scores, survey.funnel, canvas),
     cabinet: Cabinet(scores, canvas),
   }
 }

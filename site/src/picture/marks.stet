@@ -30,24 +30,24 @@ pub fn marks_for(chart: Chart, scene: Scene, history: History) -> List<Mark> {
 }
 
 fn on_ladder(chart: Chart) -> List<Mark> {
-  List.filled_by(chart.standings.size, i => {
+  List.filled_by(chart.survey.standings.size, i => {
     rung = chart.ladder.rungs[i]
     radius = if rung.is_folded { 2.5 } else { 6.0 }
-    Mark { name: chart.standings[i].name, at: rung.tip, radius }
+    Mark { name: chart.survey.standings[i].name, at: rung.tip, radius }
   })
 }
 
 fn in_cabinet(chart: Chart) -> List<Mark> {
   radius = (chart.cabinet.spacing * 0.22).clamp(1.5, 6.0)
-  List.filled_by(chart.standings.size, i => {
-    Mark { name: chart.standings[i].name, at: chart.cabinet.point(i), radius }
+  List.filled_by(chart.survey.standings.size, i => {
+    Mark { name: chart.survey.standings[i].name, at: chart.cabinet.point(i), radius }
   })
 }
 
 fn in_funnel(chart: Chart, scores: [Score]) -> List<Mark> {
   var marks = List<Mark>()
   for i, finish in finishes(scores) {
-    (standing, at) = (chart.standings[i], chart.plot.point(scores[i]))
+    (standing, at) = (chart.survey.standings[i], chart.plot.point(scores[i]))
     marks.push(Mark {
       name: standing.name,
       at,
@@ -64,7 +64,7 @@ fn in_funnel(chart: Chart, scores: [Score]) -> List<Mark> {
 // Larger places get larger dots, and all of them shrink when the plot is crowded.
 fn radius_at(chart: Chart, at: Point) -> F64 {
   area = chart.plot.area
-  room = (area.width() / F64(chart.standings.size) / 24.0).sqrt().clamp(0.35, 1.0)
+  room = (area.width() / F64(chart.survey.standings.size) / 24.0).sqrt().clamp(0.35, 1.0)
   mix(4.5, 8.0, (at.x - area.left) / area.width()) * room
 }
 

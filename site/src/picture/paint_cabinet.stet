@@ -20,7 +20,7 @@ pub fn paint_cabinet(pen: Pen, chart: Chart, history: History, growth: F64) {
   }
 
   label_every = (line_height / cabinet.spacing).ceil().to_int_clamped(1, 1000)
-  for i, standing in chart.standings {
+  for i, standing in chart.survey.standings {
     if cabinet.shelves[i] % label_every == 0 {
       paint_name(pen, chart, standing, cabinet.point(i).y)
     }

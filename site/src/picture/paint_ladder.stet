@@ -15,7 +15,7 @@ pub fn paint_ladder(pen: Pen, chart: Chart, melted: F64) {
     pen.translate(0, 160.0 * melted * melted)
     paint_headings(pen, chart)
     for i, rung in chart.ladder.rungs {
-      if not rung.is_folded { paint_words(pen, chart, chart.standings[i], rung.tip) }
+      if not rung.is_folded { paint_words(pen, chart, chart.survey.standings[i], rung.tip) }
     }
 
     paint_fold(pen, chart)

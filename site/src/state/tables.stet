@@ -2,9 +2,8 @@
 import storage
 import extra/undo
 import ../rules/chance { Level }
-import ../rules/funnel { Funnel }
 import ../rules/league { League, Place }
-import ../rules/standings { standings_of }
+import ../rules/survey { Survey }
 import ../shelf { Shelf, Source }
 
 data Version { source: Source, league: League }
@@ -19,8 +18,9 @@ var versions = undo.History<Version>.new(max_steps: 100)
 
 pub live league = league_at(@source)
 pub live scores = @league.scores()
-pub live standings = standings_of(@league, @level)
-pub live funnel = Funnel(@scores, @level)
+pub live survey = Survey(@league, @level)
+pub live standings = @survey.standings
+pub live funnel = @survey.funnel
 pub live is_changed = @league != @source.original()
 pub live can_undo = @versions.can_undo()
 
