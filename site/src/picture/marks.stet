@@ -1,7 +1,8 @@
 // Where each place's dot belongs in a scene, and what's said about it there.
 import ./chart { Chart }
 import ./geometry { Point, mix }
-import ../rules/chance { Verdict }
+import ./plot { Plot }
+import ../rules/chance { ChanceRange, Verdict }
 import ../rules/finish { Finish, finishes }
 import ../rules/history { History }
 import ../rules/score { Score }
@@ -19,8 +20,32 @@ pub data Mark {
   is_off_scale: Bool = false,
 }
 
+spec fn Mark.shows(self, score: Score, range: ChanceRange, plot: Plot) -> Bool {
+  identical(@at, plot.point(score)) and range.gives(score, @verdict)
+}
+
+pub spec fn have_different_names(marks: [Mark]) -> Bool {
+  every later in 0..marks.size {
+    every earlier in 0..later { marks[earlier].name != marks[later].name }
+  }
+}
+
 // The marks are in the league's order.
 pub fn marks_for(chart: Chart, scene: Scene, history: History) -> List<Mark> {
+  require history.real == chart.survey.standings.map(it => it.score)
+  spec standings = chart.survey.standings
+  claim result.size == standings.size and every i, mark in result { mark.name == standings[i].name }
+  claim have_different_names(result)
+
+  // On the plot, a mark has its own place's verdict on the score that it's drawn at.
+  claim every i, mark in result {
+    match scene {
+      :funnel => mark.shows(standings[i].score, standings[i].range, chart.plot)
+      :replay => mark.shows(history.latest()[i], standings[i].range, chart.plot)
+      :ranking | :trophies => mark.verdict == :within
+    }
+  }
+
   match scene {
     :ranking => on_ladder(chart)
     :funnel => in_funnel(chart, history.real)

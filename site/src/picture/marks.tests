@@ -1,4 +1,6 @@
 import ./geometry { Area }
+import ../rules/chance { Level }
+import ../rules/league { Headings, League, Place }
 import ../rules/survey { Survey }
 import ../rules/table_text { read_table }
 
@@ -8,4 +10,28 @@ test "a freak year stays at the plot's edge, and is marked as going past it" {
   marks = in_funnel(chart, [Score(9, 10), Score(99, 990)])
   expect marks.map(it => (it.verdict, it.is_off_scale)) == [(:above, true), (:within, false)]
   expect marks[0].at.y == chart.plot.area.top
+}
+
+// The proofs stop at whole numbers, so this follows the closest calls through to their pixels.
+test "at any size, a result at the edge of its range is drawn on the right side of the glow" (
+  ely: Score,
+  rye: Score,
+  level: Level,
+) {
+  set_time_limit(120s)
+  var league = League(Headings {})
+  league.add(Place { name: "Ely", score: ely })
+  league.add(Place { name: "Rye", score: rye })
+  chart = Chart(league.headings, Survey(league, level), Area { right: 800.0, bottom: 600.0 })
+  range = chart.survey.standings[0].range
+  section =
+    chart.survey.funnel.sections.first_where(it => it.tries == ely.tries) else panic("no section")
+  (top, bottom) = (chart.plot.y(section.high_rate()), chart.plot.y(section.low_rate()))
+
+  for count in [range.low - 1, range.low, range.high, range.high + 1] {
+    if not (0 <= count <= ely.tries) { continue }
+    mark = in_funnel(chart, [Score(count, ely.tries), rye])[0]
+    expect (mark.at.y < top) == (mark.verdict == :above)
+    expect (mark.at.y > bottom) == (mark.verdict == :below)
+  }
 }

@@ -1,7 +1,7 @@
 // Carries the picture from one state to the next. Each dot is on a spring to its mark, so a change
 // of mind halfway through just bends its path.
 import ./geometry { Point, mix }
-import ./marks { Mark }
+import ./marks { Mark, have_different_names }
 import ../scene { Scene }
 
 // These are how hard the springs pull, in radians a second.
@@ -19,6 +19,14 @@ pub data Dot {
   is_still: Bool = false,
 }
 
+// A dot glows only while it's on its mark, and that's outside the range. Once it's still, such a
+// dot is fully lit.
+spec fn Dot.is_true_to(self, mark: Mark) -> Bool {
+  has_landed = identical(@at, mark.at)
+  if mark.verdict == :within { return @glow == 0.0 }
+  if @is_still { has_landed and @glow == 1.0 } else { has_landed or @glow == 0.0 }
+}
+
 // How much of each layer is showing, from 0 to 1.
 pub data Layers { ladder: F64 = 1.0, axes: F64 = 0.0, funnel: F64 = 0.0, cabinet: F64 = 0.0 }
 
@@ -31,6 +39,13 @@ pub data Motion {
 
 // Returns whether anything has still to move.
 pub fn Motion.advance(edit self, seconds: F64, scene: Scene, marks: [Mark]) -> Bool {
+  // `marks_for` claims that its names are different.
+  claim if have_different_names(marks) {
+    every mark in marks { @dots.get(mark.name) is some(dot) and dot.is_true_to(mark) }
+  }
+
+  claim result or every _, dot in @dots { dot.is_still }
+
   if scene != @scene { @enter(scene) }
   @drift_left = max(@drift_left - seconds, 0.0)
   @layers = @layers.after(seconds, scene)
