@@ -20,6 +20,15 @@ import ../rules/history { History }
 pub data Subject { chart: Chart, marks: List<Mark>, focus: Focus?, history: History }
 
 pub fn paint(pen: Pen, subject: Subject, motion: Motion) {
+  // A halo goes only round a dot that's glowing. It's gold above the range, and rose below it.
+  claim before paint_dots.paint_highlight(_, lit, color) {
+    lit.glow > 0.0 and any mark in subject.marks {
+      identical(motion.dots.get(mark.name), some(lit))
+        and (color == :gold) == (mark.verdict == :above)
+        and (color == :rose) == (mark.verdict == :below)
+    }
+  }
+
   if subject.marks.is_empty() { return }
   paint_backdrop(pen, subject, motion)
 

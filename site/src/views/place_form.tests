@@ -25,6 +25,22 @@ test "one more prize lights Little Wickle up, and forgets the years played witho
   expect paint_at(tab, raffle_point(tab, 4.0, 10.0)) == :gold
 }
 
+test "a place below the range is rose, and goes dark when the range widens to hold it" {
+  tab = open_still_page()
+  tab.click("Funnel")
+
+  // Moving ten prizes keeps the overall rate, and so the plot's scale.
+  set_prizes(tab, "Larkrise", "14")
+  set_prizes(tab, "Great Aldbury", "426")
+  expect paint_at(tab, raffle_point(tab, 14.0, 280.0)) == :rose
+  expect tab.texts(css("tbody tr:has(.below) > :first-child")) == ["Larkrise"]
+  expect tab.texts(css("tbody tr:has(.above) > :first-child")) == ["Market Harrow"]
+
+  press(tab, "99.8%")
+  expect paint_at(tab, raffle_point(tab, 14.0, 280.0, top: 4.876)) == :white
+  expect tab.count(css("tbody .below")) == 0
+}
+
 test "places are added one after another, and are still there after a reload" {
   tab = open_still_page()
   choose_table(tab, "Your own table")
