@@ -1,5 +1,6 @@
 import test_tabs
 import ../helpers { choose_table, column, open_still_page }
+import ../rules/table_text { read_table }
 
 with test_tabs
 
@@ -15,6 +16,20 @@ test "a friend gets the same table from a link, and keeps their changes to it" {
   friend.click("Remove")
   friend.reload()
   expect column(friend, 1).size == 17
+}
+
+test "a link takes the place of the last one, and leaves your own table alone" {
+  tab = open_still_page()
+  tab.click("Use your numbers")
+  tab.type("The table as text", "Ely,9,3")
+  tab.click("Use this table")
+  for name in ["Rye", "Usk"] {
+    tab.visit("/#{link.pack(read_table("{name},8,1"))}")
+    expect column(tab, 1) == [name]
+  }
+
+  choose_table(tab, "Your own table")
+  expect column(tab, 1) == ["Ely"]
 }
 
 test "a damaged link is reported, and the page opens as usual" {
