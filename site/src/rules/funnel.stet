@@ -46,7 +46,6 @@ fn sizes_for(scores: [Score]) -> List<Tries> {
   smallest = (F64(own_sizes.min() else return []) * 0.8).floor().clamp(1.0, F64(max_tries))
   largest = (F64(own_sizes.max() else return []) * 1.4).ceil()
 
-  prove every i, score in scores { own_sizes[i] == score.tries and own_sizes.has(score.tries) }
   var sizes = Set.of(own_sizes)
   for step in 0..=steps {
     invariant every score in scores { sizes.has(score.tries) }

@@ -100,12 +100,8 @@ proof fn few_are_smaller(scores: [Score], by_size: [Score], cut: Int, score: Sco
   claim (scores.count(other => other.tries < score.tries) <= cut)
     == (score.tries <= by_size[cut].tries)
 
-  prove scores.count(other => other.tries < score.tries)
-    == by_size.count(other => other.tries < score.tries)
-
   if score.tries <= by_size[cut].tries {
     prove by_size[cut..].count(other => other.tries < score.tries) == 0
-    prove by_size[..cut].count(other => other.tries < score.tries) <= cut
   } else {
     prove by_size[..cut + 1].count(other => other.tries < score.tries) == cut + 1
   }
