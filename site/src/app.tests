@@ -53,6 +53,17 @@ test "the glow covers the chance range, and stops there" {
   expect paint_at(tab, raffle_point(tab, 126.0, 900.0, top: 4.876)) == :gold
 }
 
+// These were worked out separately, from binomial coefficients.
+test "the glow's bright edge passes through the ends of each place's own range" {
+  tab = open_still_page()
+  press(tab, "Funnel")
+  for (prizes, tickets) in [(3.787, 10.0), (1.286, 60.0), (11.469, 60.0)] {
+    (x, y) = raffle_point(tab, prizes, tickets)
+    expect [-5.0, 0.0, 5.0].map(off => tab.color_at(css("canvas"), x, y + off).a > 130)
+      == [false, true, false]
+  }
+}
+
 test "a dotted line marks the overall rate" {
   tab = open_still_page()
   press(tab, "Funnel")
@@ -112,6 +123,7 @@ test "the trophies add up to the story's figures, and to the lengths of the bars
   // The seven smallest places bought 198 of the 13,000 tickets.
   shares = [firsts, lasts].map(won => (won[..7].sum() / won.sum() * 100.0).round_to(1))
   expect numbers_in(tab, ".story p") == [7.0, 1.5, 1000.0, shares[0], shares[1]]
+  expect shelves.filter(y => paint_at(tab, (5.0, y)) != :blank) == shelves[..7]
 
   middle = (270.0 + width - 70.0) / 2.0
   firsts_end = middle + (middle - 270.0) * firsts[2] / (firsts.max() else 1.0)

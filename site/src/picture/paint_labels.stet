@@ -9,6 +9,15 @@ import ./motion { Motion }
 const approach = 40.0
 
 pub fn paint_labels(pen: Pen, labels: [Label], take room: Room, motion: Motion) {
+  // A name is gold or rose only if its place is outside the range, on that side.
+  claim before write(_, words, _, color, _) {
+    last fitted(_, whole, _) returned shown and shown == words and any label in labels {
+      label.text == whole
+        and (color == :gold) == (label.mark.verdict == :above)
+        and (color == :rose) == (label.mark.verdict == :below)
+    }
+  }
+
   pen.font = font(13, weight: 600)
   for label in labels {
     dot = motion.dots.get(label.mark.name) else continue

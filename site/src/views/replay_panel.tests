@@ -76,6 +76,8 @@ fn read_year(tab: BrowserTab) -> List<Shown> {
       :white
     }
 
+    expect tab.count(css(".this-year .above")) == Int(paint == :gold)
+    expect tab.count(css(".this-year .below")) == Int(paint == :rose)
     year.push(Shown { name: card[0], successes: score[0], tries: score[1], paint })
   }
 
