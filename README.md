@@ -21,29 +21,47 @@ Point at a dot, tap it or use the arrow keys to see its odds. The three examples
 ## Its rules
 
 **Each replay keeps every place's tries, and its successes are whole numbers within that limit.**
-- Proved, for any table and any number of years.
+- Proved, for any table and any number of years. It's also proved that each year is drawn afresh from the real table, and is given that table's rate.
 - Only tested: that the draws are random, with the right odds.
 
 **A place is highlighted only when it lies outside the chance range for its own size.** The range comes from the binomial distribution, at the whole table's rate. A result is outside if luck goes that far, in that direction, in under 1 year in 40, or 1 in 1,000 for 99.8%.
-- Proved: each place gets the range for its own size, and a result is called outside just when it's past one of its ends. The range leaves out exactly the rare results, which have at most 5% or 0.2% of the odds. Smoothing the funnel's edge moves no possible result across it.
-- Checked on every call: that an imaginary result is judged by a range of its own size.
-- Only tested: the overall rate and the odds themselves, which are worked out in floating point, and that the canvas and the table color each place by its verdict.
+- Proved of the range: each place gets the one for its own size, and a result is called above or below just when it's past that end. The range leaves out exactly the rare results, which have at most 5% or 0.2% of the odds.
+- Proved of the funnel: it's cut at every place's own size, at the same rate and level as that place's verdict. There it holds just the results that are in the place's range, though its edge is smoothed.
+- Proved of the dots: in a real year or an imaginary one, each is judged by its own place's range, on the score that it's sent to. It glows only once it has landed, and only if that score is outside. When it comes to rest there, it's fully lit. None glows in Ranking or Trophies.
+- Proved of the painting: only a glowing dot gets a halo. A halo or a dot's name is given gold just when its place is above, and rose just when it's below.
+- Checked on every call: that the imaginary years in the picture belong to the table that's shown, and that a result is judged by a range of its own size.
+- Only tested: the overall rate, the odds themselves and each position in pixels, which are all worked out in floating point. So is what the canvas, the card and the table finally show. The steps above are proved one by one, and it's only tested that the page hands each one's answer to the next.
 
 **Equal fractions always share a rank.**
-- Proved, and so is that a larger fraction always ranks ahead. It's also proved that a place comes first just when nobody beats it, and last just when it beats nobody.
+- Proved, and so is that a larger fraction always ranks ahead, and that a place is marked as tied just when another has an equal fraction. It's also proved that a place comes first just when nobody beats it, and last just when it beats nobody.
+- Only tested: printing the rank and its equals sign.
 
-Everything else is only tested, including the drawing, the story's words and figures, the count of trophies, reading a table, saving, undo and links. The proofs don't show that the code never panics.
+**The trophies are a true count of the years that were played.**
+- Proved: each place has a trophy for every year in which it came first or last, and for no other. The year that Replay plots is the last one that was counted. The small places are just those described below, and their counts of tries, firsts and lasts are exact.
+- Only tested: turning those counts into percentages and bars.
+
+**The story is true of the table that's open.**
+- Proved: it says that nobody is the small one, or that it takes a mix of sizes, only when all the sizes are equal.
+- Only tested: its other sentences. Who it calls first, last, lucky or outside is compared with a plain model, on 729 small tables.
+
+**Reading a table never loses a place without saying so.**
+- Proved: if a table is accepted, each of its lines but the headings has become a place, in order and under its own name. Only the first line can be the headings. Reading a count never panics.
+- Only tested: splitting the text into lines and cells, telling headings from a place, the values of the counts, and that a good table is accepted.
+
+Everything else is only tested, including saving, undo and links. Apart from reading a count, the proofs don't show that the code never panics, and they assume that the calls which a claim makes return. Those about painting rely on Stet's experimental model of a page.
 
 ## Choices that the brief left open
 
-- A table has up to 1,000 places with different names, and each has from 1 to 2,000,000,000 tries.
+- A table has up to 1,000 places with different names, and each has from 1 to 2,000,000,000 tries. At both limits at once, it takes about half a minute to open.
 - After two places share second, the next is fourth. A tie for first or last gives each place the trophy.
+- Rates are printed rounded, so two that read the same may have different ranks.
 - "Highlighted" means the gold or rose glow. Any dot may get a plain name, or a ring while it's picked.
 - The "small places" are the smallest third, along with any others of the same size. A place of the largest size is never one of them.
 - The table under the picture always has the real results. Changing a number starts the imaginary years afresh.
 - A freak year that's off the plot is drawn at its edge, with an arrowhead. A long ranking folds its middle.
 - In pasted text the tries come first, unless the table only makes sense the other way round.
 - The first line is the headings if both of its counts are words, and the form says when it has guessed so. If they could be miswritten counts, such as `1e3, 1e2`, `10 tickets, 3 prizes` or `n/a, n/a`, the line is refused, unless it begins with `Place`.
+- A quoted cell may have a line break in it. If it has two separators as well, it's refused, since stray quotes have probably run two places together.
 - A link opens as "Shared with you", in place of the last one, and leaves your own table alone.
 - If your device asks for less motion, nothing flies, and the replay waits for Play.
 
