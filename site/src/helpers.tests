@@ -1,6 +1,8 @@
 // What the page tests share. They work out where things should be from their own sums, and then
 // look at the canvas's pixels there.
 import test_tabs { BrowserTab, css, open_blank_tab, role, wait }
+import ./link
+import ./rules/table_text { read_table }
 
 // The page skips its animations here, so a test sees each picture as it ends up.
 pub fn open_still_page(address: Str = "/", browser: Str = "tab") -> BrowserTab {
@@ -11,6 +13,8 @@ pub fn open_still_page(address: Str = "/", browser: Str = "tab") -> BrowserTab {
   let_it_paint()
   tab
 }
+
+pub fn link_to(table: Str) -> Text { "/#{link.pack(read_table(table))}" }
 
 pub fn let_it_paint() { wait(60ms) }
 

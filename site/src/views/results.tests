@@ -1,5 +1,5 @@
 import test_tabs { css }
-import ../helpers { choose_table, column, open_still_page, press, row }
+import ../helpers { choose_table, column, link_to, open_still_page, press, row }
 
 with test_tabs
 
@@ -30,4 +30,14 @@ test "an empty table invites some numbers, at every step" {
     press(tab, step)
     expect tab.is_visible("Bring your own numbers.") and column(tab, 2).is_empty()
   }
+}
+
+fn wards(count: Int) -> Text { List.filled_by(count, i => "Ward {i},100,{i}").join("\n") }
+
+test "the buttons for paging stay while there's a second page" {
+  tab = open_still_page(address: link_to(wards(26)))
+  tab.type("Rows per page", "10")
+  tab.click("Edit Ward 25")
+  tab.click("Remove")
+  expect column(tab, 1).size == 10 and tab.is_visible("Next page")
 }
