@@ -1,4 +1,4 @@
-import test_tabs { css }
+import test_tabs { BrowserTab, css }
 import ../helpers { choose_table, column, link_to, open_still_page, press, row }
 
 with test_tabs
@@ -40,4 +40,25 @@ test "the buttons for paging stay while there's a second page" {
   tab.click("Edit Ward 25")
   tab.click("Remove")
   expect column(tab, 1).size == 10 and tab.is_visible("Next page")
+}
+
+test "paging reaches every place, whatever the page's size and however the table shrinks" {
+  set_time_limit(120s)
+  tab = open_still_page(address: link_to(wards(30)))
+  tab.type("Rows per page", each("10", "25"))
+  for count in [26, 25, 11, 10] {
+    tab.visit(link_to(wards(count)))
+    while can_press(tab, "Previous page") { tab.click("Previous page") }
+    var names = column(tab, 1)
+    while can_press(tab, "Next page") {
+      tab.click("Next page")
+      names += column(tab, 1)
+    }
+
+    expect names == List.filled_by(count, i => "Ward {i}").reversed()
+  }
+}
+
+fn can_press(tab: BrowserTab, label: Str) -> Bool {
+  tab.is_visible(label) and not tab.is_disabled(label)
 }
