@@ -69,7 +69,7 @@ pub view Results() {
         }
       }
     </data_table.Table>
-    if @rows.size > 25 { <data_table.Footer table={@table}/> }
+    if @rows.size > 25 or @table.page_count > 1 { <data_table.Footer table={@table}/> }
   </section>
 }
 
