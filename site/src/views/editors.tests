@@ -1,5 +1,8 @@
+import json
 import test_tabs { BrowserTab, css }
 import ../helpers { choose_table, column, link_to, open_still_page }
+import ../rules/table_text { read_table }
+import ../shelf { Shelf }
 
 with test_tabs
 
@@ -43,4 +46,68 @@ test "a place is saved to its own table, though a link has opened another meanwh
   expect column(tab, 1) == ["Ely"] and column(tab, 4) == ["4"]
   choose_table(tab, "Shared with you")
   expect column(tab, 1) == ["Usk"]
+}
+
+type Change = add_wem | recount_ely | remove_ely | retype
+
+fn begin(tab: BrowserTab, change: Change) {
+  match change {
+    :add_wem => {
+      tab.click("Add a place")
+      tab.type("Name", "Wem")
+      tab.type(css("#tries"), "6")
+      tab.type(css("#successes"), "0")
+    }
+    :recount_ely | :remove_ely => {
+      tab.click("Edit Ely")
+      tab.type(css("#successes"), "4")
+    }
+    :retype => {
+      tab.click("Edit as text")
+      tab.type("The table as text", "Wem,6,0")
+    }
+  }
+}
+
+table button_for(change: Change) -> Str {
+  :add_wem     => "Add"
+  :recount_ely => "Save"
+  :remove_ely  => "Remove"
+  :retype      => "Use this table"
+}
+
+fn table_shown(tab: BrowserTab) -> Text {
+  (names, tries, successes) = (column(tab, 1), column(tab, 3), column(tab, 4))
+  List.filled_by(names.size, i => "{names[i]},{tries[i]},{successes[i]}").sorted().join("\n")
+}
+
+// The page hears this as another tab's save, and it's much quicker than opening one.
+fn save_elsewhere(tab: BrowserTab, table: Str) {
+  var saved = Shelf()
+  saved.put(:own, read_table(table))
+  tab.store(:local, "villages.tables", json.encode(saved))
+}
+
+test "whatever another tab does while a form is open, both changes are kept or the form says why" {
+  set_time_limit(120s)
+  (tab, change) = (open_still_page(), each(Change.all))
+  choose_table(tab, "Your own table")
+  for theirs in ["Ely,9,3\nRye,8,2", "Ely,10,3\nRye,8,1", "Great Ely,9,3\nRye,8,1", "Rye,8,1"] {
+    save_elsewhere(tab, "Ely,9,3\nRye,8,1")
+    begin(tab, change)
+    save_elsewhere(tab, theirs)
+    tab.click(button_for(change))
+
+    is_a_clash = change == :retype or (change != :add_wem and not theirs.starts_with("Ely,9,3"))
+    expect tab.has_text(css("body"), "since you opened this form") == is_a_clash
+    expected: Text = match change {
+      :add_wem => "{theirs}\nWem,6,0"
+      :recount_ely if not is_a_clash => theirs.replace("Ely,9,3", "Ely,9,4")
+      :remove_ely if not is_a_clash => theirs.replace("Ely,9,3\n", "")
+      else => theirs
+    }
+
+    tab.reload()
+    expect table_shown(tab) == expected
+  }
 }
