@@ -1,4 +1,5 @@
 import site
+import widgets/dialog
 import widgets/tabs
 import widgets/toasts
 import ./state/tables
@@ -37,6 +38,7 @@ view Page() {
     </main>
     <SmallPrint/>
     <OpenEditor/>
+    <dialog.ConfirmDialog/>
     <toasts.ToastList/>
   </div>
 }

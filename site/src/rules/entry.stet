@@ -23,6 +23,9 @@ pub fn mistake_for(refusal: Refusal, name: Str) -> Mistake {
   match refusal {
     :name_taken => Mistake { message: "There's already a place called {name}." }
     :full => Mistake { message: "A table can have at most {max_places.with_commas()} places." }
+    :out_of_date => Mistake {
+      message: "This place has been changed or removed since you opened this form. Cancel to see the table as it is now.",
+    }
   }
 }
 

@@ -24,7 +24,7 @@ pub Place is Json
 pub Headings is Json
 pub League is Json
 
-pub type Refusal = name_taken | full
+pub type Refusal = name_taken | full | out_of_date
 
 pub fn League.new(take headings: Headings) -> League { League { headings, places: [] } }
 
@@ -44,23 +44,31 @@ pub fn League.add(edit self, place: Place) {
   @places.push(place)
 }
 
-pub fn League.change(edit self, index: Size, place: Place) {
-  require index < @places.size
-  claim fails == any i, other in old @places { i != index and other.name == place.name }
+// `seen` is the place as its editor saw it. If it has changed since then, it's left alone.
+pub fn League.change(edit self, seen: Place, place: Place) {
+  spec is_taken = any other in old @places { other != seen and other.name == place.name }
+  claim succeeds == (old @places.has(seen) and not is_taken)
   claim if fails {
     identical(self, old self)
   } else {
-    @places == (old @places).with_item_at(index, place)
+    @places == (old @places).map(other => if other == seen { place } else { other })
   }
 
-  is_renamed = place.name != @places[index].name
+  index = @places.find(seen) else fail Refusal.out_of_date
+  is_renamed = place.name != seen.name
   if is_renamed and @places.any(other => other.name == place.name) { fail Refusal.name_taken }
   @places[index] = place
 }
 
-pub fn League.remove(edit self, index: Size) {
-  require index < @places.size
-  claim @places == (old @places)[..index] + (old @places)[index + 1..]
+pub fn League.remove(edit self, seen: Place) {
+  claim succeeds == old @places.has(seen)
+  claim if fails {
+    identical(self, old self)
+  } else {
+    any i, gone in old @places {
+      gone == seen and @places == (old @places)[..i] + (old @places)[i + 1..]
+    }
+  }
 
-  _ = @places.remove(index)
+  _ = @places.remove(@places.find(seen) else fail Refusal.out_of_date)
 }

@@ -33,23 +33,25 @@ pub fn open(chosen: Source) {
   @last_opened.set(chosen)
 }
 
-pub fn save_place(old_name: Text?, place: Place) {
-  var next = copy @league
-  match next.places.find_where(it => old_name == it.name) {
-    some(index) => next.change(index, place)
+pub fn save_place(target: Source, seen: Place?, place: Place) {
+  var next = league_at(target)
+  match seen {
+    some(original) => next.change(original, place)
     none => next.add(place)
   }
 
-  replace_league(next)
+  replace_league(target, next)
 }
 
-pub fn remove_place(name: Str) {
-  var next = copy @league
-  next.remove(next.places.find_where(it => it.name == name) else return)
-  replace_league(next)
+pub fn remove_place(target: Source, seen: Place) {
+  var next = league_at(target)
+  next.remove(seen)
+  replace_league(target, next)
 }
 
-pub fn replace_league(next: League) {
+// A form names its table, since a link may have opened another one behind it.
+pub fn replace_league(target: Source, next: League) {
+  open(target)
   if next == @league { return }
   @versions.record(Version { source: @source, league: @league })
   store(Version { source: @source, league: next })

@@ -5,14 +5,14 @@ import ../rules/league { Place }
 import ../shelf { Source }
 import ../state/tables
 
-type Editor = closed | for_place(Place?) | for_text(Source)
+type Editor = closed | for_place(Source, Place?) | for_text(Source)
 
 var editor = Editor.closed
 
-pub fn add_place() { @editor = :for_place(none) }
+pub fn add_place() { @editor = :for_place(tables.source, none) }
 
 pub fn edit_place(name: Str) {
-  @editor = :for_place(tables.league.places.first_where(it => it.name == name))
+  @editor = :for_place(tables.source, tables.league.places.first_where(it => it.name == name))
 }
 
 pub fn edit_text(source: Source) { @editor = :for_text(source) }
@@ -21,7 +21,11 @@ pub view OpenEditor() {
   match @editor {
     :closed => {}
     :for_text(source) => <TextForm source={source} on.close={@editor = :closed}/>
-    :for_place(original) => <PlaceForm original={original} on.close={@editor = :closed}/>
+    :for_place(source, original) => <PlaceForm
+      source={source}
+      original={original}
+      on.close={@editor = :closed}
+    />
   }
 }
 

@@ -21,15 +21,23 @@ fn rewrite(tab: BrowserTab, table: Str) {
 }
 
 test "a table that's open as text doesn't erase a place that another tab has added" {
+  set_time_limit(120s)
   (one, other) = (open_own_table("Ely,9,3"), open_still_page())
   one.click("Edit as text")
   rewrite(other, "Ely,9,3\nRye,8,1")
   one.type("The table as text", "Ely,9,4")
   one.click("Use this table")
   expect column(other, 1) == ["Ely", "Rye"]
+
+  one.click("Keep editing")
+  expect column(other, 1) == ["Ely", "Rye"] and one.value("The table as text") == "Ely,9,4"
+  one.click("Use this table")
+  one.click("Replace it")
+  expect table_shown(other) == "Ely,9,4" and not one.is_visible("The table as text")
 }
 
 test "a place that another tab has renamed isn't counted twice" {
+  set_time_limit(120s)
   (one, other) = (open_own_table("Ely,9,3"), open_still_page())
   one.click("Edit Ely")
   rewrite(other, "Great Ely,9,3")

@@ -2,18 +2,19 @@
 import widgets/dialog
 import ../rules/entry { mistake_for, read_place }
 import ../rules/league { Place }
+import ../shelf { Source }
 import ../state/pointing
 import ../state/tables
 
 // With no `original`, it adds a place, and stays open for the next.
-pub view PlaceForm(original: Place?, on.close) {
+pub view PlaceForm(source: Source, original: Place?, on.close) {
   var name: Text = original?.name else ""
   var tries = original.map(it => "{it.score.tries}") else ""
   var successes = original.map(it => "{it.score.successes}") else ""
   var problem = ""
   var last_added = ""
 
-  live headings = tables.league.headings
+  live headings = tables.league_at(source).headings
   live title = if original is some(place) { "Edit {place.name}" } else { "Add a place" }
 
   fn save() {
@@ -22,13 +23,22 @@ pub view PlaceForm(original: Place?, on.close) {
       return
     }
 
-    tables.save_place(original?.name, place) catch refusal {
+    tables.save_place(source, original, place) catch refusal {
       @problem = mistake_for(refusal, place.name).message
       return
     }
 
     pointing.choose(place.name)
     if original is none { start_another(place.name) } else { on.close() }
+  }
+
+  fn remove(place: Place) {
+    tables.remove_place(source, place) catch refusal {
+      @problem = mistake_for(refusal, place.name).message
+      return
+    }
+
+    on.close()
   }
 
   fn start_another(added: Str) {
@@ -66,14 +76,7 @@ pub view PlaceForm(original: Place?, on.close) {
       }
       <footer>
         if original is some(place) {
-          <button
-            type="button"
-            class="ghost danger aside"
-            on.click={
-              tables.remove_place(place.name)
-              on.close()
-            }
-          >
+          <button type="button" class="ghost danger aside" on.click={remove(place)}>
             "Remove"
           </button>
         }

@@ -84,7 +84,7 @@ view Tools() {
   <button
     class="ghost"
     disabled={not tables.is_changed}
-    on.click={tables.replace_league(tables.source.original())}
+    on.click={tables.replace_league(tables.source, tables.source.original())}
   >
     "Reset"
   </button>

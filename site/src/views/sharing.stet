@@ -35,8 +35,7 @@ fn open_link(fragment: Str) {
   }
 
   tour.go_to(:ranking)
-  tables.open(:shared)
-  tables.replace_league(league)
+  tables.replace_league(:shared, league)
 }
 
 pub view ShareButton() {

@@ -32,8 +32,19 @@ fn text_of(league: League) -> Text {
   if league.places.is_empty() { "" } else { write_table(league) }
 }
 
+fn ask_to_overwrite() -> Bool {
+  await dialog.confirm(
+    "Replace the newer table?",
+    detail: "This table has been changed since you opened this form, by another tab or a link.",
+    accept: "Replace it",
+    decline: "Keep editing",
+    is_destructive: true,
+  )
+}
+
 pub view TextForm(source: Source, on.close) {
-  var text = text_of(tables.league_at(source))
+  var seen = tables.league_at(source)
+  var text = text_of(@seen)
   var file_problem: Text? = none
 
   live reading = @file_problem.map(problem => Reading.bad(problem)) else reading_of(@text)
@@ -51,12 +62,19 @@ pub view TextForm(source: Source, on.close) {
     }
   }
 
-  fn save() {
-    :good(league, _) = @reading else return
+  action save() {
+    skip if running
+
+    :good(league, _) = copy @reading else return
+    var may_replace = copy @seen
+    while tables.league_at(source) != may_replace {
+      may_replace = tables.league_at(source)
+      if not await ask_to_overwrite() { return }
+    }
+
     if source != tables.source { tour.go_to(:ranking) }
-    tables.open(source)
-    tables.replace_league(league)
-    on.close()
+    tables.replace_league(source, league)
+    await on.close()
   }
 
   // A stray click outside mustn't throw away a table that was typed by hand.
