@@ -49,3 +49,11 @@ test "a dropped file fills the form, unless it isn't text" {
   tab.click("Use this table")
   expect column(tab, 1) == ["South", "North"]
 }
+
+test "Escape doesn't throw away a table that's being typed" {
+  tab = open_still_page()
+  tab.click("Use your numbers")
+  tab.type("The table as text", "Ely,9,3")
+  tab.press("escape")
+  expect tab.count(css("textarea")) == 1 and tab.value(css("textarea")) == "Ely,9,3"
+}
