@@ -119,3 +119,53 @@ test "whatever another tab does while a form is open, both changes are kept or t
     expect table_shown(tab) == expected
   }
 }
+
+type Slip = escape | many_escapes | click_outside | drop_file
+
+fn make(tab: BrowserTab, slip: Slip) {
+  match slip {
+    :escape => tab.press("escape")
+    :many_escapes => for _ in 0..5 { tab.press("escape") }
+    :click_outside => {
+      tab.point_at(css("dialog"), -20.0, 20.0)
+      tab.pointer_down()
+      tab.pointer_up()
+    }
+    :drop_file => tab.drop_files(css("textarea"), ["wards.csv"])
+  }
+}
+
+test "what's typed in a form outlasts any slip, and the browser asks before it's left behind" {
+  set_time_limit(120s)
+  (change, field, slips) = each(
+    (Change.add_wem, "#place-name", Slip.all[..3]),
+    (Change.recount_ely, "#successes", Slip.all[..3]),
+    (Change.retype, "textarea", Slip.all[..]),
+  )
+  tab = open_own_table("Ely,9,3")
+  tab.add_file("wards.csv", "text/csv", "North,40,3".bytes)
+  begin(tab, change)
+  typed = tab.value(css(field))
+  for slip in slips {
+    make(tab, slip)
+    if tab.is_visible("Keep editing") { tab.click("Keep editing") }
+    expect tab.count(css(field)) == 1 and tab.value(css(field)) == typed
+  }
+
+  tab.reload()
+  expect tab.browser_messages() == ["Leave site?"]
+}
+
+test "a form with nothing to lose asks nothing" {
+  tab = open_own_table("Ely,9,3")
+  for button in ["Add a place", "Edit Ely", "Edit as text"] {
+    tab.click(button)
+    tab.press("escape")
+    expect tab.count(css("dialog")) == 0
+  }
+
+  begin(tab, :add_wem)
+  tab.click("Add")
+  tab.reload()
+  expect tab.browser_messages().is_empty()
+}
