@@ -238,7 +238,7 @@ dialog {
   .aside { margin-inline-end: auto }
 }
 
-.text-form {
+dialog:has(.text-form) {
   width: min(40rem, 100vw - 24px);
 
   textarea { width: 100%; height: 38svh; field-sizing: fixed; font-family: ui-monospace, monospace }

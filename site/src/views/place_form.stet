@@ -1,24 +1,30 @@
 // The form for adding a place, or changing one.
-import widgets/dialog
+import ./form_dialog { FormDialog, may_discard }
 import ../rules/entry { mistake_for, read_place }
 import ../rules/league { Place }
 import ../shelf { Source }
 import ../state/pointing
 import ../state/tables
 
+data Typed { name: Text = "", tries: Text = "", successes: Text = "" }
+
+fn typed_for(original: Place?) -> Typed {
+  place = original else return Typed {}
+  Typed { name: place.name, tries: "{place.score.tries}", successes: "{place.score.successes}" }
+}
+
 // With no `original`, it adds a place, and stays open for the next.
 pub view PlaceForm(source: Source, original: Place?, on.close) {
-  var name: Text = original?.name else ""
-  var tries = original.map(it => "{it.score.tries}") else ""
-  var successes = original.map(it => "{it.score.successes}") else ""
+  var typed = typed_for(original)
   var problem = ""
   var last_added = ""
 
+  live has_typing = @typed != typed_for(original)
   live headings = tables.league_at(source).headings
   live title = if original is some(place) { "Edit {place.name}" } else { "Add a place" }
 
   fn save() {
-    place = read_place(@name, @tries, @successes, @headings) catch mistake {
+    place = read_place(@typed.name, @typed.tries, @typed.successes, @headings) catch mistake {
       @problem = mistake.message
       return
     }
@@ -42,22 +48,24 @@ pub view PlaceForm(source: Source, original: Place?, on.close) {
   }
 
   fn start_another(added: Str) {
-    (@name, @tries, @successes, @problem) = ("", "", "", "")
+    (@typed, @problem) = (Typed {}, "")
     @last_added = added
     Window.focus("place-name")
   }
 
-  <dialog.Dialog aria-label={@title} on.close={on.close()}>
+  <FormDialog title={@title} has_typing={@has_typing} on.close={on.close()}>
     <form on.submit={save()}>
       <h2>{@title}</h2>
-      <label>"Name" <input id="place-name" autofocus autocomplete="off" value={edit @name}/></label>
+      <label>
+        "Name" <input id="place-name" autofocus autocomplete="off" value={edit @typed.name}/>
+      </label>
       <div class="counts">
         <label>
           {@headings.tries} <input
             id="tries"
             inputmode="numeric"
             autocomplete="off"
-            value={edit @tries}
+            value={edit @typed.tries}
           />
         </label>
         <label>
@@ -65,7 +73,7 @@ pub view PlaceForm(source: Source, original: Place?, on.close) {
             id="successes"
             inputmode="numeric"
             autocomplete="off"
-            value={edit @successes}
+            value={edit @typed.successes}
           />
         </label>
       </div>
@@ -80,13 +88,17 @@ pub view PlaceForm(source: Source, original: Place?, on.close) {
             "Remove"
           </button>
         }
-        <button type="button" on.click={on.close()}>
-          if @last_added.is_empty() { "Cancel" } else { "Close" }
-        </button>
+        if @last_added.is_empty() {
+          <button type="button" on.click={on.close()}>"Cancel"</button>
+        } else {
+          <button type="button" on.click={if await may_discard(@has_typing) { await on.close() }}>
+            "Close"
+          </button>
+        }
         <button class="primary">
           if original is none { "Add" } else { "Save" }
         </button>
       </footer>
     </form>
-  </dialog.Dialog>
+  </FormDialog>
 }

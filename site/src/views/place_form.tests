@@ -49,6 +49,10 @@ test "places are added one after another, and are still there after a reload" {
   fill(tab, "Rye", "6", "2")
   expect tab.is_visible("Added Rye.") and tab.is_focused("Name")
   tab.press("enter")
+  tab.type("Name", "Usk")
+  tab.click("Close")
+  tab.click("Discard")
+  expect not tab.is_visible("Name")
   tab.reload()
   expect column(tab, 1) == ["Ely", "Rye"] and column(tab, 2) == ["=1", "=1"]
 }
@@ -61,6 +65,7 @@ test "a mistake is explained, and changes nothing" {
   fill(tab, "Frogmarsh", "40", "4")
   expect tab.texts(role(:alert)) == ["There's already a place called Frogmarsh."]
   tab.press("escape")
+  tab.click("Discard")
   expect row(tab, 17) == "Dimple | =17 | 40 | 2 | 5% | 1 to 8 | Within luck"
   tab.click("Add a place")
   expect tab.value("Name") == "" and tab.count(role(:alert)) == 0

@@ -1,6 +1,7 @@
 // The form for pasting or typing a whole table, or opening a file that has one.
 import uploads
 import widgets/dialog
+import ./form_dialog { FormDialog, may_discard }
 import ../rules/league { League }
 import ../rules/table_text { guessed_heading, read_table, write_table }
 import ../shelf { Source }
@@ -47,6 +48,7 @@ pub view TextForm(source: Source, on.close) {
   var text = text_of(@seen)
   var file_problem: Text? = none
 
+  live has_typing = @text != text_of(@seen)
   live reading = @file_problem.map(problem => Reading.bad(problem)) else reading_of(@text)
 
   action open_file(files: List<File>) {
@@ -56,7 +58,8 @@ pub view TextForm(source: Source, on.close) {
     if Files.size(file) > largest_file {
       @file_problem = "That file is too large to be a table of places."
     } else if await Files.read_text(file) is some(contents) {
-      (@text, @file_problem) = (contents, none)
+      @file_problem = none
+      if await may_discard(@has_typing) { @text = contents }
     } else {
       @file_problem = "That file can't be read. Save it as CSV in UTF-8, or paste its cells here."
     }
@@ -77,9 +80,8 @@ pub view TextForm(source: Source, on.close) {
     await on.close()
   }
 
-  // A stray click outside mustn't throw away a table that was typed by hand.
-  <dialog.AlertDialog class="text-form" aria-label={source.title} on.close={on.close()}>
-    <form on.submit={save()}>
+  <FormDialog title={source.title} has_typing={@has_typing} on.close={on.close()}>
+    <form class="text-form" on.submit={save()}>
       <h2>{source.title}</h2>
       <p class="muted">
         "Give each place a line, with its name, its tries and its successes. "
@@ -121,5 +123,5 @@ pub view TextForm(source: Source, on.close) {
         <button class="primary" disabled={@reading is not :good(_, _)}>"Use this table"</button>
       </footer>
     </form>
-  </dialog.AlertDialog>
+  </FormDialog>
 }
