@@ -14,6 +14,20 @@ pub fn open_still_page(address: Str = "/", browser: Str = "tab") -> BrowserTab {
   tab
 }
 
+pub fn open_own_table(table: Str) -> BrowserTab {
+  tab = open_still_page()
+  tab.click("Use your numbers")
+  tab.paste("The table as text", table)
+  tab.click("Use this table")
+  tab
+}
+
+pub fn rewrite(tab: BrowserTab, table: Str) {
+  tab.click("Edit as text")
+  tab.type("The table as text", table)
+  tab.click("Use this table")
+}
+
 pub fn link_to(table: Str) -> Text { "/#{link.pack(read_table(table))}" }
 
 pub fn let_it_paint() { wait(60ms) }
@@ -67,4 +81,10 @@ pub fn row(tab: BrowserTab, number: Int) -> Text {
 
 pub fn column(tab: BrowserTab, number: Int) -> List<Text> {
   tab.texts(css("tbody tr > :nth-child({number})"))
+}
+
+// This has a line such as "Ely,9,3" for each row, in the order of the alphabet.
+pub fn table_shown(tab: BrowserTab) -> Text {
+  (names, tries, successes) = (column(tab, 1), column(tab, 3), column(tab, 4))
+  List.filled_by(names.size, i => "{names[i]},{tries[i]},{successes[i]}").sorted().join("\n")
 }

@@ -1,24 +1,12 @@
 import json
 import test_tabs { BrowserTab, css }
-import ../helpers { choose_table, column, link_to, open_still_page }
+import ../helpers {
+  choose_table, column, link_to, open_own_table, open_still_page, rewrite, table_shown,
+}
 import ../rules/table_text { read_table }
 import ../shelf { Shelf }
 
 with test_tabs
-
-fn open_own_table(table: Str) -> BrowserTab {
-  tab = open_still_page()
-  tab.click("Use your numbers")
-  tab.paste("The table as text", table)
-  tab.click("Use this table")
-  tab
-}
-
-fn rewrite(tab: BrowserTab, table: Str) {
-  tab.click("Edit as text")
-  tab.type("The table as text", table)
-  tab.click("Use this table")
-}
 
 test "a table that's open as text doesn't erase a place that another tab has added" {
   set_time_limit(120s)
@@ -82,11 +70,6 @@ table button_for(change: Change) -> Str {
   :recount_ely => "Save"
   :remove_ely  => "Remove"
   :retype      => "Use this table"
-}
-
-fn table_shown(tab: BrowserTab) -> Text {
-  (names, tries, successes) = (column(tab, 1), column(tab, 3), column(tab, 4))
-  List.filled_by(names.size, i => "{names[i]},{tries[i]},{successes[i]}").sorted().join("\n")
 }
 
 // The page hears this as another tab's save, and it's much quicker than opening one.

@@ -1,4 +1,5 @@
-// The dialog round a form. It asks before a stray key, a click outside or a reload loses any typing.
+// The dialog round a form. It asks before a stray key, a click outside or a reload loses any
+// typing.
 import router
 import widgets/dialog
 

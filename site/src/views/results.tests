@@ -1,5 +1,7 @@
 import test_tabs { BrowserTab, css }
-import ../helpers { choose_table, column, link_to, open_still_page, press, row }
+import ../helpers {
+  choose_table, column, link_to, open_own_table, open_still_page, press, row, table_shown,
+}
 
 with test_tabs
 
@@ -61,4 +63,13 @@ test "paging reaches every place, whatever the page's size and however the table
 
 fn can_press(tab: BrowserTab, label: Str) -> Bool {
   tab.is_visible(label) and not tab.is_disabled(label)
+}
+
+test "one Undo too many doesn't lose a table for good" {
+  tab = open_own_table("Ely,9,3")
+  tab.click("Undo")
+  expect table_shown(tab) == "" and can_press(tab, "Redo")
+  tab.click("Redo")
+  tab.reload()
+  expect table_shown(tab) == "Ely,9,3"
 }
