@@ -1,6 +1,6 @@
 import test_tabs { BrowserTab, css }
 import ../helpers {
-  choose_table, column, link_to, open_own_table, open_still_page, press, row, table_shown,
+  choose_table, column, link_to, open_own_table, open_still_page, press, rewrite, row, table_shown,
 }
 
 with test_tabs
@@ -72,4 +72,36 @@ test "one Undo too many doesn't lose a table for good" {
   tab.click("Redo")
   tab.reload()
   expect table_shown(tab) == "Ely,9,3"
+}
+
+test "every kind of change can be undone and then redone, in view of the table that it changes" {
+  set_time_limit(120s)
+  tab = open_own_table("Ely,9,3")
+  rewrite(tab, "Ely,9,3\nRye,8,1")
+  tab.visit(link_to("Usk,7,2"))
+  choose_table(tab, "Your own table")
+  for button in ["Edit Ely", "Remove", "Reset"] { tab.click(button) }
+  changes = [
+    ("", "Ely,9,3"),
+    ("Ely,9,3", "Ely,9,3\nRye,8,1"),
+    ("", "Usk,7,2"),
+    ("Ely,9,3\nRye,8,1", "Rye,8,1"),
+    ("Rye,8,1", ""),
+  ]
+
+  choose_table(tab, "School passes")
+  for (earlier, _) in reverse changes {
+    tab.click("Undo")
+    expect table_shown(tab) == earlier
+  }
+
+  expect not can_press(tab, "Undo")
+  choose_table(tab, "School passes")
+  for (_, later) in changes {
+    expect can_press(tab, "Redo")
+    tab.click("Redo")
+    expect table_shown(tab) == later
+  }
+
+  expect not can_press(tab, "Redo")
 }
