@@ -6,15 +6,13 @@ import ../rules/league { League, Place }
 import ../rules/survey { Survey }
 import ../shelf { Shelf, Source }
 
-data Version { source: Source, league: League }
-
 // Undo would erase what another tab has saved, so it's forgotten when that happens.
 live saved = storage.slot("villages.tables", Shelf(), on.outside_change: @versions.clear())
 live last_opened = storage.slot("villages.opened", Source.raffle)
 
 pub var source = @last_opened.value
 pub var level = Level.usual
-var versions = undo.History<Version>.new(max_steps: 100)
+var versions = undo.History<Shelf>.new(max_steps: 100)
 
 pub live league = league_at(@source)
 pub live scores = @league.scores()
@@ -23,6 +21,7 @@ pub live standings = @survey.standings
 pub live funnel = @survey.funnel
 pub live is_changed = @league != @source.original()
 pub live can_undo = @versions.can_undo()
+pub live can_redo = @versions.can_redo()
 
 pub fn league_at(wanted: Source) -> League { @saved.value.league(wanted) }
 
@@ -53,16 +52,25 @@ pub fn remove_place(target: Source, seen: Place) {
 pub fn replace_league(target: Source, next: League) {
   open(target)
   if next == @league { return }
-  @versions.record(Version { source: @source, league: @league })
-  store(Version { source: @source, league: next })
+  @versions.record(@saved.value)
+  @saved.change(it => it.put(target, next))
+}
+
+pub fn undo_change() {
+  var version = copy @saved.value
+  if @versions.undo(edit version) { restore(version) }
+}
+
+pub fn redo_change() {
+  var version = copy @saved.value
+  if @versions.redo(edit version) { restore(version) }
 }
 
 // This opens the table that it changes, so that nothing is undone out of sight.
-pub fn undo_change() {
-  var version = Version { source: @source, league: @league }
-  if not @versions.undo(edit version) { return }
-  store(version)
-  open(version.source)
-}
+fn restore(version: Shelf) {
+  for target in Source.all {
+    if version.league(target) != league_at(target) { open(target) }
+  }
 
-fn store(version: Version) { @saved.change(it => it.put(version.source, version.league)) }
+  @saved.set(version)
+}

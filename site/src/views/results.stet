@@ -81,6 +81,9 @@ view Tools() {
   <button class="ghost" disabled={not tables.can_undo} on.click={tables.undo_change()}>
     <Icon name={icons.undo_2}/>"Undo"
   </button>
+  <button class="ghost" disabled={not tables.can_redo} on.click={tables.redo_change()}>
+    <Icon name={icons.redo_2}/>"Redo"
+  </button>
   <button
     class="ghost"
     disabled={not tables.is_changed}
