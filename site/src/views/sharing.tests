@@ -51,3 +51,30 @@ test "Reset goes back to the link's own numbers" {
   tab.click("Reset")
   expect table_shown(tab) == "Ely,9,3" and tab.is_disabled("Reset")
 }
+
+test "a link asks just when it would erase changes, and then does as it's told" {
+  set_time_limit(120s)
+  (steps, held) = each(
+    (["Edit Ely", "Remove"][..], "Rye,8,1"),
+    (["Edit Ely", "Remove", "Reset"][..], "Ely,9,3\nRye,8,1"),
+    (["Edit Ely", "Remove", "Undo"][..], "Ely,9,3\nRye,8,1"),
+  )
+  first = "Ely,9,3\nRye,8,1"
+  tab = open_still_page(address: link_to(first))
+  for step in steps { tab.click(step) }
+  for next in [first, "Usk,7,2", "Rye,8,1"] {
+    tab.visit(link_to(next))
+    would_erase = held != first and held != next
+    expect tab.is_visible("Keep my changes") == would_erase
+    if would_erase {
+      tab.click("Keep my changes")
+      expect table_shown(tab) == held
+      tab.visit(link_to(next))
+      tab.click("Open the link")
+    }
+
+    expect table_shown(tab) == next
+    if next != held { tab.click("Undo") }
+    expect table_shown(tab) == held
+  }
+}
