@@ -20,22 +20,31 @@ pub fn Source.premise(self) -> Text? {
   }
 }
 
-pub fn Source.original(self) -> League {
-  match self {
-    :raffle => examples.raffle()
-    :operations => examples.operations()
-    :exams => examples.exams()
-    :own | :shared => League(Headings {})
-  }
-}
-
-pub type Shelf { changed: Map<Source, League> = Map() }
+// `received` is the table in the last link that was opened, as it came.
+pub type Shelf { changed: Map<Source, League> = Map(), received: League? = none }
 
 pub Source is Json
 pub Shelf is Json
 
 pub fn Shelf.new() -> Shelf { Shelf {} }
 
-pub fn Shelf.league(self, source: Source) -> League { @changed.get(source) else source.original() }
+pub fn Shelf.original(self, source: Source) -> League {
+  match source {
+    :raffle => examples.raffle()
+    :operations => examples.operations()
+    :exams => examples.exams()
+    :own => League(Headings {})
+    :shared => @received else League(Headings {})
+  }
+}
+
+pub fn Shelf.league(self, source: Source) -> League { @changed.get(source) else @original(source) }
+
+pub fn Shelf.is_changed(self, source: Source) -> Bool { @league(source) != @original(source) }
 
 pub fn Shelf.put(edit self, source: Source, league: League) { @changed[source] = league }
+
+pub fn Shelf.receive(edit self, league: League) {
+  @received = league
+  @put(:shared, league)
+}

@@ -19,11 +19,12 @@ pub live scores = @league.scores()
 pub live survey = Survey(@league, @level)
 pub live standings = @survey.standings
 pub live funnel = @survey.funnel
-pub live is_changed = @league != @source.original()
 pub live can_undo = @versions.can_undo()
 pub live can_redo = @versions.can_redo()
 
 pub fn league_at(wanted: Source) -> League { @saved.value.league(wanted) }
+
+pub fn is_changed(wanted: Source) -> Bool { @saved.value.is_changed(wanted) }
 
 pub fn set_level(chosen: Level) { @level = chosen }
 
@@ -54,6 +55,14 @@ pub fn replace_league(target: Source, next: League) {
   if next == @league { return }
   @versions.record(@saved.value)
   @saved.change(it => it.put(target, next))
+}
+
+pub fn reset() { replace_league(@source, @saved.value.original(@source)) }
+
+pub fn receive(shared: League) {
+  open(:shared)
+  if shared != @league { @versions.record(@saved.value) }
+  @saved.change(it => it.receive(shared))
 }
 
 pub fn undo_change() {

@@ -84,11 +84,7 @@ view Tools() {
   <button class="ghost" disabled={not tables.can_redo} on.click={tables.redo_change()}>
     <Icon name={icons.redo_2}/>"Redo"
   </button>
-  <button
-    class="ghost"
-    disabled={not tables.is_changed}
-    on.click={tables.replace_league(tables.source, tables.source.original())}
-  >
+  <button class="ghost" disabled={not tables.is_changed(tables.source)} on.click={tables.reset()}>
     "Reset"
   </button>
 }

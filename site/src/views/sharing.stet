@@ -2,6 +2,7 @@
 import browser
 import icons { Icon }
 import router
+import widgets/dialog
 import widgets/toasts
 import ../link
 import ../state/tables
@@ -26,7 +27,9 @@ task open_links {
   if fragment.starts_with(link.prefix) { open_link(fragment) }
 }
 
-fn open_link(fragment: Str) {
+action open_link(fragment: Text) {
+  restart if running
+
   // With the table still in the address, a reload would undo any changes to it.
   router.replace("#")
   league = link.unpack(fragment) else {
@@ -35,7 +38,19 @@ fn open_link(fragment: Str) {
   }
 
   tour.go_to(:ranking)
-  tables.replace_league(:shared, league)
+  tables.open(:shared)
+  would_erase_changes = tables.is_changed(:shared) and league != tables.league
+  if not would_erase_changes or await ask_to_replace() { tables.receive(league) }
+}
+
+fn ask_to_replace() -> Bool {
+  await dialog.confirm(
+    "Replace your changes?",
+    detail: "You've changed the table that was shared with you, and this link would take its place.",
+    accept: "Open the link",
+    decline: "Keep my changes",
+    is_destructive: true,
+  )
 }
 
 pub view ShareButton() {

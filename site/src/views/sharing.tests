@@ -78,3 +78,15 @@ test "a link asks just when it would erase changes, and then does as it's told" 
     expect table_shown(tab) == held
   }
 }
+
+test "a shared table that was saved before links were remembered still opens, and is protected" {
+  tab = open_still_page()
+  tab.store(
+    :local,
+    "villages.tables",
+    `{"changed":[["shared",{"headings":{"tries":"Tries","successes":"Successes"},"places":[{"name":"Ely","score":{"successes":3,"tries":9}}]}]]}`,
+  )
+  tab.visit(link_to("Usk,7,2"))
+  tab.click("Keep my changes")
+  expect table_shown(tab) == "Ely,9,3"
+}
