@@ -57,3 +57,20 @@ test "Escape doesn't throw away a table that's being typed" {
   tab.press("escape")
   expect tab.count(css("textarea")) == 1 and tab.value(css("textarea")) == "Ely,9,3"
 }
+
+test "a slip that makes the columns change places is pointed out" {
+  tab = open_still_page()
+  tab.click("Use your numbers")
+  tab.paste("The table as text", "Place,Tickets,Prizes\nEly,10,10\nRye,5,50")
+  expect tab.texts(css("dialog .alert")) == [
+    "2 places. Prizes: 60. Tickets: 15. The columns are read the other way round, with the successes first and the tries second.",
+  ]
+}
+
+test "a line that's taken for the headings is pointed out, even if it's the only one" {
+  tab = open_still_page()
+  tab.click("Use your numbers")
+  tab.paste("The table as text", "Ely,ten,three")
+  expect tab.has_text(css("dialog"), "The “Ely” line is read as the headings")
+  expect tab.is_disabled("Use this table")
+}
