@@ -5,6 +5,10 @@ import ./score { Score, Successes, Tries, max_tries }
 
 pub data Mistake { message: Text }
 
+pub spec fn spells(text: Str, count: Int) -> Bool {
+  digits_of(text) is some(digits) and digits.to_int() == count
+}
+
 pub fn read_place(name: Str, tries: Str, successes: Str, headings: Headings) -> Place {
   tidy_name = Name.of(tidied(name)) else fail Mistake { message: "The place needs a name." }
   tried = Tries.of(read_count(tries, headings.tries))

@@ -1,8 +1,8 @@
 // A whole league as text, such as a CSV file or cells that were copied from a spreadsheet.
 import csv
 import unicode
-import ./entry { Mistake, mistake_for, read_place, tidied }
-import ./league { Headings, League }
+import ./entry { Mistake, mistake_for, read_place, spells, tidied }
+import ./league { Headings, League, Place }
 
 // A first line that begins with this word is the headings, however much they look like counts.
 const place_heading = "Place"
@@ -19,42 +19,69 @@ pub fn write_table(league: League) -> Text {
   writer.take_text()
 }
 
+// A league, and the guesses that were made in reading it, for its author to check. No rule can tell
+// `Ely, ten, three` from `Club, Shots, Goals`, or a slip from columns that are the other way round.
+pub data Reading { league: League, guessed_heading: Text?, is_swapped: Bool = false }
+
+pub fn read_table(text: Str) -> League { reading_of(text).league }
+
 // The tries come before the successes, unless the whole table only makes sense the other way round.
-pub fn read_table(text: Str) -> League {
+pub fn reading_of(text: Str) -> Reading {
   claim if succeeds {
-    any split_lines(whole) returned lines { whole == text and has_every_place(result, lines) }
+    any split_lines(whole) returned lines { whole == text and result.is_true_to(lines) }
   }
 
   lines = split_lines(text)
-  league_from(lines) catch mistake {
-    swapped = lines.map(line => Line { ..line, tries: line.successes, successes: line.tries })
-    league_from(swapped) catch other {
+  guessed_heading = guessed_heading_in(lines)
+  league = league_from(lines) catch mistake {
+    swapped = league_from(lines.map(line => line.swapped())) catch other {
       // The order that got further is the one that was meant.
       fail if other.line > mistake.line { other } else { mistake }
     }
+
+    return Reading { league: swapped, guessed_heading }
   }
+
+  Reading { league, guessed_heading }
+}
+
+// The league is just what was written, apart from the guesses that are owned up to.
+spec fn Reading.is_true_to(self, lines: [Line]) -> Bool {
+  is_a_line_left_out = @league.places.size < lines.size and lines[0].name != place_heading
+  has_every_place(@league, lines, @is_swapped)
+    and if is_a_line_left_out {
+      @guessed_heading == lines[0].name
+    } else {
+      @guessed_heading is none
+    }
 }
 
 // No place is lost: each line but the headings becomes one, in order.
-spec fn has_every_place(league: League, lines: [Line]) -> Bool {
+spec fn has_every_place(league: League, lines: [Line], is_swapped: Bool) -> Bool {
   skipped = if lines.size > 0 and lines[0].is_headings() { 1 } else { 0 }
   league.places.size == lines.size - skipped
-    and every i, place in league.places { place.name == tidied(lines[i + skipped].name) }
+    and every i, place in league.places { lines[i + skipped].gives(place, is_swapped) }
 }
+
+spec fn Line.gives(self, place: Place, is_swapped: Bool) -> Bool {
+  place.name == tidied(@name)
+    and spells(@tries, if is_swapped { place.score.successes } else { place.score.tries })
+    and spells(@successes, if is_swapped { place.score.tries } else { place.score.successes })
+}
+
+fn Line.swapped(self) -> Line { Line { ..self, tries: @successes, successes: @tries } }
 
 pub data BadLine { line: Int, mistake: Mistake }
 
 pub fn BadLine.message(self) -> Text { "Line {@line}: {@mistake.message}" }
 
-// No rule can tell `Ely, ten, three` from `Club, Shots, Goals`. So this returns the name on a line
-// that was guessed to be the headings, for the reader to check.
-pub fn guessed_heading(text: Str) -> Text? {
-  first = try split_lines(text).first()
+fn guessed_heading_in(lines: [Line]) -> Text? {
+  first = try lines.first()
   if first.is_headings() and first.name != place_heading { first.name } else { none }
 }
 
 fn league_from(lines: [Line]) -> League {
-  claim if succeeds { has_every_place(result, lines) }
+  claim if succeeds { has_every_place(result, lines, false) }
 
   var league = League(Headings {})
   for i, line in lines {

@@ -58,8 +58,8 @@ test "only the first line can be the headings" {
   expect complaint("Ely,9,3\nPlace,Shots,Goals") == "Line 2: “Tries” must be a whole number."
 }
 
-expect guessed_heading("\nEly,ten,three\nRye,8,1") == "Ely"
-expect guessed_heading(each("", "Ely,10,3", "Place,Shots,Goals\nRye,8,1")) is none
+expect reading_of("\nEly,ten,three\nRye,8,1").guessed_heading == "Ely"
+expect reading_of(each("", "Ely,10,3", "Place,Shots,Goals\nRye,8,1")).guessed_heading is none
 
 test "two stray quotes don't swallow the places between them" {
   text = each("Wem,5,1\n\"Ely,9,3\nUsk,7,2\nRye\",8,1", "Wem\t5\t1\r\n\"\t9\t3\r\n\"\t8\t1")
@@ -76,8 +76,8 @@ test "each line becomes a place, unless it's refused or the reader is told" {
   (name, separator) = (each("Ely", "\"Ely"), each(",", "\t"))
   first = [name, each(cells), each(cells)].join(separator)
   text = "{first}\n{[each("Rye", "Rye\""), "8", "1"].join(separator)}"
-  league = read_table(text) catch _ { return }
-  expect league.places.size == if guessed_heading(text) is none { 2 } else { 1 }
+  reading = reading_of(text) catch _ { return }
+  expect reading.league.places.size == if reading.guessed_heading is none { 2 } else { 1 }
 }
 
 test "semicolons in the headings aren't taken for the separator" {

@@ -3,7 +3,7 @@ import uploads
 import widgets/dialog
 import ./form_dialog { FormDialog, may_discard }
 import ../rules/league { League }
-import ../rules/table_text { guessed_heading, read_table, write_table }
+import ../rules/table_text { Reading, reading_of, write_table }
 import ../shelf { Source }
 import ../state/tables
 import ../state/tour
@@ -13,14 +13,11 @@ const sample = "Village, Tickets bought, Prizes won\nLittle Wickle, 10, 3\nGreat
 // A full table is a small part of this, so a larger file was chosen by mistake.
 const largest_file = 1_000_000
 
-type Reading = blank | good(League, guess: Text?) | bad(Text)
+type Outcome = blank | good(Reading) | bad(Text)
 
-fn reading_of(text: Str) -> Reading {
-  (league, guess) = (read_table(text), guessed_heading(text)) catch bad_line {
-    return :bad(bad_line.message())
-  }
-
-  if league.places.is_empty() { :blank } else { :good(league, guess) }
+fn outcome_of(text: Str) -> Outcome {
+  reading = reading_of(text) catch bad_line { return :bad(bad_line.message()) }
+  if reading.league.places.is_empty() { :blank } else { :good(reading) }
 }
 
 fn summary(league: League) -> Text {
@@ -49,7 +46,7 @@ pub view TextForm(source: Source, on.close) {
   var file_problem: Text? = none
 
   live has_typing = @text != text_of(@seen)
-  live reading = @file_problem.map(problem => Reading.bad(problem)) else reading_of(@text)
+  live outcome = @file_problem.map(problem => Outcome.bad(problem)) else outcome_of(@text)
 
   action open_file(files: List<File>) {
     restart if running
@@ -68,7 +65,7 @@ pub view TextForm(source: Source, on.close) {
   action save() {
     skip if running
 
-    :good(league, _) = copy @reading else return
+    :good(reading) = copy @outcome else return
     var may_replace = copy @seen
     while tables.league_at(source) != may_replace {
       may_replace = tables.league_at(source)
@@ -76,7 +73,7 @@ pub view TextForm(source: Source, on.close) {
     }
 
     if source != tables.source { tour.go_to(:ranking) }
-    tables.replace_league(source, league)
+    tables.replace_league(source, reading.league)
     await on.close()
   }
 
@@ -100,11 +97,11 @@ pub view TextForm(source: Source, on.close) {
           on.input={@file_problem = none}
         ></textarea>
       </uploads.DropZone>
-      match @reading {
+      match @outcome {
         :blank => {}
-        :good(league, guess) => <p class="alert success" role="status">
-          {summary(league)}
-          if guess is some(name) {
+        :good(reading) => <p class="alert success" role="status">
+          {summary(reading.league)}
+          if reading.guessed_heading is some(name) {
             " The “{name}” line is read as the headings, and not as a place."
           }
         </p>
@@ -120,7 +117,7 @@ pub view TextForm(source: Source, on.close) {
           "Open a file"
         </uploads.FileButton>
         <button type="button" on.click={on.close()}>"Cancel"</button>
-        <button class="primary" disabled={@reading is not :good(_, _)}>"Use this table"</button>
+        <button class="primary" disabled={@outcome is not :good(_)}>"Use this table"</button>
       </footer>
     </form>
   </FormDialog>
