@@ -21,7 +21,7 @@ pub fn write_table(league: League) -> Text {
 
 // A league, and the guesses that were made in reading it, for its author to check. No rule can tell
 // `Ely, ten, three` from `Club, Shots, Goals`, or a slip from columns that are the other way round.
-pub data Reading { league: League, guessed_heading: Text?, is_swapped: Bool = false }
+pub data Reading { league: League, guessed_heading: Text?, is_swapped: Bool }
 
 pub fn read_table(text: Str) -> League { reading_of(text).league }
 
@@ -39,10 +39,10 @@ pub fn reading_of(text: Str) -> Reading {
       fail if other.line > mistake.line { other } else { mistake }
     }
 
-    return Reading { league: swapped, guessed_heading }
+    return Reading { league: swapped, guessed_heading, is_swapped: true }
   }
 
-  Reading { league, guessed_heading }
+  Reading { league, guessed_heading, is_swapped: false }
 }
 
 // The league is just what was written, apart from the guesses that are owned up to.

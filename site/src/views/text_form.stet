@@ -13,17 +13,32 @@ const sample = "Village, Tickets bought, Prizes won\nLittle Wickle, 10, 3\nGreat
 // A full table is a small part of this, so a larger file was chosen by mistake.
 const largest_file = 1_000_000
 
-type Outcome = blank | good(Reading) | bad(Text)
+type Outcome = no_places(Reading) | good(Reading) | bad(Text)
 
 fn outcome_of(text: Str) -> Outcome {
   reading = reading_of(text) catch bad_line { return :bad(bad_line.message()) }
-  if reading.league.places.is_empty() { :blank } else { :good(reading) }
+  if reading.league.places.is_empty() { :no_places(reading) } else { :good(reading) }
 }
 
 fn summary(league: League) -> Text {
   tries = league.places.sum(it => Int(it.score.tries)).with_commas()
   successes = league.places.sum(it => Int(it.score.successes)).with_commas()
   "{league.places.size.with_noun("place")}. {league.headings.tries}: {tries}. {league.headings.successes}: {successes}."
+}
+
+fn guesses_in(reading: Reading) -> List<Text> {
+  var guesses = List<Text>()
+  if reading.guessed_heading is some(name) {
+    guesses.push("The “{name}” line is read as the headings, and not as a place.")
+  }
+
+  if reading.is_swapped {
+    guesses.push(
+      "The columns are read the other way round, with the successes first and the tries second."
+    )
+  }
+
+  guesses
 }
 
 fn text_of(league: League) -> Text {
@@ -98,12 +113,15 @@ pub view TextForm(source: Source, on.close) {
         ></textarea>
       </uploads.DropZone>
       match @outcome {
-        :blank => {}
-        :good(reading) => <p class="alert success" role="status">
+        :no_places(reading) => for guess in guesses_in(reading) {
+          <p class="alert" role="status">{guess}</p>
+        }
+        :good(reading) => <p
+          class={if reading.is_swapped { "alert warning" } else { "alert success" }}
+          role="status"
+        >
           {summary(reading.league)}
-          if reading.guessed_heading is some(name) {
-            " The “{name}” line is read as the headings, and not as a place."
-          }
+          for guess in guesses_in(reading) { " {guess}" }
         </p>
         :bad(problem) => <p class="alert danger" role="alert">{problem}</p>
       }
