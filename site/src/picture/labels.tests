@@ -13,6 +13,18 @@ test "the two ends and the outliers are named, and others if they're asked for" 
   expect labels_for(marks, _ => true).map(it => it.mark.name) == ["Wem", "Usk", "Ely", "Rye"]
 }
 
+test "a place that's picked or outside is named, though three others tie with it for last" {
+  hamlets = ["Ely", "Rye", "Usk"].map(name => Mark {
+    ..mark_at(name, 0.0, 0.0),
+    finish: Finish { is_last: true },
+  })
+
+  city = Mark { ..hamlets[0], name: "York" }
+  picked = labels_for(hamlets + [city], mark => mark.name == "York")
+  outside = labels_for(hamlets + [Mark { ..city, verdict: :below }], _ => false)
+  expect picked.last()?.text == "York · last" and outside.last()?.text == "York · last"
+}
+
 test "no name covers another, or runs off the plot" (points: List<(u8, u8)>) {
   plot = Area { right: 255.0, bottom: 255.0 }
   marks = points.map(((x, y)) => mark_at("Ely", F64(x), F64(y)))
