@@ -1,3 +1,4 @@
+import ../rules/chance { Verdict }
 import ../rules/finish { Finish }
 
 fn mark_at(name: Str, x: F64, y: F64) -> Mark { Mark { name, at: Point(x, y), radius: 5.0 } }
@@ -23,6 +24,21 @@ test "a place that's picked or outside is named, though three others tie with it
   picked = labels_for(hamlets + [city], mark => mark.name == "York")
   outside = labels_for(hamlets + [Mark { ..city, verdict: :below }], _ => false)
   expect picked.last()?.text == "York · last" and outside.last()?.text == "York · last"
+}
+
+test "however places tie, each that's asked for is named once, and so are the first eight outliers" (
+  places: List<(Finish, Verdict, Bool)>,
+) {
+  var marks = List<Mark>(), wanted = List<Text>()
+  for i, (finish, verdict, is_wanted) in places {
+    marks.push(Mark { ..mark_at("Ward {i}", 0.0, 0.0), finish, verdict })
+    if is_wanted { wanted.push("Ward {i}") }
+  }
+
+  names = labels_for(marks, mark => wanted.has(mark.name)).map(it => it.mark.name)
+  outliers = marks.filter(it => it.verdict != :within).map(it => it.name)
+  expect (wanted + outliers[..min(8, outliers.size)]).all(name => names.has(name))
+  expect Set.of(names).size == names.size and names.size <= wanted.size + 14
 }
 
 test "no name covers another, or runs off the plot" (points: List<(u8, u8)>) {
