@@ -15,17 +15,23 @@ pub data Label { mark: Mark, text: Text }
 pub fn labels_for(marks: [Mark], is_wanted: fn(Mark) -> Bool) -> List<Label> {
   firsts = marks.filter(mark => mark.finish.is_first and not mark.finish.is_last)
   lasts = marks.filter(mark => mark.finish.is_last and not mark.finish.is_first)
-  others = marks.filter(mark => mark.finish.is_first == mark.finish.is_last)
+  ends = first_few(firsts, most_at_each_end) + first_few(lasts, most_at_each_end)
+  others = marks.filter(mark => ends.all(end => end.name != mark.name))
   outliers = others.filter(mark => mark.verdict != :within and not is_wanted(mark))
 
-  named(firsts, most_at_each_end, " · first")
-    + named(lasts, most_at_each_end, " · last")
-    + named(others.filter(mark => is_wanted(mark)), marks.size, "")
-    + named(outliers, most_outliers, "")
+  named = ends + others.filter(mark => is_wanted(mark)) + first_few(outliers, most_outliers)
+  named.map(mark => Label {
+    mark,
+    text: mark.name + ending(mark.finish.is_first, mark.finish.is_last),
+  })
 }
 
-fn named(marks: [Mark], limit: Size, ending: Str) -> List<Label> {
-  marks[..min(limit, marks.size)].map(mark => Label { mark, text: mark.name + ending })
+fn first_few(marks: [Mark], limit: Size) -> [Mark] { marks[..min(limit, marks.size)] }
+
+table ending(is_first: Bool, is_last: Bool) -> Str {
+  true  | false => " · first"
+  false | true  => " · last"
+  _     | _     => ""
 }
 
 pub type Room { within: Area, taken: List<Area> }
