@@ -98,11 +98,14 @@ test "two tabs that edit at the same time keep each other's changes" {
   expect other.is_disabled("Undo")
 }
 
-test "saved numbers that break the rules aren't used" {
+test "saved numbers that break the rules aren't used, and the page says so" {
   tab = open_still_page()
   set_prizes(tab, "Little Wickle", "9")
   text = tab.stored(:local, "villages.tables") else panic("nothing was saved")
+  expect tab.count(css("main [role=alert]")) == 0
   tab.store(:local, "villages.tables", text.replace(`"successes":9,`, `"successes":11,`))
   tab.reload()
   expect row(tab, 1) == "Little Wickle | 1 | 10 | 3 | 30% | 0 to 3 | Within luck"
+  expect tab.texts(css("main [role=alert]"))
+    == ["The tables that were saved in this browser can't be read, so the page has started afresh."]
 }
