@@ -20,6 +20,11 @@ view Page() {
   <div class="page dark">
     <Masthead/>
     <main>
+      if tables.is_unreadable {
+        <p class="alert warning" role="alert">
+          "The tables that were saved in this browser can't be read, so the page has started afresh."
+        </p>
+      }
       <Steps/>
       <tabs.Panel id="steps" class="theater">
         <Narration/>

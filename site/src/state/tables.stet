@@ -19,6 +19,7 @@ pub live scores = @league.scores()
 pub live survey = Survey(@league, @level)
 pub live standings = @survey.standings
 pub live funnel = @survey.funnel
+pub live is_unreadable = @saved.is_unreadable
 pub live can_undo = @versions.can_undo()
 pub live can_redo = @versions.can_redo()
 
