@@ -1,9 +1,17 @@
 import ./examples
+import ./rules/entry { read_place }
+import ./rules/league { Headings }
 
 test "a link reads back whole, or not at all" {
   fragment = pack(examples.exams())
   expect unpack(fragment) == examples.exams()
   for size in 0..fragment.size { expect unpack(fragment[..size]) is none }
+}
+
+test "any name that the form accepts comes through a link" (name: Text) {
+  var league = League(Headings {})
+  league.add(read_place(name, "9", "3", league.headings) catch _ { return })
+  expect unpack(pack(league)) == league
 }
 
 // This holds "Place,2026 shots,2026 goals" and "Rye,8,1". People keep links, so don't remake it.

@@ -9,6 +9,14 @@ test "spaces are tidied, and thousands may be marked" {
     == Place { name: "Long Barrow", score: Score(0, 1200) }
 }
 
+// The claims read a count's digits just as the code does, so only this would see a slip there.
+test "any count reads as itself, however its thousands are marked" (score: Score) {
+  mark = each("", ",", " ", "\u{202f}")
+  tries = score.tries.with_commas().replace(",", mark)
+  successes = score.successes.with_commas().replace(",", mark)
+  expect read_place("Ely", tries, successes, Headings {}).score == score
+}
+
 test "a count has to be a whole number" {
   count = each(
     "",

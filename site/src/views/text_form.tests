@@ -50,6 +50,16 @@ test "a dropped file fills the form, unless it isn't text" {
   expect column(tab, 1) == ["South", "North"]
 }
 
+test "a file takes the place of what was typed, once that's agreed to" {
+  tab = open_still_page()
+  tab.add_file("wards.csv", "text/csv", "North,40,3".bytes)
+  tab.click("Use your numbers")
+  tab.type("The table as text", "Ely")
+  tab.drop_files(css("textarea"), ["wards.csv"])
+  tab.click("Discard")
+  expect tab.value("The table as text") == "North,40,3"
+}
+
 test "Escape doesn't throw away a table that's being typed" {
   tab = open_still_page()
   tab.click("Use your numbers")
