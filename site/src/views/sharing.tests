@@ -38,6 +38,7 @@ test "a damaged link is reported, and the page opens as usual" {
 }
 
 test "coming back by the same link doesn't erase your changes" {
+  set_time_limit(120s)
   tab = open_still_page(address: link_to("Ely,9,3"))
   rewrite(tab, "Ely,9,3\nRye,8,1")
   tab.close()

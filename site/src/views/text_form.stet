@@ -81,9 +81,11 @@ pub view TextForm(source: Source, on.close) {
     skip if running
 
     :good(reading) = copy @outcome else return
-    var may_replace = copy @seen
-    while tables.league_at(source) != may_replace {
-      may_replace = tables.league_at(source)
+
+    // The table may change again while the question is up.
+    var known = copy @seen
+    while tables.league_at(source) != known {
+      known = tables.league_at(source)
       if not await ask_to_overwrite() { return }
     }
 
