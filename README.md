@@ -9,6 +9,15 @@ It's written in Stet, whose pages are experimental. It has only been tried in Ch
     stet prove
     stet release        # writes the site to site/dist
 
+## Open questions for the owner
+
+- **Should huge tables use approximate odds?** Each place's odds are added up one result at a time. A thousand places of 2 million tries open in a few seconds, but at 2 billion each the page freezes for over half a minute, and again at each edit or reload. An approximation would be quick, but the range would no longer be the exact binomial one. Lower limits would also do.
+- **Is it enough to have the odds to about nine decimal places?** A closer call can go either way. With an overall rate of 2,000 in 9,995,999, a place with 1 out of 5 is highlighted at 99.8%, though luck does that well in 1.00000002 years out of 1,000. Exact fractions would settle it for small places, and be too slow for large ones.
+- **Should the plot crop the funnel when successes are very rare?** It shows the whole glow, which for a tiny place reaches nearly to its first success. That can squeeze all the dots along the bottom. Cropping would spread them out, but a freak year would then be drawn on the glow that it's outside.
+- **Should Reset ask before it empties your own table?** It doesn't, since Undo is beside it. But Undo is forgotten at a reload, or when another tab saves.
+- **Must a table outlast a crash?** It's in the browser's ordinary storage, where a killed browser can lose the last minute's changes, and two tabs that save within milliseconds can lose one. Stet has sturdier kinds of storage.
+- **Should `Ely` and `ely` be one name, and should a `Total` line be refused?** Each counts as a place of its own. A stricter rule would refuse some tables and links that open today.
+
 ## Using it
 
 1. **Ranking** is the league table, as a newspaper would print it.
@@ -25,7 +34,7 @@ Point at a dot, tap it or use the arrow keys to see its odds. The three examples
 - Only tested: that the draws are random, with the right odds.
 
 **A place is highlighted only when it lies outside the chance range for its own size.** The range comes from the binomial distribution, at the whole table's rate. A result is outside if luck goes that far, in that direction, in under 1 year in 40, or 1 in 1,000 for 99.8%.
-- Proved of the range: each place gets the one for its own size, and a result is called above or below just when it's past that end. The range leaves out exactly the rare results, which have at most 5% or 0.2% of the odds.
+- Proved of the range: each place gets the one for its own size, and a result is called above or below just when it's past that end. By the page's own odds, the range leaves out exactly the rare results, which have at most 5% or 0.2% of those odds.
 - Proved of the funnel: it's cut at every place's own size, at the same rate and level as that place's verdict. There it holds just the results that are in the place's range, though its edge is smoothed.
 - Proved of the dots: in a real year or an imaginary one, each is judged by its own place's range, on the score that it's sent to. It glows only once it has landed, and only if that score is outside. When it comes to rest there, it's fully lit. None glows in Ranking or Trophies.
 - Proved of the painting: only a glowing dot gets a halo. A halo or a dot's name is given gold just when its place is above, and rose just when it's below.
@@ -44,25 +53,30 @@ Point at a dot, tap it or use the arrow keys to see its odds. The three examples
 - Proved: it says that nobody is the small one, or that it takes a mix of sizes, only when all the sizes are equal.
 - Only tested: its other sentences. Who it calls first, last, lucky or outside is compared with a plain model, on 729 small tables.
 
-**Reading a table never loses a place without saying so.**
-- Proved: if a table is accepted, each of its lines but the headings has become a place, in order and under its own name. Only the first line can be the headings. Reading a count never panics.
-- Only tested: splitting the text into lines and cells, telling headings from a place, the values of the counts, and that a good table is accepted.
+**Reading a table never loses a place, or swaps its counts, without saying so.**
+- Proved: if a table is accepted, each of its lines but the headings has become a place, in order, with its own name and counts. Only the first line can be the headings. The reading reports a swap of the columns, and a first line that was left out, unless that begins with `Place`. Reading a count never panics.
+- Only tested: splitting the text into lines and cells, telling headings from a place, finding the digits in a count, that the form shows what's reported, and that a good table is accepted.
 
-Everything else is only tested, including saving, undo and links. Apart from reading a count, the proofs don't show that the code never panics, and they assume that the calls which a claim makes return. Those about painting rely on Stet's experimental model of a page.
+**A form changes only what it showed, unless you agree.**
+- Proved: changing or removing a place is refused unless it's still just as its editor saw it, and leaves the other places alone.
+- Only tested: that the form passes on what it showed, and that the text form asks before it replaces a newer table.
+
+Everything else is only tested, including saving, undo and redo, links, and asking before typing is lost. Apart from reading a count, the proofs don't show that the code never panics, and they assume that the calls which a claim makes return. Those about painting rely on Stet's experimental model of a page.
 
 ## Choices that the brief left open
 
-- A table has up to 1,000 places with different names, and each has from 1 to 2,000,000,000 tries. At both limits at once, it takes about half a minute to open.
+- A table has up to 1,000 places with different names, and each has from 1 to 2,000,000,000 tries.
 - After two places share second, the next is fourth. A tie for first or last gives each place the trophy.
 - Rates are printed rounded, so two that read the same may have different ranks.
 - "Highlighted" means the gold or rose glow. Any dot may get a plain name, or a ring while it's picked.
 - The "small places" are the smallest third, along with any others of the same size. A place of the largest size is never one of them.
 - The table under the picture always has the real results. Changing a number starts the imaginary years afresh.
 - A freak year that's off the plot is drawn at its edge, with an arrowhead. A long ranking folds its middle.
-- In pasted text the tries come first, unless the table only makes sense the other way round.
+- In pasted text the tries come first, unless the table only makes sense the other way round, and then the form says so.
 - The first line is the headings if both of its counts are words, and the form says when it has guessed so. If they could be miswritten counts, such as `1e3, 1e2`, `10 tickets, 3 prizes` or `n/a, n/a`, the line is refused, unless it begins with `Place`.
 - A quoted cell may have a line break in it. If it has two separators as well, it's refused, since stray quotes have probably run two places together.
-- A link opens as "Shared with you", in place of the last one, and leaves your own table alone.
+- A link opens as "Shared with you", in place of the last one, and leaves your own table alone. It asks first if you've changed the last one, and Reset goes back to the link's numbers.
+- Cancel discards what's typed in a form. Escape, a click outside, opening a file and leaving the page all ask first.
 - If your device asks for less motion, nothing flies, and the replay waits for Play.
 
 ## The code
