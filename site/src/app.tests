@@ -1,6 +1,8 @@
 import test_tabs { BrowserTab, css, wait }
 import ./examples
-import ./helpers { canvas_size, open_still_page, paint_at, press, raffle_point }
+import ./helpers {
+  Axes, Paint, canvas_size, link_to, open_still_page, paint_at, point_on, press, raffle_point, row,
+}
 import ./link
 import ./rules/league { Headings, League, Place, max_places }
 import ./rules/score { Score }
@@ -36,6 +38,19 @@ test "melting the table plots every place, and lights only the one that's outsid
     at = raffle_point(tab, F64(place.score.successes), F64(place.score.tries))
     expect paint_at(tab, at) == if place.name == "Market Harrow" { :gold } else { :white }
   }
+}
+
+// Luck gives Ely a success in 1.00000002 years out of 1,000, or with the larger Rye, in 0.9996.
+test "a place that's inside its range by a hair isn't highlighted, and one that's just outside is" {
+  (rye, ending, paint) = each(
+    (9_995_994, "0 to 1 | Within luck", Paint.white),
+    (9_999_995, "0 | Above the range", Paint.gold),
+  )
+  tab = open_still_page(address: link_to("Ely,5,1\nRye,{rye},1999"))
+  for step in ["Funnel", "99.8%"] { press(tab, step) }
+  expect row(tab, 1) == "Ely | 1 | 5 | 1 | 20% | {ending}"
+  axes = Axes { sizes: (4.0, F64(rye) * 1.4), rates: (0.0, 0.999 / 4.0 * 1.06) }
+  expect paint_at(tab, point_on(tab, axes, 1.0, 5.0)) == paint
 }
 
 test "the glow covers the chance range, and stops there" {

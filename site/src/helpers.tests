@@ -55,13 +55,20 @@ table paint_of(red: Int, green: Int, blue: Int, opacity: Int) -> Paint {
   _         | _         | _         | _     => :other
 }
 
+// The sizes at a plot's two ends, the rates at its bottom and top, and the room for its labels.
+pub data Axes { sizes: (F64, F64), rates: (F64, F64), left: F64 = 50.0 }
+
+pub fn point_on(tab: BrowserTab, axes: Axes, successes: F64, tries: F64) -> (F64, F64) {
+  (width, height) = canvas_size(tab)
+  across = (tries / axes.sizes.0).ln() / (axes.sizes.1 / axes.sizes.0).ln()
+  up = (successes / tries - axes.rates.0) / (axes.rates.1 - axes.rates.0)
+  (axes.left + across * (width - 18.0 - axes.left), height - 64.0 - up * (height - 120.0))
+}
+
 // Where a rate and a size belong on the raffle's plot. Its sizes run from 8 to 6,020. Its rates run
 // from 0 to 6% past the funnel's upper edge, which is at `top` prizes for 8 tickets.
 pub fn raffle_point(tab: BrowserTab, successes: F64, tries: F64, top: F64 = 3.395) -> (F64, F64) {
-  (width, height) = canvas_size(tab)
-  across = (tries / 8.0).ln() / (6020.0 / 8.0).ln()
-  up = successes / tries / (top / 8.0 * 1.06)
-  (50.0 + across * (width - 68.0), height - 64.0 - up * (height - 120.0))
+  point_on(tab, Axes { sizes: (8.0, 6020.0), rates: (0.0, top / 8.0 * 1.06) }, successes, tries)
 }
 
 pub fn press(tab: BrowserTab, target: Str) {
