@@ -4,7 +4,7 @@ import ./rules/chance { Level }
 import ./rules/finish { Finish, finishes }
 import ./rules/history { History }
 import ./rules/odds { Odds }
-import ./rules/score { Score, overall_rate }
+import ./rules/score { Chance, Score, overall_rate }
 import ./rules/standings { Standing }
 import ./rules/sweep { are_all_one_size, sweep_of }
 import ./wording { how_often, listed, ordinal, percent }
@@ -36,7 +36,7 @@ pub fn of_ranking(standings: [Standing]) -> Passage {
     }
   }
 
-  overall = percent(overall_rate(standings.map(it => it.score)))
+  overall = percent(overall_rate(standings.map(it => it.score)).rate())
   Passage {
     headline: "{coming(winners)} first. Suspicious?",
     paragraphs: [
@@ -61,7 +61,7 @@ pub fn of_funnel(standings: [Standing], level: Level) -> Passage {
 }
 
 fn about_glow(standings: [Standing], level: Level) -> Text {
-  if is_certain(overall_rate(standings.map(it => it.score))) {
+  if is_certain(overall_rate(standings.map(it => it.score)).rate()) {
     return "Every try came out the same way, so luck has no room, and the glow is only a line."
   }
 
@@ -82,7 +82,7 @@ fn about_outliers(standings: [Standing], level: Level) -> Text {
 }
 
 pub fn of_replay(scores: [Score]) -> Passage {
-  chance = overall_rate(scores)
+  chance = overall_rate(scores).rate()
   outlook = replay_outlook(is_certain(chance), are_all_one_size(scores))
   Passage {
     headline: "Same places, fresh luck.",
@@ -151,9 +151,9 @@ pub fn of_finishers(standings: [Standing], year: [Score], is_wanted: fn(Finish) 
   "{listed(found.map(i => standings[i].name))}, with {percent(year[found[0]].rate())}"
 }
 
-pub fn of_odds(score: Score, chance: F64) -> Text {
+pub fn of_odds(score: Score, chance: Chance) -> Text {
   odds = Odds(score.tries, chance)
-  if score.rate() >= chance {
+  if score.rate() >= chance.rate() {
     "Luck alone does at least this well {how_often(odds.share(odds.at_least(score.successes)))}."
   } else {
     "Luck alone does at least this badly {how_often(odds.share(odds.at_most(score.successes)))}."

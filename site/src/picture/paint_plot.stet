@@ -62,7 +62,7 @@ pub fn paint_funnel(pen: Pen, chart: Chart, opening: F64) {
 // `spread` is 1 for the funnel itself, and less for a copy that's squeezed toward its middle.
 fn trace_funnel(pen: Pen, chart: Chart, spread: F64) {
   plot = chart.plot
-  middle = plot.y(chart.survey.funnel.chance)
+  middle = plot.y(chart.survey.funnel.chance.rate())
   pen.begin_path()
   for section in reverse chart.survey.funnel.sections {
     pen.line_to(plot.x(section.tries), mix(middle, plot.y(section.high_rate()), spread))
@@ -74,19 +74,19 @@ fn trace_funnel(pen: Pen, chart: Chart, spread: F64) {
 }
 
 pub fn paint_overall_rate(pen: Pen, chart: Chart) {
-  (area, y) = (chart.plot.area, chart.plot.y(chart.survey.funnel.chance))
+  (area, y) = (chart.plot.area, chart.plot.y(chart.survey.funnel.chance.rate()))
   pen.set_line_dash([2.0, 6.0])
   line(pen, Point(area.left, y), Point(area.right, y), Ink.luck.at(0.9))
   pen.set_line_dash(List<F64>())
   pen.font = font(12)
   label = overall_label_area(chart)
-  text = "{wording.percent(chart.survey.funnel.chance)} overall"
+  text = "{wording.percent(chart.survey.funnel.chance.rate())} overall"
   write(pen, text, Point(label.left, mix(label.top, label.bottom, 0.5)), :luck)
 }
 
 pub fn overall_label_area(chart: Chart) -> Area {
   Area.around(
-    Point(chart.plot.area.left + 58.0, chart.plot.y(chart.survey.funnel.chance) - 12.0),
+    Point(chart.plot.area.left + 58.0, chart.plot.y(chart.survey.funnel.chance.rate()) - 12.0),
     50.0,
     8.0,
   )

@@ -2,7 +2,8 @@
 import ./odds { Odds }
 import ./score { Score, Successes, Tries }
 
-// A result is outside the range if luck goes that far, that way, in under 1 of `rarity` years.
+// A result is outside the range if luck goes that far, that way, in under 1 of `rarity` years. A
+// call that's too close for the odds to settle is inside.
 pub table Level | rarity: Int | label: Str {
   usual         | 40          | "95%"
   strict        | 1000        | "99.8%"
@@ -26,25 +27,25 @@ pub type ChanceRange {
 
 pub fn ChanceRange.new(odds: Odds, level: Level) -> ChanceRange {
   claim result.tries == odds.tries
+  spec doubt = odds.total() / 1_000_000_000
   claim every count: Successes {
-    (count < result.low) == (odds.at_most(count) * level.rarity < odds.total())
+    (count < result.low) == ((odds.at_most(count) + doubt) * level.rarity < odds.total())
   }
 
   claim every count: Successes {
-    (count > result.high) == (odds.at_least(count) * level.rarity < odds.total())
+    (count > result.high) == ((odds.at_least(count) + doubt) * level.rarity < odds.total())
   }
 
   // Luck alone seldom puts a place under suspicion: at most 5% of the odds lie outside, or 0.2%.
   spec outside = 2 * odds.total() - odds.at_least(result.low) - odds.at_most(result.high)
   claim outside * 1000 <= odds.total() * (if level == :usual { 50 } else { 2 })
 
+  rare_below = odds.total().ceil_div(level.rarity) - odds.doubt()
   var low = odds.fewest, high = odds.most()
-  while is_rare(odds.at_most(low), odds, level) { low += 1 }
-  while is_rare(odds.at_least(high), odds, level) { high -= 1 }
+  while odds.at_most(low) < rare_below { low += 1 }
+  while odds.at_least(high) < rare_below { high -= 1 }
   ChanceRange { tries: odds.tries, low, high }
 }
-
-fn is_rare(weight: Int, odds: Odds, level: Level) -> Bool { weight * level.rarity < odds.total() }
 
 // The range is for the score's own size, and the verdict names the side of it that the score is on.
 pub spec fn ChanceRange.gives(self, score: Score, verdict: Verdict) -> Bool {

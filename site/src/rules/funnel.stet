@@ -2,7 +2,7 @@
 // little over its largest.
 import ./chance { ChanceRange, Level }
 import ./odds { Odds }
-import ./score { Score, Successes, Tries, max_tries, overall_rate }
+import ./score { Chance, Score, Successes, Tries, max_tries, overall_rate }
 
 const steps = 140
 
@@ -16,11 +16,11 @@ pub spec fn Section.outlines(self, range: ChanceRange) -> Bool {
   }
 }
 
-pub data Funnel { chance: F64, sections: List<Section> }
+pub data Funnel { chance: Chance, sections: List<Section> }
 
 // There's a section at each place's own size, so no dot is drawn against a guessed edge.
 pub fn Funnel.new(scores: [Score], level: Level) -> Funnel {
-  claim identical(result.chance, overall_rate(scores))
+  claim result.chance == overall_rate(scores)
   claim every score in scores {
     any section in result.sections { section.tries == score.tries }
   }

@@ -10,7 +10,7 @@ test "the funnel is cut at each place's own size, in order" {
 test "an edge stops between the last count that's in and the first that's out" {
   // Three or more has a chance of 7.019%, of which just three is 5.740%.
   // And (7.019 - 2.5) / 5.740 is 0.787.
-  expect Section(Odds(10, 0.1), :usual) == Section { tries: 10, low: 0, high: 3787 }
+  expect Section(Odds(10, Chance(1, 10)), :usual) == Section { tries: 10, low: 0, high: 3787 }
 }
 
 test "the funnel has no width when nothing ever succeeds" {

@@ -63,14 +63,14 @@ pub fn History.play_year(edit self, edit rng: Rng) {
 
   // One year is drawn, at the real rate, and that's the one that's counted.
   claim before replay(scores, chance, _) {
-    scores == old @real and identical(chance, overall_rate(scores))
+    scores == old @real and identical(chance, overall_rate(scores).rate())
   }
 
   claim replay.replay.calls.size == 1
   claim any replay returned drawn { @played == old @played + [drawn] }
 
   // Each year starts from the real one, so the chance doesn't wander.
-  year = replay(@real, overall_rate(@real), edit rng)
+  year = replay(@real, overall_rate(@real).rate(), edit rng)
   @trophies = awarded(@trophies, year)
   @years += 1
   @played = proof_only(@played + [year])

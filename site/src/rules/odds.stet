@@ -1,6 +1,6 @@
 // The binomial distribution: how likely each number of successes is, when every try has the same
 // chance. Each number gets a whole weight, so that the rules built on this are free of rounding.
-import ./score { Successes, Tries }
+import ./score { Chance, Successes, Tries }
 
 // The weight of the likeliest number. A number whose weight would be under 1 is left out.
 const peak_weight = 10_000_000_000
@@ -13,14 +13,15 @@ pub type Odds { pub readonly tries: Tries, pub readonly fewest: Successes, runni
     every earlier in 0..later { @running[earlier] <= @running[later] }
   }
 
-pub fn Odds.new(tries: Tries, chance: F64) -> Odds {
+pub fn Odds.new(tries: Tries, chance: Chance) -> Odds {
   claim result.tries == tries
 
-  likeliest = (F64(tries + 1) * chance).floor().to_int_clamped(0, tries)
+  likeliest = Int(min(i128(tries + 1) * chance.successes / chance.tries, tries))
+  (won, lost) = (F64(chance.successes), F64(chance.tries - chance.successes))
 
   // One success fewer is one failure more, so the same walk serves for both sides.
-  below = weights_above(tries - likeliest, tries, (1.0 - chance) / chance)
-  above = weights_above(likeliest, tries, chance / (1.0 - chance))
+  below = weights_above(tries - likeliest, tries, lost / won)
+  above = weights_above(likeliest, tries, won / lost)
   weights = below.reversed() + [Weight(peak_weight)] + above
   Odds { tries, fewest: likeliest - below.size, running: running_totals(weights) }
 }
@@ -56,6 +57,9 @@ fn running_totals(weights: [Weight]) -> List<Int> {
 pub fn Odds.most(self) -> Successes { @fewest + @running.size - 2 }
 
 pub fn Odds.total(self) -> Int { @running[@running.size - 1] }
+
+// Rounding the weights, and leaving out the faintest, moves no tail's share by as much as this.
+pub fn Odds.doubt(self) -> Int { @total() / 1_000_000_000 }
 
 // The weight of this many successes or fewer.
 pub fn Odds.at_most(self, count: Successes) -> Int { @fewer_than(count + 1) }

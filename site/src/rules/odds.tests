@@ -16,7 +16,7 @@ fn slow_chances(tries: Int, chance: F64) -> List<F64> {
 
 test "the odds match a Galton board's" (size: u8, in_255: u8) {
   (tries, chance) = (Int(size) + 1, F64(in_255) / 255.0)
-  odds = Odds(tries, chance)
+  odds = Odds(tries, Chance(in_255, 255))
   var below = 0.0
   for count, exactly in slow_chances(tries, chance) {
     expect (odds.share(odds.at_least(count)) - (1.0 - below)).abs() < 1e-8

@@ -1,5 +1,5 @@
 import ./odds { Odds }
-import ./score { max_tries }
+import ./score { Chance, max_tries }
 
 test "a sure thing always succeeds, and a hopeless one never does" (tries: Tries, seed: u32) {
   var rng = random.new(seed)
@@ -11,10 +11,10 @@ test "a sure thing always succeeds, and a hopeless one never does" (tries: Tries
 // fails for about one seed in a thousand.
 test "replays follow the odds that the funnel is drawn from" {
   tries = each(1, 10, 19, 20, 33, 34, 70, 500, 5000, max_tries)
-  chance = each(0.02, 0.5, 0.9)
+  chance = each(Chance(1, 50), Chance(1, 2), Chance(9, 10))
   years = 4000
   var rng = random.new(7)
-  draws = replay(List.filled(years, Score(0, tries)), chance, edit rng)
+  draws = replay(List.filled(years, Score(0, tries)), chance.rate(), edit rng)
   odds = Odds(tries, chance)
   for i, count in draws.map(score => score.successes).sorted() {
     expect F64(i + 1) / F64(years) - odds.share(odds.at_most(count)) < 0.031

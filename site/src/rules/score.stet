@@ -25,8 +25,21 @@ pub fn Score.beats(self, other: Score) -> Bool {
   @successes * other.tries > other.successes * @tries
 }
 
-// The chance that one try succeeds, if every try everywhere has the same chance.
-pub fn overall_rate(scores: [Score]) -> F64 {
-  if scores.is_empty() { return 0.0 }
-  F64(scores.sum(score => Int(score.successes))) / F64(scores.sum(score => Int(score.tries)))
+// The chance that one try succeeds. It's an exact fraction, since a float that's close to 1 keeps
+// too few digits of the chance of failure.
+pub data Chance { successes: Int, tries: Int } where 0 <= successes <= tries and tries >= 1
+
+pub fn Chance.new(successes: Int, tries: Int) -> Chance {
+  require 0 <= successes <= tries and tries >= 1
+
+  Chance { successes, tries }
+}
+
+// This is for drawing, printing and replays. No verdict depends on it.
+pub fn Chance.rate(self) -> F64 { F64(@successes) / F64(@tries) }
+
+// What one try has, if every try everywhere has the same chance.
+pub fn overall_rate(scores: [Score]) -> Chance {
+  if scores.is_empty() { return Chance(0, 1) }
+  Chance(scores.sum(score => Int(score.successes)), scores.sum(score => Int(score.tries)))
 }
