@@ -1,7 +1,8 @@
 import test_tabs { BrowserTab, css, wait }
 import ./examples
 import ./helpers {
-  Axes, Paint, canvas_size, link_to, open_still_page, paint_at, point_on, press, raffle_point, row,
+  Axes, Paint, canvas_size, link_to, open_still_page, paint_at, point_on, press, raffle_point,
+  rare_table, row,
 }
 import ./link
 import ./rules/league { Headings, League, Place, max_places }
@@ -77,6 +78,21 @@ test "the glow's bright edge passes through the ends of each place's own range" 
     expect [-5.0, 0.0, 5.0].map(off => tab.color_at(css("canvas"), x, y + off).a > 130)
       == [false, true, false]
   }
+}
+
+const rare_axes = Axes { sizes: (4.0, 2_240_000.0), rates: (0.0, 0.00009 * 1.06), left: 74.0 }
+
+test "rare successes are spread up the plot, and the outliers stand clear of the glow" {
+  tab = open_still_page(address: link_to(rare_table))
+  press(tab, "Funnel")
+  dots = [(0.0, 5.0), (12.0, 2e5), (20.0, 4e5), (72.0, 8e5), (48.0, 16e5)]
+  expect dots.map(((won, tries)) => paint_at(tab, point_on(tab, rare_axes, won, tries)))
+    == [:white, :white, :white, :gold, :rose]
+
+  // These are in the glow, and then between it and the outlier, for Cedar and for Dale.
+  spots = [(45.0, 8e5), (60.0, 8e5), (72.0, 16e5), (58.0, 16e5)]
+  expect spots.map(((won, tries)) => paint_at(tab, point_on(tab, rare_axes, won, tries)))
+    == [:teal, :blank, :teal, :blank]
 }
 
 test "a dotted line marks the overall rate" {

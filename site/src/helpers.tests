@@ -4,6 +4,9 @@ import test_tabs { BrowserTab, css, open_blank_tab, role, wait }
 import ./link
 import ./rules/table_text { read_table }
 
+pub const rare_table =
+  "Hamlet,5,0\nAsh,200000,12\nBirch,400000,20\nCedar,800000,72\nDale,1600000,48"
+
 // The page skips its animations here, so a test sees each picture as it ends up.
 pub fn open_still_page(address: Str = "/", browser: Str = "tab") -> BrowserTab {
   tab = open_blank_tab(browser: browser)
