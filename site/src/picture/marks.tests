@@ -1,6 +1,7 @@
 import ./geometry { Area }
 import ../rules/chance { Level }
 import ../rules/league { Headings, League, Place }
+import ../rules/score { max_tries }
 import ../rules/survey { Survey }
 import ../rules/table_text { read_table }
 
@@ -34,4 +35,43 @@ test "at any size, a result at the edge of its range is drawn on the right side 
     expect (mark.at.y < top) == (mark.verdict == :above)
     expect (mark.at.y > bottom) == (mark.verdict == :below)
   }
+}
+
+type Places = List<(u8, u8)> where 1 <= it.size <= 5
+
+// Sizes are spread over every order of magnitude, and either successes or failures are few.
+fn lopsided_league(places: Places, are_failures_few: Bool) -> League {
+  var league = League(Headings {})
+  for i, (magnitude, few) in places {
+    tries = min(Int(3).pow(magnitude % 21), max_tries)
+    count = Int(few) % (tries + 1)
+    league.add(Place {
+      name: "Ward {i}",
+      score: Score(if are_failures_few { tries - count } else { count }, tries),
+    })
+  }
+
+  league
+}
+
+test "in Funnel, the real dots are at their true rates, and have room unless they span nothing" (
+  places: Places,
+  are_failures_few: Bool,
+  level: Level,
+) {
+  set_time_limit(120s)
+  league = lopsided_league(places, are_failures_few)
+  chart = Chart(league.headings, Survey(league, level), Area { right: 800.0, bottom: 600.0 })
+  (area, axis) = (chart.plot.area, chart.plot.rates)
+  rates = league.scores().map(it => it.rate())
+  for i, mark in marks_for(chart, :funnel, History(league.scores())) {
+    up = (rates[i] - axis.low) / (axis.high - axis.low)
+    expect 0.0 <= up <= 1.0 and not mark.is_off_scale
+    expect mark.at.y.is_near(area.bottom - up * area.height(), 1e-6)
+  }
+
+  range = chart.survey.standings.map(it => it.range).max_by(it => it.tries) else panic("no places")
+  shown = (rates + [range.low, range.high].map(it => F64(it) / F64(range.tries))).sorted()
+  spanned = shown[shown.size - 1] - shown[0]
+  expect spanned == 0.0 or spanned * 3.0 >= axis.high - axis.low
 }
