@@ -12,7 +12,6 @@ It's written in Stet, whose pages are experimental. It has only been tried in Ch
 ## Open questions for the owner
 
 - **Should huge tables use approximate odds?** Each place's odds are added up one result at a time. A thousand places of 2 million tries open in a few seconds, but at 2 billion each the page freezes for over half a minute, and again at each edit or reload. An approximation would be quick, but the range would no longer be the exact binomial one. Lower limits would also do.
-- **Should the plot crop the funnel when successes are very rare?** It shows the whole glow, which for a tiny place reaches nearly to its first success. That can squeeze all the dots along the bottom. Cropping would spread them out, but a freak year would then be drawn on the glow that it's outside.
 - **Should Reset ask before it empties your own table?** It doesn't, since Undo is beside it. But Undo is forgotten at a reload, or when another tab saves.
 - **Must a table outlast a crash?** It's in the browser's ordinary storage, where a killed browser can lose the last minute's changes, and two tabs that save within milliseconds can lose one. Stet has sturdier kinds of storage.
 - **Should `Ely` and `ely` be one name, and should a `Total` line be refused?** Each counts as a place of its own. A stricter rule would refuse some tables and links that open today.
@@ -71,6 +70,7 @@ Everything else is only tested, including saving, undo and redo, links, and aski
 - "Highlighted" means the gold or rose glow. Any dot may get a plain name, or a ring while it's picked.
 - The "small places" are the smallest third, along with any others of the same size. A place of the largest size is never one of them.
 - The table under the picture always has the real results. Changing a number starts the imaginary years afresh.
+- The rate axis holds the whole glow. But in Funnel, if the real dots and the largest place's range span something, and it's under a third of that axis, the axis is fitted to them with a margin of 6%, and the glow runs off the plot.
 - A freak year that's off the plot is drawn at its edge, with an arrowhead. A long ranking folds its middle.
 - In pasted text the tries come first, unless the table only makes sense the other way round, and then the form says so.
 - The first line is the headings if both of its counts are words, and the form says when it has guessed so. If they could be miswritten counts, such as `1e3, 1e2`, `10 tickets, 3 prizes` or `n/a, n/a`, the line is refused, unless it begins with `Place`.

@@ -95,6 +95,36 @@ test "rare successes are spread up the plot, and the outliers stand clear of the
     == [:teal, :blank, :teal, :blank]
 }
 
+fn opacity_at(tab: BrowserTab, x: F64, y: F64) -> Int { tab.color_at(css("canvas"), x, y).a }
+
+test "a glow that runs off the plot has no bright line there, and keeps its true edge elsewhere" {
+  (table, is_cut_at_top, is_cut_at_bottom) = each(
+    (rare_table[..], true, false),
+    ("Hamlet,5,5\nAsh,200000,199988\nDale,1600000,1599952", false, true),
+    ("Hamlet,2,1\nDale,1000000,500100", true, true),
+    ("Hamlet,1,0\nDale,2000000000,3", true, false),
+  )
+  tab = open_still_page(address: link_to(table))
+  press(tab, "Funnel")
+  (top, bottom) = (56.0, canvas_size(tab).1 - 64.0)
+  for (y, outward, is_cut) in [(top, -1.0, is_cut_at_top), (bottom, 1.0, is_cut_at_bottom)] {
+    is_bright = [-1.0, 0.0, 1.0].any(off => opacity_at(tab, 310.0, y + off) > 130)
+    expect is_bright == not is_cut
+    expect paint_at(tab, (310.0, y - 4.0 * outward)) == :teal
+    if is_cut { expect paint_at(tab, (310.0, y + 4.0 * outward)) == :blank }
+  }
+}
+
+test "Replay shows the whole glow of rare successes, and Funnel then fits its axis again" {
+  tab = open_still_page(address: link_to(rare_table))
+  press(tab, "Replay")
+  whole = Axes { sizes: rare_axes.sizes, rates: (0.0, 0.975 / 4.0 * 1.06) }
+  (x, y) = point_on(tab, whole, 0.975, 5.0)
+  expect [-20.0, 0.0, 20.0].map(off => opacity_at(tab, x, y + off) > 130) == [false, true, false]
+  press(tab, "Funnel")
+  expect paint_at(tab, point_on(tab, rare_axes, 72.0, 8e5)) == :gold
+}
+
 test "a dotted line marks the overall rate" {
   tab = open_still_page()
   press(tab, "Funnel")

@@ -5,6 +5,7 @@ import ./ladder { Ladder }
 import ./plot { Plot }
 import ../rules/league { Headings }
 import ../rules/survey { Survey }
+import ../scene { Scene }
 
 pub data Chart {
   canvas: Area,
@@ -15,14 +16,15 @@ pub data Chart {
   cabinet: Cabinet,
 }
 
-pub fn Chart.new(headings: Headings, survey: Survey, canvas: Area) -> Chart {
+// The plot has the axes of `plotted`, which is Funnel or Replay.
+pub fn Chart.new(headings: Headings, survey: Survey, plotted: Scene, canvas: Area) -> Chart {
   scores = survey.standings.map(it => it.score)
   Chart {
     canvas,
     headings,
     survey,
     ladder: Ladder(survey.standings, canvas),
-    plot: Plot(scores, survey.funnel, canvas),
+    plot: Plot(survey, plotted, canvas),
     cabinet: Cabinet(scores, canvas),
   }
 }

@@ -7,7 +7,8 @@ import ../rules/table_text { read_table }
 
 test "a freak year stays at the plot's edge, and is marked as going past it" {
   league = read_table("Ely,10,1\nRye,990,99")
-  chart = Chart(league.headings, Survey(league, :usual), Area { right: 800.0, bottom: 600.0 })
+  chart =
+    Chart(league.headings, Survey(league, :usual), :replay, Area { right: 800.0, bottom: 600.0 })
   marks = in_funnel(chart, [Score(9, 10), Score(99, 990)])
   expect marks.map(it => (it.verdict, it.is_off_scale)) == [(:above, true), (:within, false)]
   expect marks[0].at.y == chart.plot.area.top
@@ -23,11 +24,12 @@ test "at any size, a result at the edge of its range is drawn on the right side 
   var league = League(Headings {})
   league.add(Place { name: "Ely", score: ely })
   league.add(Place { name: "Rye", score: rye })
-  chart = Chart(league.headings, Survey(league, level), Area { right: 800.0, bottom: 600.0 })
+  chart =
+    Chart(league.headings, Survey(league, level), :replay, Area { right: 800.0, bottom: 600.0 })
   range = chart.survey.standings[0].range
   section =
     chart.survey.funnel.sections.first_where(it => it.tries == ely.tries) else panic("no section")
-  (top, bottom) = (chart.plot.y(section.high_rate()), chart.plot.y(section.low_rate()))
+  (top, bottom) = (chart.plot.glow_y(section.high_rate()), chart.plot.glow_y(section.low_rate()))
 
   for count in [range.low - 1, range.low, range.high, range.high + 1] {
     if not (0 <= count <= ely.tries) { continue }
@@ -61,7 +63,8 @@ test "in Funnel, the real dots are at their true rates, and have room unless the
 ) {
   set_time_limit(120s)
   league = lopsided_league(places, are_failures_few)
-  chart = Chart(league.headings, Survey(league, level), Area { right: 800.0, bottom: 600.0 })
+  chart =
+    Chart(league.headings, Survey(league, level), :funnel, Area { right: 800.0, bottom: 600.0 })
   (area, axis) = (chart.plot.area, chart.plot.rates)
   rates = league.scores().map(it => it.rate())
   for i, mark in marks_for(chart, :funnel, History(league.scores())) {

@@ -38,10 +38,10 @@ pub fn paint_axes(pen: Pen, chart: Chart) {
 
 // The funnel opens out from its middle line, as `opening` goes from 0 to 1.
 pub fn paint_funnel(pen: Pen, chart: Chart, opening: F64) {
-  area = chart.plot.area
+  shown = glow_window(chart)
   pen.save()
   pen.begin_path()
-  pen.rect(area.left + 1.0, 0, area.width() - 2.0, chart.canvas.bottom)
+  pen.rect(shown.left, shown.top, shown.width(), shown.height())
   pen.clip()
 
   for layer in 1..=glow_layers {
@@ -59,17 +59,29 @@ pub fn paint_funnel(pen: Pen, chart: Chart, opening: F64) {
   pen.restore()
 }
 
+// The glow is cut where it runs off the plot. On a side where it doesn't, its bright edge may lie
+// along the plot's own, and is shown whole.
+fn glow_window(chart: Chart) -> Area {
+  (area, rates, sections) = (chart.plot.area, chart.plot.rates, chart.survey.funnel.sections)
+  Area {
+    left: area.left + 1.0,
+    top: if sections.any(it => it.high_rate() > rates.high) { area.top } else { 0.0 },
+    right: area.right - 1.0,
+    bottom: if sections.any(it => it.low_rate() < rates.low) { area.bottom } else { chart.canvas.bottom },
+  }
+}
+
 // `spread` is 1 for the funnel itself, and less for a copy that's squeezed toward its middle.
 fn trace_funnel(pen: Pen, chart: Chart, spread: F64) {
   plot = chart.plot
   middle = plot.y(chart.survey.funnel.chance.rate())
   pen.begin_path()
   for section in reverse chart.survey.funnel.sections {
-    pen.line_to(plot.x(section.tries), mix(middle, plot.y(section.high_rate()), spread))
+    pen.line_to(plot.x(section.tries), mix(middle, plot.glow_y(section.high_rate()), spread))
   }
 
   for section in chart.survey.funnel.sections {
-    pen.line_to(plot.x(section.tries), mix(middle, plot.y(section.low_rate()), spread))
+    pen.line_to(plot.x(section.tries), mix(middle, plot.glow_y(section.low_rate()), spread))
   }
 }
 

@@ -1,12 +1,23 @@
 // The axes of the plot of rate against size. Sizes are on a log scale, which gives the small places
 // as much room as the large ones.
 import ./geometry { Area, Point, mix }
-import ../rules/funnel { Funnel }
 import ../rules/score { Score }
+import ../rules/survey { Survey }
+import ../scene { Scene }
+
+// A canvas loses its precision far from home, so the glow is traced no further than this many plots
+// past the edge.
+const furthest_out = 1000.0
 
 pub data Span { low: F64, high: F64 }
 
-fn Span.share(self, value: F64) -> F64 { (value - @low) / (@high - @low) }
+fn Span.of(values: [F64]) -> Span {
+  Span { low: values.min() else 0.0, high: values.max() else 0.0 }
+}
+
+fn Span.length(self) -> F64 { @high - @low }
+
+fn Span.share(self, value: F64) -> F64 { (value - @low) / @length() }
 
 pub fn Span.has(self, value: F64) -> Bool { @low <= value <= @high }
 
@@ -14,28 +25,41 @@ pub data Tick { at: F64, label: Text }
 
 pub data Plot { area: Area, log_sizes: Span, rates: Span }
 
-pub fn Plot.new(scores: [Score], funnel: Funnel, canvas: Area) -> Plot {
-  sizes = scores.map(score => F64(score.tries))
+pub fn Plot.new(survey: Survey, scene: Scene, canvas: Area) -> Plot {
+  sizes = survey.standings.map(it => F64(it.score.tries))
   log_sizes = Span {
     low: ((sizes.min() else 1.0) * 0.8).log10(),
     high: ((sizes.max() else 1.0) * 1.4).log10(),
   }
 
   area = Area { top: 56.0, right: canvas.right - 18.0, bottom: canvas.bottom - 64.0 }
-  var plot = Plot { area, log_sizes, rates: rates_to_show(scores, funnel) }
+  var plot = Plot { area, log_sizes, rates: rates_to_show(survey, scene) }
 
   longest_label = plot.rate_ticks().map(tick => tick.label.size).max() else 0
   plot.area.left = 26.0 + 8.0 * F64(longest_label)
   plot
 }
 
-fn rates_to_show(scores: [Score], funnel: Funnel) -> Span {
-  edges = funnel.sections.flat_map(section => [section.low_rate(), section.high_rate()])
-  rates = scores.map(score => score.rate()) + edges
-  (low, high) = (rates.min() else 0.0, rates.max() else 0.0)
-  if low == high { return Span { low: 0.0, high: 1.0 } }
-  margin = (high - low) * 0.06
-  Span { low: max(low - margin, 0.0), high: min(high + margin, 1.0) }
+// The axis holds the whole glow, which imaginary years roam over. But a tiny place's glow can dwarf
+// the real results, and then Funnel fits the axis to those.
+fn rates_to_show(survey: Survey, scene: Scene) -> Span {
+  dots = survey.standings.map(it => it.score.rate())
+  edges = survey.funnel.sections.flat_map(section => [section.low_rate(), section.high_rate()])
+  whole = axis_around(Span.of(dots + edges))
+
+  largest = survey.standings.max_by(it => it.score.tries)?.range else return whole
+  real = Span.of(dots + [largest.low, largest.high].map(count => F64(count) / F64(largest.tries)))
+  if scene == :funnel and 0.0 < real.length() < whole.length() / 3.0 {
+    axis_around(real)
+  } else {
+    whole
+  }
+}
+
+fn axis_around(rates: Span) -> Span {
+  if rates.low == rates.high { return Span { low: 0.0, high: 1.0 } }
+  margin = rates.length() * 0.06
+  Span { low: max(rates.low - margin, 0.0), high: min(rates.high + margin, 1.0) }
 }
 
 pub fn Plot.x(self, tries: Int) -> F64 {
@@ -47,10 +71,15 @@ pub fn Plot.y(self, rate: F64) -> F64 {
   mix(@area.bottom, @area.top, @rates.share(rate).clamp(0.0, 1.0))
 }
 
+// Unlike a dot, the glow runs on past the plot's edge.
+pub fn Plot.glow_y(self, rate: F64) -> F64 {
+  mix(@area.bottom, @area.top, @rates.share(rate).clamp(-furthest_out, furthest_out))
+}
+
 pub fn Plot.point(self, score: Score) -> Point { Point(@x(score.tries), @y(score.rate())) }
 
 pub fn Plot.rate_ticks(self) -> List<Tick> {
-  step = round_step((@rates.high - @rates.low) / 7.0)
+  step = round_step(@rates.length() / 7.0)
   first = (@rates.low / step - 1e-6).ceil().to_int_clamped()
   last = (@rates.high / step + 1e-6).floor().to_int_clamped()
   List.filled_by(last - first + 1, i => {

@@ -9,6 +9,9 @@ pub var scene = Scene.ranking
 pub var is_playing = false
 pub var is_fast = false
 
+// The last scene that had the plot, whose axes stay while it fades away.
+pub var plotted = Scene.funnel
+
 // A long table gets fewer years in each frame, so that the page keeps answering.
 live years_in_a_frame = (4000 / max(tables.scores.size, 1)).clamp(1, 20)
 
@@ -20,6 +23,7 @@ pub live is_counting = @scene == :trophies
 pub fn go_to(next: Scene) {
   if next == @scene { return }
   @scene = next
+  if next.has_funnel() { @plotted = next }
   @is_playing = next == :replay and not prefers_stillness()
   if next == :replay { replays.play(1) }
 }

@@ -16,7 +16,7 @@ import ../state/tour
 var bounds = Area { right: 800.0, bottom: 560.0 }
 var needs_paint = true
 
-live chart = Chart(tables.league.headings, tables.survey, @bounds)
+live chart = Chart(tables.league.headings, tables.survey, tour.plotted, @bounds)
 live marks = marks_for(@chart, tour.scene, replays.history)
 
 live focus = pointing.index.map(index => {
