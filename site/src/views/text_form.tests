@@ -84,3 +84,19 @@ test "a line that's taken for the headings is pointed out, even if it's the only
   expect tab.has_text(css("dialog"), "The “Ely” line is read as the headings")
   expect tab.is_disabled("Use this table")
 }
+
+test "a spreadsheet's total is left out, and the form says so" {
+  tab = open_still_page()
+  tab.click("Use your numbers")
+  villages = "Place,Tickets,Prizes\nEly,10,3\nRye,200,20\nHay,90,2"
+  tab.paste("The table as text", "{villages}\nTotal,300,25")
+  expect tab.texts(css("dialog .alert")) == [
+    "3 places. Tickets: 300. Prizes: 25. The “Total” line is left out, since it's the total of the places above it.",
+  ]
+  tab.click("Use this table")
+  expect column(tab, 1) == ["Ely", "Rye", "Hay"] and column(tab, 2) == ["1", "2", "3"]
+
+  tab.click("Edit as text")
+  tab.type("The table as text", "{villages}\nTotal,300,26")
+  expect tab.texts(css("dialog .alert")) == ["4 places. Tickets: 600. Prizes: 51."]
+}
