@@ -1,5 +1,5 @@
-import ./league { Name, Place }
-import ./score { Score }
+import ./league { Name, Place, max_places }
+import ./score { Score, max_tries }
 
 fn complaint(text: Str) -> Text {
   _ = read_table(text) catch bad_line { return bad_line.message() }
@@ -106,4 +106,60 @@ test "a league reads back as it was written" (
   }
 
   expect read_table(write_table(league)) == league
+}
+
+fn names_in(league: League) -> List<Text> { league.places.map(it => it.name) }
+
+type SomeScores = List<Score> where 1 <= it.size <= 6
+
+test "the last line is left out just when it's named as a total, and both its counts are the sums" (
+  scores: SomeScores,
+  has_headings: Bool,
+  is_swapped: Bool,
+) {
+  (name, is_named_so) = each(
+    ("Total", true),
+    ("tOTALS", true),
+    (" GRAND  Total ", true),
+    ("Grand totals", false),
+    ("Subtotal", false),
+    ("Total Ely", false),
+  )
+  (tries_off, successes_off) = each((0, 0), (1, 0), (0, 1), (0, -1))
+  tries = scores.sum(it => Int(it.tries)) + tries_off
+  successes = scores.sum(it => Int(it.successes)) + successes_off
+
+  // A line that isn't the last is a place, whatever it's called.
+  names = List.filled_by(scores.size, i => if i == 1 { "TOTAL" } else { "Ward {i}" })
+  rows = List.filled_by(
+    scores.size,
+    i => (names[i], Int(scores[i].tries), Int(scores[i].successes)),
+  ) + [(Text(name), tries, successes)]
+  lines = rows.map(((place, tried, won)) => {
+    counts: List<Text> = [tried.with_commas(), won.with_commas()]
+    "{place}\t{(if is_swapped { counts.reversed() } else { counts }).join("\t")}\n"
+  })
+
+  text = (if has_headings { "Town\tShots\tGoals\n" } else { "" }) + lines.join("")
+  is_total = is_named_so and tries_off == 0 and successes_off == 0
+  reading = reading_of(text) catch bad_line {
+    expect not is_total and not (0 <= successes <= tries <= max_tries)
+    expect bad_line.line == rows.size + Int(has_headings)
+    return
+  }
+
+  expect names_in(reading.league) == if is_total { names } else { names + [tidied(name)] }
+}
+
+test "a total counts toward neither the limit on places nor the one on tries" {
+  giants = "A,2000000000,5\nB,2000000000,7\nGRAND TOTAL,4000000000,12"
+  expect names_in(reading_of(giants).league) == ["A", "B"]
+  wards = List.filled_by(max_places, i => "Ward {i},2000000000,1999999999\n").join("")
+  expect reading_of("{wards}Total,2000000000000,1999999999000").league.places.size == max_places
+}
+
+test "a total that isn't the last line is a place, and so may share the last line's name" {
+  expect names_in(reading_of("Ely,9,3\nTotal,9,3\nRye,8,1").league) == ["Ely", "Total", "Rye"]
+  expect names_in(reading_of("Ely,9,3\nTotal,9,3\nTotal,18,6\n,,\n").league) == ["Ely", "Total"]
+  expect names_in(reading_of("Total,9,3").league) == ["Total"]
 }

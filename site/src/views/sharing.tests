@@ -1,5 +1,8 @@
+import json
 import test_tabs
 import ../helpers { choose_table, column, link_to, open_still_page, rewrite, table_shown }
+import ../rules/table_text { read_table }
+import ../shelf { Shelf }
 
 with test_tabs
 
@@ -90,4 +93,17 @@ test "a shared table that was saved before links were remembered still opens, an
   tab.visit(link_to("Usk,7,2"))
   tab.click("Keep my changes")
   expect table_shown(tab) == "Ely,9,3"
+}
+
+test "a link or a saved table keeps a place that looks like a total" {
+  table = "Ely,10,3\nRye,200,20\nTotal,210,23"
+  tab = open_still_page(address: link_to(table))
+  expect table_shown(tab) == table
+
+  var saved = Shelf()
+  saved.put(:own, read_table(table))
+  tab.store(:local, "villages.tables", json.encode(saved))
+  choose_table(tab, "Your own table")
+  tab.reload()
+  expect table_shown(tab) == table
 }
