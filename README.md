@@ -14,7 +14,7 @@ It's written in Stet, whose pages are experimental. It has only been tried in Ch
 - **Should huge tables use approximate odds?** Each place's odds are added up one result at a time. A thousand places of 2 million tries open in a few seconds, but at 2 billion each the page freezes for over half a minute, and again at each edit or reload. An approximation would be quick, but the range would no longer be the exact binomial one. Lower limits would also do.
 - **Should Reset ask before it empties your own table?** It doesn't, since Undo is beside it. But Undo is forgotten at a reload, or when another tab saves.
 - **Must a table outlast a crash?** It's in the browser's ordinary storage, where a killed browser can lose the last minute's changes, and two tabs that save within milliseconds can lose one. Stet has sturdier kinds of storage.
-- **Should `Ely` and `ely` be one name, and should a `Total` line be refused?** Each counts as a place of its own. A stricter rule would refuse some tables and links that open today.
+- **Should `Ely` and `ely` be one name?** Each counts as a place of its own.
 
 ## Using it
 
@@ -53,8 +53,8 @@ Point at a dot, tap it or use the arrow keys to see its odds. The three examples
 - Only tested: its other sentences. Who it calls first, last, lucky or outside is compared with a plain model, on 729 small tables.
 
 **Reading a table never loses a place, or swaps its counts, without saying so.**
-- Proved: if a table is accepted, each of its lines but the headings has become a place, in order, with its own name and counts. Only the first line can be the headings. The reading reports a swap of the columns, and a first line that was left out, unless that begins with `Place`. Reading a count never panics.
-- Only tested: splitting the text into lines and cells, telling headings from a place, finding the digits in a count, that the form shows what's reported, and that a good table is accepted.
+- Proved: if a table is accepted, each of its lines but the headings and a total has become a place, in order, with its own name and counts. Only the first line can be the headings. Only the last can be a total, and only if both its counts are the sums of the places. A link never has one. The reading reports a total, a swap of the columns, and a first line that was left out, unless that begins with `Place`. Reading a count never panics.
+- Only tested: splitting the text into lines and cells, telling headings from a place, which names mark a total, that a total is always spotted, finding the digits in a count, that the form shows what's reported, and that a good table is accepted.
 
 **A form changes only what it showed, unless you agree.**
 - Proved: changing or removing a place is refused unless it's still just as its editor saw it, and leaves the other places alone.
@@ -74,6 +74,7 @@ Everything else is only tested, including saving, undo and redo, links, and aski
 - A freak year that's off the plot is drawn at its edge, with an arrowhead. A long ranking folds its middle.
 - In pasted text the tries come first, unless the table only makes sense the other way round, and then the form says so.
 - The first line is the headings if both of its counts are words, and the form says when it has guessed so. If they could be miswritten counts, such as `1e3, 1e2`, `10 tickets, 3 prizes` or `n/a, n/a`, the line is refused, unless it begins with `Place`.
+- The text form leaves out the last line, and says so, if it's named Total, Totals or Grand total, in any capitals, and both counts are exactly the sums of the places above it. That line counts toward neither limit. Saved tables and links keep every place, but the rule applies again if you edit one as text.
 - A quoted cell may have a line break in it. If it has two separators as well, it's refused, since stray quotes have probably run two places together.
 - A link opens as "Shared with you", in place of the last one, and leaves your own table alone. It asks first if you've changed the last one, and Reset goes back to the link's numbers.
 - Cancel discards what's typed in a form. Escape, a click outside, opening a file and leaving the page all ask first.

@@ -21,6 +21,9 @@ pub fn read_place(name: Str, tries: Str, successes: Str, headings: Headings) -> 
   Place { name: tidy_name, score: Score(won, tried) }
 }
 
+// Unlike a place's count, this may be over the limit.
+pub fn number_in(text: Str) -> Int? { (try digits_of(text)).to_int() }
+
 pub fn tidied(text: Str) -> Text { unicode.trim(text).words().list().join(" ") }
 
 pub fn mistake_for(refusal: Refusal, name: Str) -> Mistake {

@@ -1,7 +1,7 @@
 // A whole league as text, such as a CSV file or cells that were copied from a spreadsheet.
 import csv
 import unicode
-import ./entry { Mistake, mistake_for, read_place, spells, tidied }
+import ./entry { Mistake, mistake_for, number_in, read_place, spells, tidied }
 import ./league { Headings, League, Place }
 
 // A first line that begins with this word is the headings, however much they look like counts.
@@ -20,18 +20,55 @@ pub fn write_table(league: League) -> Text {
 }
 
 // A league, and the guesses that were made in reading it, for its author to check. No rule can tell
-// `Ely, ten, three` from `Club, Shots, Goals`, or a slip from columns that are the other way round.
-pub data Reading { league: League, guessed_heading: Text?, is_swapped: Bool }
+// `Ely, ten, three` from `Club, Shots, Goals`, a slip from columns that are the other way round, or
+// a spreadsheet's total from a place of that name.
+pub data Reading {
+  league: League,
+  guessed_heading: Text?,
+  is_swapped: Bool,
+  guessed_total: Text? = none,
+}
 
-pub fn read_table(text: Str) -> League { reading_of(text).league }
+// This is for a table that the page wrote, in which even a line that looks like a total is a place.
+pub fn read_table(text: Str) -> League {
+  claim if succeeds {
+    any split_lines(whole) returned lines {
+      whole == text
+        and (has_every_place(result, lines, false) or has_every_place(result, lines, true))
+    }
+  }
 
-// The tries come before the successes, unless the whole table only makes sense the other way round.
+  reading_from(split_lines(text)).league
+}
+
+// This is for a table that someone typed or pasted, which may end with its total.
 pub fn reading_of(text: Str) -> Reading {
   claim if succeeds {
     any split_lines(whole) returned lines { whole == text and result.is_true_to(lines) }
   }
 
   lines = split_lines(text)
+  if lines.last() is some(last) and is_a_total_name(last.name) {
+    above = reading_from(lines[..lines.size - 1])
+    if (if above.is_swapped { last.swapped() } else { last }).adds_up(above.league) {
+      return Reading { ..above, guessed_total: last.name }
+    }
+  }
+
+  reading_from(lines)
+}
+
+fn is_a_total_name(name: Str) -> Bool { name.lower_ascii() is "total" | "totals" | "grand total" }
+
+fn Line.adds_up(self, league: League) -> Bool {
+  number_in(@tries) == league.places.sum(it => Int(it.score.tries))
+    and number_in(@successes) == league.places.sum(it => Int(it.score.successes))
+}
+
+// The tries come before the successes, unless the whole table only makes sense the other way round.
+fn reading_from(lines: [Line]) -> Reading {
+  claim if succeeds { result.guessed_total is none and result.accounts_for(lines) }
+
   guessed_heading = guessed_heading_in(lines)
   league = league_from(lines) catch mistake {
     swapped = league_from(lines.map(line => line.swapped())) catch other {
@@ -47,6 +84,18 @@ pub fn reading_of(text: Str) -> Reading {
 
 // The league is just what was written, apart from the guesses that are owned up to.
 spec fn Reading.is_true_to(self, lines: [Line]) -> Bool {
+  name = @guessed_total else return @accounts_for(lines)
+  last = lines.last() else return false
+  tries = @league.places.sum(it => Int(it.score.tries))
+  successes = @league.places.sum(it => Int(it.score.successes))
+  @accounts_for(lines[..lines.size - 1])
+    and name == last.name
+    and is_a_total_name(name)
+    and spells(last.tries, if @is_swapped { successes } else { tries })
+    and spells(last.successes, if @is_swapped { tries } else { successes })
+}
+
+spec fn Reading.accounts_for(self, lines: [Line]) -> Bool {
   is_a_line_left_out = @league.places.size < lines.size and lines[0].name != place_heading
   has_every_place(@league, lines, @is_swapped)
     and if is_a_line_left_out {

@@ -2,7 +2,7 @@ import ./league { Name, Place, max_places }
 import ./score { Score, max_tries }
 
 fn complaint(text: Str) -> Text {
-  _ = read_table(text) catch bad_line { return bad_line.message() }
+  _ = reading_of(text) catch bad_line { return bad_line.message() }
   ""
 }
 
@@ -106,6 +106,7 @@ test "a league reads back as it was written" (
   }
 
   expect read_table(write_table(league)) == league
+  expect reading_of(write_table(league)).league == league
 }
 
 fn names_in(league: League) -> List<Text> { league.places.map(it => it.name) }
@@ -149,6 +150,7 @@ test "the last line is left out just when it's named as a total, and both its co
   }
 
   expect names_in(reading.league) == if is_total { names } else { names + [tidied(name)] }
+  expect (reading.guessed_total is not none) == is_total
 }
 
 test "a total counts toward neither the limit on places nor the one on tries" {

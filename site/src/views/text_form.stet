@@ -32,6 +32,10 @@ fn guesses_in(reading: Reading) -> List<Text> {
     guesses.push("The “{name}” line is read as the headings, and not as a place.")
   }
 
+  if reading.guessed_total is some(name) {
+    guesses.push("The “{name}” line is left out, since it's the total of the places above it.")
+  }
+
   if reading.is_swapped {
     guesses.push(
       "The columns are read the other way round, with the successes first and the tries second."
