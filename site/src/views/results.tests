@@ -2,6 +2,7 @@ import test_tabs { BrowserTab, css }
 import ../helpers {
   choose_table, column, link_to, open_own_table, open_still_page, press, rewrite, row, table_shown,
 }
+import ../shelf { Source }
 
 with test_tabs
 
@@ -104,4 +105,31 @@ test "every kind of change can be undone and then redone, in view of the table t
   }
 
   expect not can_press(tab, "Redo")
+}
+
+test "Reset asks before it empties your own table" {
+  tab = open_own_table("Ely,9,3")
+  tab.click("Reset")
+  expect table_shown(tab) == "Ely,9,3" and tab.is_visible("Empty your own table?")
+  tab.click("Keep my table")
+  expect table_shown(tab) == "Ely,9,3"
+  tab.reload()
+  expect table_shown(tab) == "Ely,9,3"
+
+  tab.click("Reset")
+  tab.click("Empty it")
+  expect table_shown(tab) == ""
+  tab.click("Undo")
+  expect table_shown(tab) == "Ely,9,3"
+}
+
+test "Reset acts at once on any other table" {
+  tab = open_still_page(address: link_to("Ely,9,3"))
+  for source in Source.all.filter(it => it != :own) {
+    choose_table(tab, source.title)
+    original = table_shown(tab)
+    rewrite(tab, "Rye,8,1")
+    tab.click("Reset")
+    expect tab.count(css("dialog")) == 0 and table_shown(tab) == original
+  }
 }
