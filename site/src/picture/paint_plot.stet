@@ -67,7 +67,11 @@ fn glow_window(chart: Chart) -> Area {
     left: area.left + 1.0,
     top: if sections.any(it => it.high_rate() > rates.high) { area.top } else { 0.0 },
     right: area.right - 1.0,
-    bottom: if sections.any(it => it.low_rate() < rates.low) { area.bottom } else { chart.canvas.bottom },
+    bottom: if sections.any(it => it.low_rate() < rates.low) {
+      area.bottom
+    } else {
+      chart.canvas.bottom
+    },
   }
 }
 
