@@ -16,6 +16,9 @@ import ./views/steps { Legend, Steps }
 
 const config = site.Config { base: "./" }
 
+// Your own table has no original to go back to, so nothing on the page resets it without a yes.
+claim before tables.reset(target) { target != :own or dialog.confirm returned true }
+
 view Page() {
   <div class="page dark">
     <Masthead/>

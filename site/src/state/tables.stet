@@ -58,7 +58,7 @@ pub fn replace_league(target: Source, next: League) {
   @saved.change(it => it.put(target, next))
 }
 
-pub fn reset() { replace_league(@source, @saved.value.original(@source)) }
+pub fn reset(target: Source) { replace_league(target, @saved.value.original(target)) }
 
 pub fn receive(shared: League) {
   open(:shared)

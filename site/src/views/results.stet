@@ -84,7 +84,11 @@ view Tools() {
   <button class="ghost" disabled={not tables.can_redo} on.click={tables.redo_change()}>
     <Icon name={icons.redo_2}/>"Redo"
   </button>
-  <button class="ghost" disabled={not tables.is_changed(tables.source)} on.click={tables.reset()}>
+  <button
+    class="ghost"
+    disabled={not tables.is_changed(tables.source)}
+    on.click={tables.reset(tables.source)}
+  >
     "Reset"
   </button>
 }
