@@ -12,7 +12,6 @@ It's written in Stet, whose pages are experimental. It has only been tried in Ch
 ## Open questions for the owner
 
 - **Should huge tables use approximate odds?** Each place's odds are added up one result at a time. A thousand places of 2 million tries open in a few seconds, but at 2 billion each the page freezes for over half a minute, and again at each edit or reload. An approximation would be quick, but the range would no longer be the exact binomial one. Lower limits would also do.
-- **Should Reset ask before it empties your own table?** It doesn't, since Undo is beside it. But Undo is forgotten at a reload, or when another tab saves.
 - **Must a table outlast a crash?** It's in the browser's ordinary storage, where a killed browser can lose the last minute's changes, and two tabs that save within milliseconds can lose one. Stet has sturdier kinds of storage.
 - **Should `Ely` and `ely` be one name?** Each counts as a place of its own.
 
@@ -59,6 +58,10 @@ Point at a dot, tap it or use the arrow keys to see its odds. The three examples
 **A form changes only what it showed, unless you agree.**
 - Proved: changing or removing a place is refused unless it's still just as its editor saw it, and leaves the other places alone.
 - Only tested: that the form passes on what it showed, and that the text form asks before it replaces a newer table.
+
+**Reset asks before it empties your own table.**
+- Proved: nothing on the page resets that table until a question has been answered with a yes.
+- Only tested: that it's the right question, and that Reset acts at once on the other tables.
 
 Everything else is only tested, including saving, undo and redo, links, and asking before typing is lost. Apart from reading a count, the proofs don't show that the code never panics, and they assume that the calls which a claim makes return. Those about painting rely on Stet's experimental model of a page.
 

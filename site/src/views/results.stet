@@ -2,9 +2,11 @@
 import fields
 import icons { Icon }
 import extra/data_table
+import widgets/dialog
 import ./editors
 import ../rules/chance { Verdict }
 import ../rules/standings { Standing }
+import ../shelf { Source }
 import ../state/pointing
 import ../state/tables
 import ../wording
@@ -73,6 +75,22 @@ pub view Results() {
   </section>
 }
 
+action reset(source: Source) {
+  skip if running
+
+  if source != :own or await ask_to_empty() { tables.reset(source) }
+}
+
+fn ask_to_empty() -> Bool {
+  await dialog.confirm(
+    "Empty your own table?",
+    detail: "Undo can bring it back, but not after you reload or leave this page.",
+    accept: "Empty it",
+    decline: "Keep my table",
+    is_destructive: true,
+  )
+}
+
 view Tools() {
   <button on.click={editors.add_place()}><Icon name={icons.plus}/>"Add a place"</button>
   <button on.click={editors.edit_text(tables.source)}>
@@ -87,7 +105,7 @@ view Tools() {
   <button
     class="ghost"
     disabled={not tables.is_changed(tables.source)}
-    on.click={tables.reset(tables.source)}
+    on.click={reset(tables.source)}
   >
     "Reset"
   </button>

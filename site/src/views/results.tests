@@ -81,7 +81,7 @@ test "every kind of change can be undone and then redone, in view of the table t
   rewrite(tab, "Ely,9,3\nRye,8,1")
   tab.visit(link_to("Usk,7,2"))
   choose_table(tab, "Your own table")
-  for button in ["Edit Ely", "Remove", "Reset"] { tab.click(button) }
+  for button in ["Edit Ely", "Remove", "Reset", "Empty it"] { tab.click(button) }
   changes = [
     ("", "Ely,9,3"),
     ("Ely,9,3", "Ely,9,3\nRye,8,1"),
