@@ -107,3 +107,15 @@ test "a link or a saved table keeps a place that looks like a total" {
   tab.reload()
   expect table_shown(tab) == table
 }
+
+test "a link that's opened while a form is asking gets to ask too, and the typing stays" {
+  tab = open_still_page(address: link_to("Ely,9,3\nRye,8,1"))
+  for step in ["Edit Ely", "Remove", "Use your numbers"] { tab.click(step) }
+  tab.type("The table as text", "Hay,5,1")
+  tab.press("escape")
+  expect tab.is_visible("Discard what you've typed?")
+  tab.visit(link_to("Wye,6,1"))
+  expect tab.is_visible("Replace your changes?")
+  tab.click("Open the link")
+  expect table_shown(tab) == "Wye,6,1" and tab.value("The table as text") == "Hay,5,1"
+}
