@@ -1,5 +1,5 @@
 import json
-import test_tabs
+import test_tabs { BrowserTab, css }
 import ../helpers { choose_table, column, link_to, open_still_page, rewrite, table_shown }
 import ../rules/table_text { read_table }
 import ../shelf { Shelf }
@@ -118,4 +118,64 @@ test "a link that's opened while a form is asking gets to ask too, and the typin
   expect tab.is_visible("Replace your changes?")
   tab.click("Open the link")
   expect table_shown(tab) == "Wye,6,1" and tab.value("The table as text") == "Hay,5,1"
+}
+
+table Question | words: Str {
+  discard      | "Discard what you've typed?"
+  overwrite    | "Replace the newer table?"
+  empty        | "Empty your own table?"
+  replace      | "Replace your changes?"
+}
+
+// Your own table is Usk alone, and the shared one has been changed to Rye alone.
+fn save_tables(tab: BrowserTab, own: Str = "Usk,7,2") {
+  var saved = Shelf()
+  saved.put(:own, read_table(own))
+  saved.put(:shared, read_table("Rye,8,1"))
+  tab.store(:local, "villages.tables", json.encode(saved))
+}
+
+fn bring_up(tab: BrowserTab, question: Question) {
+  if question is :discard | :overwrite {
+    tab.click("Use your numbers")
+    tab.type("The table as text", "Hay,5,1")
+  }
+
+  match question {
+    :discard => tab.press("escape")
+    :overwrite => {
+      save_tables(tab, own: "Usk,7,3")
+      tab.click("Use this table")
+      save_tables(tab)
+    }
+    :empty => tab.click("Reset")
+    :replace => tab.visit(link_to("Wem,4,1"))
+  }
+}
+
+test "whatever is being asked, a link declines it, and then opens or asks as it always does" {
+  set_time_limit(120s)
+  (tab, question) = (open_still_page(), each(Question.all))
+  for (linked, answer, shown) in [
+    ("Wye,6,1", some("Open the link"), "Wye,6,1"),
+    ("Wye,6,1", some("Keep my changes"), "Rye,8,1"),
+    ("Rye,8,1", none, "Rye,8,1"),
+  ] {
+    save_tables(tab)
+    choose_table(tab, "Your own table")
+    bring_up(tab, question)
+    expect tab.is_visible(question.words)
+    tab.visit(link_to(linked))
+    expect tab.is_visible("Replace your changes?") == (answer is not none)
+    if answer is some(button) { tab.click(button) }
+    expect tab.count(css("dialog.confirm")) == 0 and table_shown(tab) == shown
+
+    if question is :discard | :overwrite {
+      expect tab.value("The table as text") == "Hay,5,1"
+      tab.click("Cancel")
+    }
+
+    choose_table(tab, "Your own table")
+    expect table_shown(tab) == "Usk,7,2"
+  }
 }
