@@ -79,7 +79,7 @@ Everything else is only tested, including saving, undo and redo, links, and aski
 - The first line is the headings if both of its counts are words, and the form says when it has guessed so. If they could be miswritten counts, such as `1e3, 1e2`, `10 tickets, 3 prizes` or `n/a, n/a`, the line is refused, unless it begins with `Place`.
 - The text form leaves out the last line, and says so, if it's named Total, Totals or Grand total, in any capitals, and both counts are exactly the sums of the places above it. That line counts toward neither limit. Saved tables and links keep every place, but the rule applies again if you edit one as text.
 - A quoted cell may have a line break in it. If it has two separators as well, it's refused, since stray quotes have probably run two places together.
-- A link opens as "Shared with you", in place of the last one, and leaves your own table alone. It asks first if you've changed the last one, and Reset goes back to the link's numbers.
+- A link opens as "Shared with you", in place of the last one, and leaves your own table alone. It asks first if you've changed the last one, and Reset goes back to the link's numbers. Any other question that's up is declined, and an open form keeps its typing.
 - Cancel discards what's typed in a form. Escape, a click outside, opening a file and leaving the page all ask first.
 - If your device asks for less motion, nothing flies, and the replay waits for Play.
 

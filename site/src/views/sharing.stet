@@ -44,6 +44,12 @@ action open_link(fragment: Text) {
 }
 
 fn ask_to_replace() -> Bool {
+  // Following a link declines any question that's up, a moment after the address changes. That one
+  // has to go first, or this one would be declined with it.
+  if document.query_selector("dialog.confirm") is not none {
+    await Window.wait_for_match("dialog.confirm")
+  }
+
   await dialog.confirm(
     "Replace your changes?",
     detail: "You've changed the table that was shared with you, and this link would take its place.",
