@@ -100,3 +100,13 @@ test "a spreadsheet's total is left out, and the form says so" {
   tab.type("The table as text", "{villages}\nTotal,300,26")
   expect tab.texts(css("dialog .alert")) == ["4 places. Tickets: 600. Prizes: 51."]
 }
+
+test "headings with an empty corner are called the first line" {
+  tab = open_still_page()
+  tab.click("Use your numbers")
+  tab.paste("The table as text", ",Tickets,Prizes\nEly,10,3\nRye,200,20\nHay,90,2\nTotal,300,25")
+  expect tab.texts(css("dialog .alert")) == [
+    "3 places. Tickets: 300. Prizes: 25. The first line is read as the headings, and not as a place. "
+      + "The “Total” line is left out, since it's the total of the places above it.",
+  ]
+}
