@@ -110,3 +110,19 @@ test "headings with an empty corner are called the first line" {
       + "The “Total” line is left out, since it's the total of the places above it.",
   ]
 }
+
+test "whatever the corner and the separator, the form names the headings in a way that can be read" {
+  (corner, called) = each(
+    ("", "first"),
+    ("  ", "first"),
+    ("\"\"", "first"),
+    ("\" \"", "first"),
+    ("\u{a0}", "first"),
+    ("\u{feff}", "first"),
+    ("#", "“#”"),
+    (" Town ", "“Town”"),
+  )
+  text = "{corner},Tickets,Prizes\n{each("", "Ely,10,3\n")}".replace(",", each(",", ";", "\t"))
+  expect guesses_in(reading_of(text))
+    == ["The {called} line is read as the headings, and not as a place."]
+}
