@@ -29,7 +29,8 @@ fn summary(league: League) -> Text {
 fn guesses_in(reading: Reading) -> List<Text> {
   var guesses = List<Text>()
   if reading.guessed_heading is some(name) {
-    guesses.push("The “{name}” line is read as the headings, and not as a place.")
+    which = if name.is_empty() { "first" } else { "“{name}”" }
+    guesses.push("The {which} line is read as the headings, and not as a place.")
   }
 
   if reading.guessed_total is some(name) {
