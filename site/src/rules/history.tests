@@ -1,3 +1,6 @@
+import ./table_text { read_table }
+import ../helpers { rare_table }
+
 fn played(real: [Score], years: Int) -> History {
   var history = History(real), rng = random.new(3)
   for _ in 0..years { history.play_year(edit rng) }
@@ -18,4 +21,17 @@ test "a place with one try comes first when that succeeds, and otherwise last" {
   [small, large] = played([Score(1, 1), Score(199, 999)], 4000).trophies else panic("two places")
   expect 720 < small.firsts < 880 and small.firsts + small.lasts == 4000
   expect large == Trophies { firsts: small.lasts, lasts: small.firsts }
+}
+
+test "over a thousand years, each place of the rare table averages what the table's rate gives it" {
+  var history = History(read_table(rare_table).scores()), rng = random.new(3)
+  var totals = List.filled(5, 0)
+  for _ in 0..1000 {
+    history.play_year(edit rng)
+    for i, score in history.latest() { totals[i] += score.successes }
+  }
+
+  // At 152 in 3,000,005, these should be about 0, 10,133, 20,267, 40,533 and 81,067.
+  bounds = [(0, 4), (9700, 10_600), (19_600, 20_900), (39_700, 41_400), (79_000, 83_000)]
+  for i, (least, most) in bounds { expect least <= totals[i] <= most }
 }
