@@ -28,16 +28,16 @@ Point at a dot, tap it or use the arrow keys to see its odds. The three examples
 
 **Each replay keeps every place's tries, and its successes are whole numbers within that limit.**
 - Proved, for any table and any number of years. It's also proved that each year is drawn afresh from the real table, and is given that table's rate.
-- Only tested: that the draws are random, with the right odds.
+- Only tested: turning that rate into a float, and that the draws are random, with the right odds, even for the rarest successes and failures.
 
 **A place is highlighted only when it lies outside the chance range for its own size.** The range comes from the binomial distribution, at the whole table's rate. A result is outside if luck goes that far, in that direction, in under 1 year in 40, or 1 in 1,000 for 99.8%. The odds are rounded, so there's a margin, on one side only: a result whose chance is under that limit by less than **2 in a billion** may be called "Within luck".
-- Proved of the range: each place gets the one for its own size, and a result is called above or below just when it's past that end. By the page's own odds, the range leaves out exactly the results that are under the limit by over 1 in a billion, which have at most 5% or 0.2% of those odds.
+- Proved of the range: each place gets the one for its own size, at exactly the table's successes over its tries, and a result is called above or below just when it's past that end. By the page's own odds, the range leaves out exactly the results that are under the limit by over 1 in a billion, which have at most 5% or 0.2% of those odds.
 - Proved of the funnel: it's cut at every place's own size, at the same rate and level as that place's verdict. There it holds just the results that are in the place's range, though its edge is smoothed.
 - Proved of the dots: in a real year or an imaginary one, each is judged by its own place's range, on the score that it's sent to. It glows only once it has landed, and only if that score is outside. When it comes to rest there, it's fully lit. None glows in Ranking or Trophies.
 - Proved of the painting: only a glowing dot gets a halo. A halo or a dot's name is given gold just when its place is above, and rose just when it's below.
 - Checked on every call: that the imaginary years in the picture belong to the table that's shown, and that a result is judged by a range of its own size.
 - Only tested: that the page's odds are near enough to the true ones for that margin to cover the difference. This is tried on the closest calls, for places of any size with up to 150 successes or failures.
-- Only tested: the overall rate, and each position in pixels. So is what the canvas, the card and the table finally show. The steps above are proved one by one, and it's only tested that the page hands each one's answer to the next.
+- Only tested: each position in pixels. So is what the canvas, the card and the table finally show. The steps above are proved one by one, and it's only tested that the page hands each one's answer to the next.
 
 **Equal fractions always share a rank.**
 - Proved, and so is that a larger fraction always ranks ahead, and that a place is marked as tied just when another has an equal fraction. It's also proved that a place comes first just when nobody beats it, and last just when it beats nobody.

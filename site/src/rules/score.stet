@@ -40,6 +40,9 @@ pub fn Chance.rate(self) -> F64 { F64(@successes) / F64(@tries) }
 
 // What one try has, if every try everywhere has the same chance.
 pub fn overall_rate(scores: [Score]) -> Chance {
+  claim result.successes == scores.sum(score => Int(score.successes))
+  claim scores.is_empty() or result.tries == scores.sum(score => Int(score.tries))
+
   if scores.is_empty() { return Chance(0, 1) }
   Chance(scores.sum(score => Int(score.successes)), scores.sum(score => Int(score.tries)))
 }

@@ -1,6 +1,7 @@
 import test_tabs { BrowserTab, css }
 import ../helpers {
-  choose_table, column, link_to, open_own_table, open_still_page, press, rewrite, row, table_shown,
+  choose_table, column, link_to, open_own_table, open_still_page, press, rare_table, rewrite, row,
+  table_shown,
 }
 import ../shelf { Source }
 
@@ -24,6 +25,16 @@ test "another table brings its own headings, ranges and years" {
   choose_table(tab, "Hospital recoveries")
   expect tab.is_visible("The real year") and tab.is_visible("Full recoveries")
   expect row(tab, 14) == "Canal Street | 14 | 640 | 541 | 84.5% | 565 to 594 | Below the range"
+}
+
+// These were worked out separately, from binomial coefficients, at a rate of 152 in 3,000,005.
+test "rare successes get the ranges of the table's exact rate" {
+  tab = open_still_page(address: link_to(rare_table))
+  expect tab.has_text(css(".story"), "against 0.00507% overall")
+  expect column(tab, 1) == ["Cedar", "Ash", "Birch", "Dale", "Hamlet"]
+  expect column(tab, 6) == ["29 to 53", "4 to 17", "12 to 30", "64 to 99", "0"]
+  expect column(tab, 7)
+    == ["Above the range", "Within luck", "Within luck", "Below the range", "Within luck"]
 }
 
 test "an empty table invites some numbers, at every step" {
