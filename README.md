@@ -39,6 +39,10 @@ Point at a dot, tap it or use the arrow keys to see its odds. The three examples
 - Only tested: that the page's odds are near enough to the true ones for that margin to cover the difference. This is tried on the closest calls, for places of any size with up to 150 successes or failures.
 - Only tested: each position in pixels. So is what the canvas, the card and the table finally show. The steps above are proved one by one, and it's only tested that the page hands each one's answer to the next.
 
+**In Funnel, every real dot is on the plot, at its true rate.**
+- Proved: however the rate axis is fitted, it holds every place's real rate. Each dot is sent to the point for its own real score.
+- Only tested: turning a rate into pixels, when the axis is fitted, and how the glow is cut.
+
 **Equal fractions always share a rank.**
 - Proved, and so is that a larger fraction always ranks ahead, and that a place is marked as tied just when another has an equal fraction. It's also proved that a place comes first just when nobody beats it, and last just when it beats nobody.
 - Only tested: printing the rank and its equals sign.

@@ -11,10 +11,6 @@ const furthest_out = 1000.0
 
 pub data Span { low: F64, high: F64 }
 
-fn Span.of(values: [F64]) -> Span {
-  Span { low: values.min() else 0.0, high: values.max() else 0.0 }
-}
-
 fn Span.length(self) -> F64 { @high - @low }
 
 fn Span.share(self, value: F64) -> F64 { (value - @low) / @length() }
@@ -26,6 +22,9 @@ pub data Tick { at: F64, label: Text }
 pub data Plot { area: Area, log_sizes: Span, rates: Span }
 
 pub fn Plot.new(survey: Survey, scene: Scene, canvas: Area) -> Plot {
+  // However the axis is fitted, no real dot is off it.
+  claim every standing in survey.standings { result.rates.has(standing.score.rate()) }
+
   sizes = survey.standings.map(it => F64(it.score.tries))
   log_sizes = Span {
     low: ((sizes.min() else 1.0) * 0.8).log10(),
@@ -43,20 +42,34 @@ pub fn Plot.new(survey: Survey, scene: Scene, canvas: Area) -> Plot {
 // The axis holds the whole glow, which imaginary years roam over. But a tiny place's glow can dwarf
 // the real results, and then Funnel fits the axis to those.
 fn rates_to_show(survey: Survey, scene: Scene) -> Span {
-  dots = survey.standings.map(it => it.score.rate())
+  claim every standing in survey.standings { result.has(standing.score.rate()) }
+
   edges = survey.funnel.sections.flat_map(section => [section.low_rate(), section.high_rate()])
-  whole = axis_around(Span.of(dots + edges))
+  whole = axis_around(span_of_dots_and(survey, edges))
 
   largest = survey.standings.max_by(it => it.score.tries)?.range else return whole
-  real = Span.of(dots + [largest.low, largest.high].map(count => F64(count) / F64(largest.tries)))
-  if scene == :funnel and 0.0 < real.length() < whole.length() / 3.0 {
-    axis_around(real)
-  } else {
-    whole
-  }
+  ends = [largest.low, largest.high].map(count => F64(count) / F64(largest.tries))
+  real = span_of_dots_and(survey, ends)
+  is_dwarfed = 0.0 < real.length() < whole.length() / 3.0
+  if scene == :funnel and is_dwarfed { axis_around(real) } else { whole }
+}
+
+fn span_of_dots_and(survey: Survey, others: [F64]) -> Span {
+  proved require others.all(it => it.is_finite())
+  claim result.low.is_finite() and result.high.is_finite()
+  claim every standing in survey.standings { result.has(standing.score.rate()) }
+
+  rates = survey.standings.map(it => it.score.rate()) + others
+  Span { low: rates.min() else 0.0, high: rates.max() else 0.0 }
 }
 
 fn axis_around(rates: Span) -> Span {
+  claim every rate: F64 {
+    if rates.low.is_finite() and rates.high.is_finite() and rates.has(rate) and 0.0 <= rate <= 1.0 {
+      result.has(rate)
+    }
+  }
+
   if rates.low == rates.high { return Span { low: 0.0, high: 1.0 } }
   margin = rates.length() * 0.06
   Span { low: max(rates.low - margin, 0.0), high: min(rates.high + margin, 1.0) }

@@ -6,8 +6,10 @@ import ./score { Chance, Score, Successes, Tries, max_tries, overall_rate }
 
 const steps = 140
 
+pub type Thousandths = Int where 0 <= it <= max_tries * 1000
+
 // A cut through the funnel at one size. Its ends are in thousandths of a success.
-pub data Section { tries: Tries, low: Int, high: Int }
+pub data Section { tries: Tries, low: Thousandths, high: Thousandths }
 
 // The section is at the range's size, and holds just the same results.
 pub spec fn Section.outlines(self, range: ChanceRange) -> Bool {

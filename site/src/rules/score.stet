@@ -19,7 +19,11 @@ pub fn Score.new(successes: Successes, tries: Tries) -> Score {
 }
 
 // This is for drawing and printing. No rank or verdict depends on it.
-pub fn Score.rate(self) -> F64 { F64(@successes) / F64(@tries) }
+pub fn Score.rate(self) -> F64 {
+  claim 0.0 <= result <= 1.0
+
+  F64(@successes) / F64(@tries)
+}
 
 pub fn Score.beats(self, other: Score) -> Bool {
   @successes * other.tries > other.successes * @tries
