@@ -9,12 +9,6 @@ It's written in Stet, whose pages are experimental. It has only been tried in Ch
     stet prove
     stet release        # writes the site to site/dist
 
-## Open questions for the owner
-
-- **Should huge tables use approximate odds?** Each place's odds are added up one result at a time. A thousand places of 2 million tries open in a few seconds, but at 2 billion each the page freezes for over half a minute, and again at each edit or reload. An approximation would be quick, but the range would no longer be the exact binomial one. Lower limits would also do.
-- **Must a table outlast a crash?** It's in the browser's ordinary storage, where a killed browser can lose the last minute's changes, and two tabs that save within milliseconds can lose one. Stet has sturdier kinds of storage.
-- **Should `Ely` and `ely` be one name?** Each counts as a place of its own.
-
 ## Using it
 
 1. **Ranking** is the league table, as a newspaper would print it.
@@ -69,9 +63,11 @@ Point at a dot, tap it or use the arrow keys to see its odds. The three examples
 
 Everything else is only tested, including saving, undo and redo, links, and asking before typing is lost. Apart from reading a count, the proofs don't show that the code never panics, and they assume that the calls which a claim makes return. Those about painting rely on Stet's experimental model of a page.
 
-## Choices that the brief left open
+## Choices and limits
 
-- A table has up to 1,000 places with different names, and each has from 1 to 2,000,000,000 tries.
+- A table has up to 1,000 places with different names, and each has from 1 to 2,000,000,000 tries. `Ely` and `ely` are different names.
+- Every table gets the binomial odds, which are added up one result at a time, so the very largest are slow. A thousand places of 2 million tries open in a few seconds. At 2 billion each, the page freezes for about half a minute, and again at each edit or reload.
+- Tables are in the browser's ordinary storage. A killed browser can lose the last minute's changes, and two tabs that save within milliseconds can lose one. Undo is forgotten at a reload, or when another tab saves.
 - After two places share second, the next is fourth. A tie for first or last gives each place the trophy.
 - Rates are printed rounded, so two that read the same may have different ranks.
 - "Highlighted" means the gold or rose glow. Any dot may get a plain name, or a ring while it's picked.
