@@ -35,7 +35,7 @@ Point at a dot, tap it or use the arrow keys to see its odds. The three examples
 
 **In Funnel, every real dot is on the plot, at its true rate.**
 - Proved: however the rate axis is fitted, it holds every place's real rate. Each dot is sent to the point for its own real score.
-- Only tested: turning a rate into pixels, when the axis is fitted, and how the glow is cut.
+- Only tested: turning a score into a rate and then into pixels, when the axis is fitted, and how the glow is cut.
 
 **Equal fractions always share a rank.**
 - Proved, and so is that a larger fraction always ranks ahead, and that a place is marked as tied just when another has an equal fraction. It's also proved that a place comes first just when nobody beats it, and last just when it beats nobody.
@@ -50,8 +50,8 @@ Point at a dot, tap it or use the arrow keys to see its odds. The three examples
 - Only tested: its other sentences. Who it calls first, last, lucky or outside is compared with a plain model, on 729 small tables.
 
 **Reading a table never loses a place, or swaps its counts, without saying so.**
-- Proved: if a table is accepted, each of its lines but the headings and a total has become a place, in order, with its own name and counts. Only the first line can be the headings. Only the last can be a total, and only if both its counts are the sums of the places. A link never has one. The reading reports a total, a swap of the columns, and a first line that was left out, unless that begins with `Place`. Reading a count never panics.
-- Only tested: splitting the text into lines and cells, telling headings from a place, which names mark a total, that a total is always spotted, finding the digits in a count, that the form shows what's reported, and that a good table is accepted.
+- Proved: if a table is accepted, each of its lines but the headings and a total has become a place, in order, with its own name and counts. Only the first line can be the headings. Only the last can be a total, and only if both its counts are the sums of the places. The reader for links leaves out no total. The reading reports a total, a swap of the columns, and a first line that was left out, unless that begins with `Place`. Reading a count never panics.
+- Only tested: splitting the text into lines and cells, telling headings from a place, which names mark a total, that a total is always spotted, finding the digits in a count, that the form shows what's reported, that links use their own reader, and that a good table is accepted.
 
 **A form changes only what it showed, unless you agree.**
 - Proved: changing or removing a place is refused unless it's still just as its editor saw it, and leaves the other places alone.
@@ -59,9 +59,9 @@ Point at a dot, tap it or use the arrow keys to see its odds. The three examples
 
 **Reset asks before it empties your own table.**
 - Proved: nothing on the page resets that table until a question has been answered with a yes.
-- Only tested: that it's the right question, and that Reset acts at once on the other tables.
+- Only tested: that the button goes through that step, that it's the right question, and that Reset acts at once on the other tables.
 
-Everything else is only tested, including saving, undo and redo, links, and asking before typing is lost. Apart from reading a count, the proofs don't show that the code never panics, and they assume that the calls which a claim makes return. Those about painting rely on Stet's experimental model of a page.
+Everything else is only tested, including saving, undo and redo, links, and asking before typing is lost. Apart from reading a count, the proofs don't show that the code never panics, and they assume that the calls which a claim makes return. Those about painting and Reset rely on Stet's experimental model of a page.
 
 ## Choices and limits
 
