@@ -15,10 +15,17 @@ It's written in Stet, whose pages are experimental. It has only been tried in Ch
 2. **Funnel** plots rate against size. The glow is the range that luck gives each size, at 95% or 99.8%. A place above it turns gold, and one below it turns rose.
 3. **Replay** plays imaginary years, in which every try has the same chance.
 4. **Trophies** counts who came first and last in a thousand of those years.
+5. **Track record** is there when a table has two years or more. It draws every place against every year, and plays 1,000 imaginary runs of those years, to see whether the top place wins more often than luck allows.
 
-Point at a dot, tap it or use the arrow keys to see its odds. The three examples are made up. For your own, press **Use your numbers**, and paste or open lines such as `Little Wickle, 10, 3`, with or without headings. You can also add and edit places one at a time, under the picture. Tables are kept in your browser, and **Share** copies a link that holds the whole table.
+Point at a dot, tap it or use the arrow keys to see its odds. The four examples are made up. For your own, press **Use your numbers**, and paste or open lines such as `Little Wickle, 10, 3`, with or without headings. A spreadsheet may have more columns, and you choose which are Place, Tries, Successes and, if there is one, Year. A table with years opens on **All years**, which sums each place's counts, and you can choose one year instead. You can also add and edit places one at a time, under the picture. Tables are kept in your browser, and **Share** copies a link that holds the whole table.
 
 ## Its rules
+
+**Every count stays with its own place and year. All years is exactly their sum, and editing one year never changes another.**
+
+**Each year, real or replayed, is ranked and judged by its own tries and its own overall rate.**
+
+**The track record is a true count of the real years and of the runs played.**
 
 **Each replay keeps every place's tries, and its successes are whole numbers within that limit.**
 - Proved, for any table and any number of years. It's also proved that each year is drawn afresh from the real table, and is given that table's rate.
@@ -66,6 +73,9 @@ Everything else is only tested, including saving, undo and redo, links, and aski
 ## Choices and limits
 
 - A table has up to 1,000 places with different names, and each has from 1 to 2,000,000,000 tries. `Ely` and `ely` are different names.
+- It may have up to 20 years. A year is any label that isn't blank, and years sort as text. A place may miss years, but has one line at most in each, and the limit on its tries is for all of them together. A year disappears with its last place.
+- Choosing a year starts the imaginary years afresh, and isn't a change to undo. Adding, editing and removing act on one year, and under All years the page asks which.
+- Track record lists places by most firsts, then fewest tries altogether, then name. Luck explains the top place's firsts if it gets as many in 5% of the runs or more. Luck struggles if even some place does in under 5%. Otherwise it's rare for this place, but not for somebody.
 - Every table gets the binomial odds, which are added up one result at a time, so the very largest are slow. A thousand places of 2 million tries open in a few seconds. At 2 billion each, the page freezes for about half a minute, and again at each edit or reload.
 - Tables are in the browser's ordinary storage. A killed browser can lose the last minute's changes, and two tabs that save within milliseconds can lose one. Undo is forgotten at a reload, or when another tab saves.
 - After two places share second, the next is fourth. A tie for first or last gives each place the trophy.
@@ -75,9 +85,11 @@ Everything else is only tested, including saving, undo and redo, links, and aski
 - The table under the picture always has the real results. Changing a number starts the imaginary years afresh.
 - The rate axis holds the whole glow. But in Funnel, if the real dots and the largest place's range span something, and it's under a third of that axis, the axis is fitted to them with a margin of 6%, and the glow runs off the plot.
 - A freak year that's off the plot is drawn at its edge, with an arrowhead. A long ranking folds its middle.
-- In pasted text the tries come first, unless the table only makes sense the other way round, and then the form says so.
+- When the plot can't name every outlier, it prefers those that luck is least likely to give.
+- Pasted text has three or more columns, as many on every line, and the form names those that it ignores. Four with the second headed Year begin as Place, Year, Tries, Successes. For any other table of over three, nothing is chosen for you. No guess overrules a choice.
+- With three columns the tries come first, unless the table only makes sense the other way round, and then the form says so.
 - The first line is the headings if both of its counts are words, and the form says when it has guessed so. If they could be miswritten counts, such as `1e3, 1e2`, `10 tickets, 3 prizes` or `n/a, n/a`, the line is refused, unless it begins with `Place`.
-- The text form leaves out the last line, and says so, if it's named Total, Totals or Grand total, in any capitals, and both counts are exactly the sums of the places above it. That line counts toward neither limit. Saved tables and links keep every place, but the rule applies again if you edit one as text.
+- The text form leaves out the last line, or each year's last, and says so, if it's named Total, Totals or Grand total, in any capitals, and both counts are exactly the sums of the places above it. That line counts toward neither limit. Saved tables and links keep every place, but the rule applies again if you edit one as text.
 - A quoted cell may have a line break in it. If it has two separators as well, it's refused, since stray quotes have probably run two places together.
 - A link opens as "Shared with you", in place of the last one, and leaves your own table alone. It asks first if you've changed the last one, and Reset goes back to the link's numbers. Any other question that's up is declined, and an open form keeps its typing.
 - Cancel discards what's typed in a form. Escape, a click outside, opening a file and leaving the page all ask first.
