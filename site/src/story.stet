@@ -128,7 +128,7 @@ pub fn of_trophies(history: History, is_counting: Bool) -> Passage {
     headline,
     paragraphs: [
       tally,
-      "Nobody cheated. So when you next meet a league table, ask how big the winner is.",
+      "Nobody cheated in these imaginary years. So when you next meet a league table, ask how big the winner is.",
     ],
   }
 }

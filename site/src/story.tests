@@ -50,6 +50,11 @@ test "one tiny place among equals is the small one" {
   expect trophies_after(0, one_tiny_place).paragraphs.is_empty()
 }
 
+test "only the imaginary years are cleared of cheating" {
+  passage = trophies_after(1000, [Score(9, 10), Score(91, 990)])
+  expect passage.paragraphs[1].starts_with("Nobody cheated in these imaginary years. So when")
+}
+
 test "nobody is small when all the sizes are equal" {
   passage = trophies_after(1000, one_tiny_place[each(1, 3)..])
   expect passage.headline == "Nobody here is the small one."
