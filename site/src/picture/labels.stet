@@ -11,8 +11,10 @@ const most_outliers = 8
 
 pub data Label { mark: Mark, text: Text }
 
-// The most important come first. `is_wanted` picks any other places to name.
-pub fn labels_for(marks: [Mark], is_wanted: fn(Mark) -> Bool) -> List<Label> {
+// The most important come first, and among outliers those are the least likely. `is_wanted` picks
+// any other places to name.
+pub fn labels_for(all: [Mark], is_wanted: fn(Mark) -> Bool) -> List<Label> {
+  marks = all.sorted_by(mark => -mark.surprise)
   firsts = marks.filter(mark => mark.finish.is_first and not mark.finish.is_last)
   lasts = marks.filter(mark => mark.finish.is_last and not mark.finish.is_first)
   ends = first_few(firsts, most_at_each_end) + first_few(lasts, most_at_each_end)

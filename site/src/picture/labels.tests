@@ -26,7 +26,7 @@ test "a place that's picked or outside is named, though three others tie with it
   expect picked.last()?.text == "York · last" and outside.last()?.text == "York · last"
 }
 
-test "however places tie, each that's asked for is named once, and so are the first eight outliers" (
+test "however places tie, each that's asked for is named once, and so are eight equally likely outliers" (
   places: List<(Finish, Verdict, Bool)>,
 ) {
   var marks = List<Mark>(), wanted = List<Text>()

@@ -5,17 +5,19 @@ import ./plot { Plot }
 import ../rules/chance { ChanceRange, Verdict }
 import ../rules/finish { Finish, finishes }
 import ../rules/history { History }
+import ../rules/odds { surprise_of }
 import ../rules/score { Score }
 import ../scene { Scene }
 
 const pointer_reach = 28.0
 
-// A dot is highlighted only if its verdict isn't `:within`.
+// A dot is highlighted only if its verdict isn't `:within`. Only then has it any `surprise`.
 pub data Mark {
   name: Text,
   at: Point,
   radius: F64,
   verdict: Verdict = :within,
+  surprise: F64 = 0.0,
   finish: Finish = Finish {},
   is_off_scale: Bool = false,
 }
@@ -73,11 +75,17 @@ fn in_funnel(chart: Chart, scores: [Score]) -> List<Mark> {
   var marks = List<Mark>()
   for i, finish in finishes(scores) {
     (standing, at) = (chart.survey.standings[i], chart.plot.point(scores[i]))
+    verdict = standing.range.verdict(scores[i])
     marks.push(Mark {
       name: standing.name,
       at,
       radius: radius_at(chart, at),
-      verdict: standing.range.verdict(scores[i]),
+      verdict,
+      surprise: if verdict == :within {
+        0.0
+      } else {
+        surprise_of(scores[i], chart.survey.funnel.chance)
+      },
       finish,
       is_off_scale: not chart.plot.rates.has(scores[i].rate()),
     })

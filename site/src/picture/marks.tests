@@ -1,4 +1,5 @@
 import ./geometry { Area }
+import ./labels { labels_for }
 import ../rules/chance { Level }
 import ../rules/league { Headings, League, Place }
 import ../rules/score { max_tries }
@@ -12,6 +13,20 @@ test "a freak year stays at the plot's edge, and is marked as going past it" {
   marks = in_funnel(chart, [Score(9, 10), Score(99, 990)])
   expect marks.map(it => (it.verdict, it.is_off_scale)) == [(:above, true), (:within, false)]
   expect marks[0].at.y == chart.plot.area.top
+}
+
+test "the least likely outliers are named, and get the first choice of room, wherever they're typed" {
+  // Every ward is far past the faintest odds. Lower is further from the overall rate than any of
+  // them, but is so small that it's the likeliest of the outliers.
+  wards = List.filled_by(12, i => "Ward {i},10000,{2000 + 10 * i}")
+  lines = ["Upper,10,9", "Lower,10,5"] + wards + ["City,10000000,1000000", "Hamlet,3,0"]
+  league = read_table(each(lines, lines.reversed()).join("\n"))
+  chart =
+    Chart(league.headings, Survey(league, :usual), :funnel, Area { right: 800.0, bottom: 600.0 })
+  marks = marks_for(chart, :funnel, History(league.scores()))
+  expected: List<Text> = ["Upper", "Hamlet"] + List.filled_by(8, i => "Ward {11 - i}")
+  expect labels_for(marks, _ => false).map(it => it.mark.name) == expected
+  expect labels_for(marks, _ => true).map(it => it.mark.name)[..10] == expected
 }
 
 // The proofs stop at whole numbers, so this follows the closest calls through to their pixels.

@@ -1,6 +1,6 @@
 // The binomial distribution: how likely each number of successes is, when every try has the same
 // chance. Each number gets a whole weight, so that the rules built on this are free of rounding.
-import ./score { Chance, Successes, Tries }
+import ./score { Chance, Score, Successes, Tries }
 
 // The weight of the likeliest number. A number whose weight would be under 1 is left out.
 const peak_weight = 10_000_000_000
@@ -73,4 +73,32 @@ pub fn Odds.share(self, weight: Int) -> F64 { F64(weight) / F64(@total()) }
 
 fn Odds.fewer_than(self, count: Int) -> Int {
   @running[(count - @fewest).clamp(0, @running.size - 1)]
+}
+
+// Minus the log of the chance that luck goes as far as this score, in its direction. It tells apart
+// even the results that are too faint to have a weight. It's for outliers, so luck must have some
+// room, and no verdict depends on it.
+pub fn surprise_of(score: Score, chance: Chance) -> F64 {
+  (won, lost) = (F64(chance.successes), F64(chance.tries - chance.successes))
+  if score.rate() >= chance.rate() {
+    -log_chance_of_at_least(score.successes, score.tries, won, lost)
+  } else {
+    -log_chance_of_at_least(score.tries - score.successes, score.tries, lost, won)
+  }
+}
+
+fn log_chance_of_at_least(count: Int, tries: Int, won: F64, lost: F64) -> F64 {
+  (hits, misses) = (F64(count), F64(tries - count))
+  ways = (hits + misses + 1.0).ln_gamma() - (hits + 1.0).ln_gamma() - (misses + 1.0).ln_gamma()
+  exactly = ways + hits * (won / (won + lost)).ln() + misses * (lost / (won + lost)).ln()
+
+  // The rest of the tail is added up in multiples of this count's own chance.
+  var tail = 1.0, weight = 1.0
+  for further in count..tries {
+    weight *= won / lost * F64(tries - further) / F64(further + 1)
+    if weight < 1e-9 { break }
+    tail += weight
+  }
+
+  exactly + tail.ln()
 }
