@@ -33,7 +33,7 @@ live columns = [
   data_table.column("successes", tables.league.headings.successes, searchable: false),
   data_table.column("rate", "Rate", searchable: false),
   data_table.column("range", "Luck's range", numeric: true, has_data: false),
-  data_table.column("verdict", "Verdict", searchable: false),
+  data_table.column("verdict", "Verdict", cell_class: "card-top", searchable: false),
   data_table.actions_column("Edit"),
 ]
 
@@ -62,7 +62,6 @@ pub view Results() {
       table={@table}
       label="The real results"
       empty="There are no places yet."
-      cards={false}
       class="pin-first"
     >
       view cell(row, field) {

@@ -37,6 +37,25 @@ test "rare successes get the ranges of the table's exact rate" {
     == ["Above the range", "Within luck", "Within luck", "Below the range", "Within luck"]
 }
 
+test "on a phone, each place's rate and verdict show without scrolling sideways" {
+  long_name = "Saint Mary and All the Angels upon the Marsh"
+  headings = "Place,Tickets bought at the door or by post,Prizes won in the grand draw"
+  tab = open_still_page(address: link_to("{headings}\n{long_name},1000000,9\nRye,2000000,1"))
+  width = each(320, 390)
+  tab.resize(width, 740)
+  expect not tab.overflows_horizontally(css("html"))
+  for (number, rate, verdict) in [
+    (1, "0.0009%", "Above the range"), (2, "0.00005%", "Below the range"),
+  ] {
+    for (cell, text) in [(5, rate), (7, verdict)] {
+      target = css("tbody tr:nth-child({number}) > :nth-child({cell})")
+      box = tab.bounding_box(target)
+      expect tab.has_text(target, text) and box.width > 40.0
+      expect 0.0 <= box.x and box.x + box.width <= F64(width)
+    }
+  }
+}
+
 test "an empty table invites some numbers, at every step" {
   tab = open_still_page()
   choose_table(tab, "Your own table")
