@@ -1,6 +1,7 @@
 // Reads a place from what someone typed, or says what's wrong with it.
 import unicode
 import ./league { Headings, Name, Place, Refusal, max_places }
+import ./ledger { max_years }
 import ./score { Score, Successes, Tries, max_tries }
 
 pub data Mistake { message: Text }
@@ -30,6 +31,10 @@ pub fn mistake_for(refusal: Refusal, name: Str) -> Mistake {
   match refusal {
     :name_taken => Mistake { message: "There's already a place called {name}." }
     :full => Mistake { message: "A table can have at most {max_places.with_commas()} places." }
+    :too_many_years => Mistake { message: "A table can have at most {max_years} years." }
+    :too_many_tries => Mistake {
+      message: "{name} can have at most {max_tries.with_commas()} tries in all its years together.",
+    }
     :out_of_date => Mistake {
       message: "This place has been changed or removed since you opened this form. Cancel to see the table as it is now.",
     }

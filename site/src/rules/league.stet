@@ -1,4 +1,4 @@
-// A league is the table that someone has entered: some places, and a score for each.
+// A league is some places, and a score for each, in one year or in all of them together.
 import json { Json }
 import ./score { Score }
 
@@ -24,7 +24,7 @@ pub Place is Json
 pub Headings is Json
 pub League is Json
 
-pub type Refusal = name_taken | full | out_of_date
+pub type Refusal = name_taken | full | too_many_years | too_many_tries | out_of_date
 
 pub fn League.new(take headings: Headings) -> League { League { headings, places: [] } }
 
