@@ -6,6 +6,7 @@ import ./helpers {
 }
 import ./link
 import ./rules/league { Headings, League, Place, max_places }
+import ./rules/ledger { Ledger }
 import ./rules/score { Score }
 
 with test_tabs
@@ -236,7 +237,7 @@ test "the largest table goes through every step" {
     league.add(Place { name: "County {i}", score: Score(i * i / 500, 10 * i * i + 500) })
   }
 
-  tab = open_still_page(address: "/#{link.pack(league)}")
+  tab = open_still_page(address: "/#{link.pack(Ledger(league))}")
   for step in ["Funnel", "Replay", "One year", "Trophies"] { press(tab, step) }
   expect tab.has_text(css(".story"), "The 334 smallest places have 3.7% of the tries.")
 }

@@ -1,22 +1,23 @@
 import ./examples
 import ./rules/entry { read_place }
-import ./rules/league { Headings }
+import ./rules/league { Headings, League }
 
 test "a link reads back whole, or not at all" {
-  fragment = pack(examples.exams())
-  expect unpack(fragment) == examples.exams()
+  fragment = pack(Ledger(examples.exams()))
+  expect unpack(fragment) == Ledger(examples.exams())
   for size in 0..fragment.size { expect unpack(fragment[..size]) is none }
 }
 
 test "any name that the form accepts comes through a link" (name: Text) {
   var league = League(Headings {})
   league.add(read_place(name, "9", "3", league.headings) catch _ { return })
-  expect unpack(pack(league)) == league
+  expect unpack(pack(Ledger(league))) == Ledger(league)
 }
 
 // This holds "Place,2026 shots,2026 goals" and "Rye,8,1". People keep links, so don't remake it.
 test "a link from the page's first version still opens" {
-  league =
+  ledger =
     unpack("table-36-UGxhY2UsMjAyNiBzaG90cywyMDI2IGdvYWxzClJ5ZSw4LDEK") else panic("not read")
+  league = ledger.all_years()
   expect league.headings.tries == "2026 shots" and league.places.map(it => it.name) == ["Rye"]
 }

@@ -2,6 +2,7 @@
 import json { Json }
 import ./examples
 import ./rules/league { Headings, League }
+import ./rules/ledger { Ledger }
 
 pub table Source | title: Str            | blurb: Str {
   raffle         | "The county raffle"   | "Is Little Wickle cheating?"
@@ -21,30 +22,30 @@ pub fn Source.premise(self) -> Text? {
 }
 
 // `received` is the table in the last link that was opened, as it came.
-pub type Shelf { changed: Map<Source, League> = Map(), received: League? = none }
+pub type Shelf { changed: Map<Source, Ledger> = Map(), received: Ledger? = none }
 
 pub Source is Json
 pub Shelf is Json
 
 pub fn Shelf.new() -> Shelf { Shelf {} }
 
-pub fn Shelf.original(self, source: Source) -> League {
+pub fn Shelf.original(self, source: Source) -> Ledger {
   match source {
-    :raffle => examples.raffle()
-    :operations => examples.operations()
-    :exams => examples.exams()
-    :own => League(Headings {})
-    :shared => @received else League(Headings {})
+    :raffle => Ledger(examples.raffle())
+    :operations => Ledger(examples.operations())
+    :exams => Ledger(examples.exams())
+    :own => Ledger(League(Headings {}))
+    :shared => @received else Ledger(League(Headings {}))
   }
 }
 
-pub fn Shelf.league(self, source: Source) -> League { @changed.get(source) else @original(source) }
+pub fn Shelf.ledger(self, source: Source) -> Ledger { @changed.get(source) else @original(source) }
 
-pub fn Shelf.is_changed(self, source: Source) -> Bool { @league(source) != @original(source) }
+pub fn Shelf.is_changed(self, source: Source) -> Bool { @ledger(source) != @original(source) }
 
-pub fn Shelf.put(edit self, source: Source, league: League) { @changed[source] = league }
+pub fn Shelf.put(edit self, source: Source, ledger: Ledger) { @changed[source] = ledger }
 
-pub fn Shelf.receive(edit self, league: League) {
-  @received = league
-  @put(:shared, league)
+pub fn Shelf.receive(edit self, ledger: Ledger) {
+  @received = ledger
+  @put(:shared, ledger)
 }

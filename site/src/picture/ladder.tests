@@ -18,7 +18,7 @@ test "a table that's too long keeps both of its ends" {
 }
 
 test "long figures get more room, at the expense of the bars" {
-  standings = standings_of(read_table("Ely,12000000,1234"), :usual)
+  standings = standings_of(read_table("Ely,12000000,1234").all_years(), :usual)
   ladder = Ladder(standings, Area { right: 996.0, bottom: 460.0 })
   expect ladder.bars.right < raffle_ladder(460.0).bars.right - 50.0
 }

@@ -7,7 +7,7 @@ import ../rules/survey { Survey }
 import ../rules/table_text { read_table }
 
 test "a freak year stays at the plot's edge, and is marked as going past it" {
-  league = read_table("Ely,10,1\nRye,990,99")
+  league = read_table("Ely,10,1\nRye,990,99").all_years()
   chart =
     Chart(league.headings, Survey(league, :usual), :replay, Area { right: 800.0, bottom: 600.0 })
   marks = in_funnel(chart, [Score(9, 10), Score(99, 990)])
@@ -20,7 +20,7 @@ test "the least likely outliers are named, and get the first choice of room, whe
   // them, but is so small that it's the likeliest of the outliers.
   wards = List.filled_by(12, i => "Ward {i},10000,{2000 + 10 * i}")
   lines = ["Upper,10,9", "Lower,10,5"] + wards + ["City,10000000,1000000", "Hamlet,3,0"]
-  league = read_table(each(lines, lines.reversed()).join("\n"))
+  league = read_table(each(lines, lines.reversed()).join("\n")).all_years()
   chart =
     Chart(league.headings, Survey(league, :usual), :funnel, Area { right: 800.0, bottom: 600.0 })
   marks = marks_for(chart, :funnel, History(league.scores()))

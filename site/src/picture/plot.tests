@@ -31,7 +31,7 @@ fn Span.is_near(self, low: F64, high: F64) -> Bool {
 }
 
 test "Funnel fits its axis to rare successes or rare failures, and Replay holds the whole glow" {
-  scores = read_table(rare_table).scores()
+  scores = read_table(rare_table).all_years().scores()
   expect plot_of(scores).rates.is_near(0.0, 0.00009 * 1.06)
   expect plot_of(scores, scene: :replay).rates.is_near(0.0, 0.975 / 4.0 * 1.06)
 

@@ -24,7 +24,7 @@ test "a place with one try comes first when that succeeds, and otherwise last" {
 }
 
 test "over a thousand years, each place of the rare table averages what the table's rate gives it" {
-  var history = History(read_table(rare_table).scores()), rng = random.new(3)
+  var history = History(read_table(rare_table).all_years().scores()), rng = random.new(3)
   var totals = List.filled(5, 0)
   for _ in 0..1000 {
     history.play_year(edit rng)

@@ -97,3 +97,10 @@ test "a ledger agrees with a plain list of lines" (steps: List<Step>) {
     }
   }
 }
+
+test "a table without years is saved so that the page's last version can still read it" {
+  var league = League(Headings {})
+  league.add(place("Ely", 3, 9))
+  expect json.try_decode<Ledger>(json.encode(league)) == Ledger(league)
+  expect json.try_decode<League>(json.encode(Ledger(league))) == league
+}

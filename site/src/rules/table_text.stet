@@ -3,13 +3,15 @@ import csv
 import unicode
 import ./entry { Mistake, mistake_for, number_in, read_place, spells, tidied }
 import ./league { Headings, League, Place }
+import ./ledger { Ledger }
 
 // A first line that begins with this word is the headings, however much they look like counts.
 const place_heading = "Place"
 
 data Line { number: Int, name: Text, tries: Text, successes: Text }
 
-pub fn write_table(league: League) -> Text {
+pub fn write_table(ledger: Ledger) -> Text {
+  league = ledger.league_of(none)
   var writer = csv.Writer.for_programs(',', line_ending: :lf)
   writer.write_row([place_heading, league.headings.tries, league.headings.successes])
   for place in league.places {
@@ -23,22 +25,23 @@ pub fn write_table(league: League) -> Text {
 // `Ely, ten, three` from `Club, Shots, Goals`, a slip from columns that are the other way round, or
 // a spreadsheet's total from a place of that name.
 pub data Reading {
-  league: League,
+  ledger: Ledger,
   guessed_heading: Text?,
   is_swapped: Bool,
   guessed_total: Text? = none,
 }
 
 // This is for a table that the page wrote, in which even a line that looks like a total is a place.
-pub fn read_table(text: Str) -> League {
+pub fn read_table(text: Str) -> Ledger {
   claim if succeeds {
     any split_lines(whole) returned lines {
       whole == text
-        and (has_every_place(result, lines, false) or has_every_place(result, lines, true))
+        and (has_every_place(result.league_of(none), lines, false)
+          or has_every_place(result.league_of(none), lines, true))
     }
   }
 
-  reading_from(split_lines(text)).league
+  reading_from(split_lines(text)).ledger
 }
 
 // This is for a table that someone typed or pasted, which may end with its total.
@@ -50,7 +53,9 @@ pub fn reading_of(text: Str) -> Reading {
   lines = split_lines(text)
   if lines.last() is some(last) and is_a_total_name(last.name) {
     above = reading_from(lines[..lines.size - 1])
-    if (if above.is_swapped { last.swapped() } else { last }).adds_up(above.league) {
+    if (if above.is_swapped { last.swapped() } else { last }).adds_up(
+      above.ledger.league_of(none)
+    ) {
       return Reading { ..above, guessed_total: last.name }
     }
   }
@@ -76,18 +81,18 @@ fn reading_from(lines: [Line]) -> Reading {
       fail if other.line > mistake.line { other } else { mistake }
     }
 
-    return Reading { league: swapped, guessed_heading, is_swapped: true }
+    return Reading { ledger: Ledger(swapped), guessed_heading, is_swapped: true }
   }
 
-  Reading { league, guessed_heading, is_swapped: false }
+  Reading { ledger: Ledger(league), guessed_heading, is_swapped: false }
 }
 
 // The league is just what was written, apart from the guesses that are owned up to.
 spec fn Reading.is_true_to(self, lines: [Line]) -> Bool {
   name = @guessed_total else return @accounts_for(lines)
   last = lines.last() else return false
-  tries = @league.places.sum(it => Int(it.score.tries))
-  successes = @league.places.sum(it => Int(it.score.successes))
+  tries = @ledger.league_of(none).places.sum(it => Int(it.score.tries))
+  successes = @ledger.league_of(none).places.sum(it => Int(it.score.successes))
   @accounts_for(lines[..lines.size - 1])
     and name == last.name
     and is_a_total_name(name)
@@ -96,8 +101,9 @@ spec fn Reading.is_true_to(self, lines: [Line]) -> Bool {
 }
 
 spec fn Reading.accounts_for(self, lines: [Line]) -> Bool {
-  is_a_line_left_out = @league.places.size < lines.size and lines[0].name != place_heading
-  has_every_place(@league, lines, @is_swapped)
+  is_a_line_left_out =
+    @ledger.league_of(none).places.size < lines.size and lines[0].name != place_heading
+  has_every_place(@ledger.league_of(none), lines, @is_swapped)
     and if is_a_line_left_out {
       @guessed_heading == lines[0].name
     } else {

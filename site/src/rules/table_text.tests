@@ -50,8 +50,8 @@ test "headings may have a number in them" {
     ("Club", "Shots", "Goals (2026)"),
     ("Place", "1st serves", "1st serves in"),
   )
-  league = read_table("{name},{tries},{successes}\nRye,8,1")
-  expect write_table(league) == "Place,{tries},{successes}\nRye,8,1\n"
+  ledger = read_table("{name},{tries},{successes}\nRye,8,1")
+  expect write_table(ledger) == "Place,{tries},{successes}\nRye,8,1\n"
 }
 
 test "only the first line can be the headings" {
@@ -77,12 +77,13 @@ test "each line becomes a place, unless it's refused or the reader is told" {
   first = [name, each(cells), each(cells)].join(separator)
   text = "{first}\n{[each("Rye", "Rye\""), "8", "1"].join(separator)}"
   reading = reading_of(text) catch _ { return }
-  expect reading.league.places.size == if reading.guessed_heading is none { 2 } else { 1 }
+  expect reading.ledger.all_years().places.size
+    == if reading.guessed_heading is none { 2 } else { 1 }
 }
 
 test "semicolons in the headings aren't taken for the separator" {
-  league = read_table("Town\tDraws; raffles; bingo; lotto\tPrizes\nEly; Cambs\t8\t1")
-  expect read_table(write_table(league)) == league
+  ledger = read_table("Town\tDraws; raffles; bingo; lotto\tPrizes\nEly; Cambs\t8\t1")
+  expect read_table(write_table(ledger)) == ledger
 }
 
 fn awkward_text(picks: [u8]) -> Text {
@@ -105,11 +106,12 @@ test "a league reads back as it was written" (
     if not league.places.any(it => it.name == name) { league.add(Place { name, score }) }
   }
 
-  expect read_table(write_table(league)) == league
-  expect reading_of(write_table(league)).league == league
+  ledger = Ledger(league)
+  expect read_table(write_table(ledger)) == ledger
+  expect reading_of(write_table(ledger)).ledger == ledger
 }
 
-fn names_in(league: League) -> List<Text> { league.places.map(it => it.name) }
+fn names_in(ledger: Ledger) -> List<Text> { ledger.all_years().places.map(it => it.name) }
 
 type SomeScores = List<Score> where 1 <= it.size <= 6
 
@@ -149,19 +151,20 @@ test "the last line is left out just when it's named as a total, and both its co
     return
   }
 
-  expect names_in(reading.league) == if is_total { names } else { names + [tidied(name)] }
+  expect names_in(reading.ledger) == if is_total { names } else { names + [tidied(name)] }
   expect (reading.guessed_total is not none) == is_total
 }
 
 test "a total counts toward neither the limit on places nor the one on tries" {
   giants = "A,2000000000,5\nB,2000000000,7\nGRAND TOTAL,4000000000,12"
-  expect names_in(reading_of(giants).league) == ["A", "B"]
+  expect names_in(reading_of(giants).ledger) == ["A", "B"]
   wards = List.filled_by(max_places, i => "Ward {i},2000000000,1999999999\n").join("")
-  expect reading_of("{wards}Total,2000000000000,1999999999000").league.places.size == max_places
+  expect reading_of("{wards}Total,2000000000000,1999999999000").ledger.all_years().places.size
+    == max_places
 }
 
 test "a total that isn't the last line is a place, and so may share the last line's name" {
-  expect names_in(reading_of("Ely,9,3\nTotal,9,3\nRye,8,1").league) == ["Ely", "Total", "Rye"]
-  expect names_in(reading_of("Ely,9,3\nTotal,9,3\nTotal,18,6\n,,\n").league) == ["Ely", "Total"]
-  expect names_in(reading_of("Total,9,3").league) == ["Total"]
+  expect names_in(reading_of("Ely,9,3\nTotal,9,3\nRye,8,1").ledger) == ["Ely", "Total", "Rye"]
+  expect names_in(reading_of("Ely,9,3\nTotal,9,3\nTotal,18,6\n,,\n").ledger) == ["Ely", "Total"]
+  expect names_in(reading_of("Total,9,3").ledger) == ["Total"]
 }

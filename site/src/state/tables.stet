@@ -2,7 +2,8 @@
 import storage
 import extra/undo
 import ../rules/chance { Level }
-import ../rules/league { League, Place }
+import ../rules/league { Place }
+import ../rules/ledger { Ledger }
 import ../rules/survey { Survey }
 import ../shelf { Shelf, Source }
 
@@ -14,7 +15,8 @@ pub var source = @last_opened.value
 pub var level = Level.usual
 var versions = undo.History<Shelf>.new(max_steps: 100)
 
-pub live league = league_at(@source)
+pub live ledger = ledger_at(@source)
+pub live league = @ledger.all_years()
 pub live scores = @league.scores()
 pub live survey = Survey(@league, @level)
 pub live standings = @survey.standings
@@ -23,7 +25,7 @@ pub live is_unreadable = @saved.is_unreadable
 pub live can_undo = @versions.can_undo()
 pub live can_redo = @versions.can_redo()
 
-pub fn league_at(wanted: Source) -> League { @saved.value.league(wanted) }
+pub fn ledger_at(wanted: Source) -> Ledger { @saved.value.ledger(wanted) }
 
 pub fn is_changed(wanted: Source) -> Bool { @saved.value.is_changed(wanted) }
 
@@ -35,34 +37,30 @@ pub fn open(chosen: Source) {
 }
 
 pub fn save_place(target: Source, seen: Place?, place: Place) {
-  var next = league_at(target)
-  match seen {
-    some(original) => next.change(original, place)
-    none => next.add(place)
-  }
-
-  replace_league(target, next)
+  var next = ledger_at(target)
+  next.save(none, seen, place)
+  replace_ledger(target, next)
 }
 
 pub fn remove_place(target: Source, seen: Place) {
-  var next = league_at(target)
-  next.remove(seen)
-  replace_league(target, next)
+  var next = ledger_at(target)
+  next.remove(none, seen)
+  replace_ledger(target, next)
 }
 
 // A form names its table, since a link may have opened another one behind it.
-pub fn replace_league(target: Source, next: League) {
+pub fn replace_ledger(target: Source, next: Ledger) {
   open(target)
-  if next == @league { return }
+  if next == @ledger { return }
   @versions.record(@saved.value)
   @saved.change(it => it.put(target, next))
 }
 
-pub fn reset(target: Source) { replace_league(target, @saved.value.original(target)) }
+pub fn reset(target: Source) { replace_ledger(target, @saved.value.original(target)) }
 
-pub fn receive(shared: League) {
+pub fn receive(shared: Ledger) {
   open(:shared)
-  if shared != @league { @versions.record(@saved.value) }
+  if shared != @ledger { @versions.record(@saved.value) }
   @saved.change(it => it.receive(shared))
 }
 
@@ -79,7 +77,7 @@ pub fn redo_change() {
 // This opens the table that it changes, so that nothing is undone out of sight.
 fn restore(version: Shelf) {
   for target in Source.all {
-    if version.league(target) != league_at(target) { open(target) }
+    if version.ledger(target) != ledger_at(target) { open(target) }
   }
 
   @saved.set(version)

@@ -6,7 +6,7 @@ import ./sharing { ShareButton }
 import ../shelf { Source }
 import ../state/tables
 
-live has_shared = not tables.league_at(:shared).places.is_empty()
+live has_shared = not tables.ledger_at(:shared).is_empty()
 live sources = Source.all.filter(source => source != :shared or @has_shared)
 
 pub view Masthead() {

@@ -20,7 +20,7 @@ pub view PlaceForm(source: Source, original: Place?, on.close) {
   var last_added = ""
 
   live has_typing = @typed != typed_for(original)
-  live headings = tables.league_at(source).headings
+  live headings = tables.ledger_at(source).headings()
   live title = if original is some(place) { "Edit {place.name}" } else { "Add a place" }
 
   fn save() {

@@ -13,7 +13,7 @@ action copy_link() {
 
   address = window.location.href
   (page_address, _) = address.cut('#')
-  if await Clipboard.write("{page_address}#{link.pack(tables.league)}") {
+  if await Clipboard.write("{page_address}#{link.pack(tables.ledger)}") {
     toasts.show("Copied a link to this table.", kind: :success)
   } else {
     toasts.show("This browser wouldn't copy the link.", kind: :error)
@@ -32,15 +32,15 @@ action open_link(fragment: Text) {
 
   // With the table still in the address, a reload would undo any changes to it.
   router.replace("#")
-  league = link.unpack(fragment) else {
+  ledger = link.unpack(fragment) else {
     toasts.show("That link is damaged. It may have been cut short.", kind: :error)
     return
   }
 
   tour.go_to(:ranking)
   tables.open(:shared)
-  would_erase_changes = tables.is_changed(:shared) and league != tables.league
-  if not would_erase_changes or await ask_to_replace() { tables.receive(league) }
+  would_erase_changes = tables.is_changed(:shared) and ledger != tables.ledger
+  if not would_erase_changes or await ask_to_replace() { tables.receive(ledger) }
 }
 
 fn ask_to_replace() -> Bool {

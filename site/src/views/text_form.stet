@@ -2,7 +2,7 @@
 import uploads
 import widgets/dialog
 import ./form_dialog { FormDialog, may_discard }
-import ../rules/league { League }
+import ../rules/ledger { Ledger }
 import ../rules/table_text { Reading, reading_of, write_table }
 import ../shelf { Source }
 import ../state/tables
@@ -17,10 +17,11 @@ type Outcome = no_places(Reading) | good(Reading) | bad(Text)
 
 fn outcome_of(text: Str) -> Outcome {
   reading = reading_of(text) catch bad_line { return :bad(bad_line.message()) }
-  if reading.league.places.is_empty() { :no_places(reading) } else { :good(reading) }
+  if reading.ledger.is_empty() { :no_places(reading) } else { :good(reading) }
 }
 
-fn summary(league: League) -> Text {
+fn summary(ledger: Ledger) -> Text {
+  league = ledger.all_years()
   tries = league.places.sum(it => Int(it.score.tries)).with_commas()
   successes = league.places.sum(it => Int(it.score.successes)).with_commas()
   "{league.places.size.with_noun("place")}. {league.headings.tries}: {tries}. {league.headings.successes}: {successes}."
@@ -46,8 +47,8 @@ fn guesses_in(reading: Reading) -> List<Text> {
   guesses
 }
 
-fn text_of(league: League) -> Text {
-  if league.places.is_empty() { "" } else { write_table(league) }
+fn text_of(ledger: Ledger) -> Text {
+  if ledger.is_empty() { "" } else { write_table(ledger) }
 }
 
 fn ask_to_overwrite() -> Bool {
@@ -61,7 +62,7 @@ fn ask_to_overwrite() -> Bool {
 }
 
 pub view TextForm(source: Source, on.close) {
-  var seen = tables.league_at(source)
+  var seen = tables.ledger_at(source)
   var text = text_of(@seen)
   var file_problem: Text? = none
 
@@ -89,13 +90,13 @@ pub view TextForm(source: Source, on.close) {
 
     // The table may change again while the question is up.
     var known = copy @seen
-    while tables.league_at(source) != known {
-      known = tables.league_at(source)
+    while tables.ledger_at(source) != known {
+      known = tables.ledger_at(source)
       if not await ask_to_overwrite() { return }
     }
 
     if source != tables.source { tour.go_to(:ranking) }
-    tables.replace_league(source, reading.league)
+    tables.replace_ledger(source, reading.ledger)
     await on.close()
   }
 
@@ -127,7 +128,7 @@ pub view TextForm(source: Source, on.close) {
           class={if reading.is_swapped { "alert warning" } else { "alert success" }}
           role="status"
         >
-          {summary(reading.league)}
+          {summary(reading.ledger)}
           for guess in guesses_in(reading) { " {guess}" }
         </p>
         :bad(problem) => <p class="alert danger" role="alert">{problem}</p>
