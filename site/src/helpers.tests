@@ -2,7 +2,9 @@
 // look at the canvas's pixels there.
 import test_tabs { BrowserTab, css, open_blank_tab, role, wait }
 import ./link
-import ./rules/table_text { read_table }
+import ./rules/layout { Choices }
+import ./rules/sheet { split_rows }
+import ./rules/table_text { Reading, read_table, reading_from }
 
 pub const rare_table =
   "Hamlet,5,0\nAsh,200000,12\nBirch,400000,20\nCedar,800000,72\nDale,1600000,48"
@@ -30,6 +32,8 @@ pub fn rewrite(tab: BrowserTab, table: Str) {
   tab.type("The table as text", table)
   tab.click("Use this table")
 }
+
+pub fn reading_of(text: Str) -> Reading { reading_from(split_rows(text), Choices {}) }
 
 pub fn link_to(table: Str) -> Text { "/#{link.pack(read_table(table))}" }
 

@@ -1,14 +1,12 @@
-// A whole league as text, such as a CSV file or cells that were copied from a spreadsheet.
+// A whole table as text, such as a CSV file or cells that were copied from a spreadsheet.
 import csv
-import unicode
 import ./entry { Mistake, mistake_for, number_in, read_place, spells, tidied }
+import ./layout {
+  Choices, Columns, Layout, Line, Role, has_letters, in_order, lines_of, looks_like_headings,
+}
 import ./league { Headings, League, Place }
 import ./ledger { Ledger }
-
-// A first line that begins with this word is the headings, however much they look like counts.
-const place_heading = "Place"
-
-data Line { number: Int, name: Text, tries: Text, successes: Text }
+import ./sheet { BadLine, Row, place_heading, split_rows, width_of }
 
 pub fn write_table(ledger: Ledger) -> Text {
   league = ledger.league_of(none)
@@ -21,133 +19,132 @@ pub fn write_table(ledger: Ledger) -> Text {
   writer.take_text()
 }
 
-// A league, and the guesses that were made in reading it, for its author to check. No rule can tell
+// A table, and the guesses that were made in reading it, for its author to check. No rule can tell
 // `Ely, ten, three` from `Club, Shots, Goals`, a slip from columns that are the other way round, or
 // a spreadsheet's total from a place of that name.
 pub data Reading {
   ledger: Ledger,
-  guessed_heading: Text?,
-  is_swapped: Bool,
+  guessed_heading: Text? = none,
+  is_swapped: Bool = false,
   guessed_total: Text? = none,
 }
 
 // This is for a table that the page wrote, in which even a line that looks like a total is a place.
 pub fn read_table(text: Str) -> Ledger {
   claim if succeeds {
-    any split_lines(whole) returned lines {
-      whole == text
-        and (has_every_place(result.league_of(none), lines, false)
-          or has_every_place(result.league_of(none), lines, true))
+    any split_rows(whole) returned rows {
+      whole == text and Reading { ledger: result }.is_true_to(rows, layout_of(rows, Choices {}))
     }
   }
 
-  reading_from(split_lines(text)).ledger
+  rows = split_rows(text)
+  read_rows(rows, layout_of(rows, Choices {}), false).ledger
 }
 
 // This is for a table that someone typed or pasted, which may end with its total.
-pub fn reading_of(text: Str) -> Reading {
+pub fn reading_from(rows: [Row], choices: Choices) -> Reading {
+  spec layout = layout_of(rows, choices)
+  claim if succeeds { result.is_true_to(rows, layout) }
+
+  // The guesses that could lose a place, or swap its counts, are owned up to.
+  spec is_a_line_left_out =
+    choices.has_headings is none and layout.has_headings and rows[0].cells[0] != place_heading
   claim if succeeds {
-    any split_lines(whole) returned lines { whole == text and result.is_true_to(lines) }
+    result.guessed_heading == if is_a_line_left_out { some(rows[0].cells[0]) } else { none }
   }
 
-  lines = split_lines(text)
-  if lines.last() is some(last) and is_a_total_name(last.name) {
-    above = reading_from(lines[..lines.size - 1])
-    if (if above.is_swapped { last.swapped() } else { last }).adds_up(
-      above.ledger.league_of(none)
-    ) {
-      return Reading { ..above, guessed_total: last.name }
-    }
+  claim if succeeds and choices.columns is none and width_of(rows) == 3 {
+    layout.columns == in_order(if result.is_swapped { swapped_order } else { usual_order })
   }
 
-  reading_from(lines)
+  found = layout_of(rows, choices)
+  var reading = read_rows(rows, found, true) catch BadLine(bad_line) {
+    fail with_advice(bad_line, rows, choices, found)
+  }
+
+  if choices.has_headings is none and found.has_headings and rows[0].cells[0] != place_heading {
+    reading.guessed_heading = rows[0].cells[0]
+  }
+
+  reading.is_swapped = choices.columns is none and found.columns == in_order(swapped_order)
+  reading
 }
 
-fn is_a_total_name(name: Str) -> Bool { name.lower_ascii() is "total" | "totals" | "grand total" }
+pub fn layout_of(rows: [Row], choices: Choices) -> Layout {
+  // No guess overrules a choice.
+  claim if choices.columns is some(chosen) { identical(result.columns, chosen) }
+  claim if choices.has_headings is some(chosen) { result.has_headings == chosen }
 
-fn Line.adds_up(self, league: League) -> Bool {
-  number_in(@tries) == league.places.sum(it => Int(it.score.tries))
-    and number_in(@successes) == league.places.sum(it => Int(it.score.successes))
+  has_headings =
+    choices.has_headings else (rows.first() is some(first) and looks_like_headings(first))
+  Layout { columns: choices.columns else guessed_columns(rows, has_headings), has_headings }
 }
+
+const usual_order: List<Role> = [:place, :tries, :successes]
+const swapped_order: List<Role> = [:place, :successes, :tries]
 
 // The tries come before the successes, unless the whole table only makes sense the other way round.
-fn reading_from(lines: [Line]) -> Reading {
-  claim if succeeds { result.guessed_total is none and result.accounts_for(lines) }
+fn guessed_columns(rows: [Row], has_headings: Bool) -> Columns {
+  if width_of(rows) != 3 { return Map() }
+  (usual, swapped) = (in_order(usual_order), in_order(swapped_order))
+  line = first_bad_line(rows, Layout { columns: usual, has_headings }) else return usual
+  other = first_bad_line(rows, Layout { columns: swapped, has_headings }) else return swapped
 
-  guessed_heading = guessed_heading_in(lines)
-  league = league_from(lines) catch mistake {
-    swapped = league_from(lines.map(line => line.swapped())) catch other {
-      // The order that got further is the one that was meant.
-      fail if other.line > mistake.line { other } else { mistake }
+  // The order that got further is the one that was meant.
+  if other > line { swapped } else { usual }
+}
+
+fn first_bad_line(rows: [Row], layout: Layout) -> Int? {
+  _ = read_rows(rows, layout, true) catch problem {
+    match problem {
+      BadLine(bad_line) => return bad_line.line
+      else => panic("three columns have a role each")
     }
-
-    return Reading { ledger: Ledger(swapped), guessed_heading, is_swapped: true }
   }
 
-  Reading { ledger: Ledger(league), guessed_heading, is_swapped: false }
+  none
 }
 
-// The league is just what was written, apart from the guesses that are owned up to.
-spec fn Reading.is_true_to(self, lines: [Line]) -> Bool {
-  name = @guessed_total else return @accounts_for(lines)
-  last = lines.last() else return false
-  tries = @ledger.league_of(none).places.sum(it => Int(it.score.tries))
-  successes = @ledger.league_of(none).places.sum(it => Int(it.score.successes))
-  @accounts_for(lines[..lines.size - 1])
-    and name == last.name
-    and is_a_total_name(name)
-    and spells(last.tries, if @is_swapped { successes } else { tries })
-    and spells(last.successes, if @is_swapped { tries } else { successes })
+fn with_advice(bad_line: BadLine, rows: [Row], choices: Choices, layout: Layout) -> BadLine {
+  has_words = [Role.tries, :successes].all(role => has_letters(rows[0].cells[layout.columns[role]]))
+  if bad_line.line != rows[0].number or not has_words { return bad_line }
+  is_guessed = choices.has_headings is none and width_of(rows) == 3
+  remedy = if is_guessed { "begin it with “{place_heading}”" } else { "tick the box that says so" }
+  message = "{bad_line.mistake.message} If this line is the headings, {remedy}."
+  BadLine { ..bad_line, mistake: Mistake { message } }
 }
 
-spec fn Reading.accounts_for(self, lines: [Line]) -> Bool {
-  is_a_line_left_out =
-    @ledger.league_of(none).places.size < lines.size and lines[0].name != place_heading
-  has_every_place(@ledger.league_of(none), lines, @is_swapped)
-    and if is_a_line_left_out {
-      @guessed_heading == lines[0].name
-    } else {
-      @guessed_heading is none
-    }
+fn read_rows(rows: [Row], layout: Layout, may_have_totals: Bool) -> Reading {
+  claim if succeeds { result.is_true_to(rows, layout) }
+  claim if succeeds and not may_have_totals { result.guessed_total is none }
+
+  lines = lines_of(rows, layout.columns)
+  if layout.has_headings and lines.first() is some(first) {
+    return read_lines(lines[1..], headings_in(first), may_have_totals)
+  }
+
+  read_lines(lines, Headings {}, may_have_totals)
 }
 
-// No place is lost: each line but the headings becomes one, in order.
-spec fn has_every_place(league: League, lines: [Line], is_swapped: Bool) -> Bool {
-  skipped = if lines.size > 0 and lines[0].is_headings() { 1 } else { 0 }
-  league.places.size == lines.size - skipped
-    and every i, place in league.places { lines[i + skipped].gives(place, is_swapped) }
+// Each heading gets a word, so that the page can tell it from a count when it reads its own text.
+fn headings_in(line: Line) -> Headings {
+  Headings { tries: worded(line.tries, :tries), successes: worded(line.successes, :successes) }
 }
 
-spec fn Line.gives(self, place: Place, is_swapped: Bool) -> Bool {
-  place.name == tidied(@name)
-    and spells(@tries, if is_swapped { place.score.successes } else { place.score.tries })
-    and spells(@successes, if is_swapped { place.score.tries } else { place.score.successes })
+fn worded(heading: Str, role: Role) -> Text {
+  if has_letters(heading) { heading } else { "{role.label} {heading}".trim() }
 }
 
-fn Line.swapped(self) -> Line { Line { ..self, tries: @successes, successes: @tries } }
-
-pub data BadLine { line: Int, mistake: Mistake }
-
-pub fn BadLine.message(self) -> Text { "Line {@line}: {@mistake.message}" }
-
-fn guessed_heading_in(lines: [Line]) -> Text? {
-  first = try lines.first()
-  if first.is_headings() and first.name != place_heading { first.name } else { none }
-}
-
-fn league_from(lines: [Line]) -> League {
-  claim if succeeds { has_every_place(result, lines, false) }
-
-  var league = League(Headings {})
+fn read_lines(lines: [Line], headings: Headings, may_have_totals: Bool) -> Reading {
+  var league = League(headings), guessed_total: Text? = none
   for i, line in lines {
-    if i == 0 and line.is_headings() {
-      league = League(Headings { tries: line.tries, successes: line.successes })
+    if may_have_totals and i == lines.size - 1 and is_total_of(line, league) {
+      guessed_total = line.name
       continue
     }
 
-    place = read_place(line.name, line.tries, line.successes, league.headings) catch mistake {
-      advice = if i == 0 and line.has_words() { heading_advice } else { "" }
-      fail BadLine { line: line.number, mistake: Mistake { message: mistake.message + advice } }
+    place = read_place(line.name, line.tries, line.successes, headings) catch mistake {
+      fail BadLine { line: line.number, mistake }
     }
 
     league.add(place) catch refusal {
@@ -155,91 +152,38 @@ fn league_from(lines: [Line]) -> League {
     }
   }
 
-  league
+  Reading { ledger: Ledger(league), guessed_total }
 }
 
-const heading_advice = " If this line is the headings, begin it with “{place_heading}”."
+fn is_a_total_name(name: Str) -> Bool { name.lower_ascii() is "total" | "totals" | "grand total" }
 
-fn Line.is_headings(self) -> Bool {
-  @has_words() and (@name == place_heading or not @may_be_counts())
+fn is_total_of(line: Line, league: League) -> Bool {
+  is_a_total_name(line.name)
+    and number_in(line.tries) == league.places.sum(it => Int(it.score.tries))
+    and number_in(line.successes) == league.places.sum(it => Int(it.score.successes))
 }
 
-fn Line.has_words(self) -> Bool { has_letters(@tries) and has_letters(@successes) }
-
-// This catches `10 tickets, 3 prizes`, `about 10, about 3` and `n/a, n/a`, but not
-// `Shots 2026, Goals 2026`.
-fn Line.may_be_counts(self) -> Bool {
-  (tried, won) = (digits_in(@tries), digits_in(@successes))
-  has_two_numbers = not tried.is_empty() and not won.is_empty() and tried != won
-  leads_with_digit(@tries)
-    or leads_with_digit(@successes)
-    or has_two_numbers
-    or @tries == @successes
+// The table is just what was written, apart from its headings and any total that's owned up to.
+spec fn Reading.is_true_to(self, rows: [Row], layout: Layout) -> Bool {
+  all = lines_of(rows, layout.columns) catch _ { return false }
+  lines = if layout.has_headings and all.size > 0 { all[1..] } else { all[..] }
+  accounts_for(lines, @ledger.league_of(none).places, @guessed_total)
 }
 
-fn leads_with_digit(cell: Str) -> Bool {
-  (lead, _) = unicode.split_prefix_where(cell, it => not unicode.is_letter(it))
-  not digits_in(lead).is_empty()
-}
-
-fn digits_in(cell: Str) -> Text {
-  unicode.split_where(cell, it => not unicode.is_digit(it)).join("")
-}
-
-fn has_letters(cell: Str) -> Bool { cell.chars.any(letter => unicode.is_letter(letter)) }
-
-fn split_lines(text: Str) -> List<Line> {
-  // The guess can be misled by semicolons or bars in the cells. So it gives way to the commas that
-  // `write_table` uses, and if it doesn't work, to a spreadsheet's tabs.
-  if text.starts_with("{place_heading},") and try_split_at(',', text) is some(lines) {
-    return lines
-  }
-
-  split_at(csv.guess_separator(text), text) catch bad_line {
-    try_split_at('\t', text) else fail bad_line
-  }
-}
-
-fn try_split_at(separator: csv.Separator, text: Str) -> List<Line>? {
-  split_at(separator, text) catch _ { return none }
-}
-
-fn split_at(separator: csv.Separator, text: Str) -> List<Line> {
-  leniency = csv.Leniency { quotes: :allow_stray, trim_around_quotes: true }
-  repaired = csv.repair(text, separator, leniency: leniency)
-  var reader = csv.reader(repaired, separator), lines = List<Line>()
-  while has_next(edit reader) {
-    if reader.row.any(cell => has_swallowed_a_line(cell, separator)) {
-      fail unreadable(reader.line, :unclosed_quote)
+// No place is lost: each line becomes one, in order, unless it's the last and is their total.
+spec fn accounts_for(lines: [Line], places: [Place], total: Text?) -> Bool {
+  lines.size == places.size + (if total is none { 0 } else { 1 })
+    and (every i, place in places { gives(lines[i], place) })
+    and if total is some(name) {
+      name == lines[places.size].name
+        and is_a_total_name(name)
+        and spells(lines[places.size].tries, places.sum(it => Int(it.score.tries)))
+        and spells(lines[places.size].successes, places.sum(it => Int(it.score.successes)))
     }
-
-    var cells = reader.row.map(cell => tidied(cell))
-    while cells.last() == "" { _ = cells.pop() }
-    if cells.is_empty() { continue }
-    [name, tries, successes] = cells
-      else fail BadLine { line: reader.line, mistake: miscounted(cells.size) }
-    lines.push(Line { number: reader.line, name, tries, successes })
-  }
-
-  lines
 }
 
-// Two stray quotes, such as ditto marks, make one cell of all that's between them.
-fn has_swallowed_a_line(cell: Str, separator: csv.Separator) -> Bool {
-  (cell.has('\n') or cell.has('\r')) and cell.bytes.count(it => it == separator) >= 2
-}
-
-fn has_next(edit reader: csv.Reader) -> Bool {
-  reader.next() catch error { fail unreadable(error.line, error.kind) }
-}
-
-fn unreadable(line: Int, why: csv.ErrorKind) -> BadLine {
-  BadLine { line, mistake: Mistake { message: "This can't be read, since {why.message()}." } }
-}
-
-fn miscounted(cells: Int) -> Mistake {
-  advice = if cells > 3 { " Put quotes round anything that has a comma in it." } else { "" }
-  Mistake {
-    message: "This needs a name and two numbers, but has {cells.with_noun("part")}.{advice}",
-  }
+spec fn gives(line: Line, place: Place) -> Bool {
+  place.name == tidied(line.name)
+    and spells(line.tries, place.score.tries)
+    and spells(line.successes, place.score.successes)
 }

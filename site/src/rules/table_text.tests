@@ -1,8 +1,10 @@
+import ./layout { BadColumns }
 import ./league { Name, Place, max_places }
 import ./score { Score, max_tries }
+import ../helpers { reading_of }
 
 fn complaint(text: Str) -> Text {
-  _ = reading_of(text) catch bad_line { return bad_line.message() }
+  _ = reading_of(text) catch BadLine(bad_line) { return bad_line.message() }
   ""
 }
 
@@ -21,7 +23,10 @@ expect complaint("Ely,9,3\n\nRye,8,9") == "Line 3: “Successes” can't be more
 expect complaint("Ely,3,9\nRye,x,9") == "Line 2: “Successes” must be a whole number."
 expect complaint("Ely,9,3\nEly,8,1") == "Line 2: There's already a place called Ely."
 expect complaint("Ely,9") == "Line 1: This needs a name and two numbers, but has 2 parts."
-expect complaint("Ely,1,200,30").ends_with("Put quotes round anything that has a comma in it.")
+
+expect complaint("Rye,8,1\nEly,1,200,30")
+  .ends_with("Put quotes round anything that has a comma in it.")
+
 expect complaint("Ely,9,3\n\"Rye,8,1") == "Line 2: This can't be read, since a quote isn't closed."
 
 test "a slip in the first line isn't taken for a heading" {
@@ -145,7 +150,7 @@ test "the last line is left out just when it's named as a total, and both its co
 
   text = (if has_headings { "Town\tShots\tGoals\n" } else { "" }) + lines.join("")
   is_total = is_named_so and tries_off == 0 and successes_off == 0
-  reading = reading_of(text) catch bad_line {
+  reading = reading_of(text) catch BadLine(bad_line) {
     expect not is_total and not (0 <= successes <= tries <= max_tries)
     expect bad_line.line == rows.size + Int(has_headings)
     return
@@ -167,4 +172,47 @@ test "a total that isn't the last line is a place, and so may share the last lin
   expect names_in(reading_of("Ely,9,3\nTotal,9,3\nRye,8,1").ledger) == ["Ely", "Total", "Rye"]
   expect names_in(reading_of("Ely,9,3\nTotal,9,3\nTotal,18,6\n,,\n").ledger) == ["Ely", "Total"]
   expect names_in(reading_of("Total,9,3").ledger) == ["Total"]
+}
+
+const hospitals = "Rank,Hospital,Rate,30-day deaths,Operations\n1,Ely,30%,3,10\n2,Rye,10%,20,200"
+
+fn chosen(place: Size, tries: Size, successes: Size, has_headings: Bool? = true) -> Choices {
+  Choices {
+    columns: Map.of_pairs([(Role.place, place), (Role.tries, tries), (Role.successes, successes)]),
+    has_headings,
+  }
+}
+
+// This gives the table as the page would write it, or else what's wrong with it.
+fn read_with(choices: Choices, text: Str) -> Text {
+  write_table(reading_from(split_rows(text), choices).ledger) catch BadLine(it) { it.message() }
+}
+
+test "a wide table is read by the columns that are chosen, and not until then" {
+  expect reading_of(each(hospitals, "Ely,1,200,30")) fails BadColumns.unchosen
+  expect read_with(chosen(1, 4, 4), hospitals) fails BadColumns.repeated
+  expect read_with(chosen(1, 4, 3), hospitals)
+    == "Place,Operations,30-day deaths\nEly,10,3\nRye,200,20\n"
+  expect read_with(chosen(1, 3, 4), hospitals)
+    == "Line 2: “Operations” can't be more than “30-day deaths”."
+  expect read_with(chosen(1, 4, 3, has_headings: none), hospitals)
+    == "Line 1: “Tries” must be a whole number. If this line is the headings, tick the box that says so."
+}
+
+test "no guess about three columns overrules a choice" {
+  expect read_with(chosen(0, 1, 2, has_headings: none), "Ely,3,9")
+    == "Line 1: “Successes” can't be more than “Tries”."
+  expect read_with(Choices { has_headings: false }, "Place,Shots,Goals\nEly,9,3")
+    .starts_with("Line 1:")
+  expect read_with(Choices { has_headings: true }, "Hospital,Operations,30-day deaths\nEly,10,3")
+    == "Place,Operations,30-day deaths\nEly,10,3\n"
+  expect read_with(chosen(2, 1, 0, has_headings: none), "3,9,Ely")
+    == "Place,Tries,Successes\nEly,9,3\n"
+}
+
+test "headings that are blank or numbers aren't read back as a place" {
+  (first, written) =
+    each(("Town,2024,17", "Place,Tries 2024,Successes 17"), ("Town,,#", "Place,Tries,Successes #"))
+  text = read_with(Choices { has_headings: true }, "{first}\nEly,9,3")
+  expect text == "{written}\nEly,9,3\n" and write_table(read_table(text)) == text
 }

@@ -2,8 +2,10 @@
 import uploads
 import widgets/dialog
 import ./form_dialog { FormDialog, may_discard }
+import ../rules/layout { BadColumns, Choices }
 import ../rules/ledger { Ledger }
-import ../rules/table_text { Reading, reading_of, write_table }
+import ../rules/sheet { BadLine, split_rows }
+import ../rules/table_text { Reading, reading_from, write_table }
 import ../shelf { Source }
 import ../state/tables
 import ../state/tour
@@ -16,7 +18,13 @@ const largest_file = 1_000_000
 type Outcome = no_places(Reading) | good(Reading) | bad(Text)
 
 fn outcome_of(text: Str) -> Outcome {
-  reading = reading_of(text) catch bad_line { return :bad(bad_line.message()) }
+  reading = reading_from(split_rows(text), Choices {}) catch problem {
+    match problem {
+      BadLine(bad_line) => return :bad(bad_line.message())
+      BadColumns(bad_columns) => return :bad(bad_columns.message())
+    }
+  }
+
   if reading.ledger.is_empty() { :no_places(reading) } else { :good(reading) }
 }
 

@@ -1,5 +1,5 @@
 import test_tabs { css, role }
-import ../helpers { choose_table, column, open_still_page, row }
+import ../helpers { choose_table, column, open_still_page, reading_of, row }
 
 with test_tabs
 

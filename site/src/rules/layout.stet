@@ -1,0 +1,83 @@
+// What a table's columns mean, and whether its first line is the headings.
+import unicode
+import ./sheet { Row, place_heading }
+
+pub table Role | label: Str {
+  place        | "Place"
+  tries        | "Tries"
+  successes    | "Successes"
+}
+
+// The column that has each role, counting from 0.
+pub type Columns = Map<Role, Size>
+
+pub data Layout { columns: Columns, has_headings: Bool }
+
+// What someone has said about their table. Whatever is none is left to be guessed.
+pub data Choices { columns: Columns? = none, has_headings: Bool? = none }
+
+pub type BadColumns = unchosen | repeated
+
+pub table BadColumns.message(self) -> Str {
+  :unchosen => "Choose the columns for Place, Tries and Successes."
+  :repeated => "Each choice needs a column of its own."
+}
+
+pub fn in_order(roles: [Role]) -> Columns { Map.of_pairs(List.filled_by(roles.size, i => (roles[i], i))) }
+
+// A row's cells, by their roles.
+pub data Line { number: Int, name: Text, tries: Text, successes: Text }
+
+pub spec fn Line.is_from(self, row: Row, columns: Columns) -> Bool {
+  @number == row.number
+    and is_in_column(@name, row, columns.get(:place))
+    and is_in_column(@tries, row, columns.get(:tries))
+    and is_in_column(@successes, row, columns.get(:successes))
+}
+
+spec fn is_in_column(cell: Text, row: Row, column: Size?) -> Bool {
+  column is some(at) and row.cells.get(at) == cell
+}
+
+pub fn lines_of(rows: [Row], columns: Columns) -> List<Line> {
+  claim if succeeds {
+    result.size == rows.size and every i, line in result { line.is_from(rows[i], columns) }
+  }
+
+  if rows.is_empty() { return [] }
+  (some(place), some(tries), some(successes)) =
+    (columns.get(:place), columns.get(:tries), columns.get(:successes))
+    else fail BadColumns.unchosen
+  if Set.of(columns.values()).size < columns.size { fail BadColumns.repeated }
+  rows.map(row => Line {
+    number: row.number,
+    name: row.cells[place],
+    tries: row.cells[tries],
+    successes: row.cells[successes],
+  })
+}
+
+pub fn looks_like_headings(first: Row) -> Bool {
+  [name, tries, successes] = first.cells else return false
+  has_letters(tries) and has_letters(successes)
+    and (name == place_heading or not may_be_counts(tries, successes))
+}
+
+// This catches `10 tickets, 3 prizes`, `about 10, about 3` and `n/a, n/a`, but not
+// `Shots 2026, Goals 2026`.
+fn may_be_counts(tries: Str, successes: Str) -> Bool {
+  (tried, won) = (digits_in(tries), digits_in(successes))
+  has_two_numbers = not tried.is_empty() and not won.is_empty() and tried != won
+  leads_with_digit(tries) or leads_with_digit(successes) or has_two_numbers or tries == successes
+}
+
+fn leads_with_digit(cell: Str) -> Bool {
+  (lead, _) = unicode.split_prefix_where(cell, it => not unicode.is_letter(it))
+  not digits_in(lead).is_empty()
+}
+
+fn digits_in(cell: Str) -> Text {
+  unicode.split_where(cell, it => not unicode.is_digit(it)).join("")
+}
+
+pub fn has_letters(cell: Str) -> Bool { cell.chars.any(letter => unicode.is_letter(letter)) }
