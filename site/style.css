@@ -241,7 +241,20 @@ dialog {
 dialog:has(.text-form) {
   width: min(40rem, 100vw - 24px);
 
-  textarea { width: 100%; height: 38svh; field-sizing: fixed; font-family: ui-monospace, monospace }
+  textarea { width: 100%; height: 28svh; field-sizing: fixed; font-family: ui-monospace, monospace }
+}
+
+.column-choices {
+  display: grid;
+  grid-template-columns: repeat(auto-fit, minmax(7.5rem, 1fr));
+  gap: 10px;
+  min-width: 0;
+  margin: 0;
+  padding: 0;
+  border: 0;
+
+  select { width: 100%; min-width: 0; overflow: hidden; white-space: nowrap; text-overflow: ellipsis }
+  .has-headings { grid-column: 1 / -1 }
 }
 
 .first-entry {

@@ -40,12 +40,14 @@ table ordinal_ending(tens: Int, units: Int) -> Str {
 }
 
 pub fn listed(names: [Text]) -> Text {
+  if names.size > 3 { "{names[0]} and {names.size - 1} others" } else { listed_in_full(names) }
+}
+
+pub fn listed_in_full(names: [Text]) -> Text {
   match names {
     [] => "none"
     [only] => only
-    [first, second] => "{first} and {second}"
-    [first, second, third] => "{first}, {second} and {third}"
-    [first, ..] => "{first} and {names.size - 1} others"
+    else => "{names[..names.size - 1].join(", ")} and {names[names.size - 1]}"
   }
 }
 

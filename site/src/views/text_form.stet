@@ -1,11 +1,12 @@
 // The form for pasting or typing a whole table, or opening a file that has one.
 import uploads
 import widgets/dialog
+import ./column_choices { ColumnChoices, about_ignored }
 import ./form_dialog { FormDialog, may_discard }
 import ../rules/layout { BadColumns, Choices }
 import ../rules/ledger { Ledger }
-import ../rules/sheet { BadLine, split_rows }
-import ../rules/table_text { Reading, reading_from, write_table }
+import ../rules/sheet { BadLine, Row, split_rows, width_of }
+import ../rules/table_text { Reading, layout_of, reading_from, write_table }
 import ../shelf { Source }
 import ../state/tables
 import ../state/tour
@@ -15,13 +16,18 @@ const sample = "Village, Tickets bought, Prizes won\nLittle Wickle, 10, 3\nGreat
 // A full table is a small part of this, so a larger file was chosen by mistake.
 const largest_file = 1_000_000
 
-type Outcome = no_places(Reading) | good(Reading) | bad(Text)
+type Split = rows(List<Row>) | bad(Text)
+type Outcome = no_places(Reading) | good(Reading) | undecided(Text) | bad(Text)
 
-fn outcome_of(text: Str) -> Outcome {
-  reading = reading_from(split_rows(text), Choices {}) catch problem {
+fn split_of(text: Str) -> Split {
+  :rows(split_rows(text) catch bad_line { return :bad(bad_line.message()) })
+}
+
+fn outcome_of(rows: [Row], choices: Choices) -> Outcome {
+  reading = reading_from(rows, choices) catch problem {
     match problem {
       BadLine(bad_line) => return :bad(bad_line.message())
-      BadColumns(bad_columns) => return :bad(bad_columns.message())
+      BadColumns(bad_columns) => return :undecided(bad_columns.message())
     }
   }
 
@@ -74,8 +80,20 @@ pub view TextForm(source: Source, on.close) {
   var text = text_of(@seen)
   var file_problem: Text? = none
 
-  live has_typing = @text != text_of(@seen)
-  live outcome = @file_problem.map(problem => Outcome.bad(problem)) else outcome_of(@text)
+  // Choices are kept by the table's width. They outlast any typing, but aren't applied to a table
+  // whose columns are plainly different.
+  var choices_by_width = Map<Size, Choices>()
+
+  live has_typing = @text != text_of(@seen) or not @choices_by_width.is_empty()
+  live split = @file_problem.map(problem => Split.bad(problem)) else split_of(@text)
+  live rows: List<Row> = if @split is :rows(found) { found } else { [] }
+  live choices = @choices_by_width.get(width_of(@rows)) else Choices {}
+  live layout = layout_of(@rows, @choices)
+  live outcome: Outcome = if @split is :bad(problem) {
+    :bad(problem)
+  } else {
+    outcome_of(@rows, @choices)
+  }
 
   action open_file(files: List<File>) {
     restart if running
@@ -128,6 +146,12 @@ pub view TextForm(source: Source, on.close) {
           on.input={@file_problem = none}
         ></textarea>
       </uploads.DropZone>
+      <ColumnChoices
+        first={@rows.first()}
+        layout={@layout}
+        choices={@choices}
+        on.choose={@choices_by_width[width_of(@rows)] = value}
+      />
       match @outcome {
         :no_places(reading) => for guess in guesses_in(reading) {
           <p class="alert" role="status">{guess}</p>
@@ -138,7 +162,9 @@ pub view TextForm(source: Source, on.close) {
         >
           {summary(reading.ledger)}
           for guess in guesses_in(reading) { " {guess}" }
+          if about_ignored(@rows, @layout) is some(ignored) { " {ignored}" }
         </p>
+        :undecided(request) => <p class="alert" role="status">{request}</p>
         :bad(problem) => <p class="alert danger" role="alert">{problem}</p>
       }
       <footer>
