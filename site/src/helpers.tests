@@ -9,6 +9,18 @@ import ./rules/table_text { Reading, read_table, reading_from }
 pub const rare_table =
   "Hamlet,5,0\nAsh,200000,12\nBirch,400000,20\nCedar,800000,72\nDale,1600000,48"
 
+pub const three_years = """
+  Village,Year,Tickets,Prizes
+  Ely,2025,20,9
+  Rye,2025,200,20
+  Ely,2023,10,3
+  Rye,2023,200,20
+  Hay,2023,90,1
+  Ely,2024,10,0
+  Rye,2024,200,60
+  Hay,2024,100,30
+  """
+
 // The page skips its animations here, so a test sees each picture as it ends up.
 pub fn open_still_page(address: Str = "/", browser: Str = "tab") -> BrowserTab {
   tab = open_blank_tab(browser: browser)

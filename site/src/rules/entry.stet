@@ -27,9 +27,10 @@ pub fn number_in(text: Str) -> Int? { (try digits_of(text)).to_int() }
 
 pub fn tidied(text: Str) -> Text { unicode.trim(text).words().list().join(" ") }
 
-pub fn mistake_for(refusal: Refusal, name: Str) -> Mistake {
+pub fn mistake_for(refusal: Refusal, name: Str, year: Text? = none) -> Mistake {
+  in_year = year.map(label => " in {label}") else ""
   match refusal {
-    :name_taken => Mistake { message: "There's already a place called {name}." }
+    :name_taken => Mistake { message: "There's already a place called {name}{in_year}." }
     :full => Mistake { message: "A table can have at most {max_places.with_commas()} places." }
     :too_many_years => Mistake { message: "A table can have at most {max_years} years." }
     :too_many_tries => Mistake {

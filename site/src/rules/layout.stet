@@ -4,6 +4,7 @@ import ./sheet { Row, place_heading }
 
 pub table Role | label: Str {
   place        | "Place"
+  year         | "Year"
   tries        | "Tries"
   successes    | "Successes"
 }
@@ -26,11 +27,12 @@ pub table BadColumns.message(self) -> Str {
 pub fn in_order(roles: [Role]) -> Columns { Map.of_pairs(List.filled_by(roles.size, i => (roles[i], i))) }
 
 // A row's cells, by their roles.
-pub data Line { number: Int, name: Text, tries: Text, successes: Text }
+pub data Line { number: Int, name: Text, year: Text?, tries: Text, successes: Text }
 
 pub spec fn Line.is_from(self, row: Row, columns: Columns) -> Bool {
   @number == row.number
     and is_in_column(@name, row, columns.get(:place))
+    and if @year is some(year) { is_in_column(year, row, columns.get(:year)) } else { not columns.has(:year) }
     and is_in_column(@tries, row, columns.get(:tries))
     and is_in_column(@successes, row, columns.get(:successes))
 }
@@ -52,13 +54,18 @@ pub fn lines_of(rows: [Row], columns: Columns) -> List<Line> {
   rows.map(row => Line {
     number: row.number,
     name: row.cells[place],
+    year: columns.get(:year).map(year => row.cells[year]),
     tries: row.cells[tries],
     successes: row.cells[successes],
   })
 }
 
+pub fn heads_a_year_table(first: Row) -> Bool {
+  first.cells.size == 4 and first.cells[1].equals_no_case_ascii(Role.year.label)
+}
+
 pub fn looks_like_headings(first: Row) -> Bool {
-  [name, tries, successes] = first.cells else return false
+  [name, tries, successes] = first.cells else return heads_a_year_table(first)
   has_letters(tries) and has_letters(successes)
     and (name == place_heading or not may_be_counts(tries, successes))
 }

@@ -2,21 +2,32 @@
 import csv
 import ./entry { Mistake, mistake_for, number_in, read_place, spells, tidied }
 import ./layout {
-  Choices, Columns, Layout, Line, Role, has_letters, in_order, lines_of, looks_like_headings,
+  Choices, Columns, Layout, Line, Role, has_letters, heads_a_year_table, in_order, lines_of,
+  looks_like_headings,
 }
-import ./league { Headings, League, Place }
-import ./ledger { Ledger }
+import ./league { Headings, League, Place, Refusal }
+import ./ledger { Ledger, Year, max_years }
+import ./pool { Pool }
 import ./sheet { BadLine, Row, place_heading, split_rows, width_of }
 
 pub fn write_table(ledger: Ledger) -> Text {
-  league = ledger.league_of(none)
+  (headings, years) = (ledger.headings(), ledger.years())
   var writer = csv.Writer.for_programs(',', line_ending: :lf)
-  writer.write_row([place_heading, league.headings.tries, league.headings.successes])
-  for place in league.places {
-    writer.write_row([place.name, "{place.score.tries}", "{place.score.successes}"])
-  }
-
+  year_heading: Text? = if years.is_empty() { none } else { Role.year.label }
+  writer.write_row(cells_for(place_heading, year_heading, headings.tries, headings.successes))
+  write_places(edit writer, ledger, none)
+  for year in years { write_places(edit writer, ledger, year) }
   writer.take_text()
+}
+
+fn write_places(edit writer: csv.Writer, ledger: Ledger, year: Year?) {
+  for place in ledger.league_of(year).places {
+    writer.write_row(cells_for(place.name, year, "{place.score.tries}", "{place.score.successes}"))
+  }
+}
+
+fn cells_for(name: Str, year: Text?, tries: Str, successes: Str) -> List<Text> {
+  if year is some(label) { [name, label, tries, successes] } else { [name, tries, successes] }
 }
 
 // A table, and the guesses that were made in reading it, for its author to check. No rule can tell
@@ -26,7 +37,7 @@ pub data Reading {
   ledger: Ledger,
   guessed_heading: Text? = none,
   is_swapped: Bool = false,
-  guessed_total: Text? = none,
+  guessed_totals: Map<Year?, Text> = Map(),
 }
 
 // This is for a table that the page wrote, in which even a line that looks like a total is a place.
@@ -41,7 +52,7 @@ pub fn read_table(text: Str) -> Ledger {
   read_rows(rows, layout_of(rows, Choices {}), false).ledger
 }
 
-// This is for a table that someone typed or pasted, which may end with its total.
+// This is for a table that someone typed or pasted, in which each year may end with its total.
 pub fn reading_from(rows: [Row], choices: Choices) -> Reading {
   spec layout = layout_of(rows, choices)
   claim if succeeds { result.is_true_to(rows, layout) }
@@ -83,8 +94,10 @@ pub fn layout_of(rows: [Row], choices: Choices) -> Layout {
 const usual_order: List<Role> = [:place, :tries, :successes]
 const swapped_order: List<Role> = [:place, :successes, :tries]
 
-// The tries come before the successes, unless the whole table only makes sense the other way round.
+// In three columns, the tries come before the successes, unless the whole table only makes sense
+// the other way round.
 fn guessed_columns(rows: [Row], has_headings: Bool) -> Columns {
+  if rows.first() is some(first) and heads_a_year_table(first) { return in_order(Role.all) }
   if width_of(rows) != 3 { return Map() }
   (usual, swapped) = (in_order(usual_order), in_order(swapped_order))
   line = first_bad_line(rows, Layout { columns: usual, has_headings }) else return usual
@@ -116,7 +129,7 @@ fn with_advice(bad_line: BadLine, rows: [Row], choices: Choices, layout: Layout)
 
 fn read_rows(rows: [Row], layout: Layout, may_have_totals: Bool) -> Reading {
   claim if succeeds { result.is_true_to(rows, layout) }
-  claim if succeeds and not may_have_totals { result.guessed_total is none }
+  claim if succeeds and not may_have_totals { result.guessed_totals.is_empty() }
 
   lines = lines_of(rows, layout.columns)
   if layout.has_headings and lines.first() is some(first) {
@@ -136,10 +149,18 @@ fn worded(heading: Str, role: Role) -> Text {
 }
 
 fn read_lines(lines: [Line], headings: Headings, may_have_totals: Bool) -> Reading {
-  var league = League(headings), guessed_total: Text? = none
+  var leagues = Map<Year?, League>(), totals = Map<Year?, Text>()
+
+  // The ledger has these limits too, but only a running count can tell which line broke one.
+  var pool = Pool()
   for i, line in lines {
-    if may_have_totals and i == lines.size - 1 and is_total_of(line, league) {
-      guessed_total = line.name
+    year = year_of(line)
+    is_total = may_have_totals
+      and is_a_total_name(line.name)
+      and adds_up(line, leagues.get(year) else League(headings))
+      and lines[i + 1..].all(later => later.year != line.year)
+    if is_total {
+      totals[year] = line.name
       continue
     }
 
@@ -147,19 +168,37 @@ fn read_lines(lines: [Line], headings: Headings, may_have_totals: Bool) -> Readi
       fail BadLine { line: line.number, mistake }
     }
 
-    league.add(place) catch refusal {
-      fail BadLine { line: line.number, mistake: mistake_for(refusal, place.name) }
+    {
+      if leagues.size == max_years and not leagues.has(year) { fail Refusal.too_many_years }
+      leagues.get_or_insert(year, League(headings)).add(place)
+      pool.add(place)
+    } catch refusal {
+      fail BadLine { line: line.number, mistake: mistake_for(refusal, place.name, year: line.year) }
     }
   }
 
-  Reading { ledger: Ledger(league), guessed_total }
+  Reading { ledger: ledger_of(headings, leagues), guessed_totals: totals }
+}
+
+fn year_of(line: Line) -> Year? {
+  label = try line.year
+  Year.of(label)
+    else fail BadLine { line: line.number, mistake: Mistake { message: "The year is blank." } }
+}
+
+fn ledger_of(headings: Headings, leagues: Map<Year?, League>) -> Ledger {
+  var ledger = Ledger(League(headings))
+  for year, league in leagues {
+    ledger.put(year, league) catch _ { panic("each line was checked against the limits") }
+  }
+
+  ledger
 }
 
 fn is_a_total_name(name: Str) -> Bool { name.lower_ascii() is "total" | "totals" | "grand total" }
 
-fn is_total_of(line: Line, league: League) -> Bool {
-  is_a_total_name(line.name)
-    and number_in(line.tries) == league.places.sum(it => Int(it.score.tries))
+fn adds_up(line: Line, league: League) -> Bool {
+  number_in(line.tries) == league.places.sum(it => Int(it.score.tries))
     and number_in(line.successes) == league.places.sum(it => Int(it.score.successes))
 }
 
@@ -167,10 +206,17 @@ fn is_total_of(line: Line, league: League) -> Bool {
 spec fn Reading.is_true_to(self, rows: [Row], layout: Layout) -> Bool {
   all = lines_of(rows, layout.columns) catch _ { return false }
   lines = if layout.has_headings and all.size > 0 { all[1..] } else { all[..] }
-  accounts_for(lines, @ledger.league_of(none).places, @guessed_total)
+  lines.all(line => line.year != "") and every year: Year? {
+    accounts_for(
+      lines.filter(line => line.year == year),
+      @ledger.league_of(year).places,
+      @guessed_totals.get(year),
+    )
+  }
 }
 
-// No place is lost: each line becomes one, in order, unless it's the last and is their total.
+// No place is lost: each of a year's lines becomes one, in order, unless it's the last and is their
+// total.
 spec fn accounts_for(lines: [Line], places: [Place], total: Text?) -> Bool {
   lines.size == places.size + (if total is none { 0 } else { 1 })
     and (every i, place in places { gives(lines[i], place) })

@@ -1,7 +1,7 @@
 import ./layout { BadColumns }
 import ./league { Name, Place, max_places }
 import ./score { Score, max_tries }
-import ../helpers { reading_of }
+import ../helpers { reading_of, three_years }
 
 fn complaint(text: Str) -> Text {
   _ = reading_of(text) catch BadLine(bad_line) { return bad_line.message() }
@@ -157,7 +157,7 @@ test "the last line is left out just when it's named as a total, and both its co
   }
 
   expect names_in(reading.ledger) == if is_total { names } else { names + [tidied(name)] }
-  expect (reading.guessed_total is not none) == is_total
+  expect reading.guessed_totals.size == Int(is_total)
 }
 
 test "a total counts toward neither the limit on places nor the one on tries" {
@@ -215,4 +215,79 @@ test "headings that are blank or numbers aren't read back as a place" {
     each(("Town,2024,17", "Place,Tries 2024,Successes 17"), ("Town,,#", "Place,Tries,Successes #"))
   text = read_with(Choices { has_headings: true }, "{first}\nEly,9,3")
   expect text == "{written}\nEly,9,3\n" and write_table(read_table(text)) == text
+}
+
+test "four columns with the second headed Year need no choices, and each line keeps to its year" {
+  text = three_years.replace("Year", each("Year", " YEAR")).replace(",", each(",", "\t", ";"))
+  expect write_table(reading_of(text).ledger).lines() == [
+    "Place,Year,Tickets,Prizes", "Ely,2023,10,3", "Rye,2023,200,20", "Hay,2023,90,1",
+    "Ely,2024,10,0", "Rye,2024,200,60", "Hay,2024,100,30", "Ely,2025,20,9", "Rye,2025,200,20",
+  ]
+}
+
+test "no other table with years is guessed at, and its counts are never swapped" {
+  text = each("Ely,2024,9,3", "Year,Town,Shots,Goals", "Town,Year,Shots,Goals,Rate")
+  expect reading_of(text) fails BadColumns.unchosen
+  expect complaint("Town,Year,Goals,Shots\nEly,2024/25,3,9").starts_with("Line 2:")
+}
+
+test "the year may be in any column, or be left out" {
+  var choices = chosen(3, 1, 2, has_headings: false)
+  expect read_with(choices, "2024/25,9,3,Ely") == "Place,Tries,Successes\nEly,9,3\n"
+  if edit choices.columns is some(columns) { columns[:year] = 0 }
+  expect read_with(choices, "2024/25,9,3,Ely") == "Place,Year,Tries,Successes\nEly,2024/25,9,3\n"
+}
+
+test "a tenth line that breaks a rule about years is refused" {
+  (line, problem) = each(
+    ("Ely,2024,5,1", "There's already a place called Ely in 2024."),
+    ("Wye,,5,1", "The year is blank."),
+    ("Total,,830,143", "The year is blank."),
+    ("Wye,2024,1,200,30", "This has 5 parts, but the first line has 4."),
+    (
+      "Rye,2026,1999999401,0",
+      "Rye can have at most 2,000,000,000 tries in all its years together.",
+    ),
+  )
+  expect complaint("{three_years}\n{line}").starts_with("Line 10: {problem}")
+}
+
+expect complaint("{three_years}\nRye,2026,1999999400,0") == ""
+
+test "the 21st year, and the 1,001st different place, are refused at their first lines" {
+  years = List.filled_by(21, i => "Ely,{2030 - i},9,3\nRye,{2030 - i},8,1\n")
+  expect complaint("Town,Year,Shots,Goals\n{years[..20].join("")}") == ""
+  expect complaint("Town,Year,Shots,Goals\n{years.join("")}")
+    == "Line 42: A table can have at most 20 years."
+
+  wards = List.filled_by(max_places, i => "Ward {i},{i % 3},9,3\n").join("")
+  expect complaint("Town,Year,Shots,Goals\n{wards}Ward 0,1,9,3\nEly,1,9,3")
+    == "Line 1003: A table can have at most 1,000 places."
+}
+
+test "a year's last line is left out just when it's that year's total" {
+  (lines, names, totals) = each(
+    ("Total,2023,300,24", 3, 1),
+    ("Total,2023,300,24\nTotal,2025,220,29\nGrand total,2024,310,90", 3, 3),
+    ("Total,2023,300,25", 4, 0),
+    ("Total,2024,300,24", 4, 0),
+    ("Total,2023,830,143", 4, 0),
+    ("Total,2023,300,24\nWye,2023,5,1", 5, 0),
+    ("Total,2023,300,24\nWye,2024,5,1", 4, 1),
+  )
+  reading = reading_of("{three_years}\n{lines}")
+  expect (names_in(reading.ledger).size, reading.guessed_totals.size) == (names, totals)
+  expect names_in(read_table("{three_years}\n{lines}")).has("Total")
+}
+
+test "a table with years reads back as it was written" (rows: List<(List<u8>, List<u8>, Score)>) {
+  var ledger = Ledger(League(Headings { tries: "30-day; shots", successes: "Year" }))
+  for (name_picks, year_picks, score) in rows {
+    name = Name.of(awkward_text(name_picks.first_items(2))) else continue
+    year = Year.of(awkward_text(year_picks.first_items(2))) else continue
+    _ = ledger.save(year, none, Place { name, score }) catch _ { continue }
+  }
+
+  expect read_table(write_table(ledger)) == ledger
+  expect reading_of(write_table(ledger)).ledger == ledger
 }

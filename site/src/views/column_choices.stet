@@ -40,7 +40,9 @@ pub view ColumnChoices(first: Row?, layout: Layout, choices: Choices, on.choose:
           value={layout.columns.get(role).map(it => Int(it)) else -1}
           on.change={choose(role, value)}
         >
-          <option value="-1">"Not chosen"</option>
+          <option value="-1">
+            if role == :year { "None" } else { "Not chosen" }
+          </option>
           for column, cell in first?.cells else [] key column {
             <option value="{column}">{choice_label(column, cell)}</option>
           }

@@ -4,17 +4,18 @@ import widgets/dialog
 import ./column_choices { ColumnChoices, about_ignored }
 import ./form_dialog { FormDialog, may_discard }
 import ../rules/layout { BadColumns, Choices }
-import ../rules/ledger { Ledger }
+import ../rules/ledger { Ledger, max_years }
 import ../rules/sheet { BadLine, Row, split_rows, width_of }
 import ../rules/table_text { Reading, layout_of, reading_from, write_table }
 import ../shelf { Source }
 import ../state/tables
 import ../state/tour
+import ../wording
 
 const sample = "Village, Tickets bought, Prizes won\nLittle Wickle, 10, 3\nGreat Aldbury, 4300, 416"
 
 // A full table is a small part of this, so a larger file was chosen by mistake.
-const largest_file = 1_000_000
+const largest_file = 1_000_000 * max_years
 
 type Split = rows(List<Row>) | bad(Text)
 type Outcome = no_places(Reading) | good(Reading) | undecided(Text) | bad(Text)
@@ -38,7 +39,8 @@ fn summary(ledger: Ledger) -> Text {
   league = ledger.all_years()
   tries = league.places.sum(it => Int(it.score.tries)).with_commas()
   successes = league.places.sum(it => Int(it.score.successes)).with_commas()
-  "{league.places.size.with_noun("place")}. {league.headings.tries}: {tries}. {league.headings.successes}: {successes}."
+  years = if ledger.years().is_empty() { "" } else { " in {ledger.years().size.with_noun("year")}" }
+  "{league.places.size.with_noun("place")}{years}. {league.headings.tries}: {tries}. {league.headings.successes}: {successes}."
 }
 
 fn guesses_in(reading: Reading) -> List<Text> {
@@ -48,8 +50,14 @@ fn guesses_in(reading: Reading) -> List<Text> {
     guesses.push("The {which} line is read as the headings, and not as a place.")
   }
 
-  if reading.guessed_total is some(name) {
-    guesses.push("The “{name}” line is left out, since it's the total of the places above it.")
+  for name, years in years_by_total(reading) {
+    guesses.push(
+      if years.is_empty() {
+        "The “{name}” line is left out, since it's the total of the places above it."
+      } else {
+        "The “{name}” line is left out of {wording.listed_in_full(years)}, since it's the year's total."
+      }
+    )
   }
 
   if reading.is_swapped {
@@ -59,6 +67,17 @@ fn guesses_in(reading: Reading) -> List<Text> {
   }
 
   guesses
+}
+
+// Twenty totals of the same name share one sentence.
+fn years_by_total(reading: Reading) -> Map<Text, List<Text>> {
+  var found = Map<Text, List<Text>>()
+  for year, name in reading.guessed_totals {
+    edit years = found.get_or_insert(name, [])
+    if year is some(label) { years.push(label) }
+  }
+
+  found
 }
 
 fn text_of(ledger: Ledger) -> Text {
@@ -131,6 +150,7 @@ pub view TextForm(source: Source, on.close) {
       <h2>{source.title}</h2>
       <p class="muted">
         "Give each place a line, with its name, its tries and its successes. "
+        "For several years, give it a line in each, with a column for the year. "
         "A first line of headings says what they're called. "
         "Cells from a spreadsheet paste straight in, and nothing leaves your browser."
       </p>

@@ -1,5 +1,5 @@
 import test_tabs { css, role }
-import ../helpers { choose_table, column, open_still_page, reading_of, row }
+import ../helpers { choose_table, column, open_still_page, reading_of, row, three_years }
 
 with test_tabs
 
@@ -125,4 +125,18 @@ test "whatever the corner and the separator, the form names the headings in a wa
   text = "{corner},Tickets,Prizes\n{each("", "Ely,10,3\n")}".replace(",", each(",", ";", "\t"))
   expect guesses_in(reading_of(text))
     == ["The {called} line is read as the headings, and not as a place."]
+}
+
+test "a table of years is accepted with nothing to choose, and the form names each total left out" {
+  tab = open_still_page()
+  tab.click("Use your numbers")
+  tab.paste("The table as text", "{three_years}\nTotal,2023,300,24\nTotal,2025,220,29")
+  expect tab.texts(css("dialog .alert")) == [
+    "3 places in 3 years. Tickets: 830. Prizes: 143. The “Village” line is read as the headings, and not as a place. "
+      + "The “Total” line is left out of 2023 and 2025, since it's the year's total.",
+  ]
+  tab.click("Use this table")
+  expect row(tab, 1) == "Ely | 1 | 40 | 12 | 30% | 3 to 12 | Within luck"
+  expect row(tab, 2) == "Rye | 2 | 600 | 100 | 16.7% | 86 to 122 | Within luck"
+  expect row(tab, 3) == "Hay | 3 | 190 | 31 | 16.3% | 23 to 43 | Within luck"
 }
