@@ -209,6 +209,10 @@ h1, h2 {
 .sources [role=option] { padding-block: 7px }
 .sources small { display: block; color: var(--mist) }
 
+/* A year's label may be of any length. */
+.year-choice span { max-width: 9rem; overflow: hidden; white-space: nowrap; text-overflow: ellipsis }
+.years [role=option] { overflow-wrap: anywhere }
+
 .results {
   display: grid;
   grid-template-columns: minmax(0, 1fr);
@@ -216,7 +220,8 @@ h1, h2 {
   margin-top: 40px;
 
   > header { display: flex; flex-wrap: wrap; gap: 8px; align-items: center }
-  header h2 { margin-inline-end: auto; font-size: 1.6rem }
+  header h2 { margin-inline-end: auto; font-size: 1.6rem; overflow-wrap: anywhere }
+  h2 small { color: var(--luck); font-size: 1.1rem; font-style: italic }
 
   tbody .link {
     color: var(--chalk);

@@ -100,6 +100,20 @@ pub fn choose_table(tab: BrowserTab, title: Str) {
   press(tab, role(:option, title))
 }
 
+pub fn choose_year(tab: BrowserTab, year: Str) {
+  tab.click("Year shown")
+  press(tab, role(:option, year))
+}
+
+pub fn chosen_year(tab: BrowserTab) -> Text { tab.texts(css(".year-choice span")).join("") }
+
+pub fn years_offered(tab: BrowserTab) -> List<Text> {
+  tab.click("Year shown")
+  years = tab.texts(css(".years [role=option]"))
+  tab.press("escape")
+  years
+}
+
 // Rows and columns count from 1.
 pub fn row(tab: BrowserTab, number: Int) -> Text {
   tab.texts(css("tbody tr:nth-child({number}) > *"))[..7].join(" | ")

@@ -2,6 +2,8 @@
 import ./rules/chance { ChanceRange }
 import ./rules/score { Score }
 
+pub const all_years = "All years"
+
 // A rate that's close to 0% or 100% gets more decimals, so that it never reads as one of those.
 pub fn percent(rate: F64) -> Text {
   gap = min(rate, 1.0 - rate) * 100.0

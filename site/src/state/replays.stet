@@ -14,3 +14,5 @@ pub fn play(years: Int) {
   for _ in 0..years { next.play_year(edit @rng) }
   @played = next
 }
+
+pub fn start_afresh() { @played = History([]) }

@@ -3,7 +3,7 @@ import storage
 import extra/undo
 import ../rules/chance { Level }
 import ../rules/league { Place }
-import ../rules/ledger { Ledger }
+import ../rules/ledger { Ledger, Year }
 import ../rules/survey { Survey }
 import ../shelf { Shelf, Source }
 
@@ -13,10 +13,15 @@ live last_opened = storage.slot("villages.opened", Source.raffle)
 
 pub var source = @last_opened.value
 pub var level = Level.usual
+var chosen_year: Year? = none
 var versions = undo.History<Shelf>.new(max_steps: 100)
 
 pub live ledger = ledger_at(@source)
-pub live league = @ledger.all_years()
+pub live years = @ledger.years()
+
+// This is none for All years, which is also what's shown while the chosen year has no places.
+pub live year = @years.first_where(it => @chosen_year == it)
+pub live league = if @year is none { @ledger.all_years() } else { @ledger.league_of(@year) }
 pub live scores = @league.scores()
 pub live survey = Survey(@league, @level)
 pub live standings = @survey.standings
@@ -31,7 +36,10 @@ pub fn is_changed(wanted: Source) -> Bool { @saved.value.is_changed(wanted) }
 
 pub fn set_level(chosen: Level) { @level = chosen }
 
+pub fn choose_year(chosen: Year?) { @chosen_year = chosen }
+
 pub fn open(chosen: Source) {
+  if chosen != @source { @chosen_year = none }
   @source = chosen
   @last_opened.set(chosen)
 }
@@ -60,6 +68,7 @@ pub fn reset(target: Source) { replace_ledger(target, @saved.value.original(targ
 
 pub fn receive(shared: Ledger) {
   open(:shared)
+  @chosen_year = none
   if shared != @ledger { @versions.record(@saved.value) }
   @saved.change(it => it.receive(shared))
 }
@@ -74,10 +83,15 @@ pub fn redo_change() {
   if @versions.redo(edit version) { restore(version) }
 }
 
-// This opens the table that it changes, so that nothing is undone out of sight.
+// This opens the table that it changes, and leaves a year that it doesn't, so that nothing is undone
+// out of sight.
 fn restore(version: Shelf) {
   for target in Source.all {
     if version.ledger(target) != ledger_at(target) { open(target) }
+  }
+
+  if @year is some(shown) and version.ledger(@source).league_of(shown) == @league {
+    @chosen_year = none
   }
 
   @saved.set(version)

@@ -1,6 +1,7 @@
 // Where the reader has got to in the story, and how fast its years go by.
 import ./replays
 import ./tables
+import ../rules/ledger { Year }
 import ../scene { Scene }
 
 const years_in_a_count = 1000
@@ -26,6 +27,12 @@ pub fn go_to(next: Scene) {
   if next.has_funnel() { @plotted = next }
   @is_playing = next == :replay and not prefers_stillness()
   if next == :replay { replays.play(1) }
+}
+
+// Two real years may have the same counts, and still don't share their imaginary ones.
+pub fn choose_year(year: Year?) {
+  tables.choose_year(year)
+  replays.start_afresh()
 }
 
 pub fn play_or_pause() { @is_playing = not @is_playing }

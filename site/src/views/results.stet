@@ -54,7 +54,10 @@ pub view Results() {
 
   <section id="results" class="results">
     <header>
-      <h2>"The numbers"</h2>
+      <h2>
+        "The numbers"
+        if not tables.years.is_empty() { <small>" {tables.year else wording.all_years}"</small> }
+      </h2>
       <data_table.Search table={@table} label="Find a place"/>
       <Tools/>
     </header>

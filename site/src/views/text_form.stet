@@ -142,6 +142,7 @@ pub view TextForm(source: Source, on.close) {
 
     if source != tables.source { tour.go_to(:ranking) }
     tables.replace_ledger(source, reading.ledger)
+    tables.choose_year(none)
     await on.close()
   }
 
