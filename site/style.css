@@ -241,6 +241,8 @@ dialog {
   h2 { font-size: 1.5rem; overflow-wrap: anywhere }
   .counts { display: grid; grid-template-columns: 1fr 1fr; gap: 12px; align-items: end }
   .aside { margin-inline-end: auto }
+  .year-question { margin-block: 16px }
+  .year-question button { height: auto; white-space: normal; overflow-wrap: anywhere }
 }
 
 dialog:has(.text-form) {

@@ -36,6 +36,9 @@ pub fn mistake_for(refusal: Refusal, name: Str, year: Text? = none) -> Mistake {
     :too_many_tries => Mistake {
       message: "{name} can have at most {max_tries.with_commas()} tries in all its years together.",
     }
+    :mixed_years => Mistake {
+      message: "This table has gained or lost its years since you opened this form. Cancel to see it as it is now.",
+    }
     :out_of_date => Mistake {
       message: "This place has been changed or removed since you opened this form. Cancel to see the table as it is now.",
     }

@@ -24,7 +24,7 @@ pub Place is Json
 pub Headings is Json
 pub League is Json
 
-pub type Refusal = name_taken | full | too_many_years | too_many_tries | out_of_date
+pub type Refusal = name_taken | full | too_many_years | too_many_tries | mixed_years | out_of_date
 
 pub fn League.new(take headings: Headings) -> League { League { headings, places: [] } }
 

@@ -65,19 +65,18 @@ pub spec fn Ledger.differs_only_in(self, year: Year?, earlier: Ledger) -> Bool {
   }
 }
 
-// Replaces one year's places. A form may ask for a year after the table has lost its years, or the
-// other way round, and is then out of date.
+// Replaces one year's places. Places that have a year are never mixed with places that don't.
 pub fn Ledger.put(edit self, year: Year?, league: League) {
   claim if fails { identical(self, old self) } else { @league_of(year).places == league.places }
   claim @differs_only_in(year, old self)
 
   label = year else {
-    if not @dated.is_empty() { fail Refusal.out_of_date }
+    if not @dated.is_empty() { fail Refusal.mixed_years }
     @undated = Flat(league)
     return
   }
 
-  if not @undated.value.places.is_empty() { fail Refusal.out_of_date }
+  if not @undated.value.places.is_empty() { fail Refusal.mixed_years }
   var dated = @dated
   if league.places.is_empty() { dated.swap_remove(label) } else { dated[label] = league }
   if dated.size > max_years { fail Refusal.too_many_years }

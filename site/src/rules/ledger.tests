@@ -38,8 +38,8 @@ test "places with years and places without are never mixed" {
   var dated = empty(), undated = empty()
   dated.save("2023", none, place("Ely", 1, 2))
   undated.save(none, none, place("Ely", 1, 2))
-  expect dated.save(none, none, place("Rye", 1, 2)) fails Refusal.out_of_date
-  expect undated.save("2023", none, place("Rye", 1, 2)) fails Refusal.out_of_date
+  expect dated.save(none, none, place("Rye", 1, 2)) fails Refusal.mixed_years
+  expect undated.save("2023", none, place("Rye", 1, 2)) fails Refusal.mixed_years
 }
 
 test "saved years that break a limit aren't read" {

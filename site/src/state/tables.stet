@@ -44,15 +44,15 @@ pub fn open(chosen: Source) {
   @last_opened.set(chosen)
 }
 
-pub fn save_place(target: Source, seen: Place?, place: Place) {
+pub fn save_place(target: Source, in_year: Year?, seen: Place?, place: Place) {
   var next = ledger_at(target)
-  next.save(none, seen, place)
+  next.save(in_year, seen, place)
   replace_ledger(target, next)
 }
 
-pub fn remove_place(target: Source, seen: Place) {
+pub fn remove_place(target: Source, in_year: Year?, seen: Place) {
   var next = ledger_at(target)
-  next.remove(none, seen)
+  next.remove(in_year, seen)
   replace_ledger(target, next)
 }
 

@@ -1,7 +1,8 @@
 import json
 import test_tabs { BrowserTab, css }
 import ../helpers {
-  choose_table, column, link_to, open_own_table, open_still_page, rewrite, table_shown,
+  choose_table, choose_year, chosen_year, column, link_to, open_own_table, open_still_page, rewrite,
+  table_shown, three_years, years_offered,
 }
 import ../rules/table_text { read_table }
 import ../shelf { Shelf }
@@ -151,4 +152,105 @@ test "a form with nothing to lose asks nothing" {
   tab.click("Add")
   tab.reload()
   expect tab.browser_messages().is_empty()
+}
+
+// These are all the lines that "Edit as text" has, without the headings.
+fn all_lines(tab: BrowserTab) -> Text {
+  tab.click("Edit as text")
+  lines = tab.value("The table as text").lines()[1..].join(" ")
+  tab.click("Cancel")
+  lines
+}
+
+const first_two_years =
+  "Ely,2023,10,3 Rye,2023,200,20 Hay,2023,90,1 Ely,2024,10,0 Rye,2024,200,60 Hay,2024,100,30"
+
+test "an edit changes just the chosen year, and a reload, a link and the text form keep them all" {
+  set_time_limit(120s)
+  tab = open_own_table(three_years)
+  choose_year(tab, "2025")
+  tab.click("Edit Ely")
+  expect tab.texts(css("dialog h2")) == ["Edit Ely in 2025"] and tab.value(css("#tries")) == "20"
+  tab.type(css("#successes"), "1")
+  for button in ["Save", "Share"] { tab.click(button) }
+  copied = tab.copied() else panic("nothing was copied")
+  choose_year(tab, "All years")
+  expect table_shown(tab) == "Ely,40,4\nHay,190,31\nRye,600,100"
+
+  expected = "{first_two_years} Ely,2025,20,1 Rye,2025,200,20"
+  tab.reload()
+  expect all_lines(tab) == expected
+  for button in ["Edit as text", "Use this table"] { tab.click(button) }
+  expect all_lines(tab) == expected and tab.is_disabled("Undo")
+  friend = open_still_page(address: "/#{copied.cut('#').1 else ""}", browser: "friend")
+  expect all_lines(friend) == expected
+}
+
+test "a year disappears with its last place, and Undo brings it back" {
+  set_time_limit(120s)
+  tab = open_own_table(three_years)
+  choose_year(tab, "2025")
+  for button in ["Edit Ely", "Remove", "Edit Rye", "Remove"] { tab.click(button) }
+  expect years_offered(tab) == ["All years", "2023", "2024"] and chosen_year(tab) == "All years"
+  tab.click("Undo")
+  expect all_lines(tab) == "{first_two_years} Rye,2025,200,20" and table_shown(tab) == "Rye,200,20"
+
+  // The next Undo is of another year than the one that's shown, and still isn't out of sight.
+  choose_year(tab, "2023")
+  tab.click("Undo")
+  expect chosen_year(tab) == "All years" and table_shown(tab).starts_with("Ely,40,12")
+}
+
+test "under All years, the page asks which year, of those that the place has" {
+  set_time_limit(120s)
+  tab = open_own_table(three_years)
+  tab.click("Edit Hay")
+  expect tab.texts(css("dialog button")) == ["2023", "2024", "Cancel"]
+  tab.click("2024")
+  expect tab.value(css("#tries")) == "100" and tab.is_focused("Name")
+  tab.type("Name", "Wye")
+  for button in ["Save", "Add a place", "2025"] { tab.click(button) }
+  expect tab.texts(css("dialog h2")) == ["Add a place in 2025"]
+
+  for (name, tries, message) in [
+    ("Rye", "6", "There's already a place called Rye in 2025."),
+    ("Hay", "1999999911", "Hay can have at most 2,000,000,000 tries in all its years together."),
+    ("Hay", "6", "Added Hay."),
+  ] {
+    tab.type("Name", name)
+    tab.type(css("#tries"), tries)
+    tab.type(css("#successes"), "0")
+    tab.click("Add")
+    expect tab.texts(css("dialog .alert")) == [message]
+  }
+
+  tab.click("Close")
+  expect all_lines(tab)
+    == first_two_years.replace("Hay,2024", "Wye,2024")
+      + " Ely,2025,20,9 Rye,2025,200,20 Hay,2025,6,0"
+}
+
+test "two tabs that edit the same place in different years keep each other's changes" {
+  set_time_limit(120s)
+  (one, other) = (open_own_table(three_years), open_still_page())
+  for (tab, year) in [(one, "2025"), (other, "2024")] {
+    for button in ["Edit Ely", year] { tab.click(button) }
+    tab.type(css("#successes"), "5")
+  }
+
+  for tab in [other, one] { tab.click("Save") }
+  expect all_lines(other)
+    == first_two_years.replace("10,0", "10,5") + " Ely,2025,20,5 Rye,2025,200,20"
+}
+
+test "a place isn't added to a table that has gained or lost its years meanwhile" {
+  set_time_limit(120s)
+  (mine, theirs) = each((three_years[..], "Ely,9,3"), ("Ely,9,3", three_years[..]))
+  tab = open_own_table(mine)
+  if mine == three_years { choose_year(tab, "2024") }
+  begin(tab, :add_wem)
+  save_elsewhere(tab, theirs)
+  tab.click("Add")
+  expect tab.has_text(css("dialog"), "This table has gained or lost its years since you opened")
+  expect not column(tab, 1).has("Wem")
 }

@@ -2,6 +2,7 @@
 import ./form_dialog { FormDialog, may_discard }
 import ../rules/entry { mistake_for, read_place }
 import ../rules/league { Place }
+import ../rules/ledger { Year }
 import ../shelf { Source }
 import ../state/pointing
 import ../state/tables
@@ -13,15 +14,17 @@ fn typed_for(original: Place?) -> Typed {
   Typed { name: place.name, tries: "{place.score.tries}", successes: "{place.score.successes}" }
 }
 
-// With no `original`, it adds a place, and stays open for the next.
-pub view PlaceForm(source: Source, original: Place?, on.close) {
+pub fn title_for(name: Text?) -> Text { name.map(it => "Edit {it}") else "Add a place" }
+
+// With no `original`, it adds a place, and stays open for the next. It acts on `year` alone.
+pub view PlaceForm(source: Source, year: Year?, original: Place?, on.close) {
   var typed = typed_for(original)
   var problem = ""
   var last_added = ""
 
   live has_typing = @typed != typed_for(original)
   live headings = tables.ledger_at(source).headings()
-  live title = if original is some(place) { "Edit {place.name}" } else { "Add a place" }
+  live title = title_for(original?.name) + (year.map(label => " in {label}") else "")
 
   fn save() {
     place = read_place(@typed.name, @typed.tries, @typed.successes, @headings) catch mistake {
@@ -29,8 +32,8 @@ pub view PlaceForm(source: Source, original: Place?, on.close) {
       return
     }
 
-    tables.save_place(source, original, place) catch refusal {
-      @problem = mistake_for(refusal, place.name).message
+    tables.save_place(source, year, original, place) catch refusal {
+      @problem = mistake_for(refusal, place.name, year: year).message
       return
     }
 
@@ -39,8 +42,8 @@ pub view PlaceForm(source: Source, original: Place?, on.close) {
   }
 
   fn remove(place: Place) {
-    tables.remove_place(source, place) catch refusal {
-      @problem = mistake_for(refusal, place.name).message
+    tables.remove_place(source, year, place) catch refusal {
+      @problem = mistake_for(refusal, place.name, year: year).message
       return
     }
 
