@@ -21,6 +21,12 @@ pub const three_years = """
   Hay,2024,100,30
   """
 
+// A wins narrowly, with the same counts every year.
+pub fn steady_years(count: Int) -> Text {
+  years = List.filled_by(count, i => "A,{i},100,13\nB,{i},100,10\nC,{i},100,9\nD,{i},100,8\n")
+  "Place,Year,Tries,Successes\n{years.join("")}"
+}
+
 // The page skips its animations here, so a test sees each picture as it ends up.
 pub fn open_still_page(address: Str = "/", browser: Str = "tab") -> BrowserTab {
   tab = open_blank_tab(browser: browser)
