@@ -4,12 +4,13 @@ import ./examples
 import ./rules/league { Headings, League }
 import ./rules/ledger { Ledger }
 
-pub table Source | title: Str            | blurb: Str {
-  raffle         | "The county raffle"   | "Is Little Wickle cheating?"
-  operations     | "Hospital recoveries" | "Where would you have your operation?"
-  exams          | "School passes"       | "Are the best schools really the small ones?"
-  own            | "Your own table"      | "Type or paste any tries and successes."
-  shared         | "Shared with you"     | "From the last link that you opened."
+pub table Source | title: Str                 | blurb: Str {
+  raffle         | "The county raffle"        | "Is Little Wickle cheating?"
+  operations     | "Hospital recoveries"      | "Where would you have your operation?"
+  exams          | "School passes"            | "Are the best schools really the small ones?"
+  raffle_years   | "Five years of the raffle" | "Why does Little Wickle keep winning?"
+  own            | "Your own table"           | "Type or paste any tries and successes."
+  shared         | "Shared with you"          | "From the last link that you opened."
 }
 
 pub fn Source.premise(self) -> Text? {
@@ -17,6 +18,7 @@ pub fn Source.premise(self) -> Text? {
     :raffle => "The county raffle has been drawn, and tongues are wagging."
     :operations => "The local paper has ranked the hospitals, from best to worst."
     :exams => "The exam results are in, and everyone wants the top school's secret."
+    :raffle_years => "The parish has dug out five years of raffle results."
     :own | :shared => none
   }
 }
@@ -34,6 +36,7 @@ pub fn Shelf.original(self, source: Source) -> Ledger {
     :raffle => Ledger(examples.raffle())
     :operations => Ledger(examples.operations())
     :exams => Ledger(examples.exams())
+    :raffle_years => examples.raffle_years()
     :own => Ledger(League(Headings {}))
     :shared => @received else Ledger(League(Headings {}))
   }

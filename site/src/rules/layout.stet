@@ -24,7 +24,9 @@ pub table BadColumns.message(self) -> Str {
   :repeated => "Each choice needs a column of its own."
 }
 
-pub fn in_order(roles: [Role]) -> Columns { Map.of_pairs(List.filled_by(roles.size, i => (roles[i], i))) }
+pub fn in_order(roles: [Role]) -> Columns {
+  Map.of_pairs(List.filled_by(roles.size, i => (roles[i], i)))
+}
 
 // A row's cells, by their roles.
 pub data Line { number: Int, name: Text, year: Text?, tries: Text, successes: Text }
@@ -32,7 +34,11 @@ pub data Line { number: Int, name: Text, year: Text?, tries: Text, successes: Te
 pub spec fn Line.is_from(self, row: Row, columns: Columns) -> Bool {
   @number == row.number
     and is_in_column(@name, row, columns.get(:place))
-    and if @year is some(year) { is_in_column(year, row, columns.get(:year)) } else { not columns.has(:year) }
+    and if @year is some(year) {
+      is_in_column(year, row, columns.get(:year))
+    } else {
+      not columns.has(:year)
+    }
     and is_in_column(@tries, row, columns.get(:tries))
     and is_in_column(@successes, row, columns.get(:successes))
 }
@@ -47,9 +53,11 @@ pub fn lines_of(rows: [Row], columns: Columns) -> List<Line> {
   }
 
   if rows.is_empty() { return [] }
-  (some(place), some(tries), some(successes)) =
-    (columns.get(:place), columns.get(:tries), columns.get(:successes))
-    else fail BadColumns.unchosen
+  (some(place), some(tries), some(successes)) = (
+    columns.get(:place),
+    columns.get(:tries),
+    columns.get(:successes),
+  ) else fail BadColumns.unchosen
   if Set.of(columns.values()).size < columns.size { fail BadColumns.repeated }
   rows.map(row => Line {
     number: row.number,
@@ -66,7 +74,8 @@ pub fn heads_a_year_table(first: Row) -> Bool {
 
 pub fn looks_like_headings(first: Row) -> Bool {
   [name, tries, successes] = first.cells else return heads_a_year_table(first)
-  has_letters(tries) and has_letters(successes)
+  has_letters(tries)
+    and has_letters(successes)
     and (name == place_heading or not may_be_counts(tries, successes))
 }
 

@@ -83,8 +83,8 @@ pub fn redo_change() {
   if @versions.redo(edit version) { restore(version) }
 }
 
-// This opens the table that it changes, and leaves a year that it doesn't, so that nothing is undone
-// out of sight.
+// This opens the table that it changes, and leaves a year that it doesn't, so that nothing is
+// undone out of sight.
 fn restore(version: Shelf) {
   for target in Source.all {
     if version.ledger(target) != ledger_at(target) { open(target) }

@@ -23,7 +23,7 @@ pub view SmallPrint() {
       <p>
         "Inside means that luck is enough to explain a result, and not that nothing else is going on. "
         "Outside doesn't say why. Tries that rise and fall together will scatter more widely than this. "
-        "The three examples are made up."
+        "The four examples are made up."
       </p>
     </div>
   </footer>
