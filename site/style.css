@@ -7,6 +7,8 @@
   --night: #0a1020;
   --chalk: #ecf1fa;
   --mist: #96a5c2;
+  --bar: #6886e2;
+  --plum: #b084e8;
   --luck: #40e0d0;
   --gold: #ffc43d;
   --rose: #ff698c;
@@ -150,6 +152,10 @@ h1, h2 {
   background: #40e0d044;
 }
 
+.key.first::before, .key.last::before { width: 11px; height: 10px; border-radius: 0 }
+.key.first::before { background: var(--bar); clip-path: polygon(50% 0, 100% 100%, 0 100%) }
+.key.last::before { background: var(--plum); clip-path: polygon(0 0, 100% 0, 50% 100%) }
+.key.absent::before { height: 2px; border-radius: 0; background: var(--mist); vertical-align: middle }
 
 .verdict { color: var(--tone); font-size: 0.82rem; white-space: nowrap }
 .verdict.within { color: var(--mist) }
@@ -172,6 +178,15 @@ h1, h2 {
   dd { margin: 0; text-align: end; font-variant-numeric: tabular-nums }
   p { color: var(--luck) }
 }
+
+.record {
+  margin-top: 10px;
+
+  dl { grid-template-columns: fit-content(40%) 1fr; overflow-wrap: anywhere }
+  .verdict { margin-inline-start: 4px }
+}
+
+.place [role=combobox] { width: 100% }
 
 .this-year { display: flex; justify-content: space-between; padding: 8px 15px; font-size: 0.88rem }
 

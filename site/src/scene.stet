@@ -4,8 +4,10 @@ pub table Scene | label: Str | invitation: Str          | description: Str {
   funnel        | "Funnel"   | "Melt the table"         | "A plot of rate against size"
   replay        | "Replay"   | "Replay imaginary years" | "The same plot, for an imaginary year"
   trophies      | "Trophies" | "Count the trophies"     | "How often each came first and last"
+  record | "Track record" | "See who keeps winning" | "Every place against every real year"
 }
 
-pub fn Scene.next(self) -> Scene { Scene.all[(Int(self) + 1) % Scene.all.size] }
+// A track record takes two years or more.
+pub fn scenes_for(years: Int) -> List<Scene> { Scene.all.filter(it => it != :record or years >= 2) }
 
 pub fn Scene.has_funnel(self) -> Bool { self is :funnel | :replay }

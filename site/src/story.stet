@@ -4,6 +4,7 @@ import ./rules/chance { Level }
 import ./rules/finish { Finish, finishes }
 import ./rules/history { History }
 import ./rules/odds { Odds }
+import ./rules/runs { Finding, Runs }
 import ./rules/score { Chance, Score, overall_rate }
 import ./rules/standings { Standing }
 import ./rules/sweep { are_all_one_size, sweep_of }
@@ -144,6 +145,37 @@ table trophy_headline(wins_most: Bool, loses_most: Bool) -> Str {
   true  | false => "Small places win the most."
   false | true  => "Small places lose the most."
   false | false => "Small places don't sweep the board here."
+}
+
+pub fn of_record(runs: Runs, is_playing: Bool) -> Passage {
+  top = runs.record.careers[0]
+  real = "{top.name} came first in {top.firsts} of the {runs.record.seasons.size} real years."
+  if is_playing {
+    return Passage {
+      headline: "Does {top.name} win too often?",
+      paragraphs: [real, "Replaying those years by luck alone: {runs.count.with_noun("run")} so far…"],
+    }
+  }
+
+  by_top = percent(F64(runs.by_top) / F64(runs.count))
+  by_any = percent(F64(runs.by_any) / F64(runs.count))
+  tally = "Of {runs.count.with_noun("imaginary run")} of those years, it got at least as many firsts in {by_top}. "
+    + "Some place did in {by_any}."
+  Passage { headline: record_headline(runs.finding(), top.name), paragraphs: [real, tally, record_moral(runs.finding())] }
+}
+
+fn record_headline(finding: Finding, name: Str) -> Text {
+  match finding {
+    :explained => "Luck explains {name}'s record."
+    :rare_for_this_place => "That's rare for {name}, but not for somebody."
+    :unexplained => "Luck struggles to explain {name}'s record."
+  }
+}
+
+table record_moral(finding: Finding) -> Str {
+  :explained => "Winning again and again is no sign of cheating, when luck does it this often."
+  :rare_for_this_place => "This place was only picked out after it had won, and any other would have raised the same eyebrows."
+  :unexplained => "That's worth a look, but it isn't proof, and it doesn't say why."
 }
 
 pub fn of_finishers(standings: [Standing], year: [Score], is_wanted: fn(Finish) -> Bool) -> Text {

@@ -44,7 +44,7 @@ pub fn marks_for(chart: Chart, scene: Scene, history: History) -> List<Mark> {
     match scene {
       :funnel => mark.shows(standings[i].score, standings[i].range, chart.plot)
       :replay => mark.shows(history.latest()[i], standings[i].range, chart.plot)
-      :ranking | :trophies => mark.verdict == :within
+      :ranking | :trophies | :record => mark.verdict == :within
     }
   }
 
@@ -52,7 +52,7 @@ pub fn marks_for(chart: Chart, scene: Scene, history: History) -> List<Mark> {
     :ranking => on_ladder(chart)
     :funnel => in_funnel(chart, history.real)
     :replay => in_funnel(chart, history.latest())
-    :trophies => in_cabinet(chart)
+    :trophies | :record => in_cabinet(chart)
   }
 }
 
@@ -110,7 +110,7 @@ pub fn name_near(pointer: Point, marks: [Mark], scene: Scene) -> Text? {
 
 fn miss(pointer: Point, mark: Mark, scene: Scene) -> F64 {
   match scene {
-    :ranking | :trophies => (mark.at.y - pointer.y).abs()
+    :ranking | :trophies | :record => (mark.at.y - pointer.y).abs()
     :funnel => mark.at.distance_to(pointer)
     :replay => (mark.at.x - pointer.x).abs()
   }

@@ -5,6 +5,7 @@ import ../rules/chance { Level }
 import ../rules/league { Place }
 import ../rules/ledger { Ledger, Year }
 import ../rules/survey { Survey }
+import ../rules/track_record { TrackRecord }
 import ../shelf { Shelf, Source }
 
 // Undo would erase what another tab has saved, so it's forgotten when that happens.
@@ -26,6 +27,7 @@ pub live scores = @league.scores()
 pub live survey = Survey(@league, @level)
 pub live standings = @survey.standings
 pub live funnel = @survey.funnel
+pub live record = TrackRecord(@ledger)
 pub live is_unreadable = @saved.is_unreadable
 pub live can_undo = @versions.can_undo()
 pub live can_redo = @versions.can_redo()

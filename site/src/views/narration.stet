@@ -15,6 +15,7 @@ fn current_passage() -> Passage {
     :funnel => story.of_funnel(tables.standings, tables.level)
     :replay => story.of_replay(tables.scores)
     :trophies => story.of_trophies(replays.history, tour.is_counting)
+    :record => story.of_record(replays.runs, tour.is_playing_runs)
   }
 }
 

@@ -1,6 +1,7 @@
 // The facts about the place that the reader is looking at.
 import icons { Icon }
 import ./editors
+import ./record_card { RecordCard, RecordFinder }
 import ../rules/score { Score }
 import ../rules/standings { Standing }
 import ../state/pointing
@@ -12,7 +13,10 @@ import ../wording
 
 pub view PlaceCard() {
   <section class="place" aria-label="One place" aria-live="polite">
-    if pointing.index is some(index) {
+    if tour.scene == :record {
+      <RecordFinder/>
+      if pointing.name is some(name) { <RecordCard name={name}/> }
+    } else if pointing.index is some(index) {
       <Facts standing={tables.standings[index]}/>
       if tour.scene == :replay {
         <ThisYear standing={tables.standings[index]} score={replays.history.latest()[index]}/>

@@ -2,7 +2,6 @@
 import icons { Icon }
 import widgets/tabs
 import ../rules/chance { Level }
-import ../scene { Scene }
 import ../state/tables
 import ../state/tour
 
@@ -11,7 +10,7 @@ pub view Steps() {
     id="steps"
     class="steps"
     aria-label="Steps"
-    items={Scene.all}
+    items={tour.scenes}
     selected={tour.scene}
     on.select={tour.go_to(value)}
   >
@@ -22,8 +21,8 @@ pub view Steps() {
 }
 
 pub view NextStep() {
-  <button class="primary next-step" on.click={tour.go_to(tour.scene.next())}>
-    {tour.scene.next().invitation}
+  <button class="primary next-step" on.click={tour.go_to(tour.next_scene)}>
+    {tour.next_scene.invitation}
     <Icon name={icons.arrow_right}/>
   </button>
 }
@@ -37,7 +36,13 @@ pub view Legend() {
         "Years spent first or last. A tie counts for all who share it, and each side has its own scale."
       </span>
     } else {
-      <span class="key within">"Within luck"</span>
+      if tour.scene == :record {
+        <span class="key first">"First"</span>
+        <span class="key last">"Last"</span>
+        <span class="key absent">"Absent"</span>
+      } else {
+        <span class="key within">"Within luck"</span>
+      }
       <span class="key above">"Above the range"</span>
       <span class="key below">"Below the range"</span>
       <LevelChoice/>
