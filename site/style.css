@@ -317,6 +317,7 @@ dialog:has(.text-form) {
   .masthead button { font-size: 0.85rem }
   .results > header button svg, .step-number { display: none }
   .steps [role=tab] { flex: 1 }
+  .steps:has([role=tab]:nth-child(5)) { gap: 6px; [role=tab] { font-size: 0.82rem } }
   .stage canvas { height: 450px }
   .stage figcaption { gap: 6px 12px; padding-inline: 12px }
   .level { margin-inline-start: 0 }

@@ -153,15 +153,21 @@ pub fn of_record(runs: Runs, is_playing: Bool) -> Passage {
   if is_playing {
     return Passage {
       headline: "Does {top.name} win too often?",
-      paragraphs: [real, "Replaying those years by luck alone: {runs.count.with_noun("run")} so far…"],
+      paragraphs: [
+        real,
+        "Replaying those years by luck alone: {runs.count.with_noun("run")} so far…",
+      ],
     }
   }
 
   by_top = percent(F64(runs.by_top) / F64(runs.count))
   by_any = percent(F64(runs.by_any) / F64(runs.count))
-  tally = "Of {runs.count.with_noun("imaginary run")} of those years, it got at least as many firsts in {by_top}. "
+  tally = "It got at least as many firsts in {by_top} of {runs.count.with_noun("imaginary run")} of those years. "
     + "Some place did in {by_any}."
-  Passage { headline: record_headline(runs.finding(), top.name), paragraphs: [real, tally, record_moral(runs.finding())] }
+  Passage {
+    headline: record_headline(runs.finding(), top.name),
+    paragraphs: [real, tally, record_moral(runs.finding())],
+  }
 }
 
 fn record_headline(finding: Finding, name: Str) -> Text {
@@ -173,9 +179,9 @@ fn record_headline(finding: Finding, name: Str) -> Text {
 }
 
 table record_moral(finding: Finding) -> Str {
-  :explained => "Winning again and again is no sign of cheating, when luck does it this often."
+  :explained           => "A record like this is no sign of cheating, when luck gives it so often."
   :rare_for_this_place => "This place was only picked out after it had won, and any other would have raised the same eyebrows."
-  :unexplained => "That's worth a look, but it isn't proof, and it doesn't say why."
+  :unexplained         => "That's worth a look, but it isn't proof, and it doesn't say why."
 }
 
 pub fn of_finishers(standings: [Standing], year: [Score], is_wanted: fn(Finish) -> Bool) -> Text {

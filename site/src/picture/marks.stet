@@ -1,12 +1,14 @@
 // Where each place's dot belongs in a scene, and what's said about it there.
 import ./chart { Chart }
 import ./geometry { Point, mix }
+import ./grid { Grid }
 import ./plot { Plot }
 import ../rules/chance { ChanceRange, Verdict }
 import ../rules/finish { Finish, finishes }
 import ../rules/history { History }
 import ../rules/odds { surprise_of }
 import ../rules/score { Score }
+import ../rules/track_record { TrackRecord }
 import ../scene { Scene }
 
 const pointer_reach = 28.0
@@ -32,8 +34,9 @@ pub spec fn have_different_names(marks: [Mark]) -> Bool {
   }
 }
 
-// The marks are in the league's order.
+// The marks are in the league's order. Track record isn't of one league, so it has its own.
 pub fn marks_for(chart: Chart, scene: Scene, history: History) -> List<Mark> {
+  require scene != :record
   require history.real == chart.survey.standings.map(it => it.score)
   spec standings = chart.survey.standings
   claim result.size == standings.size and every i, mark in result { mark.name == standings[i].name }
@@ -52,8 +55,16 @@ pub fn marks_for(chart: Chart, scene: Scene, history: History) -> List<Mark> {
     :ranking => on_ladder(chart)
     :funnel => in_funnel(chart, history.real)
     :replay => in_funnel(chart, history.latest())
-    :trophies | :record => in_cabinet(chart)
+    else => in_cabinet(chart)
   }
+}
+
+pub fn marks_on_grid(grid: Grid, record: TrackRecord) -> List<Mark> {
+  claim have_different_names(result) and every mark in result { mark.verdict == :within }
+
+  List.filled_by(record.careers.size, i => {
+    Mark { name: record.careers[i].name, at: grid.bullet(i), radius: 2.5 }
+  })
 }
 
 fn on_ladder(chart: Chart) -> List<Mark> {

@@ -9,6 +9,7 @@ import ./motion { Motion }
 import ./paint_cabinet { paint_cabinet }
 import ./paint_dots { paint_dot }
 import ./paint_focus { Focus, paint_odds, paint_ring }
+import ./paint_grid { Board, paint_board }
 import ./paint_labels { paint_labels }
 import ./paint_ladder { paint_ladder }
 import ./paint_plot {
@@ -17,7 +18,7 @@ import ./paint_plot {
 import ../rules/history { History }
 
 // What the picture should show, once it has stopped moving.
-pub data Subject { chart: Chart, marks: List<Mark>, focus: Focus?, history: History }
+pub data Subject { chart: Chart, marks: List<Mark>, focus: Focus?, history: History, board: Board? }
 
 pub fn paint(pen: Pen, subject: Subject, motion: Motion) {
   // A halo goes only round a dot that's glowing. It's gold above the range, and rose below it.
@@ -50,12 +51,16 @@ fn paint_backdrop(pen: Pen, subject: Subject, motion: Motion) {
   with_opacity(pen, opening, () => {
     paint_funnel(pen, chart, opening)
     paint_overall_rate(pen, chart)
-    if subject.focus is some(place) { paint_odds(pen, chart.plot, place.odds) }
+    if subject.focus?.odds is some(odds) { paint_odds(pen, chart.plot, odds) }
     if motion.scene == :replay { paint_past_years(pen, chart, subject.history.recent) }
   })
 
   growth = eased(layers.cabinet, 0.3, 1.0)
   with_opacity(pen, growth, () => paint_cabinet(pen, chart, subject.history, growth))
+  if subject.board is some(board) {
+    with_opacity(pen, eased(layers.board, 0.3, 1.0), () => paint_board(pen, board))
+  }
+
   if layers.ladder > 0.0 { paint_ladder(pen, chart, 1.0 - layers.ladder) }
 }
 

@@ -11,7 +11,8 @@ import ../rules/score { Score }
 const longest_bar = 72.0
 const bar_spacing = 3.0
 
-pub data Focus { name: Text, odds: Odds }
+// A place has no odds if it missed the year that's chosen.
+pub data Focus { name: Text, odds: Odds? }
 
 pub fn paint_ring(pen: Pen, dot: Dot) {
   pen.stroke_style = Ink.chalk.at(0.9)

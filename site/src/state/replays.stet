@@ -20,7 +20,11 @@ pub fn play(years: Int) {
 pub fn start_afresh() { @played = History([]) }
 
 // Runs are of all the real years, so they last whichever one is chosen.
-pub live runs = if @played_runs is some(kept) and kept.record == tables.record { kept } else { Runs(tables.record) }
+pub live runs = if @played_runs is some(kept) and kept.record == tables.record {
+  kept
+} else {
+  Runs(tables.record)
+}
 
 pub fn play_runs(count: Int) {
   var next = @runs

@@ -15,7 +15,7 @@ fn headline(tab: BrowserTab) -> Text { tab.texts(css(".story h2")).join("") }
 // These are the top place's share of the runs, and then any place's.
 fn shares(tab: BrowserTab) -> List<F64> {
   words = tab.texts(css(".story p"))[1].words().list()
-  words.filter_map(word => (try word.strip_suffix("%.")).to_float())
+  words.filter(word => word.has('%')).filter_map(word => word.cut('%').0.to_float())
 }
 
 test "the three-year table's runs are played while the page answers, and luck explains Ely" {
@@ -27,7 +27,7 @@ test "the three-year table's runs are played while the page answers, and luck ex
   wait(1s)
   expect headline(tab) == "Luck explains Ely's record."
   expect tab.is_visible("Ely came first in 2 of the 3 real years.")
-  expect tab.has_text(css(".story"), "Of 1,000 imaginary runs")
+  expect tab.has_text(css(".story"), "of 1,000 imaginary runs")
   [by_top, by_any] = shares(tab) else panic("two shares")
   expect 37.0 <= by_top <= 51.0 and 76.0 <= by_any <= 87.0
 
