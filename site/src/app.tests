@@ -2,7 +2,7 @@ import test_tabs { BrowserTab, css, wait }
 import ./examples
 import ./helpers {
   Axes, Paint, canvas_size, link_to, open_still_page, paint_at, point_on, press, raffle_point,
-  rare_table, row,
+  rare_table, row, three_years,
 }
 import ./link
 import ./rules/league { Headings, League, Place, max_places }
@@ -230,6 +230,14 @@ test "nothing breaks under random clicks and keys" {
   tab.run_random_steps(60)
 }
 
+test "nothing breaks under random clicks and keys on a table with years" {
+  set_time_limit(120s)
+  tab = open_still_page(address: link_to(three_years))
+  tab.set_frame_rate(4)
+  tab.click("Track record")
+  tab.run_random_steps(60)
+}
+
 test "the largest table goes through every step" {
   set_time_limit(120s)
   var league = League(Headings {})
@@ -240,4 +248,32 @@ test "the largest table goes through every step" {
   tab = open_still_page(address: "/#{link.pack(Ledger(league))}")
   for step in ["Funnel", "Replay", "One year", "Trophies"] { press(tab, step) }
   expect tab.has_text(css(".story"), "The 334 smallest places have 3.7% of the tries.")
+}
+
+test "the largest table of years opens from a file, and answers while its runs are played" {
+  set_time_limit(180s)
+  lines = List.filled_by(20 * max_places, i => {
+    (county, year) = (i / 20 + 1, 2000 + i % 20)
+    "{year},The ceremonial and historic county {county},Unaudited,{1000 + county},{100 + county % 7 + i % 20}\n"
+  })
+
+  tab = open_still_page()
+  tab.add_file("counties.csv", "text/csv", lines.join("").bytes)
+  tab.click("Use your numbers")
+  tab.drop_files(css("textarea"), ["counties.csv"])
+  for (role, choice) in [
+    ("year", "1: 2000"),
+    ("place", "2: The ceremonial and historic county 1"),
+    ("tries", "4: 1001"),
+    ("successes", "5: 101"),
+  ] {
+    tab.type(css("#column-{role}"), choice)
+  }
+
+  expect tab.has_text(css("dialog .alert"), "1,000 places in 20 years. Tries: 30,010,000.")
+  for step in ["Use this table", "Track record"] { press(tab, step) }
+  expect tab.is_visible("Does The ceremonial and historic county 6 win too often?")
+  tab.type("Find a place's record", "county 1000")
+  tab.press("enter")
+  expect tab.texts(css(".record dd"))[19] == "125 out of 2,000 Below the range"
 }

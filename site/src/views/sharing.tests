@@ -95,6 +95,26 @@ test "a shared table that was saved before links were remembered still opens, an
   expect table_shown(tab) == "Ely,9,3"
 }
 
+// People keep links and saves, so don't remake these.
+test "a link or a save from before there were years has four steps, and no year to choose" {
+  tab = open_still_page()
+  if each(true, false) {
+    tab.visit("/#table-38-UGxhY2UsVHJpZXMsU3VjY2Vzc2VzCkVseSw5LDMKUnllLDgsMQo")
+  } else {
+    tab.store(
+      :local,
+      "villages.tables",
+      `{"changed":[["own",{"headings":{"tries":"Tries","successes":"Successes"},"places":[{"name":"Ely","score":{"successes":3,"tries":9}},{"name":"Rye","score":{"successes":1,"tries":8}}]}]]}`,
+    )
+    choose_table(tab, "Your own table")
+  }
+
+  expect table_shown(tab) == "Ely,9,3\nRye,8,1" and tab.count(css("[role=tab]")) == 4
+  expect not tab.is_visible("Year shown")
+  choose_table(tab, "Five years of the raffle")
+  expect tab.is_visible("Year shown") and tab.count(css("[role=tab]")) == 5
+}
+
 test "a link or a saved table keeps a place that looks like a total" {
   table = "Ely,10,3\nRye,200,20\nTotal,210,23"
   tab = open_still_page(address: link_to(table))

@@ -103,7 +103,8 @@ pub view TextForm(source: Source, on.close) {
   // whose columns are plainly different.
   var choices_by_width = Map<Size, Choices>()
 
-  live has_typing = @text != text_of(@seen) or not @choices_by_width.is_empty()
+  live seen_text = text_of(@seen)
+  live has_typing = @text != @seen_text or not @choices_by_width.is_empty()
   live split = @file_problem.map(problem => Split.bad(problem)) else split_of(@text)
   live rows: List<Row> = if @split is :rows(found) { found } else { [] }
   live choices = @choices_by_width.get(width_of(@rows)) else Choices {}
