@@ -15,7 +15,7 @@ pub type Ledger { undated: Flat<League>, dated: Map<Year, League> = Map() }
   claim @dated.size <= max_years
   // A year disappears with its last place.
   claim every _, league in @dated { not league.places.is_empty() }
-  claim can_be_pooled(@dated)
+  claim @dated.is_empty() or can_be_pooled(@dated)
 
 pub Ledger is Json
 
@@ -51,7 +51,24 @@ pub fn Ledger.all_years(self) -> League {
 }
 
 fn places_in(dated: Map<Year, League>) -> List<Place> {
-  dated.keys().sorted().flat_map(year => dated[year].places)
+  spec leagues = dated.keys().sorted().map(year => dated[year])
+  claim every name: Text {
+    tries_of(name, result) == leagues.sum(league => tries_of(name, league.places))
+      and successes_of(name, result) == leagues.sum(league => successes_of(name, league.places))
+  }
+
+  var places = List<Place>()
+  for i, year in dated.keys().sorted() {
+    invariant every name: Text {
+      tries_of(name, places) == leagues[..i].sum(league => tries_of(name, league.places))
+        and successes_of(name, places)
+          == leagues[..i].sum(league => successes_of(name, league.places))
+    }
+
+    places.extend(dated[year].places)
+  }
+
+  places
 }
 
 fn can_be_pooled(dated: Map<Year, League>) -> Bool {

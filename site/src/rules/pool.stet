@@ -28,9 +28,24 @@ pub fn Pool.add(edit self, place: Place) {
     Score(so_far.successes + place.score.successes, so_far.tries + place.score.tries)
 }
 
+spec fn Pool.is_sum_for(self, name: Text, places: [Place]) -> Bool {
+  total = @totals.get(name)
+  tries_of(name, places) == (total?.tries else 0)
+    and successes_of(name, places) == (total?.successes else 0)
+}
+
 pub fn pool_of(places: [Place]) -> Pool {
+  claim if succeeds {
+    every name: Text { result.is_sum_for(name, places) }
+  }
+
   var pool = Pool()
-  for place in places { pool.add(place) }
+  for i, place in places {
+    invariant every name: Text { pool.is_sum_for(name, places[..i]) }
+
+    pool.add(place)
+  }
+
   pool
 }
 
@@ -43,7 +58,19 @@ pub fn pooled(headings: Headings, places: [Place]) -> League {
     }
   }
 
+  pool = pool_of(places)
   var league = League(headings)
-  for name, score in pool_of(places).totals { league.add(Place { name, score }) }
+  for name, score in pool.totals {
+    invariant every other: Text {
+      if _rest.has(other) {
+        tries_of(other, league.places) == 0 and successes_of(other, league.places) == 0
+      } else {
+        pool.is_sum_for(other, league.places)
+      }
+    }
+
+    league.add(Place { name, score })
+  }
+
   league
 }

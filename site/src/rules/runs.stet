@@ -67,6 +67,12 @@ pub fn Runs.play(edit self, edit rng: Rng) {
 fn draw_run(seasons: [Season], edit rng: Rng) -> Run {
   claim is_run_of(result, seasons)
 
+  // Each real year is replayed once, and that's what the run has for it.
+  claim draw_year.calls.size == seasons.size
+  claim every i, year in result {
+    any draw_year(season, _) returned drawn { identical(season, seasons[i]) and drawn == year }
+  }
+
   var run = List<List<Place>>()
   for season in seasons { run.push(draw_year(season, edit rng)) }
   run

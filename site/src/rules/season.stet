@@ -30,8 +30,13 @@ pub fn winners_of(places: [Place]) -> Set<Text> {
   claim every name: Text { result.has(name) == came_first(name, places) }
 
   var winners = Set<Text>()
-  for i, finish in finishes(places.map(place => place.score)) {
-    if finish.is_first { winners.add(places[i].name) }
+  ends = finishes(places.map(place => place.score))
+  for i, place in places {
+    invariant every name: Text {
+      winners.has(name) == any at in 0..i { places[at].name == name and ends[at].is_first }
+    }
+
+    if ends[i].is_first { winners.add(place.name) }
   }
 
   winners

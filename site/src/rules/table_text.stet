@@ -149,11 +149,24 @@ fn worded(heading: Str, role: Role) -> Text {
 }
 
 fn read_lines(lines: [Line], headings: Headings, may_have_totals: Bool) -> Reading {
+  claim if succeeds { result.has_every_line(lines) }
+  claim if succeeds and not may_have_totals { result.guessed_totals.is_empty() }
+
   var leagues = Map<Year?, League>(), totals = Map<Year?, Text>()
 
   // The ledger has these limits too, but only a running count can tell which line broke one.
   var pool = Pool()
   for i, line in lines {
+    invariant may_have_totals or totals.is_empty()
+    invariant every done in lines[..i] { done.year != "" }
+    invariant every later in lines[i..] {
+      every ended, _ in totals { later.year != ended }
+    }
+
+    invariant every when: Year? {
+      accounts_for(lines_in(when, lines[..i]), places_in(when, leagues), totals.get(when))
+    }
+
     year = year_of(line)
     is_total = may_have_totals
       and is_a_total_name(line.name)
@@ -187,8 +200,15 @@ fn year_of(line: Line) -> Year? {
 }
 
 fn ledger_of(headings: Headings, leagues: Map<Year?, League>) -> Ledger {
+  claim every year: Year? { result.league_of(year).places == places_in(year, leagues) }
+
   var ledger = Ledger(League(headings))
   for year, league in leagues {
+    invariant every other: Year? {
+      ledger.league_of(other).places
+        == if _rest.has(other) { [] } else { places_in(other, leagues) }
+    }
+
     ledger.put(year, league) catch _ { panic("each line was checked against the limits") }
   }
 
@@ -202,17 +222,22 @@ fn adds_up(line: Line, league: League) -> Bool {
     and number_in(line.successes) == league.places.sum(it => Int(it.score.successes))
 }
 
-// The table is just what was written, apart from its headings and any total that's owned up to.
+// The table is just what was written, apart from its headings and any totals that are owned up to.
 spec fn Reading.is_true_to(self, rows: [Row], layout: Layout) -> Bool {
-  all = lines_of(rows, layout.columns) catch _ { return false }
-  lines = if layout.has_headings and all.size > 0 { all[1..] } else { all[..] }
-  lines.all(line => line.year != "") and every year: Year? {
-    accounts_for(
-      lines.filter(line => line.year == year),
-      @ledger.league_of(year).places,
-      @guessed_totals.get(year),
-    )
+  lines = lines_of(rows, layout.columns) catch _ { return false }
+  @has_every_line(if layout.has_headings and lines.size > 0 { lines[1..] } else { lines[..] })
+}
+
+spec fn Reading.has_every_line(self, lines: [Line]) -> Bool {
+  (every line in lines { line.year != "" }) and every year: Year? {
+    accounts_for(lines_in(year, lines), @ledger.league_of(year).places, @guessed_totals.get(year))
   }
+}
+
+spec fn lines_in(year: Year?, lines: [Line]) -> [Line] { lines.filter(line => line.year == year) }
+
+spec fn places_in(year: Year?, leagues: Map<Year?, League>) -> [Place] {
+  if leagues.get(year) is some(league) { league.places } else { [] }
 }
 
 // No place is lost: each of a year's lines becomes one, in order, unless it's the last and is their

@@ -46,6 +46,9 @@ pub fn TrackRecord.new(ledger: Ledger) -> TrackRecord {
     firsts: winners.count(names => names.has(place.name)),
   })
 
+  spec years = seasons.map(season => season.league.places)
+  prove every career in careers { career.firsts == firsts_of(career.name, years) }
+
   TrackRecord { seasons, careers: careers.sorted_by(it => (-it.firsts, it.tries, it.name)) }
 }
 
