@@ -14,7 +14,8 @@ import ../wording
 pub view PlaceCard() {
   <section class="place" aria-label="One place" aria-live="polite">
     if tour.scene == :record {
-      <RecordFinder/>
+      // The suggestions change too often for a screen reader to announce.
+      <div aria-live="off"><RecordFinder/></div>
       if pointing.name is some(name) { <RecordCard name={name}/> }
     } else if pointing.index is some(index) {
       <Facts standing={tables.standings[index]}/>

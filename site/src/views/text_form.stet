@@ -152,8 +152,8 @@ pub view TextForm(source: Source, on.close) {
       <h2>{source.title}</h2>
       <p class="muted">
         "Give each place a line, with its name, its tries and its successes. "
-        "For several years, give it a line in each, with a column for the year. "
         "A first line of headings says what they're called. "
+        "For several years, add a Year column. "
         "Cells from a spreadsheet paste straight in, and nothing leaves your browser."
       </p>
       <uploads.DropZone on.files={open_file(value)}>
