@@ -96,9 +96,11 @@ Everything else is only tested, including which outliers are named, saving, undo
 - A freak year that's off the plot is drawn at its edge, with an arrowhead. A long ranking folds its middle.
 - When the plot can't name every outlier, it prefers those that luck is least likely to give.
 - Pasted text has three or more columns, as many on every line, and the form names those that it ignores. Four with the second headed Year begin as Place, Year, Tries, Successes. For any other table of over three, nothing is chosen for you. No guess overrules a choice. Choices last while the form is open, for any text with the same number of columns. A heading with no letters gets a word, as in `Tries 2024`.
-- With three columns the tries come first, unless the table only makes sense the other way round, and then the form says so.
+- With three columns the tries come first, unless the table only makes sense the other way round, and then the form says so. If only the last column is marked with %, it isn't taken for the tries unless you untick percentages.
 - With three columns, the first line is taken for the headings if both of its counts are words, and the form says when it has guessed so. If they could be miswritten counts, such as `1e3, 1e2`, `10 tickets, 3 prizes` or `n/a, n/a`, the line is refused, unless it begins with `Place` or you say that it's the headings.
-- The text form leaves out the last line, or each year's last, and says so, if it's named Total, Totals or Grand total, in any capitals, and both counts are exactly the sums of that year's places above it. That line counts toward no limit. Saved tables and links keep every place, but the rule applies again if you edit one as text.
+- While **The successes are percentages** is ticked, every cell in that column, even a total's, must be from 0 to 100, with up to six decimals after a point. Its % is optional, and may follow a space. `.5` and `5.` will do, but a sign won't. A line's successes are that share of its tries, to the nearest whole number, and an exact half goes up. Only the counts are kept, under the heading as it was written. Links, and the form for one place, take counts only.
+- Until you tick or untick that box, it's ticked if the Successes column's heading has a % in it, or one of its cells ends in %. But the page writes its own table as counts, so in "Edit as text" a heading that it wrote doesn't tick the box, until you paste, type or open another table in its place.
+- The text form leaves out the last line, or each year's last, and says so, if it's named Total, Totals or Grand total, in any capitals, and both counts are exactly the sums of that year's places above it. With percentages, only its tries need be. That line counts toward no limit. Saved tables and links keep every place, but the rule applies again if you edit one as text.
 - A quoted cell may have a line break in it. If it has two separators as well, it's refused, since stray quotes have probably run two places together.
 - A link opens as "Shared with you", in place of the last one, and leaves your own table alone. It asks first if you've changed the last one, and Reset goes back to the link's numbers. Any other question that's up is declined, and an open form keeps its typing.
 - Cancel discards what's typed in a form. Escape, a click outside, opening a file and leaving the page all ask first.
