@@ -1,0 +1,28 @@
+// Works out a count from a percentage. No float is used, since one would put 29% of 50 just under
+// its exact half.
+import unicode
+import ./score { Successes, Tries }
+
+pub const max_decimals = 6
+
+type Exact = Decimal(6)
+
+// A percentage is kept in millionths of one percent.
+const whole = 100_000_000
+
+pub type Percentage = Int where 0 <= it <= whole
+
+pub fn percentage_in(cell: Str) -> Percentage? {
+  number = without_percent_sign(cell)
+  (units, rest) = number.cut('.')
+  decimals = rest else ""
+  is_plain = units.bytes.all(it => it.is_digit()) and decimals.bytes.all(it => it.is_digit())
+  if not is_plain or decimals.size > max_decimals { return none }
+  Percentage.of((try Exact.read(number)).units)
+}
+
+fn without_percent_sign(cell: Str) -> Str { unicode.trim(cell.strip_suffix("%") else cell) }
+
+pub fn share_of(tries: Tries, percentage: Percentage) -> Successes {
+  (tries * percentage + whole / 2) / whole
+}
