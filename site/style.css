@@ -276,7 +276,7 @@ dialog:has(.text-form) {
   border: 0;
 
   select { width: 100%; min-width: 0; overflow: hidden; white-space: nowrap; text-overflow: ellipsis }
-  .has-headings { grid-column: 1 / -1 }
+  .tick-box { grid-column: 1 / -1 }
 }
 
 .first-entry {

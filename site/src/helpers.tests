@@ -9,6 +9,8 @@ import ./rules/table_text { Reading, read_table, reading_from }
 pub const rare_table =
   "Hamlet,5,0\nAsh,200000,12\nBirch,400000,20\nCedar,800000,72\nDale,1600000,48"
 
+pub const schools = "School,Pupils,Passed\nEly,12,75%\nRye,200,61.5 %\nHay,90,58.9"
+
 pub const three_years = """
   Village,Year,Tickets,Prizes
   Ely,2025,20,9

@@ -2,6 +2,7 @@
 import unicode
 import ./league { Headings, Name, Place, Refusal, max_places }
 import ./ledger { max_years }
+import ./percentage { Percentage, max_decimals, percentage_in, share_of }
 import ./score { Score, Successes, Tries, max_tries }
 
 pub data Mistake { message: Text }
@@ -10,11 +11,16 @@ pub spec fn spells(text: Str, count: Int) -> Bool {
   digits_of(text) is some(digits) and digits.to_int() == count
 }
 
-pub fn read_place(name: Str, tries: Str, successes: Str, headings: Headings) -> Place {
+pub fn read_place(name: Str, tries: Str, successes: Str, headings: Headings, is_percentage: Bool = false) -> Place {
   tidy_name = Name.of(tidied(name)) else fail Mistake { message: "The place needs a name." }
   tried = Tries.of(read_count(tries, headings.tries))
     else fail Mistake { message: "“{headings.tries}” must be at least 1, or there's no rate." }
-  won = read_count(successes, headings.successes)
+  won = if is_percentage {
+    share_of(tried, read_percentage(successes, headings.successes))
+  } else {
+    read_count(successes, headings.successes)
+  }
+
   if won > tried {
     fail Mistake { message: "“{headings.successes}” can't be more than “{headings.tries}”." }
   }
@@ -51,6 +57,12 @@ fn read_count(text: Str, heading: Str) -> Successes {
   digits = digits_of(text) else fail Mistake { message: "“{heading}” must be a whole number." }
   if digits.to_int() is some(count) and count <= max_tries { return count }
   fail Mistake { message: "“{heading}” can be at most {max_tries.with_commas()}." }
+}
+
+fn read_percentage(text: Str, heading: Str) -> Percentage {
+  percentage_in(text) else fail Mistake {
+    message: "“{heading}” must be a percentage from 0 to 100, with up to {max_decimals} decimals after a point.",
+  }
 }
 
 // Commas or spaces may mark the thousands. Anywhere else they're refused, since 1,5 may mean 1.5.

@@ -1,4 +1,5 @@
-// What a table's columns mean, and whether its first line is the headings.
+// What a table's columns mean, whether its first line is the headings, and whether its successes are
+// percentages.
 import unicode
 import ./sheet { Row, place_heading }
 
@@ -12,10 +13,10 @@ pub table Role | label: Str {
 // The column that has each role, counting from 0.
 pub type Columns = Map<Role, Size>
 
-pub data Layout { columns: Columns, has_headings: Bool }
+pub data Layout { columns: Columns, has_headings: Bool, has_percentages: Bool = false }
 
 // What someone has said about their table. Whatever is none is left to be guessed.
-pub data Choices { columns: Columns? = none, has_headings: Bool? = none }
+pub data Choices { columns: Columns? = none, has_headings: Bool? = none, has_percentages: Bool? = none }
 
 pub type BadColumns = unchosen | repeated
 

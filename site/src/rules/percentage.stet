@@ -21,8 +21,17 @@ pub fn percentage_in(cell: Str) -> Percentage? {
   Percentage.of((try Exact.read(number)).units)
 }
 
+// The count is within a half of that share of the tries, and an exact half has gone up.
+pub spec fn is_share(cell: Str, tries: Int, count: Int) -> Bool {
+  percentage = Exact.read(without_percent_sign(cell)) else return false
+  excess_in_millionths = count * 100 * 1_000_000 - tries * percentage.units
+  -50_000_000 < excess_in_millionths <= 50_000_000
+}
+
 fn without_percent_sign(cell: Str) -> Str { unicode.trim(cell.strip_suffix("%") else cell) }
 
 pub fn share_of(tries: Tries, percentage: Percentage) -> Successes {
+  claim result <= tries
+
   (tries * percentage + whole / 2) / whole
 }

@@ -7,6 +7,7 @@ import ./layout {
 }
 import ./league { Headings, League, Place, Refusal }
 import ./ledger { Ledger, Year, max_years }
+import ./percentage { is_share, percentage_in }
 import ./pool { Pool }
 import ./sheet { BadLine, Row, place_heading, split_rows, width_of }
 
@@ -37,19 +38,23 @@ pub data Reading {
   ledger: Ledger,
   guessed_heading: Text? = none,
   is_swapped: Bool = false,
+  has_percentages: Bool = false,
   guessed_totals: Map<Year?, Text> = Map(),
 }
 
-// This is for a table that the page wrote, in which even a line that looks like a total is a place.
+const as_counts = Choices { has_percentages: false }
+
+// This is for a table that the page wrote. It has counts, whatever its headings say, and even a
+// line that looks like a total is a place.
 pub fn read_table(text: Str) -> Ledger {
   claim if succeeds {
     any split_rows(whole) returned rows {
-      whole == text and Reading { ledger: result }.is_true_to(rows, layout_of(rows, Choices {}))
+      whole == text and Reading { ledger: result }.is_true_to(rows, layout_of(rows, as_counts))
     }
   }
 
   rows = split_rows(text)
-  read_rows(rows, layout_of(rows, Choices {}), false).ledger
+  read_rows(rows, layout_of(rows, as_counts), false).ledger
 }
 
 // This is for a table that someone typed or pasted, in which each year may end with its total.
@@ -85,10 +90,13 @@ pub fn layout_of(rows: [Row], choices: Choices) -> Layout {
   // No guess overrules a choice.
   claim if choices.columns is some(chosen) { identical(result.columns, chosen) }
   claim if choices.has_headings is some(chosen) { result.has_headings == chosen }
+  claim if choices.has_percentages is some(chosen) { result.has_percentages == chosen }
 
   has_headings =
     choices.has_headings else (rows.first() is some(first) and looks_like_headings(first))
-  Layout { columns: choices.columns else guessed_columns(rows, has_headings), has_headings }
+  has_percentages = choices.has_percentages else false
+  columns = choices.columns else guessed_columns(rows, has_headings, has_percentages)
+  Layout { columns, has_headings, has_percentages }
 }
 
 const usual_order: List<Role> = [:place, :tries, :successes]
@@ -96,12 +104,14 @@ const swapped_order: List<Role> = [:place, :successes, :tries]
 
 // In three columns, the tries come before the successes, unless the whole table only makes sense
 // the other way round.
-fn guessed_columns(rows: [Row], has_headings: Bool) -> Columns {
+fn guessed_columns(rows: [Row], has_headings: Bool, has_percentages: Bool) -> Columns {
   if rows.first() is some(first) and heads_a_year_table(first) { return in_order(Role.all) }
   if width_of(rows) != 3 { return Map() }
   (usual, swapped) = (in_order(usual_order), in_order(swapped_order))
-  line = first_bad_line(rows, Layout { columns: usual, has_headings }) else return usual
-  other = first_bad_line(rows, Layout { columns: swapped, has_headings }) else return swapped
+  line =
+    first_bad_line(rows, Layout { columns: usual, has_headings, has_percentages }) else return usual
+  other = first_bad_line(rows, Layout { columns: swapped, has_headings, has_percentages })
+    else return swapped
 
   // The order that got further is the one that was meant.
   if other > line { swapped } else { usual }
@@ -133,10 +143,10 @@ fn read_rows(rows: [Row], layout: Layout, may_have_totals: Bool) -> Reading {
 
   lines = lines_of(rows, layout.columns)
   if layout.has_headings and lines.first() is some(first) {
-    return read_lines(lines[1..], headings_in(first), may_have_totals)
+    return read_lines(lines[1..], headings_in(first), layout.has_percentages, may_have_totals)
   }
 
-  read_lines(lines, Headings {}, may_have_totals)
+  read_lines(lines, Headings {}, layout.has_percentages, may_have_totals)
 }
 
 // Each heading gets a word, so that the page can tell it from a count when it reads its own text.
@@ -148,8 +158,16 @@ fn worded(heading: Str, role: Role) -> Text {
   if has_letters(heading) { heading } else { "{role.label} {heading}".trim() }
 }
 
-fn read_lines(lines: [Line], headings: Headings, may_have_totals: Bool) -> Reading {
-  claim if succeeds { result.has_every_line(lines) }
+fn read_lines(
+  lines: [Line],
+  headings: Headings,
+  has_percentages: Bool,
+  may_have_totals: Bool,
+) -> Reading {
+  claim if succeeds {
+    result.has_every_line(lines) and result.has_percentages == has_percentages
+  }
+
   claim if succeeds and not may_have_totals { result.guessed_totals.is_empty() }
 
   var leagues = Map<Year?, League>(), totals = Map<Year?, Text>()
@@ -164,20 +182,31 @@ fn read_lines(lines: [Line], headings: Headings, may_have_totals: Bool) -> Readi
     }
 
     invariant every when: Year? {
-      accounts_for(lines_in(when, lines[..i]), places_in(when, leagues), totals.get(when))
+      accounts_for(
+        lines_in(when, lines[..i]),
+        places_in(when, leagues),
+        totals.get(when),
+        has_percentages,
+      )
     }
 
     year = year_of(line)
     is_total = may_have_totals
       and is_a_total_name(line.name)
-      and adds_up(line, leagues.get(year) else League(headings))
+      and adds_up(line, leagues.get(year) else League(headings), has_percentages)
       and lines[i + 1..].all(later => later.year != line.year)
     if is_total {
       totals[year] = line.name
       continue
     }
 
-    place = read_place(line.name, line.tries, line.successes, headings) catch mistake {
+    place = read_place(
+      line.name,
+      line.tries,
+      line.successes,
+      headings,
+      is_percentage: has_percentages,
+    ) catch mistake {
       fail BadLine { line: line.number, mistake }
     }
 
@@ -190,7 +219,7 @@ fn read_lines(lines: [Line], headings: Headings, may_have_totals: Bool) -> Readi
     }
   }
 
-  Reading { ledger: ledger_of(headings, leagues), guessed_totals: totals }
+  Reading { ledger: ledger_of(headings, leagues), has_percentages, guessed_totals: totals }
 }
 
 fn year_of(line: Line) -> Year? {
@@ -217,20 +246,31 @@ fn ledger_of(headings: Headings, leagues: Map<Year?, League>) -> Ledger {
 
 fn is_a_total_name(name: Str) -> Bool { name.lower_ascii() is "total" | "totals" | "grand total" }
 
-fn adds_up(line: Line, league: League) -> Bool {
+// A total's percentage has been rounded, so any will do.
+fn adds_up(line: Line, league: League, has_percentages: Bool) -> Bool {
   number_in(line.tries) == league.places.sum(it => Int(it.score.tries))
-    and number_in(line.successes) == league.places.sum(it => Int(it.score.successes))
+    and if has_percentages {
+      percentage_in(line.successes) is not none
+    } else {
+      number_in(line.successes) == league.places.sum(it => Int(it.score.successes))
+    }
 }
 
 // The table is just what was written, apart from its headings and any totals that are owned up to.
 spec fn Reading.is_true_to(self, rows: [Row], layout: Layout) -> Bool {
   lines = lines_of(rows, layout.columns) catch _ { return false }
-  @has_every_line(if layout.has_headings and lines.size > 0 { lines[1..] } else { lines[..] })
+  @has_percentages == layout.has_percentages
+    and @has_every_line(if layout.has_headings and lines.size > 0 { lines[1..] } else { lines[..] })
 }
 
 spec fn Reading.has_every_line(self, lines: [Line]) -> Bool {
   (every line in lines { line.year != "" }) and every year: Year? {
-    accounts_for(lines_in(year, lines), @ledger.league_of(year).places, @guessed_totals.get(year))
+    accounts_for(
+      lines_in(year, lines),
+      @ledger.league_of(year).places,
+      @guessed_totals.get(year),
+      @has_percentages,
+    )
   }
 }
 
@@ -242,19 +282,27 @@ spec fn places_in(year: Year?, leagues: Map<Year?, League>) -> [Place] {
 
 // No place is lost: each of a year's lines becomes one, in order, unless it's the last and is their
 // total.
-spec fn accounts_for(lines: [Line], places: [Place], total: Text?) -> Bool {
+spec fn accounts_for(lines: [Line], places: [Place], total: Text?, has_percentages: Bool) -> Bool {
   lines.size == places.size + (if total is none { 0 } else { 1 })
-    and (every i, place in places { gives(lines[i], place) })
+    and (every i, place in places { gives(lines[i], place, has_percentages) })
     and if total is some(name) {
       name == lines[places.size].name
         and is_a_total_name(name)
         and spells(lines[places.size].tries, places.sum(it => Int(it.score.tries)))
-        and spells(lines[places.size].successes, places.sum(it => Int(it.score.successes)))
+        and if has_percentages {
+          percentage_in(lines[places.size].successes) is not none
+        } else {
+          spells(lines[places.size].successes, places.sum(it => Int(it.score.successes)))
+        }
     }
 }
 
-spec fn gives(line: Line, place: Place) -> Bool {
+spec fn gives(line: Line, place: Place, has_percentages: Bool) -> Bool {
   place.name == tidied(line.name)
     and spells(line.tries, place.score.tries)
-    and spells(line.successes, place.score.successes)
+    and if has_percentages {
+      is_share(line.successes, place.score.tries, place.score.successes)
+    } else {
+      spells(line.successes, place.score.successes)
+    }
 }

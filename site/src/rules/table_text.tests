@@ -1,7 +1,7 @@
 import ./layout { BadColumns }
 import ./league { Name, Place, max_places }
 import ./score { Score, max_tries }
-import ../helpers { reading_of, three_years }
+import ../helpers { reading_of, schools, three_years }
 
 fn complaint(text: Str) -> Text {
   _ = reading_of(text) catch BadLine(bad_line) { return bad_line.message() }
@@ -290,4 +290,48 @@ test "a table with years reads back as it was written" (rows: List<(List<u8>, Li
 
   expect read_table(write_table(ledger)) == ledger
   expect reading_of(write_table(ledger)).ledger == ledger
+}
+
+const ticked = Choices { has_percentages: true }
+const unticked = Choices { has_percentages: false }
+const school_counts = "Place,Pupils,Passed\nEly,12,9\nRye,200,123\nHay,90,53\n"
+const not_a_percentage = "must be a percentage from 0 to 100, with up to 6 decimals after a point."
+
+expect read_with(ticked, schools) == school_counts
+expect read_with(unticked, schools) == "Line 2: “Passed” must be a whole number."
+
+test "a cell that isn't a percentage is refused with its line, even if it's a total's" {
+  cell = each("100.1%", "-5%", "n/a", "%", "\"61,5%\"", "1.1234567%", "185", "")
+  expect read_with(ticked, "{schools}\n{each("Wye,10", "Total,302")},{cell}")
+    == "Line 5: “Passed” {not_a_percentage}"
+}
+
+expect read_with(ticked, "{schools}\nWye,0,50%")
+  == "Line 5: “Pupils” must be at least 1, or there's no rate."
+
+test "among percentages, a total needs its name, its place at the end, and the sum of the tries" {
+  (lines, places) = each(
+    ("Total,302,61%", ""),
+    ("Grand total,302,0", ""),
+    ("Total,303,61%", "Total,303,185\n"),
+    ("England,302,61%", "England,302,184\n"),
+    ("Total,302,61%\nWye,10,50", "Total,302,184\nWye,10,5\n"),
+  )
+  reading = reading_from(split_rows("{schools}\n{lines}"), ticked)
+  expect write_table(reading.ledger) == school_counts + places
+  expect reading.guessed_totals.size == Int(places.is_empty())
+}
+
+type Tenths = Int where 0 <= it <= 1000
+
+test "percentages give the table that typing their counts would" (rows: List<(Score, Tenths)>) {
+  var percentages = "Place,Year,Pupils,Passed\n", counts = "Place,Year,Pupils,Passed\n"
+  for i, (score, tenths) in rows {
+    thousandths = score.tries * tenths
+    count = thousandths / 1000 + Int(thousandths % 1000 >= 500)
+    percentages += "School {i},{i % 2},{score.tries},{tenths / 10}.{tenths % 10}\n"
+    counts += "School {i},{i % 2},{score.tries},{count}\n"
+  }
+
+  expect reading_from(split_rows(percentages), ticked).ledger == reading_of(counts).ledger
 }

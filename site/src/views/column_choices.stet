@@ -49,13 +49,21 @@ pub view ColumnChoices(first: Row?, layout: Layout, choices: Choices, on.choose:
         </select>
       </label>
     }
-    <label class="has-headings">
+    <label class="tick-box">
       <input
         type="checkbox"
         checked={layout.has_headings}
         on.change={on.choose(Choices { ..choices, has_headings: checked })}
       />
       "The first line is the headings"
+    </label>
+    <label class="tick-box">
+      <input
+        type="checkbox"
+        checked={layout.has_percentages}
+        on.change={on.choose(Choices { ..choices, has_percentages: checked })}
+      />
+      "The successes are percentages"
     </label>
   </fieldset>
 }

@@ -5,6 +5,7 @@ with test_tabs
 
 const hospitals = "Rank,Hospital,Rate,30-day deaths,Operations\n1,Ely,30%,3,10\n2,Rye,10%,20,200"
 const headings_box = "The first line is the headings"
+const percentages_box = "The successes are percentages"
 
 fn open_form(table: Str) -> BrowserTab {
   tab = open_still_page()
@@ -74,4 +75,15 @@ test "every column that's ignored is named, by its number if it has no heading" 
     == "Rank, Column 5, Rate and Notes are ignored."
   expect about_ignored([first], Layout { columns, has_headings: false })
     == "Column 4, Column 5, Column 6 and Column 7 are ignored."
+}
+
+test "plain numbers are counts until they're said to be percentages, and then the form says so" {
+  tab = open_form("Place,Pupils,Pass rate\nEly,120,75\nRye,200,60")
+  expect not tab.is_checked(percentages_box)
+  expect message(tab) == "2 places. Pupils: 320. Pass rate: 135."
+  tab.click(percentages_box)
+  expect message(tab)
+    == "2 places. Pupils: 320. Pass rate: 210. The successes are worked out from percentages."
+  tab.click("Use this table")
+  expect table_shown(tab) == "Ely,120,90\nRye,200,120"
 }

@@ -43,8 +43,13 @@ fn summary(ledger: Ledger) -> Text {
   "{league.places.size.with_noun("place")}{years}. {league.headings.tries}: {tries}. {league.headings.successes}: {successes}."
 }
 
+const about_percentages = "The successes are worked out from percentages."
+
 fn guesses_in(reading: Reading) -> List<Text> {
+  claim if reading.has_percentages { result.first() == about_percentages }
+
   var guesses = List<Text>()
+  if reading.has_percentages { guesses.push(about_percentages) }
   if reading.guessed_heading is some(name) {
     which = if name.is_empty() { "first" } else { "“{name}”" }
     guesses.push("The {which} line is read as the headings, and not as a place.")
