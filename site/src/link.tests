@@ -21,3 +21,9 @@ test "a link from the page's first version still opens" {
   league = ledger.all_years()
   expect league.headings.tries == "2026 shots" and league.places.map(it => it.name) == ["Rye"]
 }
+
+test "a link holds counts, even under a heading with a % in it" {
+  var league = League(Headings { tries: "Pupils", successes: "Passed (%)" })
+  league.add(read_place("Ely", "120", "90", league.headings))
+  expect unpack(pack(Ledger(league))) == Ledger(league)
+}

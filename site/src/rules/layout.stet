@@ -80,6 +80,16 @@ pub fn looks_like_headings(first: Row) -> Bool {
     and (name == place_heading or not may_be_counts(tries, successes))
 }
 
+pub fn looks_like_percentages(rows: [Row], column: Size, has_headings: Bool) -> Bool {
+  for i, row in rows {
+    cell = row.cells[column]
+    is_marked = if has_headings and i == 0 { cell.has('%') } else { cell.ends_with("%") }
+    if is_marked { return true }
+  }
+
+  false
+}
+
 // This catches `10 tickets, 3 prizes`, `about 10, about 3` and `n/a, n/a`, but not
 // `Shots 2026, Goals 2026`.
 fn may_be_counts(tries: Str, successes: Str) -> Bool {

@@ -3,7 +3,7 @@ import csv
 import ./entry { Mistake, mistake_for, number_in, read_place, spells, tidied }
 import ./layout {
   Choices, Columns, Layout, Line, Role, has_letters, heads_a_year_table, in_order, lines_of,
-  looks_like_headings,
+  looks_like_headings, looks_like_percentages,
 }
 import ./league { Headings, League, Place, Refusal }
 import ./ledger { Ledger, Year, max_years }
@@ -94,8 +94,14 @@ pub fn layout_of(rows: [Row], choices: Choices) -> Layout {
 
   has_headings =
     choices.has_headings else (rows.first() is some(first) and looks_like_headings(first))
-  has_percentages = choices.has_percentages else false
-  columns = choices.columns else guessed_columns(rows, has_headings, has_percentages)
+  columns = choices.columns else guessed_columns(rows, choices, has_headings)
+  layout_with(columns, rows, choices, has_headings)
+}
+
+fn layout_with(columns: Columns, rows: [Row], choices: Choices, has_headings: Bool) -> Layout {
+  has_percentages = choices.has_percentages
+    else (columns.get(:successes) is some(column)
+      and looks_like_percentages(rows, column, has_headings))
   Layout { columns, has_headings, has_percentages }
 }
 
@@ -104,17 +110,37 @@ const swapped_order: List<Role> = [:place, :successes, :tries]
 
 // In three columns, the tries come before the successes, unless the whole table only makes sense
 // the other way round.
-fn guessed_columns(rows: [Row], has_headings: Bool, has_percentages: Bool) -> Columns {
+fn guessed_columns(rows: [Row], choices: Choices, has_headings: Bool) -> Columns {
   if rows.first() is some(first) and heads_a_year_table(first) { return in_order(Role.all) }
   if width_of(rows) != 3 { return Map() }
-  (usual, swapped) = (in_order(usual_order), in_order(swapped_order))
-  line =
-    first_bad_line(rows, Layout { columns: usual, has_headings, has_percentages }) else return usual
-  other = first_bad_line(rows, Layout { columns: swapped, has_headings, has_percentages })
-    else return swapped
+  if is_swap_meant(rows, choices, has_headings) {
+    in_order(swapped_order)
+  } else {
+    in_order(usual_order)
+  }
+}
 
-  // The order that got further is the one that was meant.
-  if other > line { swapped } else { usual }
+fn is_swap_meant(rows: [Row], choices: Choices, has_headings: Bool) -> Bool {
+  usual = layout_with(in_order(usual_order), rows, choices, has_headings)
+  line = first_bad_line(rows, usual) else return false
+
+  // One slip in a column that's marked as the percentages mustn't turn them all into tries.
+  is_only_last_marked = looks_like_percentages(rows, 2, has_headings)
+    and not looks_like_percentages(rows, 1, has_headings)
+  if usual.has_percentages and is_only_last_marked { return false }
+
+  // The order that gets further is the one that was meant.
+  swapped = layout_with(in_order(swapped_order), rows, choices, has_headings)
+  if gets_past(line, rows, swapped) { return true }
+
+  // The usual order is only kept, with its counts, if swapped counts would do no better.
+  swapped.has_percentages
+    and not usual.has_percentages
+    and gets_past(line, rows, Layout { ..swapped, has_percentages: false })
+}
+
+fn gets_past(line: Int, rows: [Row], layout: Layout) -> Bool {
+  (first_bad_line(rows, layout) else return true) > line
 }
 
 fn first_bad_line(rows: [Row], layout: Layout) -> Int? {

@@ -297,16 +297,16 @@ const unticked = Choices { has_percentages: false }
 const school_counts = "Place,Pupils,Passed\nEly,12,9\nRye,200,123\nHay,90,53\n"
 const not_a_percentage = "must be a percentage from 0 to 100, with up to 6 decimals after a point."
 
-expect read_with(ticked, schools) == school_counts
+expect read_with(each(ticked, Choices {}), schools) == school_counts
 expect read_with(unticked, schools) == "Line 2: “Passed” must be a whole number."
 
 test "a cell that isn't a percentage is refused with its line, even if it's a total's" {
   cell = each("100.1%", "-5%", "n/a", "%", "\"61,5%\"", "1.1234567%", "185", "")
-  expect read_with(ticked, "{schools}\n{each("Wye,10", "Total,302")},{cell}")
+  expect read_with(each(ticked, Choices {}), "{schools}\n{each("Wye,10", "Total,302")},{cell}")
     == "Line 5: “Passed” {not_a_percentage}"
 }
 
-expect read_with(ticked, "{schools}\nWye,0,50%")
+expect read_with(each(ticked, Choices {}), "{schools}\nWye,0,50%")
   == "Line 5: “Pupils” must be at least 1, or there's no rate."
 
 test "among percentages, a total needs its name, its place at the end, and the sum of the tries" {
@@ -334,4 +334,49 @@ test "percentages give the table that typing their counts would" (rows: List<(Sc
   }
 
   expect reading_from(split_rows(percentages), ticked).ledger == reading_of(counts).ledger
+}
+
+fn is_guessed_ticked(text: Str) -> Bool { layout_of(split_rows(text), Choices {}).has_percentages }
+
+test is_guessed_ticked {
+  "School,Pupils,Passed (%)\nEly,120,75" => true
+  "School,Pupils,% passed\nEly,120,75"   => true
+  "School,Pupils,Passed\nEly,120,75\nRye,200,60 %" => true
+  "Ely,120,75%"                          => true
+  "School,Pupils,Pass rate\nEly,120,75"  => false
+  "Top 10%,Pupils in top 10%,Passed\nEly 5%,120,75" => false
+  "Ely,120,%75"                          => false
+  "School,Pupils,Passed (%),Notes\nEly,120,75%,none" => false
+  ""                                     => false
+}
+
+test "percentages may come before the tries" {
+  text = each(
+    "Place,Passed,Pupils\nEly,75%,12\nRye,61.5%,200",
+    "Place,Passed (%),Pupils\nEly,75,12\nRye,61.5,200",
+  )
+  expect read_with(each(ticked, Choices {}), text).ends_with("\nEly,12,9\nRye,200,123\n")
+  expect read_with(Choices {}, "{text}\nHay,101,90").ends_with(not_a_percentage)
+}
+
+test "a slip among percentages is refused, though the columns would make sense if swapped" {
+  text = "Place,Pupils,Passed (%)\nEly,12,75\nRye,90,101"
+  expect read_with(each(ticked, Choices {}), text) == "Line 3: “Passed (%)” {not_a_percentage}"
+  expect read_with(unticked, text) == "Place,Passed (%),Pupils\nEly,75,12\nRye,101,90\n"
+}
+
+expect complaint("Ely,120,75\nRye,200%,60") == "Line 2: “Tries” must be a whole number."
+
+test "a box that's unticked by a guess is the same as one that's unticked by hand" {
+  cells = ["12", "150", "75%"]
+  first = each(
+    "",
+    "Place,Shots,Goals",
+    "Place,Shots (%),Goals",
+    "Place,Shots,Goals (%)",
+    "Place,Shots (%),Goals (%)",
+  )
+  rows = split_rows("{first}\nEly,{each(cells)},{each(cells)}\nRye,{each(cells)},{each(cells)}")
+  guessed = layout_of(rows, Choices {})
+  expect guessed.has_percentages or guessed == layout_of(rows, unticked)
 }

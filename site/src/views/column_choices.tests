@@ -1,5 +1,5 @@
 import test_tabs { BrowserTab, css }
-import ../helpers { open_still_page, row, table_shown }
+import ../helpers { choose_year, open_still_page, row, schools, table_shown }
 
 with test_tabs
 
@@ -86,4 +86,79 @@ test "plain numbers are counts until they're said to be percentages, and then th
     == "2 places. Pupils: 320. Pass rate: 210. The successes are worked out from percentages."
   tab.click("Use this table")
   expect table_shown(tab) == "Ely,120,90\nRye,200,120"
+}
+
+const worked_out = "The successes are worked out from percentages."
+const school_line = "The “School” line is read as the headings, and not as a place."
+
+test "a table of pass rates ticks the box by itself, and is ranked by its counts" {
+  tab = open_form(schools)
+  expect tab.is_checked(percentages_box)
+  expect message(tab) == "3 places. Pupils: 302. Passed: 185. {worked_out} {school_line}"
+  tab.click(percentages_box)
+  expect message(tab) == "Line 2: “Passed” must be a whole number."
+  tab.click(percentages_box)
+  tab.click("Use this table")
+  expect row(tab, 1) == "Ely | 1 | 12 | 9 | 75% | 4 to 10 | Within luck"
+  expect row(tab, 2) == "Rye | 2 | 200 | 123 | 61.5% | 109 to 136 | Within luck"
+  expect row(tab, 3) == "Hay | 3 | 90 | 53 | 58.9% | 46 to 64 | Within luck"
+}
+
+test "a heading with a % ticks the box, and once that's unticked it stays so" {
+  table = "School,Pupils,Passed (%)\nEly,120,75\nRye,200,60"
+  tab = open_form(table)
+  expect tab.is_checked(percentages_box)
+  expect message(tab) == "2 places. Pupils: 320. Passed (%): 210. {worked_out} {school_line}"
+  tab.click(percentages_box)
+  expect message(tab) == "2 places. Pupils: 320. Passed (%): 135. {school_line}"
+  tab.type("The table as text", "{table}\nHay,90,50")
+  expect not tab.is_checked(percentages_box)
+  expect message(tab) == "3 places. Pupils: 410. Passed (%): 185. {school_line}"
+}
+
+test "a total with a rounded percentage is left out, and the form says so" {
+  tab = open_form("{schools}\nTotal,302,61%")
+  expect message(tab)
+    == "3 places. Pupils: 302. Passed: 185. {worked_out} {school_line} "
+      + "The “Total” line is left out, since it's the total of the places above it."
+}
+
+test "the form says both that it has read percentages and that it has swapped the columns" {
+  tab = open_form("Ely,75%,12\nRye,61.5%,200")
+  expect picked(tab) == "0 2 1" and tab.is_checked(percentages_box)
+  expect message(tab)
+    == "2 places. Tries: 212. Successes: 132. {worked_out} "
+      + "The columns are read the other way round, with the successes first and the tries second."
+  tab.click("Use this table")
+  expect table_shown(tab) == "Ely,12,9\nRye,200,123"
+}
+
+test "the guess about percentages follows the column that's chosen, until it's overruled" {
+  tab = open_form(hospitals)
+  tab.click(headings_box)
+  pick(tab, :place, "2: Hospital")
+  pick(tab, :tries, "5: Operations")
+  pick(tab, :successes, "3: Rate")
+  expect tab.is_checked(percentages_box)
+  expect message(tab)
+    == "2 places. Operations: 210. Rate: 23. {worked_out} Rank and 30-day deaths are ignored."
+  pick(tab, :successes, "4: 30-day deaths")
+  expect not tab.is_checked(percentages_box)
+  expect message(tab) == "2 places. Operations: 210. 30-day deaths: 23. Rank and Rate are ignored."
+
+  tab.click(percentages_box)
+  pick(tab, :successes, "1: Rank")
+  expect tab.is_checked(percentages_box)
+}
+
+test "each year's percentage is rounded by itself, and All years adds up the counts" {
+  tab = open_form(
+    "Village,Year,Tickets,Won\nEly,2024,10,25%\nRye,2024,200,10%\nEly,2025,10,25%\nRye,2025,200,10%"
+  )
+  tab.click("Use this table")
+  expect table_shown(tab) == "Ely,20,6\nRye,400,40"
+  for year in ["2024", "2025"] {
+    choose_year(tab, year)
+    expect table_shown(tab) == "Ely,10,3\nRye,200,20"
+  }
 }
