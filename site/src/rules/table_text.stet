@@ -101,7 +101,7 @@ pub fn layout_of(rows: [Row], choices: Choices) -> Layout {
 fn layout_with(columns: Columns, rows: [Row], choices: Choices, has_headings: Bool) -> Layout {
   has_percentages = choices.has_percentages
     else (columns.get(:successes) is some(column)
-      and looks_like_percentages(rows, column, has_headings))
+      and looks_like_percentages(rows, column, choices, has_headings))
   Layout { columns, has_headings, has_percentages }
 }
 
@@ -125,8 +125,8 @@ fn is_swap_meant(rows: [Row], choices: Choices, has_headings: Bool) -> Bool {
   line = first_bad_line(rows, usual) else return false
 
   // One slip in a column that's marked as the percentages mustn't turn them all into tries.
-  is_only_last_marked = looks_like_percentages(rows, 2, has_headings)
-    and not looks_like_percentages(rows, 1, has_headings)
+  is_only_last_marked = looks_like_percentages(rows, 2, choices, has_headings)
+    and not looks_like_percentages(rows, 1, choices, has_headings)
   if usual.has_percentages and is_only_last_marked { return false }
 
   // The order that gets further is the one that was meant.

@@ -1,5 +1,7 @@
-import test_tabs { css, role }
-import ../helpers { choose_table, column, open_still_page, reading_of, row, three_years }
+import test_tabs { BrowserTab, css, role }
+import ../helpers {
+  choose_table, column, open_own_table, open_still_page, reading_of, row, table_shown, three_years,
+}
 
 with test_tabs
 
@@ -139,4 +141,55 @@ test "a table of years is accepted with nothing to choose, and the form names ea
   expect row(tab, 1) == "Ely | 1 | 40 | 12 | 30% | 3 to 12 | Within luck"
   expect row(tab, 2) == "Rye | 2 | 600 | 100 | 16.7% | 86 to 122 | Within luck"
   expect row(tab, 3) == "Hay | 3 | 190 | 31 | 16.3% | 23 to 43 | Within luck"
+}
+
+const percentages_box = "The successes are percentages"
+
+// The counts that come of this, 90 and 48, could both be read as percentages again.
+const pass_rates = "Place,Pupils,Passed (%)\nEly,120,75\nRye,80,60"
+const pass_counts = "Place,Pupils,Passed (%)\nEly,120,90\nRye,80,48\n"
+
+fn reopen_pass_rates() -> BrowserTab {
+  tab = open_own_table(pass_rates)
+  tab.click("Edit as text")
+  tab
+}
+
+test "counts that came from percentages stay counts when they're edited as text" {
+  tab = reopen_pass_rates()
+  expect tab.value("The table as text") == pass_counts and not tab.is_checked(percentages_box)
+  tab.paste("The table as text", "Hay,90,50\n")
+  expect not tab.is_checked(percentages_box)
+  tab.type("The table as text", pass_counts.replace("Place", "School") + "Hay,90,50")
+  tab.click("Use this table")
+  expect table_shown(tab) == "Ely,120,90\nHay,90,50\nRye,80,48"
+}
+
+type Arrival = pasted | typed | opened
+
+test "another table with the same heading ticks the box, until the page's own text is back" {
+  tab = reopen_pass_rates()
+  match each(Arrival.all) {
+    :pasted => {
+      tab.press_in("The table as text", "control+a")
+      tab.paste("The table as text", pass_rates)
+    }
+    :typed => tab.type("The table as text", pass_rates.replace("Place", "School"))
+    :opened => {
+      tab.add_file("rates.csv", "text/csv", pass_rates.bytes)
+      tab.drop_files(css("textarea"), ["rates.csv"])
+    }
+  }
+
+  expect tab.is_checked(percentages_box) and tab.has_text(css("dialog .alert"), "Passed (%): 138.")
+  tab.type("The table as text", pass_counts)
+  expect not tab.is_checked(percentages_box)
+}
+
+test "a % that's added to the page's own text ticks the box" {
+  tab = open_own_table("Place,Pupils,Passed\nEly,120,75\nRye,80,60")
+  tab.click("Edit as text")
+  (from, to) = each(("Passed", "Passed (%)"), ("60", "60%"))
+  tab.type("The table as text", tab.value("The table as text").replace(from, to))
+  expect tab.is_checked(percentages_box)
 }
