@@ -31,7 +31,11 @@ pub spec fn is_share(cell: Str, tries: Int, count: Int) -> Bool {
 fn without_percent_sign(cell: Str) -> Str { unicode.trim(cell.strip_suffix("%") else cell) }
 
 pub fn share_of(tries: Tries, percentage: Percentage) -> Successes {
+  // Rounding never gives a place more than it tried for, or spoils a clean sheet or a full house.
   claim result <= tries
+  claim if percentage == 0 { result == 0 }
+  claim if percentage == 100 * 1_000_000 { result == tries }
+  claim never panics
 
   (tries * percentage + whole / 2) / whole
 }
