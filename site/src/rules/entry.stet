@@ -11,7 +11,13 @@ pub spec fn spells(text: Str, count: Int) -> Bool {
   digits_of(text) is some(digits) and digits.to_int() == count
 }
 
-pub fn read_place(name: Str, tries: Str, successes: Str, headings: Headings, is_percentage: Bool = false) -> Place {
+pub fn read_place(
+  name: Str,
+  tries: Str,
+  successes: Str,
+  headings: Headings,
+  is_percentage: Bool = false,
+) -> Place {
   tidy_name = Name.of(tidied(name)) else fail Mistake { message: "The place needs a name." }
   tried = Tries.of(read_count(tries, headings.tries))
     else fail Mistake { message: "“{headings.tries}” must be at least 1, or there's no rate." }

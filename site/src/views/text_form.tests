@@ -2,6 +2,7 @@ import test_tabs { BrowserTab, css, role }
 import ../helpers {
   choose_table, column, open_own_table, open_still_page, reading_of, row, table_shown, three_years,
 }
+import ../rules/league { max_places }
 
 with test_tabs
 
@@ -192,4 +193,35 @@ test "a % that's added to the page's own text ticks the box" {
   (from, to) = each(("Passed", "Passed (%)"), ("60", "60%"))
   tab.type("The table as text", tab.value("The table as text").replace(from, to))
   expect tab.is_checked(percentages_box)
+}
+
+// These products are past 2^53, where a browser's own numbers lose digits. The last is one
+// hundred-millionth of a success under a half.
+test "the browser works out the largest counts exactly" {
+  tab = open_still_page()
+  tab.click("Use your numbers")
+  (line, count) = each(
+    ("2000000000,0.000001%", "20"),
+    ("2000000000,99.999999%", "1,999,999,980"),
+    ("1950000001,99.999999%", "1,949,999,981"),
+  )
+  tab.paste("The table as text", "Ely,{line}")
+  expect tab.has_text(css("dialog .alert"), "Successes: {count}.")
+}
+
+test "the largest table of percentages opens from a file, with a total for each year" {
+  set_time_limit(120s)
+  schools = List.filled_by(max_places, i => "School {i},YEAR,100000000,61.234567 %\n").join("")
+  years = List.filled_by(
+    max_years,
+    i => "{schools}Total,YEAR,100000000000,61%\n".replace("YEAR", "{2000 + i}"),
+  )
+  tab = open_still_page()
+  tab.add_file("schools.csv", "text/csv", "Place,Year,Pupils,Passed\n{years.join("")}".bytes)
+  tab.click("Use your numbers")
+  tab.drop_files(css("textarea"), ["schools.csv"])
+  expect tab.has_text(
+    css("dialog .alert"),
+    "1,000 places in 20 years. Pupils: 2,000,000,000,000. Passed: 1,224,691,340,000.",
+  )
 }
