@@ -17,7 +17,7 @@ It's written in Stet, whose pages are experimental. It has only been tried in Ch
 4. **Trophies** counts who came first and last in a thousand of those years.
 5. **Track record** is there when a table has two years or more. It draws every place against every year, and plays 1,000 imaginary runs of those years, to see whether the top place wins more often than luck allows.
 
-Point at a dot, tap it or use the arrow keys to see its odds. The four examples are made up. For your own, press **Use your numbers**, and paste or open lines such as `Little Wickle, 10, 3`, with or without headings. A spreadsheet may have more columns, and you choose which are Place, Tries, Successes and, if there is one, Year. A table with years opens on **All years**, which sums each place's counts, and you can choose one year instead. You can also add and edit places one at a time, under the picture. Tables are kept in your browser, and **Share** copies a link that holds the whole table.
+Point at a dot, tap it or use the arrow keys to see its odds. The four examples are made up. For your own, press **Use your numbers**, and paste or open lines such as `Little Wickle, 10, 3`, with or without headings. A spreadsheet may have more columns, and you choose which are Place, Tries, Successes and, if there is one, Year. The successes may be percentages, as in `Ely, 12, 75%`, and the form works out the counts. A table with years opens on **All years**, which sums each place's counts, and you can choose one year instead. You can also add and edit places one at a time, under the picture. Tables are kept in your browser, and **Share** copies a link that holds the whole table.
 
 ## Its rules
 
@@ -66,8 +66,12 @@ Point at a dot, tap it or use the arrow keys to see its odds. The four examples 
 - Only tested: its other sentences. Who it calls first, last, lucky or outside is compared with a plain model, on 729 small tables.
 
 **Reading a table never loses a place, or swaps its counts, without saying so.**
-- Proved: if a table is accepted, each of its lines but the headings and the totals has become a place in its own year, in order, with the name and counts that are in its chosen columns. Only the first line can be the headings. Only a year's last can be a total, and only if both its counts are the sums of that year's places. The reader for links leaves out no total. No guess overrules the columns or the headings that it's told. The reading reports each total, a swap of the columns, and a first line that was left out by a guess, unless that begins with `Place`. Reading a count never panics.
+- Proved: if a table is accepted, each of its lines but the headings and the totals has become a place in its own year, in order, with the name and counts that are in its chosen columns, or worked out from its percentage. Only the first line can be the headings. Only a year's last can be a total, and only if its tries are the sum of that year's places, as its successes must be too unless they're percentages. The reader for links leaves out no total. No guess overrules the columns or the headings that it's told. The reading reports each total, a swap of the columns, and a first line that was left out by a guess, unless that begins with `Place`. Reading a count never panics.
 - Only tested: splitting the text into lines and cells, telling headings from a place, which names mark a total, that a total is always spotted, finding the digits in a count, that the chosen columns differ, which line a refusal names, that the form passes on your choices and shows what's reported, that links use their own reader, and that a good table is accepted.
+
+**A count that comes from a percentage is the nearest whole number to exactly that share of its own line's tries, and the form says so.**
+- Proved: if a table of percentages is accepted, every place's successes are that number, and an exact half has gone up. 0% gives none, 100% gives all, and the arithmetic can't overflow. Percentages are read just when the reading says so, and then the form's list of remarks begins by saying it. No guess overrules the tick box, and the reader for links takes only counts.
+- Only tested: taking the % off a cell, which cells are accepted or refused, when the box ticks itself, that it doesn't for the page's own counts, and that the form passes on the box and shows its remarks.
 
 **A form changes only what it showed, unless you agree.**
 - Proved: changing or removing a place is refused unless it's still just as its editor saw it, and leaves the other places alone.
@@ -77,7 +81,7 @@ Point at a dot, tap it or use the arrow keys to see its odds. The four examples 
 - Proved: nothing on the page resets that table until a question has been answered with a yes.
 - Only tested: that the button goes through that step, that it's the right question, and that Reset acts at once on the other tables.
 
-Everything else is only tested, including which outliers are named, saving, undo and redo, links, and asking before typing is lost. Apart from reading a count, the proofs don't show that the code never panics, and they assume that the calls which a claim makes return. Those about painting and Reset rely on Stet's experimental model of a page.
+Everything else is only tested, including which outliers are named, saving, undo and redo, links, and asking before typing is lost. Apart from reading a count and rounding a share, the proofs don't show that the code never panics, and they assume that the calls which a claim makes return. Those about painting and Reset rely on Stet's experimental model of a page.
 
 ## Choices and limits
 
