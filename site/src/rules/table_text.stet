@@ -195,6 +195,7 @@ fn read_lines(
   }
 
   claim if succeeds and not may_have_totals { result.guessed_totals.is_empty() }
+  claim if succeeds { result.guessed_heading is none }
 
   var leagues = Map<Year?, League>(), totals = Map<Year?, Text>()
 
