@@ -21,67 +21,72 @@ Point at a dot, tap it or use the arrow keys to see its odds. The four examples 
 
 ## Its rules
 
+**Proved** holds for every table. **Checked** means that the page tests it as it runs, and **only tested** that it has been tried on examples.
+
+The proofs are about the page's separate steps, such as reading a table, ranking it and placing its dots. So for every rule below, these are only tested:
+- That the forms pass on just what you typed and chose, and that each step's answer reaches the next.
+- What you finally see: the words, percentages, colors and positions on the canvas, in the cards and in the table.
+- That a good table or edit is accepted, and that the page doesn't crash or hang. The proofs say what's true of an answer when there is one.
+
 **Every count stays with its own place and year. All years is exactly their sum, and editing one year never changes another.**
-- Proved: in All years, each place's tries and successes are exactly the sums of its own years. Adding, editing or removing a place makes just that change in its year, and leaves every other year's places as they were. One that's refused changes nothing. No table has an empty year, over 20 years, or a mix of places with and without years.
-- Proved of reading: each line becomes a place in its own year, as described below.
+- Proved: in All years, each place's tries and successes are exactly the sums of its own years. Adding, editing or removing one place makes just that change, in just its year, and a change that's refused alters nothing. No table has an empty year, over 20 years, or a mix of places with and without years.
 - Checked at every change, and when a saved table is read: the limits on places and tries over all the years.
-- Only tested: that a good edit is accepted, that the form passes on the year that it names, and that saves, links, Undo and "Edit as text" keep every year.
+- Only tested: that saves, links, Undo and "Edit as text" keep every year and every count. "Edit as text" can get this wrong, as the rule on percentages says.
 
 **Each year, real or replayed, is ranked and judged by its own tries and its own overall rate.**
-- Proved of the track record: a place is first or last just when nobody in that year beats it, or it beats nobody. It's judged by the range for its tries in that year, at that year's rate, and is absent just when the year has no line for it.
+- Proved of the track record: a place is first just when nobody beats it that year, last just when it beats nobody, and absent just when it has no line. It's judged by the range for its tries in that year, at that year's rate.
 - Proved of the runs: each replays every real year once, with that year's places, tries and overall rate.
-- Only tested: that the four steps are given the year that's chosen. From there on, the rules below apply to it.
+- Only tested: that the other four steps use the year that you chose.
 
 **The track record is a true count of the real years and of the runs played.**
-- Proved: it has every year and every place, each place's firsts are the years in which nobody beat it, and the places are in the order given below. The two counts are exactly the runs in which the top place, or any place, got at least the top place's real firsts. The finding follows from those counts, and exactly 5% is enough.
-- Only tested: that 1,000 runs are played for the table that's open, the story's words and percentages, and what the picture and the card show, including which cells are gold or rose.
+- Proved: it has every year and every place, with each place's true number of firsts, in the order given below. It counts exactly the runs in which the top place matched or beat its real firsts, and those in which any place did. Whether luck explains the record follows from those two counts.
+- Only tested: that 1,000 runs are played, for the table that's open.
 
 **Each replay keeps every place's tries, and its successes are whole numbers within that limit.**
-- Proved, for any table and any number of years. It's also proved that each year is drawn afresh from the real table, and is given that table's rate.
-- Only tested: turning that rate into a float, and that the draws are random, with the right odds, even for the rarest successes and failures.
+- Proved, for any number of years. So is that each year is drawn afresh from the real table.
+- Only tested: that the draws are random, and follow the table's rate, even when successes or failures are very rare.
 
-**A place is highlighted only when it lies outside the chance range for its own size.** The range comes from the binomial distribution, at the whole table's rate. A result is outside if luck goes that far, in that direction, in under 1 year in 40, or 1 in 1,000 for 99.8%. The odds are rounded, so there's a margin, on one side only: a result whose chance is under that limit by less than **2 in a billion** may be called "Within luck".
-- Proved of the range: each place gets the one for its own size, at exactly the table's successes over its tries, and a result is called above or below just when it's past that end. By the page's own odds, the range leaves out exactly the results that are under the limit by over 1 in a billion, which have at most 5% or 0.2% of those odds.
-- Proved of the funnel: it's cut at every place's own size, at the same rate and level as that place's verdict. There it holds just the results that are in the place's range, though its edge is smoothed.
-- Proved of the dots: in a real year or an imaginary one, each is judged by its own place's range, on the score that it's sent to. It glows only once it has landed, and only if that score is outside. When it comes to rest there, it's fully lit. None glows in Ranking, Trophies or Track record.
-- Proved of the painting: only a glowing dot gets a halo. A halo or a dot's name is given gold just when its place is above, and rose just when it's below.
+**A place is highlighted only when it lies outside the chance range for its own size.** The range comes from the binomial distribution, at the whole table's rate. A result is outside if luck goes that far, in that direction, in under 1 year in 40, or 1 in 1,000 for 99.8%. The odds are rounded, so a result whose chance is under that limit by less than **2 in a billion** may be called "Within luck".
+- Only tested: that the page works out the binomial odds rightly, to within that margin. This is tried on the closest calls, for places of any size with up to 150 successes or failures. The proofs below take those odds as given.
+- Proved of the range: each place gets the one for its own size, at exactly the table's rate. It leaves out just the results that are rarer than the limit, apart from that margin, and they have at most 5% or 0.2% of the odds. A result is called above or below just when it's past that end.
+- Proved of the funnel: at each place's size, it holds just the results that are in that place's range, though its edge is smoothed.
+- Proved of the dots: in a real year or an imaginary one, a dot glows only once it has landed, and only if its result is outside its own place's range. At rest, every such dot is fully lit. None glows in Ranking, Trophies or Track record.
+- Proved of the colors: only a glowing dot gets a halo. A halo or a dot's name is given gold just when its place is above, and rose just when it's below. The gold and rose cells in Track record are only tested.
 - Checked on every call: that the imaginary years in the picture belong to the table that's shown, and that a result is judged by a range of its own size.
-- Only tested: that the page's odds are near enough to the true ones for that margin to cover the difference. This is tried on the closest calls, for places of any size with up to 150 successes or failures.
-- Only tested: each position in pixels. So is what the canvas, the card and the table finally show. The steps above are proved one by one, and it's only tested that the page hands each one's answer to the next.
 
 **In Funnel, every real dot is on the plot, at its true rate.**
-- Proved: however the rate axis is fitted, it holds every place's real rate. Each dot is sent to the point for its own real score.
-- Only tested: turning a score into a rate and then into pixels, when the axis is fitted, and how the glow is cut.
+- Proved: the rate axis always holds every place's real rate, and each dot is placed by its own result.
+- Only tested: turning a result into a rate and a position, when the axis zooms in on the real dots, and how the glow is then cut off.
 
 **Equal fractions always share a rank.**
-- Proved, and so is that a larger fraction always ranks ahead, and that a place is marked as tied just when another has an equal fraction. It's also proved that a place comes first just when nobody beats it, and last just when it beats nobody.
-- Only tested: printing the rank and its equals sign.
+- Proved. So is that a larger fraction always ranks ahead, and that a place is marked as tied just when another has an equal fraction. A place comes first just when nobody beats it, and last just when it beats nobody.
 
 **The trophies are a true count of the years that were played.**
 - Proved: each place has a trophy for every year in which it came first or last, and for no other. The year that Replay plots is the last one that was counted. The small places are just those described below, and their counts of tries, firsts and lasts are exact.
-- Only tested: turning those counts into percentages and bars.
 
 **The story is true of the table that's open.**
-- Proved: it says that nobody is the small one, or that it takes a mix of sizes, only when all the sizes are equal.
-- Only tested: its other sentences. Who it calls first, last, lucky or outside is compared with a plain model, on 729 small tables.
+- Proved of two sentences alone: it says that nobody is the small one, or that it takes a mix of sizes, only when all the sizes are equal.
+- Only tested: all the rest. Who it calls first, last, lucky or outside is compared with a plain model, on 729 small tables.
 
 **Reading a table never loses a place, or swaps its counts, without saying so.**
-- Proved: if a table is accepted, each of its lines but the headings and the totals has become a place in its own year, in order, with the name and counts that are in its chosen columns, or worked out from its percentage. Only the first line can be the headings. Only a year's last can be a total, and only if its tries are the sum of that year's places, as its successes must be too unless they're percentages. The reader for links leaves out no total. No guess overrules the columns or the headings that it's told. The reading reports each total, a swap of the columns, and a first line that was left out by a guess, unless that begins with `Place`. Reading a count never panics.
-- Only tested: splitting the text into lines and cells, telling headings from a place, which names mark a total, that a total is always spotted, finding the digits in a count, that the chosen columns differ, which line a refusal names, that the form passes on your choices and shows what's reported, that links use their own reader, and that a good table is accepted.
+- Proved: once the text is split into lines and cells, every line becomes a place in its own year, with the name and numbers in its chosen columns. Just two kinds of line can be left out. The first may be the headings. A year's last may be its total, if its tries are that year's sum, and so are its successes unless they're percentages. A link never leaves out a total.
+- Proved of the text form: no guess overrules your choice of columns or headings. It keeps a note of each total that's left out, of a guess that the columns are swapped, and of a guess that the first line is the headings, unless that line begins with `Place`.
+- Only tested: splitting the text, tidying the spaces in a name, finding a count's digits, and which line a refusal names. So are the guesses themselves: which line is the headings or a total, and which column is which. So is that the form shows its notes.
 
 **A count that comes from a percentage is the nearest whole number to exactly that share of its own line's tries, and the form says so.**
-- Proved: if a table of percentages is accepted, every place's successes are that number, and an exact half has gone up. 0% gives none, 100% gives all, and the arithmetic can't overflow. Percentages are read just when the reading says so, and then the form's list of remarks begins by saying it. No guess overrules the tick box, and the reader for links takes only counts.
-- Only tested: taking the % off a cell, which cells are accepted or refused, when the box ticks itself, that it doesn't for the page's own counts, and that the form passes on the box and shows its remarks.
+- Proved: while the box is ticked, every place's successes are that number, an exact half goes up, and the form's notes begin by saying that it read percentages. 0% gives none, and 100% gives all. No guess overrules your own tick or untick, and a link is always read as counts.
+- Only tested: reading the number in a cell, which cells are refused, and when the box ticks itself.
+- **Look at the box before you save.** If the saved table has a % in its heading, the box can stay unticked for new percentages, or tick itself for saved counts. REVIEWS.md has both bugs.
 
 **A form changes only what it showed, unless you agree.**
-- Proved: changing or removing a place is refused unless it's still just as its editor saw it, and leaves the other places alone.
-- Only tested: that the form passes on what it showed, and that the text form asks before it replaces a newer table.
+- Proved: changing or removing a place is refused if it has changed since the form showed it, and leaves the other places alone.
+- Only tested: that the text form asks before it replaces a newer table.
 
 **Reset asks before it empties your own table.**
-- Proved: nothing on the page resets that table until a question has been answered with a yes.
-- Only tested: that the button goes through that step, that it's the right question, and that Reset acts at once on the other tables.
+- Proved: the step that resets that table runs only after a question has been answered with a yes. This covers Reset alone. Undo, Remove and the text form can empty or replace the table without asking.
+- Only tested: that the Reset button uses that step, that it's the right question, and that Reset acts at once on the other tables.
 
-Everything else is only tested, including which outliers are named, saving, undo and redo, links, and asking before typing is lost. Apart from reading a count and rounding a share, the proofs don't show that the code never panics, and they assume that the calls which a claim makes return. Those about painting and Reset rely on Stet's experimental model of a page.
+Everything else is only tested, including which outliers are named, saving, undo and redo, links, and asking before typing is lost. The proofs about colors and Reset rely on Stet's experimental model of a page.
 
 ## Choices and limits
 
