@@ -115,6 +115,26 @@ test "a link or a save from before there were years has four steps, and no year 
   expect tab.is_visible("Year shown") and tab.count(css("[role=tab]")) == 5
 }
 
+// Each holds "Place,Pupils,Passed (%)" and "Ely,120,90", as the page once wrote them.
+test "an older link or save keeps its counts, and loses the % in its heading" {
+  tab = open_still_page()
+  if each(true, false) {
+    tab.visit("/#table-35-UGxhY2UsUHVwaWxzLFBhc3NlZCAoJSkKRWx5LDEyMCw5MAo")
+  } else {
+    tab.store(
+      :local,
+      "villages.tables",
+      `{"changed":[["own",{"headings":{"tries":"Pupils","successes":"Passed (%)"},"places":[{"name":"Ely","score":{"successes":90,"tries":120}}]}]]}`,
+    )
+    choose_table(tab, "Your own table")
+  }
+
+  expect table_shown(tab) == "Ely,120,90" and tab.texts(css("thead th"))[3] == "Passed"
+  tab.click("Edit as text")
+  expect tab.value("The table as text") == "Place,Pupils,Passed\nEly,120,90\n"
+  expect not tab.is_checked("The successes are percentages")
+}
+
 test "a link or a saved table keeps a place that looks like a total" {
   table = "Ely,10,3\nRye,200,20\nTotal,210,23"
   tab = open_still_page(address: link_to(table))

@@ -166,6 +166,45 @@ test "counts that came from percentages stay counts when they're edited as text"
   expect table_shown(tab) == "Ely,120,90\nHay,90,50\nRye,80,48"
 }
 
+test "a saved table keeps its counts when it gains a Year column, and is cut and pasted back" {
+  tab = reopen_pass_rates()
+  with_years = tab.value("The table as text")
+    .replace("Place,", "Place,Year,")
+    .replace("Ely,", "Ely,2024,")
+    .replace("Rye,", "Rye,2024,")
+  tab.type("The table as text", with_years)
+  expect not tab.is_checked(percentages_box)
+  tab.type("The table as text", "")
+  tab.paste("The table as text", with_years)
+  expect not tab.is_checked(percentages_box) and tab.has_text(css("dialog .alert"), ": 138.")
+  tab.click("Use this table")
+  expect row(tab, 1) == "Ely | 1 | 120 | 90 | 75% | 73 to 93 | Within luck"
+  expect row(tab, 2) == "Rye | 2 | 80 | 48 | 60% | 47 to 63 | Within luck"
+}
+
+test "new percentages that are typed under the saved table's old heading tick the box" {
+  tab = reopen_pass_rates()
+  tab.type("The table as text", "Place,Pupils,Passed (%)\nHay,200,50\nWye,150,80")
+  expect tab.is_checked(percentages_box)
+  expect tab.has_text(css("dialog .alert"), "Passed (count): 220.")
+  tab.click(percentages_box)
+  expect tab.has_text(css("dialog .alert"), "Passed: 130.")
+}
+
+test "counts that came from percentages are labelled as counts" {
+  tab = open_still_page()
+  tab.click("Use your numbers")
+  tab.paste("The table as text", pass_rates.replace("Place", "School"))
+  expect tab.has_text(css("dialog .alert"), "Passed (count): 138.")
+  tab.click("Use this table")
+  expect tab.has_text(css("thead"), "Passed (count)")
+  tab.click("Add a place")
+  expect tab.texts(css("dialog label")).has("Passed (count)")
+  tab.press("escape")
+  tab.click("Edit as text")
+  expect tab.value("The table as text").starts_with("Place,Pupils,Passed (count)\n")
+}
+
 type Arrival = pasted | typed | opened
 
 test "another table with the same heading ticks the box, until the page's own text is back" {
