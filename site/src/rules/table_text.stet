@@ -92,10 +92,19 @@ pub fn layout_of(rows: [Row], choices: Choices) -> Layout {
   claim if choices.has_headings is some(chosen) { result.has_headings == chosen }
   claim if choices.has_percentages is some(chosen) { result.has_percentages == chosen }
 
+  // Nothing but a choice has a column that's headed with a % read as counts.
+  claim if choices.has_percentages is none and result.columns.get(:successes) is some(column) {
+    result.has_percentages or not is_headed_with_percent(rows, column, result.has_headings)
+  }
+
   has_headings =
     choices.has_headings else (rows.first() is some(first) and looks_like_headings(first))
   columns = choices.columns else guessed_columns(rows, choices, has_headings)
   layout_with(columns, rows, choices, has_headings)
+}
+
+spec fn is_headed_with_percent(rows: [Row], column: Size, has_headings: Bool) -> Bool {
+  has_headings and rows.size > 0 and rows[0].cells[column].has('%')
 }
 
 fn layout_with(columns: Columns, rows: [Row], choices: Choices, has_headings: Bool) -> Layout {

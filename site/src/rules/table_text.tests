@@ -380,3 +380,25 @@ test "a box that's unticked by a guess is the same as one that's unticked by han
   guessed = layout_of(rows, Choices {})
   expect guessed.has_percentages or guessed == layout_of(rows, unticked)
 }
+
+fn awkward_heading(picks: [u8]) -> Text {
+  pieces = ["%", "(", ")", " ", "[", "]", "Passed", "7", "(%)", "(count)"]
+  picks.map(pick => pieces[pick % 10]).join("")
+}
+
+test "whatever its headings, a table is written back as counts, with no % to say otherwise" (
+  tried: List<u8>,
+  won: List<u8>,
+  has_percentages: Bool,
+) {
+  text = "Place,{awkward_heading(tried)},{awkward_heading(won)}\nEly,120,75\nRye,80,60"
+  ledger = reading_from(split_rows(text), Choices { has_headings: true, has_percentages }).ledger
+  written = write_table(ledger)
+  expect not written.has('%')
+  expect reading_of(written).ledger == ledger and read_table(written) == ledger
+
+  if has_percentages {
+    expect ledger.headings().successes.ends_with(" (count)")
+    expect ledger.headings().successes.split_text("(count)").list().size == 2
+  }
+}
