@@ -31,7 +31,7 @@ The proofs are about the page's separate steps, such as reading a table, ranking
 **Every count stays with its own place and year. All years is exactly their sum, and editing one year never changes another.**
 - Proved: in All years, each place's tries and successes are exactly the sums of its own years. Adding, editing or removing one place makes just that change, in just its year, and a change that's refused alters nothing. No table has an empty year, over 20 years, or a mix of places with and without years.
 - Checked at every change, and when a saved table is read: the limits on places and tries over all the years.
-- Only tested: that saves, links, Undo and "Edit as text" keep every year and every count. "Edit as text" can get this wrong, as the rule on percentages says.
+- Only tested: that saves, links, Undo and "Edit as text" keep every year and every count.
 
 **Each year, real or replayed, is ranked and judged by its own tries and its own overall rate.**
 - Proved of the track record: a place is first just when nobody beats it that year, last just when it beats nobody, and absent just when it has no line. It's judged by the range for its tries in that year, at that year's rate.
@@ -74,9 +74,12 @@ The proofs are about the page's separate steps, such as reading a table, ranking
 - Only tested: splitting the text, tidying the spaces in a name, finding a count's digits, and which line a refusal names. So are the guesses themselves: which line is the headings or a total, and which column is which. So is that the form shows its notes.
 
 **A count that comes from a percentage is the nearest whole number to exactly that share of its own line's tries, and the form says so.**
-- Proved: while the box is ticked, every place's successes are that number, an exact half goes up, and the form's notes begin by saying that it read percentages. 0% gives none, and 100% gives all. No guess overrules your own tick or untick, and a link is always read as counts.
-- Only tested: reading the number in a cell, which cells are refused, and when the box ticks itself.
-- **Look at the box before you save.** If the saved table has a % in its heading, the box can stay unticked for new percentages, or tick itself for saved counts. REVIEWS.md has both bugs.
+- Proved: while the box is ticked, every place's successes are that number, an exact half goes up, and the form's notes begin by saying that it read percentages. 0% gives none, and 100% gives all. No guess overrules your own tick or untick, and a link is always read as counts. Until you choose, a % in the Successes heading ticks the box.
+- Only tested: reading the number in a cell, which cells are refused, and when a % in a cell ticks the box.
+
+**No count is labelled with a %.**
+- Checked whenever a table, a link or a save is read: neither of the page's two headings has a %.
+- Only tested: what's left of the heading, and that it ends in "(count)" after percentages.
 
 **A form changes only what it showed, unless you agree.**
 - Proved: changing or removing a place is refused if it has changed since the form showed it, and leaves the other places alone.
@@ -107,8 +110,9 @@ Everything else is only tested, including which outliers are named, saving, undo
 - Pasted text has three or more columns, as many on every line, and the form names those that it ignores. Four with the second headed Year begin as Place, Year, Tries, Successes. For any other table of over three, nothing is chosen for you. No guess overrules a choice. Choices last while the form is open, for any text with the same number of columns. A heading with no letters gets a word, as in `Tries 2024`.
 - With three columns the tries come first, unless the table only makes sense the other way round, and then the form says so. If only the last column is marked with %, it isn't taken for the tries unless you untick percentages.
 - With three columns, the first line is taken for the headings if both of its counts are words, and the form says when it has guessed so. If they could be miswritten counts, such as `1e3, 1e2`, `10 tickets, 3 prizes` or `n/a, n/a`, the line is refused, unless it begins with `Place` or you say that it's the headings.
-- While **The successes are percentages** is ticked, every cell in that column, even a total's, must be from 0 to 100, with up to six decimals after a point. Its % is optional, and may follow a space. `.5` and `5.` will do, but a sign won't. A line's successes are that share of its tries, to the nearest whole number, and an exact half goes up. Only the counts are kept, under the heading as it was written. Links, and the form for one place, take counts only.
-- Until you tick or untick that box, it's ticked if the Successes column's heading has a % in it, or one of its cells ends in %. But the page writes its own table as counts, so in "Edit as text" a heading that it wrote doesn't tick the box, until you paste, type or open another table in its place.
+- While **The successes are percentages** is ticked, every cell in that column, even a total's, must be from 0 to 100, with up to six decimals after a point. Its % is optional, and may follow a space. `.5` and `5.` will do, but a sign won't. A line's successes are that share of its tries, to the nearest whole number, and an exact half goes up. Only the counts are kept. Links, and the form for one place, take counts only.
+- Until you tick or untick that box, it's ticked if the Successes column's heading has a % in it, or one of its cells ends in %.
+- The page's own two headings lose every %, and any brackets that this leaves empty. If the counts came from percentages, that heading ends in "(count)", just once, so `Passed (%)` becomes `Passed (count)`. An older save or link doesn't say where its counts came from, so there it becomes `Passed`. A refusal quotes the heading as you wrote it.
 - The text form leaves out the last line, or each year's last, and says so, if it's named Total, Totals or Grand total, in any capitals, and both counts are exactly the sums of that year's places above it. With percentages, only its tries need be. That line counts toward no limit. Saved tables and links keep every place, but the rule applies again if you edit one as text.
 - A quoted cell may have a line break in it. If it has two separators as well, it's refused, since stray quotes have probably run two places together.
 - A link opens as "Shared with you", in place of the last one, and leaves your own table alone. It asks first if you've changed the last one, and Reset goes back to the link's numbers. Any other question that's up is declined, and an open form keeps its typing.

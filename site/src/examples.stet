@@ -1,4 +1,5 @@
 // The tables that come with the page. Every name and number in them is made up.
+import ./rules/heading { Heading }
 import ./rules/league { Headings, League, Name, Place }
 import ./rules/ledger { Ledger }
 import ./rules/score { Score }
@@ -27,7 +28,7 @@ pub fn raffle_years() -> Ledger {
   ledger
 }
 
-fn league_of(tries: Str, successes: Str, rows: [(Name, Score)]) -> League {
+fn league_of(tries: Heading, successes: Heading, rows: [(Name, Score)]) -> League {
   var league = League(Headings { tries, successes })
   for (name, score) in rows {
     league.add(Place { name, score }) catch _ { panic("an example repeats a name") }

@@ -10,7 +10,7 @@ test "a link reads back whole, or not at all" {
 
 test "any name that the form accepts comes through a link" (name: Text) {
   var league = League(Headings {})
-  league.add(read_place(name, "9", "3", league.headings) catch _ { return })
+  league.add(read_place(name, "9", "3", league.headings.written()) catch _ { return })
   expect unpack(pack(Ledger(league))) == Ledger(league)
 }
 
@@ -23,7 +23,7 @@ test "a link from the page's first version still opens" {
 }
 
 test "a link holds counts, even under a heading with a % in it" {
-  var league = League(Headings { tries: "Pupils", successes: "Passed (%)" })
-  league.add(read_place("Ely", "120", "90", league.headings))
-  expect unpack(pack(Ledger(league))) == Ledger(league)
+  text = "Place,Pupils (%),Passed (%)\nEly,120,90\n"
+  ledger = unpack("{prefix}{text.size}-{codec.base64_url(text)}") else panic("not read")
+  expect write_table(ledger) == "Place,Pupils,Passed\nEly,120,90\n"
 }

@@ -1,6 +1,6 @@
 // Reads a place from what someone typed, or says what's wrong with it.
 import unicode
-import ./league { Headings, Name, Place, Refusal, max_places }
+import ./league { Name, Place, Refusal, WrittenHeadings, max_places }
 import ./ledger { max_years }
 import ./percentage { Percentage, max_decimals, percentage_in, share_of }
 import ./score { Score, Successes, Tries, max_tries }
@@ -15,7 +15,7 @@ pub fn read_place(
   name: Str,
   tries: Str,
   successes: Str,
-  headings: Headings,
+  headings: WrittenHeadings,
   is_percentage: Bool = false,
 ) -> Place {
   tidy_name = Name.of(tidied(name)) else fail Mistake { message: "The place needs a name." }

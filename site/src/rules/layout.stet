@@ -16,12 +16,10 @@ pub type Columns = Map<Role, Size>
 pub data Layout { columns: Columns, has_headings: Bool, has_percentages: Bool = false }
 
 // What someone has said about their table. Whatever is none is left to be guessed.
-// `count_headings` are those that the page itself wrote over counts, so a % in one is no clue.
 pub data Choices {
   columns: Columns? = none,
   has_headings: Bool? = none,
   has_percentages: Bool? = none,
-  count_headings: List<Text> = [],
 }
 
 pub type BadColumns = unchosen | repeated
@@ -86,20 +84,10 @@ pub fn looks_like_headings(first: Row) -> Bool {
     and (name == place_heading or not may_be_counts(tries, successes))
 }
 
-pub fn looks_like_percentages(
-  rows: [Row],
-  column: Size,
-  choices: Choices,
-  has_headings: Bool,
-) -> Bool {
+pub fn looks_like_percentages(rows: [Row], column: Size, has_headings: Bool) -> Bool {
   for i, row in rows {
     cell = row.cells[column]
-    is_marked = if has_headings and i == 0 {
-      cell.has('%') and not choices.count_headings.has(cell)
-    } else {
-      cell.ends_with("%")
-    }
-
+    is_marked = if has_headings and i == 0 { cell.has('%') } else { cell.ends_with("%") }
     if is_marked { return true }
   }
 

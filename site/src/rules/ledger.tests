@@ -1,4 +1,4 @@
-import ./league { Name, max_places }
+import ./league { Name, WrittenHeadings, max_places }
 import ./score { Score, max_tries }
 
 fn place(name: Name, successes: Int, tries: Int) -> Place {
@@ -103,4 +103,14 @@ test "a table without years is saved so that the page's last version can still r
   league.add(place("Ely", 3, 9))
   expect json.try_decode<Ledger>(json.encode(league)) == Ledger(league)
   expect json.try_decode<League>(json.encode(Ledger(league))) == league
+}
+
+test "a save opens with its counts, whatever its headings were" (tries: Text, successes: Text) {
+  var ledger = empty()
+  ledger.save(each(none, some(Year("2024"))), none, place("Ely", 90, 120))
+  written = WrittenHeadings { tries: "{tries}%", successes: "({successes} %)" }
+  saved = json.encode(ledger).replace(json.encode(Headings {}), json.encode(written))
+  opened = json.decode<Ledger>(saved)
+  expect saved.has('%') and not json.encode(opened).has('%')
+  expect opened.all_years().places == ledger.all_years().places
 }

@@ -1,11 +1,12 @@
 // A whole table as text, such as a CSV file or cells that were copied from a spreadsheet.
 import csv
 import ./entry { Mistake, mistake_for, number_in, read_place, spells, tidied }
+import ./heading { marked_as_count }
 import ./layout {
   Choices, Columns, Layout, Line, Role, has_letters, heads_a_year_table, in_order, lines_of,
   looks_like_headings, looks_like_percentages,
 }
-import ./league { Headings, League, Place, Refusal }
+import ./league { Headings, League, Place, Refusal, WrittenHeadings }
 import ./ledger { Ledger, Year, max_years }
 import ./percentage { is_share, percentage_in }
 import ./pool { Pool }
@@ -110,7 +111,7 @@ spec fn is_headed_with_percent(rows: [Row], column: Size, has_headings: Bool) ->
 fn layout_with(columns: Columns, rows: [Row], choices: Choices, has_headings: Bool) -> Layout {
   has_percentages = choices.has_percentages
     else (columns.get(:successes) is some(column)
-      and looks_like_percentages(rows, column, choices, has_headings))
+      and looks_like_percentages(rows, column, has_headings))
   Layout { columns, has_headings, has_percentages }
 }
 
@@ -134,8 +135,8 @@ fn is_swap_meant(rows: [Row], choices: Choices, has_headings: Bool) -> Bool {
   line = first_bad_line(rows, usual) else return false
 
   // One slip in a column that's marked as the percentages mustn't turn them all into tries.
-  is_only_last_marked = looks_like_percentages(rows, 2, choices, has_headings)
-    and not looks_like_percentages(rows, 1, choices, has_headings)
+  is_only_last_marked = looks_like_percentages(rows, 2, has_headings)
+    and not looks_like_percentages(rows, 1, has_headings)
   if usual.has_percentages and is_only_last_marked { return false }
 
   // The order that gets further is the one that was meant.
@@ -181,21 +182,33 @@ fn read_rows(rows: [Row], layout: Layout, may_have_totals: Bool) -> Reading {
     return read_lines(lines[1..], headings_in(first), layout.has_percentages, may_have_totals)
   }
 
-  read_lines(lines, Headings {}, layout.has_percentages, may_have_totals)
+  read_lines(lines, WrittenHeadings {}, layout.has_percentages, may_have_totals)
 }
 
 // Each heading gets a word, so that the page can tell it from a count when it reads its own text.
-fn headings_in(line: Line) -> Headings {
-  Headings { tries: worded(line.tries, :tries), successes: worded(line.successes, :successes) }
+fn headings_in(line: Line) -> WrittenHeadings {
+  WrittenHeadings {
+    tries: worded(line.tries, :tries),
+    successes: worded(line.successes, :successes),
+  }
 }
 
 fn worded(heading: Str, role: Role) -> Text {
   if has_letters(heading) { heading } else { "{role.label} {heading}".trim() }
 }
 
+fn headings_over_counts(written: WrittenHeadings, has_percentages: Bool) -> Headings {
+  plain = Headings.from(written)
+  if has_percentages {
+    Headings { ..plain, successes: marked_as_count(plain.successes) }
+  } else {
+    plain
+  }
+}
+
 fn read_lines(
   lines: [Line],
-  headings: Headings,
+  written: WrittenHeadings,
   has_percentages: Bool,
   may_have_totals: Bool,
 ) -> Reading {
@@ -206,6 +219,7 @@ fn read_lines(
   claim if succeeds and not may_have_totals { result.guessed_totals.is_empty() }
   claim if succeeds { result.guessed_heading is none }
 
+  headings = headings_over_counts(written, has_percentages)
   var leagues = Map<Year?, League>(), totals = Map<Year?, Text>()
 
   // The ledger has these limits too, but only a running count can tell which line broke one.
@@ -240,7 +254,7 @@ fn read_lines(
       line.name,
       line.tries,
       line.successes,
-      headings,
+      written,
       is_percentage: has_percentages,
     ) catch mistake {
       fail BadLine { line: line.number, mistake }

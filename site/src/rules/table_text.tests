@@ -294,7 +294,7 @@ test "a table with years reads back as it was written" (rows: List<(List<u8>, Li
 
 const ticked = Choices { has_percentages: true }
 const unticked = Choices { has_percentages: false }
-const school_counts = "Place,Pupils,Passed\nEly,12,9\nRye,200,123\nHay,90,53\n"
+const school_counts = "Place,Pupils,Passed (count)\nEly,12,9\nRye,200,123\nHay,90,53\n"
 const not_a_percentage = "must be a percentage from 0 to 100, with up to 6 decimals after a point."
 
 expect read_with(each(ticked, Choices {}), schools) == school_counts
@@ -325,7 +325,7 @@ test "among percentages, a total needs its name, its place at the end, and the s
 type Tenths = Int where 0 <= it <= 1000
 
 test "percentages give the table that typing their counts would" (rows: List<(Score, Tenths)>) {
-  var percentages = "Place,Year,Pupils,Passed\n", counts = "Place,Year,Pupils,Passed\n"
+  var percentages = "Place,Year,Pupils,Passed\n", counts = "Place,Year,Pupils,Passed (count)\n"
   for i, (score, tenths) in rows {
     thousandths = score.tries * tenths
     count = thousandths / 1000 + Int(thousandths % 1000 >= 500)
@@ -362,7 +362,7 @@ test "percentages may come before the tries" {
 test "a slip among percentages is refused, though the columns would make sense if swapped" {
   text = "Place,Pupils,Passed (%)\nEly,12,75\nRye,90,101"
   expect read_with(each(ticked, Choices {}), text) == "Line 3: “Passed (%)” {not_a_percentage}"
-  expect read_with(unticked, text) == "Place,Passed (%),Pupils\nEly,75,12\nRye,101,90\n"
+  expect read_with(unticked, text) == "Place,Passed,Pupils\nEly,75,12\nRye,101,90\n"
 }
 
 expect complaint("Ely,120,75\nRye,200%,60") == "Line 2: “Tries” must be a whole number."
@@ -379,6 +379,18 @@ test "a box that's unticked by a guess is the same as one that's unticked by han
   rows = split_rows("{first}\nEly,{each(cells)},{each(cells)}\nRye,{each(cells)},{each(cells)}")
   guessed = layout_of(rows, Choices {})
   expect guessed.has_percentages or guessed == layout_of(rows, unticked)
+}
+
+test "the counts that come from percentages are headed as counts" {
+  (written, shown) = each(
+    ("Pass rate", "Pass rate (count)"),
+    ("%", "Successes (count)"),
+    ("(%)", "Successes (count)"),
+    ("Passed (count)", "Passed (count)"),
+  )
+  choices = Choices { has_headings: true, has_percentages: true }
+  expect read_with(choices, "Place,Pupils,{written}\nEly,120,75")
+    == "Place,Pupils,{shown}\nEly,120,90\n"
 }
 
 fn awkward_heading(picks: [u8]) -> Text {
@@ -398,7 +410,7 @@ test "whatever its headings, a table is written back as counts, with no % to say
   expect reading_of(written).ledger == ledger and read_table(written) == ledger
 
   if has_percentages {
-    expect ledger.headings().successes.ends_with(" (count)")
+    expect ledger.headings().successes.ends_with("(count)")
     expect ledger.headings().successes.split_text("(count)").list().size == 2
   }
 }

@@ -83,7 +83,7 @@ test "plain numbers are counts until they're said to be percentages, and then th
   expect message(tab) == "2 places. Pupils: 320. Pass rate: 135."
   tab.click(percentages_box)
   expect message(tab)
-    == "2 places. Pupils: 320. Pass rate: 210. The successes are worked out from percentages."
+    == "2 places. Pupils: 320. Pass rate (count): 210. The successes are worked out from percentages."
   tab.click("Use this table")
   expect table_shown(tab) == "Ely,120,90\nRye,200,120"
 }
@@ -94,7 +94,7 @@ const school_line = "The “School” line is read as the headings, and not as a
 test "a table of pass rates ticks the box by itself, and is ranked by its counts" {
   tab = open_form(schools)
   expect tab.is_checked(percentages_box)
-  expect message(tab) == "3 places. Pupils: 302. Passed: 185. {worked_out} {school_line}"
+  expect message(tab) == "3 places. Pupils: 302. Passed (count): 185. {worked_out} {school_line}"
   tab.click(percentages_box)
   expect message(tab) == "Line 2: “Passed” must be a whole number."
   tab.click(percentages_box)
@@ -108,18 +108,18 @@ test "a heading with a % ticks the box, and once that's unticked it stays so" {
   table = "School,Pupils,Passed (%)\nEly,120,75\nRye,200,60"
   tab = open_form(table)
   expect tab.is_checked(percentages_box)
-  expect message(tab) == "2 places. Pupils: 320. Passed (%): 210. {worked_out} {school_line}"
+  expect message(tab) == "2 places. Pupils: 320. Passed (count): 210. {worked_out} {school_line}"
   tab.click(percentages_box)
-  expect message(tab) == "2 places. Pupils: 320. Passed (%): 135. {school_line}"
+  expect message(tab) == "2 places. Pupils: 320. Passed: 135. {school_line}"
   tab.type("The table as text", "{table}\nHay,90,50")
   expect not tab.is_checked(percentages_box)
-  expect message(tab) == "3 places. Pupils: 410. Passed (%): 185. {school_line}"
+  expect message(tab) == "3 places. Pupils: 410. Passed: 185. {school_line}"
 }
 
 test "a total with a rounded percentage is left out, and the form says so" {
   tab = open_form("{schools}\nTotal,302,61%")
   expect message(tab)
-    == "3 places. Pupils: 302. Passed: 185. {worked_out} {school_line} "
+    == "3 places. Pupils: 302. Passed (count): 185. {worked_out} {school_line} "
       + "The “Total” line is left out, since it's the total of the places above it."
 }
 
@@ -127,7 +127,7 @@ test "the form says both that it has read percentages and that it has swapped th
   tab = open_form("Ely,75%,12\nRye,61.5%,200")
   expect picked(tab) == "0 2 1" and tab.is_checked(percentages_box)
   expect message(tab)
-    == "2 places. Tries: 212. Successes: 132. {worked_out} "
+    == "2 places. Tries: 212. Successes (count): 132. {worked_out} "
       + "The columns are read the other way round, with the successes first and the tries second."
   tab.click("Use this table")
   expect table_shown(tab) == "Ely,12,9\nRye,200,123"
@@ -141,7 +141,7 @@ test "the guess about percentages follows the column that's chosen, until it's o
   pick(tab, :successes, "3: Rate")
   expect tab.is_checked(percentages_box)
   expect message(tab)
-    == "2 places. Operations: 210. Rate: 23. {worked_out} Rank and 30-day deaths are ignored."
+    == "2 places. Operations: 210. Rate (count): 23. {worked_out} Rank and 30-day deaths are ignored."
   pick(tab, :successes, "4: 30-day deaths")
   expect not tab.is_checked(percentages_box)
   expect message(tab) == "2 places. Operations: 210. 30-day deaths: 23. Rank and Rate are ignored."

@@ -23,7 +23,7 @@ pub view PlaceForm(source: Source, year: Year?, original: Place?, on.close) {
   var last_added = ""
 
   live has_typing = @typed != typed_for(original)
-  live headings = tables.ledger_at(source).headings()
+  live headings = tables.ledger_at(source).headings().written()
   live title = title_for(original?.name) + (year.map(label => " in {label}") else "")
 
   fn save() {

@@ -89,12 +89,6 @@ fn text_of(ledger: Ledger) -> Text {
   if ledger.is_empty() { "" } else { write_table(ledger) }
 }
 
-// Editing a table leaves some of its lines as they were, and typing another in its place doesn't.
-fn shares_a_line(text: Str, other: Str) -> Bool {
-  lines = Set.of(other.lines())
-  text.lines().any(line => lines.has(line))
-}
-
 fn ask_to_overwrite() -> Bool {
   await dialog.confirm(
     "Replace the newer table?",
@@ -114,39 +108,16 @@ pub view TextForm(source: Source, on.close) {
   // whose columns are plainly different.
   var choices_by_width = Map<Size, Choices>()
 
-  // Whether a table with headings of its own has been pasted or opened.
-  var is_replaced = false
-
   live seen_text = text_of(@seen)
   live has_typing = @text != @seen_text or not @choices_by_width.is_empty()
   live split = @file_problem.map(problem => Split.bad(problem)) else split_of(@text)
   live rows: List<Row> = if @split is :rows(found) { found } else { [] }
-  live count_headings: List<Text> = if not @is_replaced and shares_a_line(@text, @seen_text) {
-    [@seen.headings().tries, @seen.headings().successes]
-  } else {
-    []
-  }
-
-  live choices = Choices {
-    ..(@choices_by_width.get(width_of(@rows)) else Choices {}),
-    count_headings: @count_headings,
-  }
-
+  live choices = @choices_by_width.get(width_of(@rows)) else Choices {}
   live layout = layout_of(@rows, @choices)
   live outcome: Outcome = if @split is :bad(problem) {
     :bad(problem)
   } else {
     outcome_of(@rows, @choices)
-  }
-
-  fn note_arrival(arrived: Str) {
-    if arrived.contains(@seen.headings().successes) { @is_replaced = true }
-  }
-
-  // Undo can bring the page's own text back.
-  fn note_edit(edited: Str) {
-    @file_problem = none
-    if edited == @seen_text { @is_replaced = false }
   }
 
   action open_file(files: List<File>) {
@@ -157,10 +128,7 @@ pub view TextForm(source: Source, on.close) {
       @file_problem = "That file is too large to be a table of places."
     } else if await Files.read_text(file) is some(contents) {
       @file_problem = none
-      if await may_discard(@has_typing) {
-        @text = contents
-        note_arrival(contents)
-      }
+      if await may_discard(@has_typing) { @text = contents }
     } else {
       @file_problem = "That file can't be read. Save it as CSV in UTF-8, or paste its cells here."
     }
@@ -201,11 +169,8 @@ pub view TextForm(source: Source, on.close) {
           spellcheck="false"
           placeholder={sample}
           value={edit @text}
-          on.paste={
-            event.stop_propagation()
-            note_arrival(event.text)
-          }
-          on.input={note_edit(value)}
+          on.paste={event.stop_propagation()}
+          on.input={@file_problem = none}
         ></textarea>
       </uploads.DropZone>
       <ColumnChoices

@@ -148,7 +148,7 @@ const percentages_box = "The successes are percentages"
 
 // The counts that come of this, 90 and 48, could both be read as percentages again.
 const pass_rates = "Place,Pupils,Passed (%)\nEly,120,75\nRye,80,60"
-const pass_counts = "Place,Pupils,Passed (%)\nEly,120,90\nRye,80,48\n"
+const pass_counts = "Place,Pupils,Passed (count)\nEly,120,90\nRye,80,48\n"
 
 fn reopen_pass_rates() -> BrowserTab {
   tab = open_own_table(pass_rates)
@@ -221,7 +221,8 @@ test "another table with the same heading ticks the box, until the page's own te
     }
   }
 
-  expect tab.is_checked(percentages_box) and tab.has_text(css("dialog .alert"), "Passed (%): 138.")
+  expect tab.is_checked(percentages_box)
+    and tab.has_text(css("dialog .alert"), "Passed (count): 138.")
   tab.type("The table as text", pass_counts)
   expect not tab.is_checked(percentages_box)
 }
@@ -245,7 +246,7 @@ test "the browser works out the largest counts exactly" {
     ("1950000001,99.999999%", "1,949,999,981"),
   )
   tab.paste("The table as text", "Ely,{line}")
-  expect tab.has_text(css("dialog .alert"), "Successes: {count}.")
+  expect tab.has_text(css("dialog .alert"), "Successes (count): {count}.")
 }
 
 test "the largest table of percentages opens from a file, with a total for each year" {
@@ -261,6 +262,6 @@ test "the largest table of percentages opens from a file, with a total for each 
   tab.drop_files(css("textarea"), ["schools.csv"])
   expect tab.has_text(
     css("dialog .alert"),
-    "1,000 places in 20 years. Pupils: 2,000,000,000,000. Passed: 1,224,691,340,000.",
+    "1,000 places in 20 years. Pupils: 2,000,000,000,000. Passed (count): 1,224,691,340,000.",
   )
 }
