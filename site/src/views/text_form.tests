@@ -205,6 +205,18 @@ test "counts that came from percentages are labelled as counts" {
   expect tab.value("The table as text").starts_with("Place,Pupils,Passed (count)\n")
 }
 
+test "one percentage among saved counts is refused, and doesn't tick the box" {
+  tab = reopen_pass_rates()
+  tab.type("The table as text", "{pass_counts}Hay,90,50%")
+  expect not tab.is_checked(percentages_box) and tab.is_disabled("Use this table")
+  expect tab.texts(role(:alert)) == [
+    "Line 4: “Passed (count)” has a % here, but a count on another line. "
+      + "Ticking “{percentages_box}” reads every line as a percentage.",
+  ]
+  tab.type("The table as text", "{pass_counts}Hay,90,50")
+  expect tab.has_text(css("dialog .alert"), "Passed (count): 188.")
+}
+
 type Arrival = pasted | typed | opened
 
 test "another table with the same heading ticks the box, until the page's own text is back" {
