@@ -98,6 +98,15 @@ pub fn layout_of(rows: [Row], choices: Choices) -> Layout {
     result.has_percentages or not is_headed_with_percent(rows, column, result.has_headings)
   }
 
+  // A count is never taken for a percentage, unless a choice or its heading says that it's one.
+  claim if choices.has_percentages is none and result.columns.get(:successes) is some(column) {
+    not result.has_percentages
+      or is_headed_with_percent(rows, column, result.has_headings)
+      or every i, row in rows {
+        (result.has_headings and i == 0) or number_in(row.cells[column]) is none
+      }
+  }
+
   has_headings =
     choices.has_headings else (rows.first() is some(first) and looks_like_headings(first))
   columns = choices.columns else guessed_columns(rows, choices, has_headings)

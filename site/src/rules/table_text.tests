@@ -414,3 +414,23 @@ test "whatever its headings, a table is written back as counts, with no % to say
     expect ledger.headings().successes.split_text("(count)").list().size == 2
   }
 }
+
+// Counts of up to 100 are the ones that could pass for percentages.
+type SmallCount = Int where 1 <= it <= 100
+data TypedCell { number: SmallCount, has_percent: Bool }
+type TypedLines = List<(TypedCell, TypedCell)> where it.size <= 4
+
+fn TypedCell.text(self) -> Text { "{@number}{if @has_percent { "%" } else { "" }}" }
+
+test "whatever is typed around a saved line, it keeps its counts or the text is refused" (
+  counts: (SmallCount, SmallCount),
+  above: TypedLines,
+  below: TypedLines,
+) {
+  saved = Place { name: "Ely", score: Score(min(counts.0, counts.1), max(counts.0, counts.1)) }
+  typed = (above + below).map(((tries, successes)) => "{tries.text()},{successes.text()}")
+  var lines = List.filled_by(typed.size, i => "Ward {i},{typed[i]}")
+  lines.insert(above.size, "Ely,{saved.score.tries},{saved.score.successes}")
+  reading = reading_of("Place,Pupils,Passed (count)\n{lines.join("\n")}") catch _ { return }
+  expect reading.ledger.all_years().places.has(saved)
+}
