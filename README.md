@@ -77,6 +77,10 @@ The proofs are about the page's separate steps, such as reading a table, ranking
 - Proved: while the box is ticked, every place's successes are that number, an exact half goes up, and the form's notes begin by saying that it read percentages. 0% gives none, and 100% gives all. No guess overrules your own tick or untick, and a link is always read as counts. Until you choose, a % in the Successes heading ticks the box.
 - Only tested: reading the number in a cell, which cells are refused, and when a % in a cell ticks the box.
 
+**Unless you tick the box or put a % in the heading, editing a saved table never changes a count that you didn't touch.**
+- Proved: without one of those, the box isn't ticked while any cell of successes is a whole number. Each line is then read as the counts that it spells.
+- Only tested: that the page's own text has those counts, and that a slip in another line doesn't swap them. "Choices and limits" has the one kind of table in which it can.
+
 **No count is labelled with a %.**
 - Checked whenever a table, a link or a save is read: neither of the page's two headings has a %.
 - Only tested: what's left of the heading, and that it ends in "(count)" after percentages.
@@ -111,7 +115,7 @@ Everything else is only tested, including which outliers are named, saving, undo
 - With three columns the tries come first, unless the table only makes sense the other way round, and then the form says so. If only the last column is marked with %, it isn't taken for the tries unless you untick percentages.
 - With three columns, the first line is taken for the headings if both of its counts are words, and the form says when it has guessed so. If they could be miswritten counts, such as `1e3, 1e2`, `10 tickets, 3 prizes` or `n/a, n/a`, the line is refused, unless it begins with `Place` or you say that it's the headings.
 - While **The successes are percentages** is ticked, every cell in that column, even a total's, must be from 0 to 100, with up to six decimals after a point. Its % is optional, and may follow a space. `.5` and `5.` will do, but a sign won't. A line's successes are that share of its tries, to the nearest whole number, and an exact half goes up. Only the counts are kept. Links, and the form for one place, take counts only.
-- Until you tick or untick that box, it's ticked if the Successes column's heading has a % in it, or one of its cells ends in %.
+- Until you tick or untick that box, it's ticked if the Successes column's heading has a % in it, or if one of its cells ends in % and none is a whole number with no %. If the cells have both, the first line with a % is refused, and the form says that ticking the box reads every line as a percentage.
 - The page's own two headings lose every %, and any brackets that this leaves empty. If the counts came from percentages, that heading ends in "(count)", just once, so `Passed (%)` becomes `Passed (count)`. An older save or link doesn't say where its counts came from, so there it becomes `Passed`. A refusal quotes the heading as you wrote it.
 - The text form leaves out the last line, or each year's last, and says so, if it's named Total, Totals or Grand total, in any capitals, and both counts are exactly the sums of that year's places above it. With percentages, only its tries need be. That line counts toward no limit. Saved tables and links keep every place, but the rule applies again if you edit one as text.
 - A quoted cell may have a line break in it. If it has two separators as well, it's refused, since stray quotes have probably run two places together.

@@ -1,6 +1,7 @@
 // What a table's columns mean, whether its first line is the headings, and whether its successes
 // are percentages.
 import unicode
+import ./entry { number_in }
 import ./sheet { Row, place_heading }
 
 pub table Role | label: Str {
@@ -21,6 +22,8 @@ pub data Choices {
   has_headings: Bool? = none,
   has_percentages: Bool? = none,
 }
+
+pub const percentages_label = "The successes are percentages"
 
 pub type BadColumns = unchosen | repeated
 
@@ -84,14 +87,37 @@ pub fn looks_like_headings(first: Row) -> Bool {
     and (name == place_heading or not may_be_counts(tries, successes))
 }
 
+// A whole number beside a % may be a count that the page wrote, so only the heading can speak for it.
 pub fn looks_like_percentages(rows: [Row], column: Size, has_headings: Bool) -> Bool {
-  for i, row in rows {
-    cell = row.cells[column]
-    is_marked = if has_headings and i == 0 { cell.has('%') } else { cell.ends_with("%") }
-    if is_marked { return true }
-  }
+  has_percent_heading(rows, column, has_headings)
+    or (first_with_percent(rows, column, has_headings) is not none and not has_whole_number(rows, column, has_headings))
+}
 
-  false
+pub fn is_marked_with_percent(rows: [Row], column: Size, has_headings: Bool) -> Bool {
+  has_percent_heading(rows, column, has_headings) or first_with_percent(rows, column, has_headings) is not none
+}
+
+// The first row with a % among successes that are read as counts, if any of them is one.
+pub fn stray_percentage(rows: [Row], layout: Layout) -> Row? {
+  column = try layout.columns.get(:successes)
+  if layout.has_percentages or not has_whole_number(rows, column, layout.has_headings) { return none }
+  first_with_percent(rows, column, layout.has_headings)
+}
+
+fn has_percent_heading(rows: [Row], column: Size, has_headings: Bool) -> Bool {
+  has_headings and rows.first() is some(first) and first.cells[column].has('%')
+}
+
+fn first_with_percent(rows: [Row], column: Size, has_headings: Bool) -> Row? {
+  below_headings(rows, has_headings).first_where(row => row.cells[column].ends_with("%"))
+}
+
+fn has_whole_number(rows: [Row], column: Size, has_headings: Bool) -> Bool {
+  below_headings(rows, has_headings).any(row => number_in(row.cells[column]) is not none)
+}
+
+fn below_headings(rows: [Row], has_headings: Bool) -> [Row] {
+  if has_headings and not rows.is_empty() { rows[1..] } else { rows }
 }
 
 // This catches `10 tickets, 3 prizes`, `about 10, about 3` and `n/a, n/a`, but not

@@ -4,7 +4,8 @@ import ./entry { Mistake, mistake_for, number_in, read_place, spells, tidied }
 import ./heading { marked_as_count }
 import ./layout {
   Choices, Columns, Layout, Line, Role, has_letters, heads_a_year_table, in_order, lines_of,
-  looks_like_headings, looks_like_percentages,
+  looks_like_headings, looks_like_percentages, is_marked_with_percent, percentages_label,
+  stray_percentage,
 }
 import ./league { Headings, League, Place, Refusal, WrittenHeadings }
 import ./ledger { Ledger, Year, max_years }
@@ -141,25 +142,28 @@ fn guessed_columns(rows: [Row], choices: Choices, has_headings: Bool) -> Columns
 
 fn is_swap_meant(rows: [Row], choices: Choices, has_headings: Bool) -> Bool {
   usual = layout_with(in_order(usual_order), rows, choices, has_headings)
-  line = first_bad_line(rows, usual) else return false
+  if first_bad_line(rows, usual) is none { return false }
 
   // One slip in a column that's marked as the percentages mustn't turn them all into tries.
-  is_only_last_marked = looks_like_percentages(rows, 2, has_headings)
-    and not looks_like_percentages(rows, 1, has_headings)
-  if usual.has_percentages and is_only_last_marked { return false }
+  is_only_last_marked = is_marked_with_percent(rows, 2, has_headings)
+    and not is_marked_with_percent(rows, 1, has_headings)
+  is_read_as_marked = usual.has_percentages or stray_percentage(rows, usual) is not none
+  if is_only_last_marked and is_read_as_marked { return false }
 
   // The order that gets further is the one that was meant.
   swapped = layout_with(in_order(swapped_order), rows, choices, has_headings)
-  if gets_past(line, rows, swapped) { return true }
-
-  // The usual order is only kept, with its counts, if swapped counts would do no better.
-  swapped.has_percentages
-    and not usual.has_percentages
-    and gets_past(line, rows, Layout { ..swapped, has_percentages: false })
+  reach_of(rows, swapped, choices) > reach_of(rows, usual, choices)
 }
 
-fn gets_past(line: Int, rows: [Row], layout: Layout) -> Bool {
-  (first_bad_line(rows, layout) else return true) > line
+// A guess that it has percentages isn't held against an order, so unticking the box by hand never
+// moves columns that are already read as counts.
+fn reach_of(rows: [Row], layout: Layout, choices: Choices) -> Int {
+  as_laid_out = first_bad_line(rows, layout) else Int.max_value()
+  if choices.has_percentages is not none or not layout.has_percentages { return as_laid_out }
+  max(
+    as_laid_out,
+    first_bad_line(rows, Layout { ..layout, has_percentages: false }) else Int.max_value(),
+  )
 }
 
 fn first_bad_line(rows: [Row], layout: Layout) -> Int? {
@@ -174,12 +178,28 @@ fn first_bad_line(rows: [Row], layout: Layout) -> Int? {
 }
 
 fn with_advice(bad_line: BadLine, rows: [Row], choices: Choices, layout: Layout) -> BadLine {
-  has_words = [Role.tries, :successes].all(role => has_letters(rows[0].cells[layout.columns[role]]))
-  if bad_line.line != rows[0].number or not has_words { return bad_line }
+  (tries, successes) =
+    (rows[0].cells[layout.columns[:tries]], rows[0].cells[layout.columns[:successes]])
+  may_be_headings = bad_line.line == rows[0].number and has_letters(tries)
+
+  // The lines above a stray % may only be bad because they're read as counts.
+  if not may_be_headings and stray_percentage(rows, layout) is some(stray) {
+    heading = if layout.has_headings { worded(successes, :successes) } else { Role.successes.label }
+    return BadLine { line: stray.number, mistake: percent_among_counts(heading) }
+  }
+
+  if not may_be_headings or not has_letters(successes) { return bad_line }
   is_guessed = choices.has_headings is none and width_of(rows) == 3
   remedy = if is_guessed { "begin it with “{place_heading}”" } else { "tick the box that says so" }
   message = "{bad_line.mistake.message} If this line is the headings, {remedy}."
   BadLine { ..bad_line, mistake: Mistake { message } }
+}
+
+fn percent_among_counts(heading: Str) -> Mistake {
+  Mistake {
+    message: "“{heading}” has a % here, but a count on another line. "
+      + "Ticking “{percentages_label}” reads every line as a percentage.",
+  }
 }
 
 fn read_rows(rows: [Row], layout: Layout, may_have_totals: Bool) -> Reading {

@@ -301,9 +301,15 @@ expect read_with(each(ticked, Choices {}), schools) == school_counts
 expect read_with(unticked, schools) == "Line 2: “Passed” must be a whole number."
 
 test "a cell that isn't a percentage is refused with its line, even if it's a total's" {
-  cell = each("100.1%", "-5%", "n/a", "%", "\"61,5%\"", "1.1234567%", "185", "")
+  cell = each("100.1%", "-5%", "n/a", "%", "\"61,5%\"", "1.1234567%", "185%", "")
   expect read_with(each(ticked, Choices {}), "{schools}\n{each("Wye,10", "Total,302")},{cell}")
     == "Line 5: “Passed” {not_a_percentage}"
+}
+
+test "a count that's too large for a percentage is refused if the box is ticked, and else unticks it" {
+  text = "{schools}\n{each("Wye,10", "Total,302")},185"
+  expect read_with(ticked, text) == "Line 5: “Passed” {not_a_percentage}"
+  expect complaint(text).starts_with("Line 2: “Passed” has a % here")
 }
 
 expect read_with(each(ticked, Choices {}), "{schools}\nWye,0,50%")
@@ -341,7 +347,10 @@ fn is_guessed_ticked(text: Str) -> Bool { layout_of(split_rows(text), Choices {}
 test is_guessed_ticked {
   "School,Pupils,Passed (%)\nEly,120,75" => true
   "School,Pupils,% passed\nEly,120,75"   => true
-  "School,Pupils,Passed\nEly,120,75\nRye,200,60 %" => true
+  "School,Pupils,Passed\nEly,120,75.0\nRye,200,60 %" => true
+  "School,Pupils,Passed\nEly,120,75\nRye,200,60 %" => false
+  "School,Pupils,Passed\nEly,9000,1 200\nRye,200,60%" => false
+  "School,Pupils,Passed (%)\nEly,120,75\nRye,200,60%" => true
   "Ely,120,75%"                          => true
   "School,Pupils,Pass rate\nEly,120,75"  => false
   "Top 10%,Pupils in top 10%,Passed\nEly 5%,120,75" => false
@@ -350,13 +359,28 @@ test is_guessed_ticked {
   ""                                     => false
 }
 
+test "the first % among whole numbers is refused, until the box is ticked" {
+  // The second and third have a line above it that's bad as counts, and would be good if swapped.
+  (first, second) = each(("120,75", "80,60"), ("12,75", "20,80"), ("90,58.9", "20,80"))
+  text = "School,Pupils,Passed\nEly,{first}\nRye,{second}\nHay,90,50%\nWye,10,5%"
+  expect read_with(each(Choices {}, unticked), text)
+    == "Line 4: “Passed” has a % here, but a count on another line. "
+      + "Ticking “The successes are percentages” reads every line as a percentage."
+  expect read_with(ticked, text).ends_with("\nHay,90,45\nWye,10,1\n")
+}
+
+test "headings that aren't recognized aren't taken for a stray percentage" {
+  expect complaint("School,Pupils,{each("%", "2024 passes %")}\nEly,120,75")
+    .starts_with("Line 1: “Tries” must be a whole number.")
+}
+
 test "percentages may come before the tries" {
   text = each(
     "Place,Passed,Pupils\nEly,75%,12\nRye,61.5%,200",
     "Place,Passed (%),Pupils\nEly,75,12\nRye,61.5,200",
   )
   expect read_with(each(ticked, Choices {}), text).ends_with("\nEly,12,9\nRye,200,123\n")
-  expect read_with(Choices {}, "{text}\nHay,101,90").ends_with(not_a_percentage)
+  expect read_with(Choices {}, "{text}\nHay,101%,90").ends_with(not_a_percentage)
 }
 
 test "a slip among percentages is refused, though the columns would make sense if swapped" {

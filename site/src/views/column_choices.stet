@@ -1,5 +1,5 @@
 // The controls that say what a pasted table's columns mean.
-import ../rules/layout { Choices, Layout, Role }
+import ../rules/layout { Choices, Layout, Role, percentages_label }
 import ../rules/sheet { Row, width_of }
 import ../wording
 
@@ -63,7 +63,7 @@ pub view ColumnChoices(first: Row?, layout: Layout, choices: Choices, on.choose:
         checked={layout.has_percentages}
         on.change={on.choose(Choices { ..choices, has_percentages: checked })}
       />
-      "The successes are percentages"
+      {percentages_label}
     </label>
   </fieldset>
 }

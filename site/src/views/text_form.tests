@@ -239,11 +239,14 @@ test "another table with the same heading ticks the box, until the page's own te
   expect not tab.is_checked(percentages_box)
 }
 
-test "a % that's added to the page's own text ticks the box" {
+test "a % that's added to the page's own text ticks the box, if it's in the heading or every cell" {
   tab = open_own_table("Place,Pupils,Passed\nEly,120,75\nRye,80,60")
   tab.click("Edit as text")
-  (from, to) = each(("Passed", "Passed (%)"), ("60", "60%"))
-  tab.type("The table as text", tab.value("The table as text").replace(from, to))
+  text = tab.value("The table as text")
+  tab.type(
+    "The table as text",
+    each(text.replace("Passed", "Passed (%)"), text.replace("75", "75%").replace("60", "60%")),
+  )
   expect tab.is_checked(percentages_box)
 }
 
