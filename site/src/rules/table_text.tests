@@ -389,6 +389,16 @@ test "a slip among percentages is refused, though the columns would make sense i
   expect read_with(unticked, text) == "Place,Passed,Pupils\nEly,75,12\nRye,101,90\n"
 }
 
+const other_way_round =
+  "The columns are read the other way round, with the successes first and the tries second."
+
+expect read_with(ticked, "School,Pupils,Pass rate\nEly,12,750\nRye,200,60\nHay,300,70")
+  == "Line 2: “Pass rate” {not_a_percentage}"
+
+expect complaint("Village,Prizes,Tickets\nEly,30,10\nRye,20,200\nHay,8,90")
+  == "Line 2: “Prizes” can't be more than “Tickets”. {other_way_round}"
+
+expect complaint("Ely,10,30\nRye,200,20") == "Line 1: “Successes” can't be more than “Tries”."
 expect complaint("Ely,120,75\nRye,200%,60") == "Line 2: “Tries” must be a whole number."
 
 test "a box that's unticked by a guess is the same as one that's unticked by hand" {

@@ -32,6 +32,14 @@ test "a bad line is pointed out, and Cancel keeps the table" {
   expect column(tab, 1).size == 20 and tab.is_disabled("Undo")
 }
 
+test "a slip in the county raffle's first place is blamed on its own line" {
+  tab = open_still_page()
+  tab.click("Edit as text")
+  slipped = tab.value("The table as text").replace("Little Wickle,10,3", "Little Wickle,10,30")
+  tab.type("The table as text", slipped)
+  expect tab.texts(role(:alert)) == ["Line 2: “Prizes won” can't be more than “Tickets bought”."]
+}
+
 test "a first line that may be a place is refused, until it's marked as the headings" {
   tab = open_still_page()
   tab.click("Use your numbers")
