@@ -468,3 +468,24 @@ test "whatever is typed around a saved line, it keeps its counts or the text is 
   reading = reading_of("Place,Pupils,Passed (count)\n{lines.join("\n")}") catch _ { return }
   expect reading.ledger.all_years().places.has(saved)
 }
+
+// Each of these lines makes sense in just one order, and together they outnumber a slip.
+type GoodLines = List<(u8, SmallCount)> where 2 <= it.size <= 6
+
+test "one slip is blamed on its own line wherever it is, and a swap is owned up to" (
+  good: GoodLines,
+  position: u8,
+  is_swapped: Bool,
+) {
+  var counts = good.map(((won, lost)) => ("{Int(won) + lost}", "{won}"))
+  at = Int(position) % (good.size + 1)
+  counts.insert(at, each(("10", "30"), ("0", "5"), ("0", "0"), ("10", "2.5"), ("", "3")))
+  lines = List.filled_by(counts.size, i => {
+    (tries, successes) = counts[i]
+    if is_swapped { "Ward {i},{successes},{tries}" } else { "Ward {i},{tries},{successes}" }
+  })
+
+  message = complaint("Place,Left,Right\n{lines.join("\n")}")
+  expect message.starts_with("Line {at + 2}:")
+  expect message.ends_with(other_way_round) == is_swapped
+}
