@@ -19,6 +19,10 @@ pub fn read_place(
   is_percentage: Bool = false,
 ) -> Place {
   tidy_name = Name.of(tidied(name)) else fail Mistake { message: "The place needs a name." }
+  Place { name: tidy_name, score: read_score(tries, successes, headings, is_percentage) }
+}
+
+pub fn read_score(tries: Str, successes: Str, headings: WrittenHeadings, is_percentage: Bool) -> Score {
   tried = Tries.of(read_count(tries, headings.tries))
     else fail Mistake { message: "“{headings.tries}” must be at least 1, or there's no rate." }
   won = if is_percentage {
@@ -31,7 +35,7 @@ pub fn read_place(
     fail Mistake { message: "“{headings.successes}” can't be more than “{headings.tries}”." }
   }
 
-  Place { name: tidy_name, score: Score(won, tried) }
+  Score(won, tried)
 }
 
 // Unlike a place's count, this may be over the limit.

@@ -116,7 +116,7 @@ fn has_whole_number(rows: [Row], column: Size, has_headings: Bool) -> Bool {
   below_headings(rows, has_headings).any(row => number_in(row.cells[column]) is not none)
 }
 
-fn below_headings(rows: [Row], has_headings: Bool) -> [Row] {
+pub fn below_headings(rows: [Row], has_headings: Bool) -> [Row] {
   if has_headings and not rows.is_empty() { rows[1..] } else { rows }
 }
 

@@ -12,6 +12,10 @@ pub data BadLine { line: Int, mistake: Mistake }
 
 pub fn BadLine.message(self) -> Text { "Line {@line}: {@mistake.message}" }
 
+pub fn BadLine.followed_by(self, sentence: Str) -> BadLine {
+  BadLine { line: @line, mistake: Mistake { message: "{@mistake.message} {sentence}" } }
+}
+
 // Every row has this many cells, which is at least three.
 pub fn width_of(rows: [Row]) -> Size { rows.first()?.cells.size else 0 }
 

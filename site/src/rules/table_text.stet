@@ -1,9 +1,9 @@
 // A whole table as text, such as a CSV file or cells that were copied from a spreadsheet.
 import csv
-import ./entry { Mistake, mistake_for, number_in, read_place, spells, tidied }
+import ./entry { Mistake, mistake_for, number_in, read_place, read_score, spells, tidied }
 import ./heading { marked_as_count }
 import ./layout {
-  Choices, Columns, Layout, Line, Role, has_letters, heads_a_year_table, in_order, lines_of,
+  Choices, Columns, Layout, Line, Role, below_headings, has_letters, heads_a_year_table, in_order, lines_of,
   looks_like_headings, looks_like_percentages, is_marked_with_percent, percentages_label,
   stray_percentage,
 }
@@ -44,6 +44,8 @@ pub data Reading {
   guessed_totals: Map<Year?, Text> = Map(),
 }
 
+pub const about_swap = "The columns are read the other way round, with the successes first and the tries second."
+
 const as_counts = Choices { has_percentages: false }
 
 // This is for a table that the page wrote. It has counts, whatever its headings say, and even a
@@ -76,15 +78,17 @@ pub fn reading_from(rows: [Row], choices: Choices) -> Reading {
   }
 
   found = layout_of(rows, choices)
+  is_swapped = choices.columns is none and found.columns == in_order(swapped_order)
   var reading = read_rows(rows, found, true) catch BadLine(bad_line) {
-    fail with_advice(bad_line, rows, choices, found)
+    advised = with_advice(bad_line, rows, choices, found)
+    fail if is_swapped { advised.followed_by(about_swap) } else { advised }
   }
 
   if choices.has_headings is none and found.has_headings and rows[0].cells[0] != place_heading {
     reading.guessed_heading = rows[0].cells[0]
   }
 
-  reading.is_swapped = choices.columns is none and found.columns == in_order(swapped_order)
+  reading.is_swapped = is_swapped
   reading
 }
 
@@ -128,8 +132,8 @@ fn layout_with(columns: Columns, rows: [Row], choices: Choices, has_headings: Bo
 const usual_order: List<Role> = [:place, :tries, :successes]
 const swapped_order: List<Role> = [:place, :successes, :tries]
 
-// In three columns, the tries come before the successes, unless the whole table only makes sense
-// the other way round.
+// In three columns, the tries come before the successes, unless the other way round has fewer lines
+// of bad counts.
 fn guessed_columns(rows: [Row], choices: Choices, has_headings: Bool) -> Columns {
   if rows.first() is some(first) and heads_a_year_table(first) { return in_order(Role.all) }
   if width_of(rows) != 3 { return Map() }
@@ -142,7 +146,6 @@ fn guessed_columns(rows: [Row], choices: Choices, has_headings: Bool) -> Columns
 
 fn is_swap_meant(rows: [Row], choices: Choices, has_headings: Bool) -> Bool {
   usual = layout_with(in_order(usual_order), rows, choices, has_headings)
-  if first_bad_line(rows, usual) is none { return false }
 
   // One slip in a column that's marked as the percentages mustn't turn them all into tries.
   is_only_last_marked = is_marked_with_percent(rows, 2, has_headings)
@@ -150,31 +153,25 @@ fn is_swap_meant(rows: [Row], choices: Choices, has_headings: Bool) -> Bool {
   is_read_as_marked = usual.has_percentages or stray_percentage(rows, usual) is not none
   if is_only_last_marked and is_read_as_marked { return false }
 
-  // The order that gets further is the one that was meant.
   swapped = layout_with(in_order(swapped_order), rows, choices, has_headings)
-  reach_of(rows, swapped, choices) > reach_of(rows, usual, choices)
+  lines_against(swapped, rows, choices) < lines_against(usual, rows, choices)
 }
 
 // A guess that it has percentages isn't held against an order, so unticking the box by hand never
 // moves columns that are already read as counts.
-fn reach_of(rows: [Row], layout: Layout, choices: Choices) -> Int {
-  as_laid_out = first_bad_line(rows, layout) else Int.max_value()
-  if choices.has_percentages is not none or not layout.has_percentages { return as_laid_out }
-  max(
-    as_laid_out,
-    first_bad_line(rows, Layout { ..layout, has_percentages: false }) else Int.max_value(),
-  )
-}
-
-fn first_bad_line(rows: [Row], layout: Layout) -> Int? {
-  _ = read_rows(rows, layout, true) catch problem {
-    match problem {
-      BadLine(bad_line) => return bad_line.line
-      else => panic("three columns have a role each")
-    }
+fn lines_against(layout: Layout, rows: [Row], choices: Choices) -> Int {
+  lines = lines_of(below_headings(rows, layout.has_headings), layout.columns) catch _ {
+    panic("three columns have a role each")
   }
 
-  none
+  bad = lines.count(line => has_bad_counts(line, layout.has_percentages))
+  is_guessed = layout.has_percentages and choices.has_percentages is none
+  if is_guessed { min(bad, lines.count(line => has_bad_counts(line, false))) } else { bad }
+}
+
+fn has_bad_counts(line: Line, is_percentage: Bool) -> Bool {
+  _ = read_score(line.tries, line.successes, WrittenHeadings {}, is_percentage) catch _ { return true }
+  false
 }
 
 fn with_advice(bad_line: BadLine, rows: [Row], choices: Choices, layout: Layout) -> BadLine {
@@ -191,8 +188,7 @@ fn with_advice(bad_line: BadLine, rows: [Row], choices: Choices, layout: Layout)
   if not may_be_headings or not has_letters(successes) { return bad_line }
   is_guessed = choices.has_headings is none and width_of(rows) == 3
   remedy = if is_guessed { "begin it with “{place_heading}”" } else { "tick the box that says so" }
-  message = "{bad_line.mistake.message} If this line is the headings, {remedy}."
-  BadLine { ..bad_line, mistake: Mistake { message } }
+  bad_line.followed_by("If this line is the headings, {remedy}.")
 }
 
 fn percent_among_counts(heading: Str) -> Mistake {

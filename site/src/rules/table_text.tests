@@ -20,7 +20,7 @@ test "the usual ways of writing a table all read the same" {
 }
 
 expect complaint("Ely,9,3\n\nRye,8,9") == "Line 3: “Successes” can't be more than “Tries”."
-expect complaint("Ely,3,9\nRye,x,9") == "Line 2: “Successes” must be a whole number."
+expect complaint("Ely,3,9\nRye,x,9") == "Line 2: “Successes” must be a whole number. {other_way_round}"
 expect complaint("Ely,9,3\nEly,8,1") == "Line 2: There's already a place called Ely."
 expect complaint("Ely,9") == "Line 1: This needs a name and two numbers, but has 2 parts."
 
@@ -380,7 +380,7 @@ test "percentages may come before the tries" {
     "Place,Passed (%),Pupils\nEly,75,12\nRye,61.5,200",
   )
   expect read_with(each(ticked, Choices {}), text).ends_with("\nEly,12,9\nRye,200,123\n")
-  expect read_with(Choices {}, "{text}\nHay,101%,90").ends_with(not_a_percentage)
+  expect read_with(Choices {}, "{text}\nHay,101%,90").ends_with("{not_a_percentage} {other_way_round}")
 }
 
 test "a slip among percentages is refused, though the columns would make sense if swapped" {
@@ -399,6 +399,15 @@ expect complaint("Village,Prizes,Tickets\nEly,30,10\nRye,20,200\nHay,8,90")
   == "Line 2: “Prizes” can't be more than “Tickets”. {other_way_round}"
 
 expect complaint("Ely,10,30\nRye,200,20") == "Line 1: “Successes” can't be more than “Tries”."
+
+// A bad name is bad in either order, so it doesn't hide which one the counts are in.
+expect complaint("Ely,3,9\nEly,1,8") == "Line 2: There's already a place called Ely. {other_way_round}"
+
+test "a last column that alone has a % isn't taken for the tries, though fewer lines would be bad" {
+  text = "Place,Pupils,Passed (%)\nEly,12,750\nRye,20,800\nHay,200,50"
+  expect read_with(each(ticked, Choices {}), text) == "Line 2: “Passed (%)” {not_a_percentage}"
+}
+
 expect complaint("Ely,120,75\nRye,200%,60") == "Line 2: “Tries” must be a whole number."
 
 test "a box that's unticked by a guess is the same as one that's unticked by hand" {

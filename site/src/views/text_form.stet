@@ -6,7 +6,7 @@ import ./form_dialog { FormDialog, may_discard }
 import ../rules/layout { BadColumns, Choices }
 import ../rules/ledger { Ledger, max_years }
 import ../rules/sheet { BadLine, Row, split_rows, width_of }
-import ../rules/table_text { Reading, layout_of, reading_from, write_table }
+import ../rules/table_text { Reading, about_swap, layout_of, reading_from, write_table }
 import ../shelf { Source }
 import ../state/tables
 import ../state/tour
@@ -65,12 +65,7 @@ fn guesses_in(reading: Reading) -> List<Text> {
     )
   }
 
-  if reading.is_swapped {
-    guesses.push(
-      "The columns are read the other way round, with the successes first and the tries second."
-    )
-  }
-
+  if reading.is_swapped { guesses.push(about_swap) }
   guesses
 }
 

@@ -36,7 +36,8 @@ test "a slip in the county raffle's first place is blamed on its own line" {
   tab = open_still_page()
   tab.click("Edit as text")
   slipped = tab.value("The table as text").replace("Little Wickle,10,3", "Little Wickle,10,30")
-  tab.type("The table as text", slipped)
+  tab.press_in("The table as text", "control+a")
+  tab.paste("The table as text", slipped)
   expect tab.texts(role(:alert)) == ["Line 2: “Prizes won” can't be more than “Tickets bought”."]
 }
 
