@@ -89,6 +89,13 @@ test "a slip that makes the columns change places is pointed out" {
   ]
 }
 
+test "a slip in a saved table is refused, even if every line would make sense the other way round" {
+  tab = open_own_table("Place,Tickets,Prizes\nEly,10,10\nRye,50,45")
+  tab.click("Edit as text")
+  tab.type("The table as text", "Place,Tickets,Prizes\nEly,10,10\nRye,50,54")
+  expect tab.texts(css("dialog .alert")) == ["Line 3: “Prizes” can't be more than “Tickets”."]
+}
+
 test "a line that's taken for the headings is pointed out, even if it's the only one" {
   tab = open_still_page()
   tab.click("Use your numbers")
