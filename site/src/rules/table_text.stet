@@ -3,8 +3,8 @@ import csv
 import ./entry { Mistake, mistake_for, number_in, read_place, read_score, spells, tidied }
 import ./heading { marked_as_count }
 import ./layout {
-  Choices, Columns, Layout, Line, Role, below_headings, has_letters, heads_a_year_table, in_order, lines_of,
-  looks_like_headings, looks_like_percentages, is_marked_with_percent, percentages_label,
+  Choices, Columns, Layout, Line, Role, below_headings, has_letters, heads_a_year_table, in_order,
+  lines_of, looks_like_headings, looks_like_percentages, is_marked_with_percent, percentages_label,
   stray_percentage,
 }
 import ./league { Headings, League, Place, Refusal, WrittenHeadings }
@@ -44,7 +44,8 @@ pub data Reading {
   guessed_totals: Map<Year?, Text> = Map(),
 }
 
-pub const about_swap = "The columns are read the other way round, with the successes first and the tries second."
+pub const about_swap =
+  "The columns are read the other way round, with the successes first and the tries second."
 
 const as_counts = Choices { has_percentages: false }
 
@@ -170,7 +171,10 @@ fn lines_against(layout: Layout, rows: [Row], choices: Choices) -> Int {
 }
 
 fn has_bad_counts(line: Line, is_percentage: Bool) -> Bool {
-  _ = read_score(line.tries, line.successes, WrittenHeadings {}, is_percentage) catch _ { return true }
+  _ = read_score(line.tries, line.successes, WrittenHeadings {}, is_percentage) catch _ {
+    return true
+  }
+
   false
 }
 

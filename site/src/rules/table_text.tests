@@ -20,7 +20,10 @@ test "the usual ways of writing a table all read the same" {
 }
 
 expect complaint("Ely,9,3\n\nRye,8,9") == "Line 3: “Successes” can't be more than “Tries”."
-expect complaint("Ely,3,9\nRye,x,9") == "Line 2: “Successes” must be a whole number. {other_way_round}"
+
+expect complaint("Ely,3,9\nRye,x,9")
+  == "Line 2: “Successes” must be a whole number. {other_way_round}"
+
 expect complaint("Ely,9,3\nEly,8,1") == "Line 2: There's already a place called Ely."
 expect complaint("Ely,9") == "Line 1: This needs a name and two numbers, but has 2 parts."
 
@@ -380,7 +383,8 @@ test "percentages may come before the tries" {
     "Place,Passed (%),Pupils\nEly,75,12\nRye,61.5,200",
   )
   expect read_with(each(ticked, Choices {}), text).ends_with("\nEly,12,9\nRye,200,123\n")
-  expect read_with(Choices {}, "{text}\nHay,101%,90").ends_with("{not_a_percentage} {other_way_round}")
+  expect read_with(Choices {}, "{text}\nHay,101%,90")
+    .ends_with("{not_a_percentage} {other_way_round}")
 }
 
 test "a slip among percentages is refused, though the columns would make sense if swapped" {
@@ -401,7 +405,8 @@ expect complaint("Village,Prizes,Tickets\nEly,30,10\nRye,20,200\nHay,8,90")
 expect complaint("Ely,10,30\nRye,200,20") == "Line 1: “Successes” can't be more than “Tries”."
 
 // A bad name is bad in either order, so it doesn't hide which one the counts are in.
-expect complaint("Ely,3,9\nEly,1,8") == "Line 2: There's already a place called Ely. {other_way_round}"
+expect complaint("Ely,3,9\nEly,1,8")
+  == "Line 2: There's already a place called Ely. {other_way_round}"
 
 test "a last column that alone has a % isn't taken for the tries, though fewer lines would be bad" {
   text = "Place,Pupils,Passed (%)\nEly,12,750\nRye,20,800\nHay,200,50"
@@ -497,4 +502,20 @@ test "one slip is blamed on its own line wherever it is, and a swap is owned up 
   message = complaint("Place,Left,Right\n{lines.join("\n")}")
   expect message.starts_with("Line {at + 2}:")
   expect message.ends_with(other_way_round) == is_swapped
+}
+
+test "changing one cell of any small saved table changes no other count" {
+  world = ["1,0", "1,1", "4,2", "4,4"]
+  saved = read_table("Ely,{each(world)}\n{each("", "Rye,{each(world)}")}")
+  var rows = split_rows(write_table(saved))
+  column = each(1, 2)
+  rows[1].cells[column] = each("0", "1", "3", "9", "9%")
+  reading = reading_from(rows, Choices {}) catch _ { return }
+  (before, after) = (saved.all_years().places, reading.ledger.all_years().places)
+  expect after[1..] == before[1..]
+  if column == 1 {
+    expect after[0].score.successes == before[0].score.successes
+  } else {
+    expect after[0].score.tries == before[0].score.tries
+  }
 }
