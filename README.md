@@ -79,7 +79,7 @@ The proofs are about the page's separate steps, such as reading a table, ranking
 
 **Unless you tick the box or put a % in the heading, editing a saved table never changes a count that you didn't touch.**
 - Proved: without one of those, the box isn't ticked while any cell of successes is a whole number. Each line is then read as the counts that it spells.
-- Only tested: that the page's own text has those counts, and that a slip in another line doesn't swap them. "Choices and limits" has the one kind of table in which it can.
+- Only tested: that the page's own text has those counts, and that a slip in another line doesn't swap them. That may rely on one of its two headings staying as it was, as "Choices and limits" says.
 
 **No count is labelled with a %.**
 - Checked whenever a table, a link or a save is read: neither of the page's two headings has a %.
@@ -113,7 +113,7 @@ Everything else is only tested, including which outliers are named, saving, undo
 - When the plot can't name every outlier, it prefers those that luck is least likely to give.
 - Pasted text has three or more columns, as many on every line, and the form names those that it ignores. Four with the second headed Year begin as Place, Year, Tries, Successes. For any other table of over three, nothing is chosen for you. No guess overrules a choice. Choices last while the form is open, for any text with the same number of columns. A heading with no letters gets a word, as in `Tries 2024`.
 - With three columns the tries come first, unless the other way round has fewer lines of bad counts. Then the form says so, even if it refuses a line. A refusal names the first bad line in the order that was guessed. If only the last column is marked with %, it isn't taken for the tries, unless the % is just in its heading and you untick percentages.
-- That guess goes by the numbers, and not by what the headings mean. A table whose slips outnumber its good lines is read the wrong way round, and so is one with the successes first and as many slips as good lines. A good line is then blamed. A line with equal counts fits both orders, so if a table has no others, or has just one place, a slip can swap the columns and be accepted, with a warning. Choosing the columns yourself settles it.
+- That guess goes by the numbers, and not by what the headings mean. A table whose slips outnumber its good lines is read the wrong way round, and so is one with the successes first and as many slips as good lines. A good line is then blamed. A line with equal counts fits both orders, so if a table has no others, or has just one place, a slip can swap the columns and be accepted, with a warning. That's never accepted of a saved table while either of its two headings is still in its place. Choosing the columns yourself settles it.
 - With three columns, the first line is taken for the headings if both of its counts are words, and the form says when it has guessed so. If they could be miswritten counts, such as `1e3, 1e2`, `10 tickets, 3 prizes` or `n/a, n/a`, the line is refused, unless it begins with `Place` or you say that it's the headings.
 - While **The successes are percentages** is ticked, every cell in that column, even a total's, must be from 0 to 100, with up to six decimals after a point. Its % is optional, and may follow a space. `.5` and `5.` will do, but a sign won't. A line's successes are that share of its tries, to the nearest whole number, and an exact half goes up. Only the counts are kept. Links, and the form for one place, take counts only.
 - Until you tick or untick that box, it's ticked if the Successes column's heading has a % in it, or if one of its cells ends in % and none is a whole number with no %. If the cells have both, the first line with a % is refused, and the form says that ticking the box reads every line as a percentage.

@@ -22,7 +22,12 @@ pub fn read_place(
   Place { name: tidy_name, score: read_score(tries, successes, headings, is_percentage) }
 }
 
-pub fn read_score(tries: Str, successes: Str, headings: WrittenHeadings, is_percentage: Bool) -> Score {
+pub fn read_score(
+  tries: Str,
+  successes: Str,
+  headings: WrittenHeadings,
+  is_percentage: Bool,
+) -> Score {
   tried = Tries.of(read_count(tries, headings.tries))
     else fail Mistake { message: "“{headings.tries}” must be at least 1, or there's no rate." }
   won = if is_percentage {

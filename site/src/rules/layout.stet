@@ -2,6 +2,7 @@
 // are percentages.
 import unicode
 import ./entry { number_in }
+import ./league { Headings }
 import ./sheet { Row, place_heading }
 
 pub table Role | label: Str {
@@ -17,10 +18,12 @@ pub type Columns = Map<Role, Size>
 pub data Layout { columns: Columns, has_headings: Bool, has_percentages: Bool = false }
 
 // What someone has said about their table. Whatever is none is left to be guessed.
+// `saved_headings` are those of the table that they are editing, if it has any places.
 pub data Choices {
   columns: Columns? = none,
   has_headings: Bool? = none,
   has_percentages: Bool? = none,
+  saved_headings: Headings? = none,
 }
 
 pub const percentages_label = "The successes are percentages"
@@ -87,20 +90,26 @@ pub fn looks_like_headings(first: Row) -> Bool {
     and (name == place_heading or not may_be_counts(tries, successes))
 }
 
-// A whole number beside a % may be a count that the page wrote, so only the heading can speak for it.
+// A whole number beside a % may be a count that the page wrote, so only the heading can speak for
+// it.
 pub fn looks_like_percentages(rows: [Row], column: Size, has_headings: Bool) -> Bool {
   has_percent_heading(rows, column, has_headings)
-    or (first_with_percent(rows, column, has_headings) is not none and not has_whole_number(rows, column, has_headings))
+    or (first_with_percent(rows, column, has_headings) is not none
+      and not has_whole_number(rows, column, has_headings))
 }
 
 pub fn is_marked_with_percent(rows: [Row], column: Size, has_headings: Bool) -> Bool {
-  has_percent_heading(rows, column, has_headings) or first_with_percent(rows, column, has_headings) is not none
+  has_percent_heading(rows, column, has_headings)
+    or first_with_percent(rows, column, has_headings) is not none
 }
 
 // The first row with a % among successes that are read as counts, if any of them is one.
 pub fn stray_percentage(rows: [Row], layout: Layout) -> Row? {
   column = try layout.columns.get(:successes)
-  if layout.has_percentages or not has_whole_number(rows, column, layout.has_headings) { return none }
+  if layout.has_percentages or not has_whole_number(rows, column, layout.has_headings) {
+    return none
+  }
+
   first_with_percent(rows, column, layout.has_headings)
 }
 

@@ -155,7 +155,14 @@ fn is_swap_meant(rows: [Row], choices: Choices, has_headings: Bool) -> Bool {
   if is_only_last_marked and is_read_as_marked { return false }
 
   swapped = layout_with(in_order(swapped_order), rows, choices, has_headings)
-  lines_against(swapped, rows, choices) < lines_against(usual, rows, choices)
+  against_swap = lines_against(swapped, rows, choices)
+
+  // A swap that nothing refuses would let one slip in a saved table change the count beside it.
+  if against_swap == 0 and choices.saved_headings is some(saved) {
+    if rows[0].cells[1] == saved.tries or rows[0].cells[2] == saved.successes { return false }
+  }
+
+  against_swap < lines_against(usual, rows, choices)
 }
 
 // A guess that it has percentages isn't held against an order, so unticking the box by hand never

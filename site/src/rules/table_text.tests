@@ -504,13 +504,18 @@ test "one slip is blamed on its own line wherever it is, and a swap is owned up 
   expect message.ends_with(other_way_round) == is_swapped
 }
 
+test "a saved table's columns may still change places along with their headings" {
+  editing = Choices { saved_headings: Headings { tries: "Tickets", successes: "Prizes" } }
+  expect read_with(editing, "Place,Prizes,Tickets\nEly,3,9") == "Place,Tickets,Prizes\nEly,9,3\n"
+}
+
 test "changing one cell of any small saved table changes no other count" {
   world = ["1,0", "1,1", "4,2", "4,4"]
   saved = read_table("Ely,{each(world)}\n{each("", "Rye,{each(world)}")}")
   var rows = split_rows(write_table(saved))
   column = each(1, 2)
   rows[1].cells[column] = each("0", "1", "3", "9", "9%")
-  reading = reading_from(rows, Choices {}) catch _ { return }
+  reading = reading_from(rows, Choices { saved_headings: saved.headings() }) catch _ { return }
   (before, after) = (saved.all_years().places, reading.ledger.all_years().places)
   expect after[1..] == before[1..]
   if column == 1 {

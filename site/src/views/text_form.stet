@@ -107,7 +107,11 @@ pub view TextForm(source: Source, on.close) {
   live has_typing = @text != @seen_text or not @choices_by_width.is_empty()
   live split = @file_problem.map(problem => Split.bad(problem)) else split_of(@text)
   live rows: List<Row> = if @split is :rows(found) { found } else { [] }
-  live choices = @choices_by_width.get(width_of(@rows)) else Choices {}
+  live choices = Choices {
+    ..(@choices_by_width.get(width_of(@rows)) else Choices {}),
+    saved_headings: if @seen.is_empty() { none } else { @seen.headings() },
+  }
+
   live layout = layout_of(@rows, @choices)
   live outcome: Outcome = if @split is :bad(problem) {
     :bad(problem)
