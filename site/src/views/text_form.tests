@@ -160,6 +160,21 @@ test "a table of years is accepted with nothing to choose, and the form names ea
   expect row(tab, 3) == "Hay | 3 | 190 | 31 | 16.3% | 23 to 43 | Within luck"
 }
 
+test "a place's own total is refused until it's deleted, so that All years doesn't count it twice" {
+  tab = open_still_page()
+  tab.click("Use your numbers")
+  ely = "Place,Year,Tickets,Won\nEly,2024,20,4\nEly,2025,20,4"
+  rye = "Rye,2024,500,50\nRye,2025,500,50"
+  advice = "isn't a year, and its counts would be added twice. Delete this line."
+  tab.paste("The table as text", "{ely}\nEly,Total,40,8\n{rye}\nRye,TOTAL,1000,100")
+  expect tab.texts(css("dialog .alert")) == ["Line 4: “Total” {advice}"]
+  tab.type("The table as text", "{ely}\n{rye}\nRye,TOTAL,1000,100")
+  expect tab.texts(css("dialog .alert")) == ["Line 6: “TOTAL” {advice}"]
+  tab.type("The table as text", "{ely}\n{rye}\nTotal,2024,520,54")
+  tab.click("Use this table")
+  expect table_shown(tab) == "Ely,40,8\nRye,1,000,100" and row(tab, 1).ends_with("Within luck")
+}
+
 const percentages_box = "The successes are percentages"
 
 // The counts that come of this, 90 and 48, could both be read as percentages again.
