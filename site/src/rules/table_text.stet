@@ -67,6 +67,9 @@ pub fn reading_from(rows: [Row], choices: Choices) -> Reading {
   spec layout = layout_of(rows, choices)
   claim if succeeds { result.is_true_to(rows, layout) }
 
+  // No total becomes a year, for All years to count again.
+  claim if succeeds { result.has_no_year_of_totals() }
+
   // The guesses that could lose a place, or swap its counts, are owned up to.
   spec is_a_line_left_out =
     choices.has_headings is none and layout.has_headings and rows[0].cells[0] != place_heading
@@ -357,6 +360,12 @@ spec fn Reading.has_every_line(self, lines: [Line]) -> Bool {
       @guessed_totals.get(year),
       @has_percentages,
     )
+  }
+}
+
+spec fn Reading.has_no_year_of_totals(self) -> Bool {
+  every year: Year {
+    not is_a_total_name(year) or @ledger.league_of(year).places.is_empty()
   }
 }
 
