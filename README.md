@@ -70,7 +70,7 @@ The proofs are about the page's separate steps, such as reading a table, ranking
 
 **Reading a table never loses a place, or swaps its counts, without saying so.**
 - Proved: once the text is split into lines and cells, every line becomes a place in its own year, with the name and numbers in its chosen columns. Just two kinds of line can be left out. The first may be the headings. A year's last may be its total, if its tries are that year's sum, and so are its successes unless they're percentages. A link never leaves out a total.
-- Proved of the text form: no guess overrules your choice of columns or headings. It keeps a note of each total that's left out, of a guess that the columns are swapped, and of a guess that the first line is the headings, unless that line begins with `Place`.
+- Proved of the text form: no guess overrules your choice of columns or headings, and no year is named as a total. It keeps a note of each total that's left out, of a guess that the columns are swapped, and of a guess that the first line is the headings, unless that line begins with `Place`.
 - Only tested: splitting the text, tidying the spaces in a name, finding a count's digits, and which line a refusal names. So are the guesses themselves: which line is the headings or a total, and which column is which. So is that the form shows its notes.
 
 **A count that comes from a percentage is the nearest whole number to exactly that share of its own line's tries, and the form says so.**
@@ -98,7 +98,7 @@ Everything else is only tested, including which outliers are named, saving, undo
 ## Choices and limits
 
 - A table has up to 1,000 places with different names, and each has from 1 to 2,000,000,000 tries. `Ely` and `ely` are different names.
-- It may have up to 20 years. A year is any label that isn't blank, and years sort as text, so `10` comes before `9`, and capitals before small letters. A place may miss years, but has one line at most in each, and the limit on its tries is for all of them together. A year disappears with its last place.
+- It may have up to 20 years. A year is any label that isn't blank or a total, and years sort as text, so `10` comes before `9`, and capitals before small letters. A place may miss years, but has one line at most in each, and the limit on its tries is for all of them together. A year disappears with its last place.
 - Choosing a year starts the imaginary years afresh, and isn't a change to undo. Adding, editing and removing act on one year, and under All years the page asks which. A new year is added as text. Saving the text form goes back to All years, and so does undoing a change to some other year than the one that's shown.
 - Track record lists places by most firsts, then fewest tries altogether, then name. Luck explains the top place's firsts if it gets as many in 5% of the runs or more. Luck struggles if even some place does in under 5%. Otherwise it's rare for this place, but not for somebody. A place that's alone in a year is both first and last. A long picture folds its end, and any place's record can be found by name, beside it.
 - Every table gets the binomial odds, which are added up one result at a time, so the very largest are slow. A thousand places of 2 million tries open in a few seconds. At 2 billion each, the page freezes for up to a minute, and again at each edit, change of level or reload. With 20 years of 1,000 places, the text form takes about a second over each key, and the runs take about 20 seconds, during which the page answers.
@@ -119,6 +119,7 @@ Everything else is only tested, including which outliers are named, saving, undo
 - Until you tick or untick that box, it's ticked if the Successes column's heading has a % in it, or if one of its cells ends in % and none is a whole number with no %. If the cells have both, the first line with a % is refused, and the form says that ticking the box reads every line as a percentage.
 - The page's own two headings lose every %, and any brackets that this leaves empty. If the counts came from percentages, that heading ends in "(count)", just once, so `Passed (%)` becomes `Passed (count)`. An older save or link doesn't say where its counts came from, so there it becomes `Passed`. A refusal quotes the heading as you wrote it.
 - The text form leaves out the last line, or each year's last, and says so, if it's named Total, Totals or Grand total, in any capitals, and both counts are exactly the sums of that year's places above it. With percentages, only its tries need be. That line counts toward no limit. Saved tables and links keep every place, but the rule applies again if you edit one as text.
+- The text form refuses a line whose year is Total, Totals or Grand total, in any capitals, and tells you to delete it. It knows no other words, so a subtotal whose year is `All`, `Subtotal` or `2024 Total` is still counted as a year. Older saves and links keep such a year, until you edit one as text.
 - A quoted cell may have a line break in it. If it has two separators as well, it's refused, since stray quotes have probably run two places together.
 - A link opens as "Shared with you", in place of the last one, and leaves your own table alone. It asks first if you've changed the last one, and Reset goes back to the link's numbers. Any other question that's up is declined, and an open form keeps its typing.
 - Cancel discards what's typed in a form. Escape, a click outside, opening a file and leaving the page all ask first.

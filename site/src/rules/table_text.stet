@@ -50,7 +50,7 @@ pub const about_swap =
 const as_counts = Choices { has_percentages: false }
 
 // This is for a table that the page wrote. It has counts, whatever its headings say, and even a
-// line that looks like a total is a place.
+// line that looks like a total is a place, or a year.
 pub fn read_table(text: Str) -> Ledger {
   claim if succeeds {
     any split_rows(whole) returned rows {
@@ -215,6 +215,7 @@ fn percent_among_counts(heading: Str) -> Mistake {
 fn read_rows(rows: [Row], layout: Layout, may_have_totals: Bool) -> Reading {
   claim if succeeds { result.is_true_to(rows, layout) }
   claim if succeeds and not may_have_totals { result.guessed_totals.is_empty() }
+  claim if succeeds and may_have_totals { result.has_no_year_of_totals() }
 
   lines = lines_of(rows, layout.columns)
   if layout.has_headings and lines.first() is some(first) {
@@ -256,6 +257,7 @@ fn read_lines(
   }
 
   claim if succeeds and not may_have_totals { result.guessed_totals.is_empty() }
+  claim if succeeds and may_have_totals { result.has_no_year_of_totals() }
   claim if succeeds { result.guessed_heading is none }
 
   headings = headings_over_counts(written, has_percentages)
@@ -265,6 +267,8 @@ fn read_lines(
   var pool = Pool()
   for i, line in lines {
     invariant may_have_totals or totals.is_empty()
+    invariant not may_have_totals
+      or every label: Year { not (is_a_total_name(label) and leagues.has(label)) }
     invariant every done in lines[..i] { done.year != "" }
     invariant every later in lines[i..] {
       every ended, _ in totals { later.year != ended }
@@ -279,7 +283,7 @@ fn read_lines(
       )
     }
 
-    year = year_of(line)
+    year = year_of(line, may_have_totals)
     is_total = may_have_totals
       and is_a_total_name(line.name)
       and adds_up(line, leagues.get(year) else League(headings), has_percentages)
@@ -311,8 +315,13 @@ fn read_lines(
   Reading { ledger: ledger_of(headings, leagues), has_percentages, guessed_totals: totals }
 }
 
-fn year_of(line: Line) -> Year? {
+fn year_of(line: Line, may_have_totals: Bool) -> Year? {
   label = try line.year
+  if may_have_totals and is_a_total_name(label) {
+    message = "“{label}” isn't a year, and its counts would be added twice. Delete this line."
+    fail BadLine { line: line.number, mistake: Mistake { message } }
+  }
+
   Year.of(label)
     else fail BadLine { line: line.number, mistake: Mistake { message: "The year is blank." } }
 }

@@ -283,6 +283,15 @@ test "a year's last line is left out just when it's that year's total" {
   expect names_in(read_table("{three_years}\n{lines}")).has("Total")
 }
 
+test "a line whose year is a total is refused, whatever its name and counts, except in a link" {
+  year = each("Total", "tOTALS", " GRAND  Total ")
+  text = "{three_years}\n{each("Ely,{year},40,12", "Ely,{year},1,1", "Total,{year},830,143")}"
+  expect complaint(text).starts_with("Line 10: “{tidied(year)}” isn't a year")
+  expect read_table(text).years().has(tidied(year))
+}
+
+expect complaint("{three_years}\nEly,{each("Subtotal", "Total 2024", "All")},40,12") == ""
+
 test "a table with years reads back as it was written" (rows: List<(List<u8>, List<u8>, Score)>) {
   var ledger = Ledger(League(Headings { tries: "30-day; shots", successes: "Year" }))
   for (name_picks, year_picks, score) in rows {

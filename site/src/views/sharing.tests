@@ -148,6 +148,13 @@ test "a link or a saved table keeps a place that looks like a total" {
   expect table_shown(tab) == table
 }
 
+test "a link or a saved table keeps a year called Total" {
+  tab = open_still_page(address: link_to("Place,Year,Tickets,Won\nEly,2024,20,4\nEly,Total,20,4"))
+  expect table_shown(tab) == "Ely,40,8"
+  tab.reload()
+  expect table_shown(tab) == "Ely,40,8"
+}
+
 test "a link that's opened while a form is asking gets to ask too, and the typing stays" {
   tab = open_still_page(address: link_to("Ely,9,3\nRye,8,1"))
   for step in ["Edit Ely", "Remove", "Use your numbers"] { tab.click(step) }
