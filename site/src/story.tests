@@ -1,5 +1,5 @@
 import random
-import ./rules/league { Headings, League, Place }
+import ./rules/league { Headings, League, Name, Place }
 import ./rules/standings { standings_of }
 
 // The places are called A, B, C and so on.
@@ -27,6 +27,28 @@ test "a winner that's outside the funnel isn't called lucky" {
   passage = of_funnel(lettered([Score(10, 100), Score(90, 100), Score(50, 100)]), :usual)
   expect passage.headline == "Luck struggles to explain B."
   expect passage.paragraphs[1].starts_with("2 places lie outside: B and A.")
+}
+
+fn funnel_headline(winners: [(Name, Score)], others: [Score], level: Level) -> Text {
+  var league = League(Headings {})
+  for (name, score) in winners { league.add(Place { name, score }) }
+  for i, score in others { league.add(Place { name: "Ward {i}", score }) }
+  of_funnel(standings_of(league, level), level).headline
+}
+
+test "a winner among a hundred places has to be rare for all of them together" {
+  (level, successes, headline) = each(
+    (Level.usual, 70, "Ely may just be lucky."),
+    (Level.usual, 71, "That's rare for Ely, but not for somebody."),
+    (Level.usual, 77, "That's rare for Ely, but not for somebody."),
+    (Level.usual, 78, "Luck struggles to explain Ely."),
+    (Level.strict, 75, "Ely may just be lucky."),
+    (Level.strict, 76, "That's rare for Ely, but not for somebody."),
+    (Level.strict, 80, "That's rare for Ely, but not for somebody."),
+    (Level.strict, 81, "Luck struggles to explain Ely."),
+  )
+  others = List.filled(99, Score(60, 100))
+  expect funnel_headline([("Ely", Score(successes, 100))], others, level) == headline
 }
 
 test "a table with no outliers says so" {
