@@ -1,5 +1,6 @@
 import random
 import ./rules/league { Headings, League, Name, Place }
+import ./rules/replay { replay }
 import ./rules/standings { standings_of }
 
 // The places are called A, B, C and so on.
@@ -49,6 +50,20 @@ test "a winner among a hundred places has to be rare for all of them together" {
   )
   others = List.filled(99, Score(60, 100))
   expect funnel_headline([("Ely", Score(successes, 100))], others, level) == headline
+}
+
+// Once in 40 would be 10 of these 400 tables.
+test "pure luck seldom earns Funnel's strongest headline, however many places there are" {
+  set_time_limit(120s)
+  places = each(2, 10, 100)
+  var rng = random.new(places), strongest = 0
+  for _ in 0..400 {
+    sizes = List.filled_by(places, _ => Score(0, 50 + rng.below(251)))
+    headline = funnel_headline([], replay(sizes, 0.6, edit rng), :usual)
+    strongest += Int(headline.starts_with("Luck struggles"))
+  }
+
+  expect strongest <= 10
 }
 
 test "a table with no outliers says so" {
