@@ -68,6 +68,10 @@ The proofs are about the page's separate steps, such as reading a table, ranking
 - Proved of two sentences alone: it says that nobody is the small one, or that it takes a mix of sizes, only when all the sizes are equal.
 - Only tested: all the rest. Who it calls first, last, lucky or outside is compared with a plain model, on 729 small tables.
 
+**Pure luck earns Funnel's strongest headline about once in 40 tables at most, however many places there are.**
+- Proved, with the odds taken as given: a place is marked as rare for anybody just when luck's chance of doing at least that well, times the number of places shown, is under 1 in 40, or 1 in 1,000 for 99.8%. A chance that's too close by the margin above isn't marked. A marked place is always above its range.
+- Only tested: that the headline follows those marks, and how often it comes up, in fair tables of 2, 10 and 100 places.
+
 **Reading a table never loses a place, or swaps its counts, without saying so.**
 - Proved: once the text is split into lines and cells, every line becomes a place in its own year, with the name and numbers in its chosen columns. Just two kinds of line can be left out. The first may be the headings. A year's last may be its total, if its tries are that year's sum, and so are its successes unless they're percentages. A link never leaves out a total.
 - Proved of the text form: no guess overrules your choice of columns or headings, and no year is named as a total. It keeps a note of each total that's left out, of a guess that the columns are swapped, and of a guess that the first line is the headings, unless that line begins with `Place`.
@@ -100,6 +104,7 @@ Everything else is only tested, including which outliers are named, saving, undo
 - A table has up to 1,000 places with different names, and each has from 1 to 2,000,000,000 tries. `Ely` and `ely` are different names.
 - It may have up to 20 years. A year is any label that isn't blank or a total, and years sort as text, so `10` comes before `9`, and capitals before small letters. A place may miss years, but has one line at most in each, and the limit on its tries is for all of them together. A year disappears with its last place.
 - Choosing a year starts the imaginary years afresh, and isn't a change to undo. Adding, editing and removing act on one year, and under All years the page asks which. A new year is added as text. Saving the text form goes back to All years, and so does undoing a change to some other year than the one that's shown.
+- Funnel says "Luck struggles to explain" a winner only if it's rare for anybody, as above. Any other winner above its range is rare for that place, but not for somebody, and is still gold. Winners that tie get the mildest headline that any of them earns, which names those that earn it. The headline allows for the number of places, but not for trying one year or table after another.
 - Track record lists places by most firsts, then fewest tries altogether, then name. Luck explains the top place's firsts if it gets as many in 5% of the runs or more. Luck struggles if even some place does in under 5%. Otherwise it's rare for this place, but not for somebody. A place that's alone in a year is both first and last. A long picture folds its end, and any place's record can be found by name, beside it.
 - Every table gets the binomial odds, which are added up one result at a time, so the very largest are slow. A thousand places of 2 million tries open in a few seconds. At 2 billion each, the page freezes for up to a minute, and again at each edit, change of level or reload. With 20 years of 1,000 places, the text form takes about a second over each key, and the runs take about 20 seconds, during which the page answers.
 - Tables are in the browser's ordinary storage. A killed browser can lose the last minute's changes, and two tabs that save within milliseconds can lose one. Undo is forgotten at a reload, or when another tab saves. There's room for about 5 MB, and the page says if a save fails. The largest table takes about a third of that, or twice as much if it came by a link. Its link is over a megabyte long, which some browsers and most messengers won't take.

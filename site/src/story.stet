@@ -50,16 +50,23 @@ pub fn of_ranking(standings: [Standing]) -> Passage {
 pub fn of_funnel(standings: [Standing], level: Level) -> Passage {
   winners = places_that(standings, it => it.is_first)
   lucky = winners.filter(it => it.verdict() == :within)
+  explicable = winners.filter(it => not it.is_rare_for_anybody)
+
+  // Winners that tie get the mildest headline that any of them earns.
   headline = if winners.size == standings.size {
     "There's nothing to explain."
-  } else if lucky.is_empty() {
-    "Luck struggles to explain {names(winners)}."
-  } else {
+  } else if not lucky.is_empty() {
     "{names(lucky)} may just be lucky."
+  } else if not explicable.is_empty() {
+    rare_for(names(explicable))
+  } else {
+    "Luck struggles to explain {names(winners)}."
   }
 
   Passage { headline, paragraphs: [about_glow(standings, level), about_outliers(standings, level)] }
 }
+
+fn rare_for(who: Str) -> Text { "That's rare for {who}, but not for somebody." }
 
 fn about_glow(standings: [Standing], level: Level) -> Text {
   if is_certain(overall_rate(standings.map(it => it.score)).rate()) {
@@ -173,7 +180,7 @@ pub fn of_record(runs: Runs, is_playing: Bool) -> Passage {
 fn record_headline(finding: Finding, name: Str) -> Text {
   match finding {
     :explained => "Luck explains {name}'s record."
-    :rare_for_this_place => "That's rare for {name}, but not for somebody."
+    :rare_for_this_place => rare_for(name)
     :unexplained => "Luck struggles to explain {name}'s record."
   }
 }

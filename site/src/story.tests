@@ -52,6 +52,19 @@ test "a winner among a hundred places has to be rare for all of them together" {
   expect funnel_headline([("Ely", Score(successes, 100))], others, level) == headline
 }
 
+test "winners that tie get the mildest headline that any of them earns" {
+  all: List<(Name, Score)> = [
+    ("Ash", Score(3, 4)), ("Ely", Score(45, 60)), ("Hay", Score(60, 80)), ("Rye", Score(300, 400)),
+    ("Wye", Score(600, 800)),
+  ]
+  (from, headline) = each(
+    (0, "Ash may just be lucky."),
+    (1, "That's rare for Ely and Hay, but not for somebody."),
+    (3, "Luck struggles to explain Rye and Wye."),
+  )
+  expect funnel_headline(all[from..], List.filled(95, Score(600, 1000)), :usual) == headline
+}
+
 // Once in 40 would be 10 of these 400 tables.
 test "pure luck seldom earns Funnel's strongest headline, however many places there are" {
   set_time_limit(120s)
@@ -129,7 +142,7 @@ test "no funnel or flicker is promised when luck has no room" {
 
 // This counts every way that a place's tries could go, in whole numbers, and calls none of the
 // rules.
-fn is_plainly_outside(score: Score, scores: [Score]) -> Bool {
+fn plain_ways(score: Score, scores: [Score]) -> List<Int> {
   won = scores.sum(it => Int(it.successes))
   lost = scores.sum(it => it.tries - it.successes)
   var ways: List<Int> = [1]
@@ -140,6 +153,16 @@ fn is_plainly_outside(score: Score, scores: [Score]) -> Bool {
     )
   }
 
+  ways
+}
+
+fn is_plainly_rare_for_anybody(score: Score, scores: [Score]) -> Bool {
+  ways = plain_ways(score, scores)
+  40 * scores.size * ways[score.successes..].sum() < ways.sum()
+}
+
+fn is_plainly_outside(score: Score, scores: [Score]) -> Bool {
+  ways = plain_ways(score, scores)
   40 * min(ways[..score.successes + 1].sum(), ways[score.successes..].sum()) < ways.sum()
 }
 
@@ -160,6 +183,8 @@ test "the story is true of every table of three places from a small world" {
   losers = letters_where(scores, score => scores.all(it => it.rate() >= score.rate()))
   outside = letters_where(scores, score => is_plainly_outside(score, scores))
   lucky = winners.filter(name => not outside.has(name))
+  striking = letters_where(scores, score => is_plainly_rare_for_anybody(score, scores))
+  rare = winners.filter(name => outside.has(name) and not striking.has(name))
 
   (ranking, funnel) = (of_ranking(lettered(scores)), of_funnel(lettered(scores), :usual))
   if winners.size == 3 {
@@ -169,8 +194,10 @@ test "the story is true of every table of three places from a small world" {
     expect ranking.headline.starts_with("{listed(winners)} come")
     expect ranking.paragraphs[0].contains("overall. {listed(losers)} come")
     expect funnel.headline
-      == if lucky.is_empty() {
+      == if lucky.is_empty() and rare.is_empty() {
         "Luck struggles to explain {listed(winners)}."
+      } else if lucky.is_empty() {
+        "That's rare for {listed(rare)}, but not for somebody."
       } else {
         "{listed(lucky)} may just be lucky."
       }

@@ -1,4 +1,5 @@
 // The chance range: the numbers of successes that luck usually gives a place of one size.
+import ./league { max_places }
 import ./odds { Odds }
 import ./score { Score, Successes, Tries }
 
@@ -63,4 +64,17 @@ pub fn ChanceRange.verdict(self, score: Score) -> Verdict {
   if score.successes < @low { return :below }
   if score.successes > @high { return :above }
   :within
+}
+
+// A winner is only picked out afterwards, so luck has as many chances as there are places. A call
+// that's too close for the odds to settle isn't rare.
+pub fn is_rare_among(places: Size, count: Successes, odds: Odds, level: Level) -> Bool {
+  require 1 <= places <= max_places
+  spec doubt = odds.total() / 1_000_000_000
+  claim result == ((odds.at_least(count) + doubt) * places * level.rarity < odds.total())
+
+  // Such a result is above its own range too, so the story never doubts a place that isn't gold.
+  claim not result or count > ChanceRange(odds, level).high
+
+  odds.at_least(count) + odds.doubt() < odds.total().ceil_div(places * level.rarity)
 }

@@ -95,3 +95,10 @@ test "however close the call, a place is outside only if it truly is" (size: Tri
   range = ChanceRange(Odds(tries, overall_rate(table_of(all_successes, all_tries))), level)
   expect (range.verdict(Score(successes, tries)) != :within) == is_outside
 }
+
+// Luck goes 4.75 standard deviations out once in a million. These are 4.70 and 4.80.
+test "the largest place is judged among the most places at the strictest level" {
+  odds = Odds(2_000_000_000, Chance(1, 2))
+  expect not is_rare_among(max_places, 1_000_105_095, odds, :strict)
+  expect is_rare_among(max_places, 1_000_107_331, odds, :strict)
+}

@@ -1,5 +1,5 @@
 // All that the page says about each place: its rank, its chance range, and whether it's outside.
-import ./chance { ChanceRange, Level, Verdict }
+import ./chance { ChanceRange, Level, Verdict, is_rare_among }
 import ./league { League }
 import ./odds { Odds }
 import ./ranking
@@ -11,6 +11,8 @@ pub type Standing {
   pub readonly rank: Int,
   pub readonly is_tied: Bool,
   pub readonly range: ChanceRange,
+  // Luck would seldom do this well, even with a chance for every place in the league.
+  pub readonly is_rare_for_anybody: Bool,
 }
   claim @range.tries == @score.tries
 
@@ -35,6 +37,15 @@ pub fn standings_of(league: League, level: Level) -> List<Standing> {
     result[i].range == ChanceRange(Odds(place.score.tries, overall_rate(league.scores())), level)
   }
 
+  claim every i, place in league.places {
+    result[i].is_rare_for_anybody == is_rare_among(
+      league.places.size,
+      place.score.successes,
+      Odds(place.score.tries, overall_rate(league.scores())),
+      level,
+    )
+  }
+
   scores = league.scores()
   (ranks, chance) = (ranking.ranks(scores), overall_rate(scores))
   prove every i, a in scores {
@@ -48,14 +59,15 @@ pub fn standings_of(league: League, level: Level) -> List<Standing> {
       done.score == scores[at] and done.is_tied == is_shared(at, ranks)
     }
 
-    range = ChanceRange(Odds(place.score.tries, chance), level)
+    odds = Odds(place.score.tries, chance)
     is_tied = is_shared(i, ranks)
     standings.push(Standing {
       name: place.name,
       score: place.score,
       rank: ranks[i],
       is_tied,
-      range,
+      range: ChanceRange(odds, level),
+      is_rare_for_anybody: is_rare_among(scores.size, place.score.successes, odds, level),
     })
   }
 
