@@ -56,6 +56,18 @@ test "a steady winner is rare after three years, and hard to explain after six" 
   expect headline(tab) == words and by_top < top_under and any_from <= by_any < any_under
 }
 
+test "a place that wins far above its range isn't cleared just because its firsts are common" {
+  set_time_limit(120s)
+  year = "Wickle,YEAR,10,9\nDimple,YEAR,40,4\nHarrow,YEAR,900,88\n"
+  years = year.replace("YEAR", "2024") + year.replace("YEAR", "2025")
+  tab = open_still_page(address: link_to("Place,Year,Tickets,Won\n{years}"))
+  tab.click("Track record")
+  wait(1s)
+  expect not tab.has_text(css(".story"), "no sign of cheating")
+  expect headline(tab) == "Luck explains Wickle's firsts."
+  expect tab.is_visible("Wickle was above its range in 2 of the 2 years.")
+}
+
 test "the fifth step takes two years, and the page leaves it for a table with fewer" {
   set_time_limit(120s)
   tab = open_still_page(address: link_to(steady_years(1)))
