@@ -2,6 +2,8 @@ import random
 import ./rules/league { Headings, League, Name, Place }
 import ./rules/replay { replay }
 import ./rules/standings { standings_of }
+import ./rules/table_text { read_table }
+import ./rules/track_record { TrackRecord }
 
 // The places are called A, B, C and so on.
 fn lettered(scores: [Score]) -> List<Standing> {
@@ -215,4 +217,29 @@ test "the story is true of every table of three places from a small world" {
   has_mix = scores.any(it => it.tries != scores[0].tries)
   expect funnel.paragraphs[0].contains("the wider it gets") == has_luck
   expect of_replay(scores).paragraphs[0].contains("who flickers") == (has_luck and has_mix)
+}
+
+test "Track record never clears a top place that was above its range, and says how often it was" {
+  // 4 of 10 is above the range at 95%, but not at 99.8%. Wickle may miss the last year.
+  prizes = [each(2, 4, 9), each(0, 4, 9), each(-1, 2, 9)]
+  var text = "Place,Year,Tickets,Won\n"
+  for year, won in prizes {
+    if won >= 0 { text += "Wickle,{year},10,{won}\n" }
+    text += "Dimple,{year},40,4\nHarrow,{year},900,88\n"
+  }
+
+  (ledger, level) = (read_table(text), each(Level.all))
+  var runs = Runs(TrackRecord(ledger)), rng = random.new(3)
+  for _ in 0..200 { runs.play(edit rng) }
+  top = runs.record.careers[0].name
+  above = ledger.years().count(year => {
+    standings_of(ledger.league_of(year), level).any(it => it.name == top and it.verdict() == :above)
+  })
+
+  passage = of_record(runs, false)
+  words = passage.paragraphs.join(" ")
+  is_explained = runs.finding() == :explained
+  expect words.contains("no sign of cheating") == (is_explained and above == 0)
+  expect words.contains("{top} was above its range in {above} of the 3 years.") == (above > 0)
+  expect passage.headline.ends_with("firsts.") == (is_explained and above > 0)
 }
