@@ -40,7 +40,7 @@ The proofs are about the page's separate steps, such as reading a table, ranking
 
 **The track record is a true count of the real years and of the runs played.**
 - Proved: it has every year and every place, with each place's true number of firsts, in the order given below. It counts exactly the runs in which the top place matched or beat its real firsts, and those in which any place did. Whether luck explains the record follows from those two counts.
-- Only tested: that 1,000 runs are played, for the table that's open.
+- Only tested: that 1,000 runs are played, for the table that's open, and counting the years in which the top place was above its range.
 
 **Each replay keeps every place's tries, and its successes are whole numbers within that limit.**
 - Proved, for any number of years. So is that each year is drawn afresh from the real table.
@@ -105,7 +105,7 @@ Everything else is only tested, including which outliers are named, saving, undo
 - It may have up to 20 years. A year is any label that isn't blank or a total, and years sort as text, so `10` comes before `9`, and capitals before small letters. A place may miss years, but has one line at most in each, and the limit on its tries is for all of them together. A year disappears with its last place.
 - Choosing a year starts the imaginary years afresh, and isn't a change to undo. Adding, editing and removing act on one year, and under All years the page asks which. A new year is added as text. Saving the text form goes back to All years, and so does undoing a change to some other year than the one that's shown.
 - Funnel says "Luck struggles to explain" a winner only if it's rare for anybody, as above. Any other winner above its range is rare for that place, but not for somebody, and is still gold. Winners that tie get the mildest headline that any of them earns, which names those that earn it. The headline allows for the number of places, but not for trying one year or table after another.
-- Track record lists places by most firsts, then fewest tries altogether, then name. Luck explains the top place's firsts if it gets as many in 5% of the runs or more. Luck struggles if even some place does in under 5%. Otherwise it's rare for this place, but not for somebody. A place that's alone in a year is both first and last. A long picture folds its end, and any place's record can be found by name, beside it.
+- Track record lists places by most firsts, then fewest tries altogether, then name. Luck explains the top place's firsts if it gets as many in 5% of the runs or more. Luck struggles if even some place does in under 5%. Otherwise it's rare for this place, but not for somebody. The runs count only firsts. So if the top place was above its range in any real year, at the level that's chosen, the story says in how many. It then says at most that luck explains the "firsts", and never that there's no sign of cheating. A place that's alone in a year is both first and last. A long picture folds its end, and any place's record can be found by name, beside it.
 - Every table gets the binomial odds, which are added up one result at a time, so the very largest are slow. A thousand places of 2 million tries open in a few seconds. At 2 billion each, the page freezes for up to a minute, and again at each edit, change of level or reload. With 20 years of 1,000 places, the text form takes about a second over each key, and the runs take about 20 seconds, during which the page answers.
 - Tables are in the browser's ordinary storage. A killed browser can lose the last minute's changes, and two tabs that save within milliseconds can lose one. Undo is forgotten at a reload, or when another tab saves. There's room for about 5 MB, and the page says if a save fails. The largest table takes about a third of that, or twice as much if it came by a link. Its link is over a megabyte long, which some browsers and most messengers won't take.
 - After two places share second, the next is fourth. A tie for first or last gives each place the trophy.

@@ -154,16 +154,23 @@ table trophy_headline(wins_most: Bool, loses_most: Bool) -> Str {
   false | false => "Small places don't sweep the board here."
 }
 
-pub fn of_record(runs: Runs, is_playing: Bool) -> Passage {
+// The runs count only firsts, so they can't clear a top place that has `years_above` its range.
+pub fn of_record(runs: Runs, years_above: Int, is_playing: Bool) -> Passage {
   top = runs.record.careers[0]
   real = "{top.name} came first in {top.firsts} of the {runs.record.seasons.size} real years."
+  above: List<Text> = if years_above == 0 {
+    []
+  } else {
+    ["{top.name} was above its range in {years_above} of the {runs.record.seasons.size} years."]
+  }
+
   if is_playing {
     return Passage {
       headline: "Does {top.name} win too often?",
       paragraphs: [
         real,
         "Replaying those years by luck alone: {runs.count.with_noun("run")} so far…",
-      ],
+      ] + above,
     }
   }
 
@@ -172,23 +179,25 @@ pub fn of_record(runs: Runs, is_playing: Bool) -> Passage {
   tally = "It got at least as many firsts in {by_top} of {runs.count.with_noun("imaginary run")} of those years. "
     + "Some place did in {by_any}."
   Passage {
-    headline: record_headline(runs.finding(), top.name),
-    paragraphs: [real, tally, record_moral(runs.finding())],
+    headline: record_headline(runs.finding(), top.name, years_above > 0),
+    paragraphs: [real, tally] + above + [record_moral(runs.finding(), years_above > 0)],
   }
 }
 
-fn record_headline(finding: Finding, name: Str) -> Text {
+fn record_headline(finding: Finding, name: Str, was_above: Bool) -> Text {
   match finding {
+    :explained if was_above => "Luck explains {name}'s firsts."
     :explained => "Luck explains {name}'s record."
     :rare_for_this_place => rare_for(name)
     :unexplained => "Luck struggles to explain {name}'s record."
   }
 }
 
-table record_moral(finding: Finding) -> Str {
-  :explained           => "A record like this is no sign of cheating, when luck gives it so often."
-  :rare_for_this_place => "This place was only picked out after it had won, and any other would have raised the same eyebrows."
-  :unexplained         => "That's worth a look, but it isn't proof, and it doesn't say why."
+table record_moral(finding: Finding, was_above: Bool) -> Str {
+  :explained           | true  => "Counting firsts ignores how high a rate was. That's worth a look, but it isn't proof."
+  :explained           | false => "A record like this is no sign of cheating, when luck gives it so often."
+  :rare_for_this_place | _     => "This place was only picked out after it had won, and any other would have raised the same eyebrows."
+  :unexplained         | _     => "That's worth a look, but it isn't proof, and it doesn't say why."
 }
 
 pub fn of_finishers(standings: [Standing], year: [Score], is_wanted: fn(Finish) -> Bool) -> Text {

@@ -236,7 +236,7 @@ test "Track record never clears a top place that was above its range, and says h
     standings_of(ledger.league_of(year), level).any(it => it.name == top and it.verdict() == :above)
   })
 
-  passage = of_record(runs, false)
+  passage = of_record(runs, runs.record.top_years_above(level), false)
   words = passage.paragraphs.join(" ")
   is_explained = runs.finding() == :explained
   expect words.contains("no sign of cheating") == (is_explained and above == 0)

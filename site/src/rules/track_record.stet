@@ -59,3 +59,9 @@ pub fn TrackRecord.outings_of(self, name: Text, level: Level) -> List<Outing?> {
 
   @seasons.map(season => season.outing_of(name, level))
 }
+
+// The real years in which the top place was above its range.
+pub fn TrackRecord.top_years_above(self, level: Level) -> Int {
+  top = @careers.first() else return 0
+  @seasons.count(season => season.outing_of(top.name, level)?.verdict == :above)
+}

@@ -6,6 +6,8 @@ import ../state/tables
 import ../state/tour
 import ../story { Passage }
 
+// This is slow for a large place, so it's kept while the runs change the passage at every frame.
+live years_above = tables.record.top_years_above(tables.level)
 live passage = current_passage()
 
 fn current_passage() -> Passage {
@@ -15,7 +17,7 @@ fn current_passage() -> Passage {
     :funnel => story.of_funnel(tables.standings, tables.level)
     :replay => story.of_replay(tables.scores)
     :trophies => story.of_trophies(replays.history, tour.is_counting)
-    :record => story.of_record(replays.runs, tour.is_playing_runs)
+    :record => story.of_record(replays.runs, @years_above, tour.is_playing_runs)
   }
 }
 

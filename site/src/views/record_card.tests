@@ -25,7 +25,8 @@ test "the three-year table's runs are played while the page answers, and luck ex
   expect headline(tab) == "Does Ely win too often?" and shares(tab).is_empty()
   for step in ["Funnel", "Track record"] { press(tab, step) }
   wait(1s)
-  expect headline(tab) == "Luck explains Ely's record."
+  expect headline(tab) == "Luck explains Ely's firsts."
+  expect tab.is_visible("Ely was above its range in 1 of the 3 years.")
   expect tab.is_visible("Ely came first in 2 of the 3 real years.")
   expect tab.has_text(css(".story"), "of 1,000 imaginary runs")
   [by_top, by_any] = shares(tab) else panic("two shares")
@@ -66,6 +67,20 @@ test "a place that wins far above its range isn't cleared just because its first
   expect not tab.has_text(css(".story"), "no sign of cheating")
   expect headline(tab) == "Luck explains Wickle's firsts."
   expect tab.is_visible("Wickle was above its range in 2 of the 2 years.")
+}
+
+test "the years above the range follow the level, and so does the assurance" {
+  set_time_limit(120s)
+  year = "Wickle,YEAR,10,4\nDimple,YEAR,40,4\nHarrow,YEAR,900,88\n"
+  years = year.replace("YEAR", "2024") + year.replace("YEAR", "2025")
+  tab = open_still_page(address: link_to("Place,Year,Tickets,Won\n{years}"))
+  tab.click("Track record")
+  wait(1s)
+  expect headline(tab) == "Luck explains Wickle's firsts."
+  press(tab, "99.8%")
+  expect headline(tab) == "Luck explains Wickle's record."
+  expect tab.has_text(css(".story"), "no sign of cheating")
+    and not tab.has_text(css(".story"), "above its range")
 }
 
 test "the fifth step takes two years, and the page leaves it for a table with fewer" {
