@@ -157,6 +157,8 @@ fn is_swap_meant(rows: [Row], choices: Choices, has_headings: Bool) -> Bool {
   is_read_as_marked = usual.has_percentages or stray_percentage(rows, usual) is not none
   if is_only_last_marked and is_read_as_marked { return false }
 
+  against_usual = lines_against(usual, rows, choices)
+  if against_usual == 0 { return false }
   swapped = layout_with(in_order(swapped_order), rows, choices, has_headings)
   against_swap = lines_against(swapped, rows, choices)
 
@@ -165,7 +167,7 @@ fn is_swap_meant(rows: [Row], choices: Choices, has_headings: Bool) -> Bool {
     if rows[0].cells[1] == saved.tries or rows[0].cells[2] == saved.successes { return false }
   }
 
-  against_swap < lines_against(usual, rows, choices)
+  against_swap < against_usual
 }
 
 // A guess that it has percentages isn't held against an order, so unticking the box by hand never
