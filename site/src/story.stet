@@ -194,7 +194,7 @@ fn record_headline(finding: Finding, name: Str, was_above: Bool) -> Text {
 }
 
 table record_moral(finding: Finding, was_above: Bool) -> Str {
-  :explained           | true  => "Counting firsts ignores how high a rate was. That's worth a look, but it isn't proof."
+  :explained           | true  => "Counting firsts doesn't explain that. It's worth a look, but it isn't proof."
   :explained           | false => "A record like this is no sign of cheating, when luck gives it so often."
   :rare_for_this_place | _     => "This place was only picked out after it had won, and any other would have raised the same eyebrows."
   :unexplained         | _     => "That's worth a look, but it isn't proof, and it doesn't say why."
