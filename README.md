@@ -74,8 +74,8 @@ The proofs are about the page's separate steps, such as reading a table, ranking
 
 **Reading a table never loses a place, or swaps its counts, without saying so.**
 - Proved: once the text is split into lines and cells, every line becomes a place in its own year, with the name and numbers in its chosen columns. Just two kinds of line can be left out. The first may be the headings. A year's last may be its total, if its tries are that year's sum, and so are its successes unless they're percentages. A link never leaves out a total.
-- Proved of the text form: no guess overrules your choice of columns or headings, and no year is named as a total. It keeps a note of each total that's left out, of a guess that the columns are swapped, and of a guess that the first line is the headings, unless that line begins with `Place`.
-- Only tested: splitting the text, tidying the spaces in a name, finding a count's digits, and which line a refusal names. So are the guesses themselves: which line is the headings or a total, and which column is which. So is that the form shows its notes.
+- Proved of the text form: no guess overrules your choice of columns or headings, and no year is called Total, Totals or Grand total. It keeps a note of each total that's left out, of a guess that the columns are swapped, and of a guess that the first line is the headings, unless that line begins with `Place`.
+- Only tested: splitting the text, knowing those words in any capitals, tidying the spaces in a name, finding a count's digits, and which line a refusal names. So are the guesses themselves: which line is the headings or a total, and which column is which. So is that the form shows its notes.
 
 **A count that comes from a percentage is the nearest whole number to exactly that share of its own line's tries, and the form says so.**
 - Proved: while the box is ticked, every place's successes are that number, an exact half goes up, and the form's notes begin by saying that it read percentages. 0% gives none, and 100% gives all. No guess overrules your own tick or untick, and a link is always read as counts. Until you choose, a % in the Successes heading ticks the box.
@@ -83,7 +83,7 @@ The proofs are about the page's separate steps, such as reading a table, ranking
 
 **Unless you tick the box or put a % in the heading, editing a saved table never changes a count that you didn't touch.**
 - Proved: without one of those, the box isn't ticked while any cell of successes is a whole number. Each line is then read as the counts that it spells.
-- Only tested: that the page's own text has those counts, and that a slip in another line doesn't swap them. That may rely on one of its two headings staying as it was, as "Choices and limits" says.
+- Only tested: that the page's own text has those counts, and that a slip doesn't swap the columns. If you change both headings or delete them, a slip can swap a table in which every other place is at 100%, and the form then warns of it.
 
 **No count is labelled with a %.**
 - Checked whenever a table, a link or a save is read: neither of the page's two headings has a %.
@@ -117,11 +117,12 @@ Everything else is only tested, including which outliers are named, saving, undo
 - A freak year that's off the plot is drawn at its edge, with an arrowhead. A long ranking folds its middle.
 - When the plot can't name every outlier, it prefers those that luck is least likely to give.
 - Pasted text has three or more columns, as many on every line, and the form names those that it ignores. Four with the second headed Year begin as Place, Year, Tries, Successes. For any other table of over three, nothing is chosen for you. No guess overrules a choice. Choices last while the form is open, for any text with the same number of columns. A heading with no letters gets a word, as in `Tries 2024`.
-- With three columns the tries come first, unless the other way round has fewer lines of bad counts. Then the form says so, even if it refuses a line. A refusal names the first bad line in the order that was guessed. If only the last column is marked with %, it isn't taken for the tries, unless the % is just in its heading and you untick percentages.
-- That guess goes by the numbers, and not by what the headings mean. A table whose slips outnumber its good lines is read the wrong way round, and so is one with the successes first and as many slips as good lines. A good line is then blamed. A line with equal counts fits both orders, so if a table has no others, or has just one place, a slip can swap the columns and be accepted, with a warning. That's never accepted of a saved table while either of its two headings is still in its place. Choosing the columns yourself settles it.
+- With three columns the tries come first, unless the other way round has fewer lines of bad counts. Then the form says so, even if it refuses a line. A refusal names the first bad line in the order that was guessed, or else a % among whole numbers, as below. If only the last column is marked with %, it isn't taken for the tries, unless the % is just in its heading and you untick percentages.
+- That guess goes by the numbers, and not by what the headings mean. A table whose slips outnumber its good lines may be read the wrong way round, and so may one with the successes first and as many slips as good lines. A good line is then blamed. A line with equal counts fits both orders, so if a table has no others, or has just one place, a slip can swap the columns and be accepted, with a warning. But a saved table isn't swapped like that while either of its two headings is still in its place. Choosing the columns yourself settles it.
 - With three columns, the first line is taken for the headings if both of its counts are words, and the form says when it has guessed so. If they could be miswritten counts, such as `1e3, 1e2`, `10 tickets, 3 prizes` or `n/a, n/a`, the line is refused, unless it begins with `Place` or you say that it's the headings.
 - While **The successes are percentages** is ticked, every cell in that column, even a total's, must be from 0 to 100, with up to six decimals after a point. Its % is optional, and may follow a space. `.5` and `5.` will do, but a sign won't. A line's successes are that share of its tries, to the nearest whole number, and an exact half goes up. Only the counts are kept. Links, and the form for one place, take counts only.
 - Until you tick or untick that box, it's ticked if the Successes column's heading has a % in it, or if one of its cells ends in % and none is a whole number with no %. If the cells have both, the first line with a % is refused, and the form says that ticking the box reads every line as a percentage.
+- That guess knows only the plain % sign, and not `％` or the word "percent". Whole percentages with no % anywhere are read as counts, even if they're added under "(count)". A saved table can't take one line as a percentage, so work out its count first. If a column that's headed with % comes second and would make sense as the tries, it's read as the tries.
 - The page's own two headings lose every %, and any brackets that this leaves empty. If the counts came from percentages, that heading ends in "(count)", just once, so `Passed (%)` becomes `Passed (count)`. An older save or link doesn't say where its counts came from, so there it becomes `Passed`. A refusal quotes the heading as you wrote it.
 - The text form leaves out the last line, or each year's last, and says so, if it's named Total, Totals or Grand total, in any capitals, and both counts are exactly the sums of that year's places above it. With percentages, only its tries need be. That line counts toward no limit. Saved tables and links keep every place, but the rule applies again if you edit one as text.
 - The text form refuses a line whose year is Total, Totals or Grand total, in any capitals, and tells you to delete it. It knows no other words, so a subtotal whose year is `All`, `Subtotal` or `2024 Total` is still counted as a year. Older saves and links keep such a year, until you edit one as text.
