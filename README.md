@@ -130,6 +130,11 @@ Everything else is only tested, including which outliers are named, saving, undo
 - A link opens as "Shared with you", in place of the last one, and leaves your own table alone. It asks first if you've changed the last one, and Reset goes back to the link's numbers. Any other question that's up is declined, and an open form keeps its typing.
 - Cancel discards what's typed in a form. Escape, a click outside, opening a file and leaving the page all ask first.
 - If your device asks for less motion, nothing flies, and the replay waits for Play.
+- If the years' rates differ, All years can flag a place just for the years that it missed, or for when its tries fell.
+- Choices follow the table's width. So a tick is lost when a column is added, and a kept "The first line is the headings" can drop a new table's first place with no remark.
+- A total called `All schools` or `Total:`, or one that comes first, is ranked as a place.
+- With the percentages box ticked and no % anywhere, a slip can swap the columns, with a warning.
+- Names that only look alike are different places, and columns that are split by spaces can be misread.
 
 ## The code
 
