@@ -39,10 +39,23 @@ pub fn open_still_page(address: Str = "/", browser: Str = "tab") -> BrowserTab {
   tab
 }
 
-pub fn open_own_table(table: Str) -> BrowserTab {
+pub fn open_empty_form() -> BrowserTab {
   tab = open_still_page()
   tab.click("Use your numbers")
+  tab
+}
+
+pub fn open_form(table: Str) -> BrowserTab {
+  tab = open_empty_form()
   tab.paste("The table as text", table)
+  tab
+}
+
+// This is all that the open form says about what's in it.
+pub fn message(tab: BrowserTab) -> Text { tab.texts(css("dialog .alert")).join("|") }
+
+pub fn open_own_table(table: Str) -> BrowserTab {
+  tab = open_form(table)
   tab.click("Use this table")
   tab
 }
@@ -121,6 +134,8 @@ pub fn years_offered(tab: BrowserTab) -> List<Text> {
   tab.press("escape")
   years
 }
+
+pub fn headline(tab: BrowserTab) -> Text { tab.texts(css(".story h2")).join("|") }
 
 // Rows and columns count from 1.
 pub fn row(tab: BrowserTab, number: Int) -> Text {

@@ -1,5 +1,5 @@
 import test_tabs { BrowserTab, css }
-import ../helpers { choose_year, open_still_page, row, schools, table_shown }
+import ../helpers { choose_year, message, open_form, row, schools, table_shown }
 
 with test_tabs
 
@@ -7,21 +7,12 @@ const hospitals = "Rank,Hospital,Rate,30-day deaths,Operations\n1,Ely,30%,3,10\n
 const headings_box = "The first line is the headings"
 const percentages_box = "The successes are percentages"
 
-fn open_form(table: Str) -> BrowserTab {
-  tab = open_still_page()
-  tab.click("Use your numbers")
-  tab.paste("The table as text", table)
-  tab
-}
-
 fn pick(tab: BrowserTab, role: Role, choice: Str) { tab.type(css("#column-{role.name}"), choice) }
 
 // These are the columns for Place, Tries and Successes, counting from 0, or -1 for none.
 fn picked(tab: BrowserTab) -> Text {
   [Role.place, :tries, :successes].map(role => tab.value(css("#column-{role.name}"))).join(" ")
 }
-
-fn message(tab: BrowserTab) -> Text { tab.texts(css("dialog .alert")).join("|") }
 
 test "a wide table can't be used until its columns are chosen, and the rest are named" {
   tab = open_form(hospitals)

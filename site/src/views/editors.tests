@@ -9,6 +9,18 @@ import ../shelf { Shelf }
 
 with test_tabs
 
+test "an empty table offers both forms, and can be shared once it has a place" {
+  tab = open_still_page()
+  choose_table(tab, "Your own table")
+  expect tab.is_disabled("Share")
+  tab.click("Enter places one by one")
+  expect tab.texts(css("dialog h2")) == ["Add a place"]
+  for button in ["Cancel", "Paste a table"] { tab.click(button) }
+  tab.type("The table as text", "Ely,10,3")
+  for button in ["Use this table", "Share"] { tab.click(button) }
+  expect tab.is_visible("Copied a link to this table.")
+}
+
 test "a table that's open as text doesn't erase a place that another tab has added" {
   set_time_limit(120s)
   (one, other) = (open_own_table("Ely,9,3"), open_still_page())

@@ -30,6 +30,16 @@ test "each year is ranked and judged by its own tries and its own rate" {
   }
 }
 
+// README.md gives this as a limit.
+test "All years can flag a place just for having missed a bad year" {
+  both = "Ely,2019,200,120\nRye,2019,200,120\nEly,2020,200,180\nRye,2020,200,180"
+  tab = open_own_table("Place,Year,Pupils,Passed\n{both}\nHay,2020,200,180")
+  expect row(tab, 1) == "Hay | 1 | 200 | 180 | 90% | 144 to 167 | Above the range"
+  choose_year(tab, "2020")
+  expect column(tab, 2) == ["=1", "=1", "=1"]
+  expect column(tab, 7).all(verdict => verdict == "Within luck")
+}
+
 test "choosing starts the imaginary years afresh, even with the same counts, and isn't undone" {
   tab = open_own_table("Town,Year,Shots,Goals\nEly,A,9,3\nEly,B,9,3")
   choose_year(tab, "A")

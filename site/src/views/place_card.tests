@@ -68,3 +68,14 @@ test "the arrow keys walk through the ranking, and round its ends" {
   tab.press("escape")
   expect facts(tab).is_empty()
 }
+
+test "Right, Enter and Space pick the next place, and Left the one before" {
+  tab = open_still_page()
+  for (key, name) in [
+    ("right", "Little Wickle"), ("enter", "Tuppence End"), ("space", "Owl Bottom"),
+    ("left", "Tuppence End"),
+  ] {
+    tab.press_in(css("canvas"), key)
+    expect facts(tab).first() == name
+  }
+}

@@ -1,7 +1,7 @@
 import test_tabs { BrowserTab, css, role, wait }
 import ../helpers {
-  choose_table, choose_year, link_to, open_own_table, open_still_page, press, steady_years,
-  three_years,
+  choose_table, choose_year, headline, link_to, open_own_table, open_still_page, press,
+  steady_years, three_years,
 }
 
 with test_tabs
@@ -9,8 +9,6 @@ with test_tabs
 fn steps(tab: BrowserTab) -> Int { tab.count(role(:tab)) }
 
 fn card(tab: BrowserTab) -> List<Text> { tab.texts(css(".record :is(h3, dt, dd)")) }
-
-fn headline(tab: BrowserTab) -> Text { tab.texts(css(".story h2")).join("") }
 
 // These are the top place's share of the runs, and then any place's.
 fn shares(tab: BrowserTab) -> List<F64> {
@@ -42,6 +40,18 @@ test "the three-year table's runs are played while the page answers, and luck ex
   expect headline(tab) == "Does Rye win too often?"
   tab.click("Back to the ranking")
   expect headline(tab) == "Rye comes first. Suspicious?"
+}
+
+test "luck explains the five raffles, and a name that isn't in them isn't found" {
+  set_time_limit(120s)
+  tab = open_still_page()
+  choose_table(tab, "Five years of the raffle")
+  tab.click("Track record")
+  wait(1s)
+  expect headline(tab) == "Luck explains Little Wickle's record."
+  expect tab.has_text(css(".story"), "no sign of cheating")
+  tab.type("Find a place's record", "Zed")
+  expect tab.is_visible("No place has that name.")
 }
 
 test "a steady winner is rare after three years, and hard to explain after six" {

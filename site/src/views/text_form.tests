@@ -1,6 +1,7 @@
 import test_tabs { BrowserTab, css, role }
 import ../helpers {
-  choose_table, column, open_own_table, open_still_page, reading_of, row, table_shown, three_years,
+  choose_table, column, message, open_empty_form, open_form, open_own_table, open_still_page,
+  reading_of, row, table_shown, three_years,
 }
 import ../rules/league { max_places }
 
@@ -19,6 +20,14 @@ test "a pasted table becomes your own, and leaves the example as it was" {
   expect row(tab, 2) == "United | 2 | 100 | 46 | 46% | 40 to 60 | Within luck"
   choose_table(tab, "The county raffle")
   expect column(tab, 1).size == 20
+}
+
+test "a table whose cells are split by bars is read too" {
+  tab = open_form("Place|Shots|Goals\nEly|10|3\nRye|200|20")
+  expect message(tab) == "2 places. Shots: 210. Goals: 23."
+  tab.click("Use this table")
+  expect row(tab, 1) == "Ely | 1 | 10 | 3 | 30% | 0 to 3 | Within luck"
+  expect row(tab, 2) == "Rye | 2 | 200 | 20 | 10% | 14 to 31 | Within luck"
 }
 
 test "a bad line is pointed out, and Cancel keeps the table" {
@@ -60,6 +69,16 @@ test "a dropped file fills the form, unless it isn't text" {
   tab.drop_files(css("textarea"), ["wards.csv"])
   tab.click("Use this table")
   expect column(tab, 1) == ["South", "North"]
+}
+
+test "a file that's too large is refused, until something is typed" {
+  set_time_limit(120s)
+  tab = open_empty_form()
+  tab.add_file("film.csv", "text/csv", "x".repeat(20_000_001).bytes)
+  tab.drop_files(css("textarea"), ["film.csv"])
+  expect message(tab) == "That file is too large to be a table of places."
+  tab.type("The table as text", "Ely,10,3")
+  expect message(tab) == "1 place. Tries: 10. Successes: 3."
 }
 
 test "a file takes the place of what was typed, once that's agreed to" {
@@ -158,6 +177,16 @@ test "a table of years is accepted with nothing to choose, and the form names ea
   expect row(tab, 1) == "Ely | 1 | 40 | 12 | 30% | 3 to 12 | Within luck"
   expect row(tab, 2) == "Rye | 2 | 600 | 100 | 16.7% | 86 to 122 | Within luck"
   expect row(tab, 3) == "Hay | 3 | 190 | 31 | 16.3% | 23 to 43 | Within luck"
+}
+
+test "totals with different names get a sentence each" {
+  first = "Ely,2024,10,3\nRye,2024,200,20\nTotal,2024,210,23"
+  second = "Ely,2025,10,1\nRye,2025,200,30\nGrand total,2025,210,31"
+  tab = open_form("Place,Year,Tickets,Won\n{first}\n{second}")
+  expect message(tab)
+    == "2 places in 2 years. Tickets: 420. Won: 54. "
+      + "The “Total” line is left out of 2024, since it's the year's total. "
+      + "The “Grand total” line is left out of 2025, since it's the year's total."
 }
 
 test "a place's own total is refused until it's deleted, so that All years doesn't count it twice" {
