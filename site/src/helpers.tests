@@ -2,7 +2,7 @@
 // look at the canvas's pixels there.
 import test_tabs { BrowserTab, css, open_blank_tab, role, wait }
 import ./link
-import ./rules/layout { Choices }
+import ./rules/guess { Choices }
 import ./rules/sheet { split_rows }
 import ./rules/table_text { Reading, read_table, reading_from }
 

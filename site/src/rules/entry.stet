@@ -48,6 +48,8 @@ pub fn number_in(text: Str) -> Int? { (try digits_of(text)).to_int() }
 
 pub fn tidied(text: Str) -> Text { unicode.trim(text).words().list().join(" ") }
 
+pub fn has_letters(cell: Str) -> Bool { cell.chars.any(letter => unicode.is_letter(letter)) }
+
 pub fn mistake_for(refusal: Refusal, name: Str, year: Text? = none) -> Mistake {
   in_year = year.map(label => " in {label}") else ""
   match refusal {

@@ -19,6 +19,10 @@ pub fn BadLine.followed_by(self, sentence: Str) -> BadLine {
 // Every row has this many cells, which is at least three.
 pub fn width_of(rows: [Row]) -> Size { rows.first()?.cells.size else 0 }
 
+pub fn below_headings(rows: [Row], has_headings: Bool) -> [Row] {
+  if has_headings and not rows.is_empty() { rows[1..] } else { rows }
+}
+
 pub fn split_rows(text: Str) -> List<Row> {
   // The guess can be misled by commas, semicolons or bars in the cells. So it gives way to the
   // commas that `write_table` uses, and unless it finds just three columns, to a spreadsheet's

@@ -1,12 +1,10 @@
 // A whole table as text, such as a CSV file or cells that were copied from a spreadsheet.
 import csv
-import ./entry { Mistake, mistake_for, number_in, read_place, read_score, spells, tidied }
+import ./column { Column }
+import ./entry { Mistake, has_letters, mistake_for, number_in, read_place, spells, tidied }
+import ./guess { Choices, layout_of, swapped_order, usual_order }
 import ./heading { marked_as_count }
-import ./layout {
-  Choices, Columns, Layout, Line, Role, below_headings, has_letters, heads_a_year_table, in_order,
-  lines_of, looks_like_headings, looks_like_percentages, is_marked_with_percent, percentages_label,
-  stray_percentage,
-}
+import ./layout { Layout, Line, Role, in_order, lines_of, percentages_label }
 import ./league { Headings, League, Place, Refusal, WrittenHeadings }
 import ./ledger { Ledger, Year, max_years }
 import ./percentage { is_share, percentage_in }
@@ -82,112 +80,17 @@ pub fn reading_from(rows: [Row], choices: Choices) -> Reading {
   }
 
   found = layout_of(rows, choices)
-  is_swapped = choices.columns is none and found.columns == in_order(swapped_order)
   var reading = read_rows(rows, found, true) catch BadLine(bad_line) {
     advised = with_advice(bad_line, rows, choices, found)
-    fail if is_swapped { advised.followed_by(about_swap) } else { advised }
+    fail if found.is_swapped { advised.followed_by(about_swap) } else { advised }
   }
 
   if choices.has_headings is none and found.has_headings and rows[0].cells[0] != place_heading {
     reading.guessed_heading = rows[0].cells[0]
   }
 
-  reading.is_swapped = is_swapped
+  reading.is_swapped = found.is_swapped
   reading
-}
-
-pub fn layout_of(rows: [Row], choices: Choices) -> Layout {
-  // No guess overrules a choice.
-  claim if choices.columns is some(chosen) { identical(result.columns, chosen) }
-  claim if choices.has_headings is some(chosen) { result.has_headings == chosen }
-  claim if choices.has_percentages is some(chosen) { result.has_percentages == chosen }
-
-  // Nothing but a choice has a column that's headed with a % read as counts.
-  claim if choices.has_percentages is none and result.columns.get(:successes) is some(column) {
-    result.has_percentages or not is_headed_with_percent(rows, column, result.has_headings)
-  }
-
-  // A count is never taken for a percentage, unless a choice or its heading says that it's one.
-  claim if choices.has_percentages is none and result.columns.get(:successes) is some(column) {
-    not result.has_percentages
-      or is_headed_with_percent(rows, column, result.has_headings)
-      or every i, row in rows {
-        (result.has_headings and i == 0) or number_in(row.cells[column]) is none
-      }
-  }
-
-  has_headings =
-    choices.has_headings else (rows.first() is some(first) and looks_like_headings(first))
-  columns = choices.columns else guessed_columns(rows, choices, has_headings)
-  layout_with(columns, rows, choices, has_headings)
-}
-
-spec fn is_headed_with_percent(rows: [Row], column: Size, has_headings: Bool) -> Bool {
-  has_headings and rows.size > 0 and rows[0].cells[column].has('%')
-}
-
-fn layout_with(columns: Columns, rows: [Row], choices: Choices, has_headings: Bool) -> Layout {
-  has_percentages = choices.has_percentages
-    else (columns.get(:successes) is some(column)
-      and looks_like_percentages(rows, column, has_headings))
-  Layout { columns, has_headings, has_percentages }
-}
-
-const usual_order: List<Role> = [:place, :tries, :successes]
-const swapped_order: List<Role> = [:place, :successes, :tries]
-
-// In three columns, the tries come before the successes, unless the other way round has fewer lines
-// of bad counts.
-fn guessed_columns(rows: [Row], choices: Choices, has_headings: Bool) -> Columns {
-  if rows.first() is some(first) and heads_a_year_table(first) { return in_order(Role.all) }
-  if width_of(rows) != 3 { return Map() }
-  if is_swap_meant(rows, choices, has_headings) {
-    in_order(swapped_order)
-  } else {
-    in_order(usual_order)
-  }
-}
-
-fn is_swap_meant(rows: [Row], choices: Choices, has_headings: Bool) -> Bool {
-  usual = layout_with(in_order(usual_order), rows, choices, has_headings)
-
-  // One slip in a column that's marked as the percentages mustn't turn them all into tries.
-  is_only_last_marked = is_marked_with_percent(rows, 2, has_headings)
-    and not is_marked_with_percent(rows, 1, has_headings)
-  is_read_as_marked = usual.has_percentages or stray_percentage(rows, usual) is not none
-  if is_only_last_marked and is_read_as_marked { return false }
-
-  against_usual = lines_against(usual, rows, choices)
-  if against_usual == 0 { return false }
-  swapped = layout_with(in_order(swapped_order), rows, choices, has_headings)
-  against_swap = lines_against(swapped, rows, choices)
-
-  // A swap that nothing refuses would let one slip in a saved table change the count beside it.
-  if against_swap == 0 and choices.saved_headings is some(saved) {
-    if rows[0].cells[1] == saved.tries or rows[0].cells[2] == saved.successes { return false }
-  }
-
-  against_swap < against_usual
-}
-
-// A guess that it has percentages isn't held against an order, so unticking the box by hand never
-// moves columns that are already read as counts.
-fn lines_against(layout: Layout, rows: [Row], choices: Choices) -> Int {
-  lines = lines_of(below_headings(rows, layout.has_headings), layout.columns) catch _ {
-    panic("three columns have a role each")
-  }
-
-  bad = lines.count(line => has_bad_counts(line, layout.has_percentages))
-  is_guessed = layout.has_percentages and choices.has_percentages is none
-  if is_guessed { min(bad, lines.count(line => has_bad_counts(line, false))) } else { bad }
-}
-
-fn has_bad_counts(line: Line, is_percentage: Bool) -> Bool {
-  _ = read_score(line.tries, line.successes, WrittenHeadings {}, is_percentage) catch _ {
-    return true
-  }
-
-  false
 }
 
 fn with_advice(bad_line: BadLine, rows: [Row], choices: Choices, layout: Layout) -> BadLine {
@@ -196,7 +99,10 @@ fn with_advice(bad_line: BadLine, rows: [Row], choices: Choices, layout: Layout)
   may_be_headings = bad_line.line == rows[0].number and has_letters(tries)
 
   // The lines above a stray % may only be bad because they're read as counts.
-  if not may_be_headings and stray_percentage(rows, layout) is some(stray) {
+  column = Column(rows, layout.columns[:successes], layout.has_headings)
+  if not may_be_headings
+      and not layout.has_percentages
+      and column.percent_among_counts() is some(stray) {
     heading = if layout.has_headings { worded(successes, :successes) } else { Role.successes.label }
     return BadLine { line: stray.number, mistake: percent_among_counts(heading) }
   }

@@ -1,5 +1,6 @@
 // The controls that say what a pasted table's columns mean.
-import ../rules/layout { Choices, Layout, Role, percentages_label }
+import ../rules/guess { Choices }
+import ../rules/layout { Layout, Role, percentages_label }
 import ../rules/sheet { Row, width_of }
 import ../wording
 
