@@ -1,10 +1,10 @@
 // A whole table as text, such as a CSV file or cells that were copied from a spreadsheet.
 import csv
-import ./column { Column }
+import ./blame { line_to_blame }
 import ./entry { Mistake, has_letters, mistake_for, number_in, read_place, spells, tidied }
 import ./guess { Choices, layout_of, swapped_order, usual_order }
 import ./heading { marked_as_count }
-import ./layout { Layout, Line, Role, in_order, lines_of, percentages_label }
+import ./layout { Layout, Line, Role, in_order, lines_of }
 import ./league { Headings, League, Place, Refusal, WrittenHeadings }
 import ./ledger { Ledger, Year, max_years }
 import ./percentage { is_share, percentage_in }
@@ -42,9 +42,6 @@ pub data Reading {
   guessed_totals: Map<Year?, Text> = Map(),
 }
 
-pub const about_swap =
-  "The columns are read the other way round, with the successes first and the tries second."
-
 const as_counts = Choices { has_percentages: false }
 
 // This is for a table that the page wrote. It has counts, whatever its headings say, and even a
@@ -80,9 +77,8 @@ pub fn reading_from(rows: [Row], choices: Choices) -> Reading {
   }
 
   found = layout_of(rows, choices)
-  var reading = read_rows(rows, found, true) catch BadLine(bad_line) {
-    advised = with_advice(bad_line, rows, choices, found)
-    fail if found.is_swapped { advised.followed_by(about_swap) } else { advised }
+  var reading = read_rows(rows, found, true) catch BadLine(first_bad) {
+    fail line_to_blame(first_bad, rows, choices, found)
   }
 
   if choices.has_headings is none and found.has_headings and rows[0].cells[0] != place_heading {
@@ -91,33 +87,6 @@ pub fn reading_from(rows: [Row], choices: Choices) -> Reading {
 
   reading.is_swapped = found.is_swapped
   reading
-}
-
-fn with_advice(bad_line: BadLine, rows: [Row], choices: Choices, layout: Layout) -> BadLine {
-  (tries, successes) =
-    (rows[0].cells[layout.columns[:tries]], rows[0].cells[layout.columns[:successes]])
-  may_be_headings = bad_line.line == rows[0].number and has_letters(tries)
-
-  // The lines above a stray % may only be bad because they're read as counts.
-  column = Column(rows, layout.columns[:successes], layout.has_headings)
-  if not may_be_headings
-      and not layout.has_percentages
-      and column.percent_among_counts() is some(stray) {
-    heading = if layout.has_headings { worded(successes, :successes) } else { Role.successes.label }
-    return BadLine { line: stray.number, mistake: percent_among_counts(heading) }
-  }
-
-  if not may_be_headings or not has_letters(successes) { return bad_line }
-  is_guessed = choices.has_headings is none and width_of(rows) == 3
-  remedy = if is_guessed { "begin it with “{place_heading}”" } else { "tick the box that says so" }
-  bad_line.followed_by("If this line is the headings, {remedy}.")
-}
-
-fn percent_among_counts(heading: Str) -> Mistake {
-  Mistake {
-    message: "“{heading}” has a % here, but a count on another line. "
-      + "Ticking “{percentages_label}” reads every line as a percentage.",
-  }
 }
 
 fn read_rows(rows: [Row], layout: Layout, may_have_totals: Bool) -> Reading {
@@ -141,7 +110,7 @@ fn headings_in(line: Line) -> WrittenHeadings {
   }
 }
 
-fn worded(heading: Str, role: Role) -> Text {
+pub fn worded(heading: Str, role: Role) -> Text {
   if has_letters(heading) { heading } else { "{role.label} {heading}".trim() }
 }
 

@@ -3,11 +3,12 @@ import uploads
 import widgets/dialog
 import ./column_choices { ColumnChoices, about_ignored }
 import ./form_dialog { FormDialog, may_discard }
+import ../rules/blame { about_swap }
 import ../rules/guess { Choices, layout_of }
 import ../rules/layout { BadColumns }
 import ../rules/ledger { Ledger, max_years }
 import ../rules/sheet { BadLine, Row, split_rows, width_of }
-import ../rules/table_text { Reading, about_swap, reading_from, write_table }
+import ../rules/table_text { Reading, reading_from, write_table }
 import ../shelf { Source }
 import ../state/tables
 import ../state/tour
