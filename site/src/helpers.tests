@@ -3,8 +3,9 @@
 import test_tabs { BrowserTab, css, open_blank_tab, role, wait }
 import ./link
 import ./rules/guess { Choices }
+import ./rules/reading { Reading }
 import ./rules/sheet { split_rows }
-import ./rules/table_text { Reading, read_table, reading_from }
+import ./rules/table_text { read_table, reading_from }
 
 pub const rare_table =
   "Hamlet,5,0\nAsh,200000,12\nBirch,400000,20\nCedar,800000,72\nDale,1600000,48"

@@ -3,8 +3,8 @@ import ./column { Column }
 import ./entry { Mistake, has_letters }
 import ./guess { Choices }
 import ./layout { Layout, Role, percentages_label }
+import ./reading { worded }
 import ./sheet { BadLine, Row, place_heading, width_of }
-import ./table_text { worded }
 
 pub const about_swap =
   "The columns are read the other way round, with the successes first and the tries second."

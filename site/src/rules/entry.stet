@@ -1,7 +1,7 @@
 // Reads a place from what someone typed, or says what's wrong with it.
 import unicode
 import ./league { Name, Place, Refusal, WrittenHeadings, max_places }
-import ./ledger { max_years }
+import ./ledger { Year, max_years }
 import ./percentage { Percentage, max_decimals, percentage_in, share_of }
 import ./score { Score, Successes, Tries, max_tries }
 
@@ -41,6 +41,10 @@ pub fn read_score(
   }
 
   Score(won, tried)
+}
+
+pub fn read_year(label: Str) -> Year {
+  Year.of(label) else fail Mistake { message: "The year is blank." }
 }
 
 // Unlike a place's count, this may be over the limit.

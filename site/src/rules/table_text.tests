@@ -1,5 +1,6 @@
+import ./entry { tidied }
 import ./layout { BadColumns }
-import ./league { Name, Place, max_places }
+import ./league { Headings, League, Name, Place, max_places }
 import ./score { Score, max_tries }
 import ../helpers { reading_of, schools, three_years }
 

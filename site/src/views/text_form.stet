@@ -7,8 +7,9 @@ import ../rules/blame { about_swap }
 import ../rules/guess { Choices, layout_of }
 import ../rules/layout { BadColumns }
 import ../rules/ledger { Ledger, max_years }
+import ../rules/reading { Reading }
 import ../rules/sheet { BadLine, Row, split_rows, width_of }
-import ../rules/table_text { Reading, reading_from, write_table }
+import ../rules/table_text { reading_from, write_table }
 import ../shelf { Source }
 import ../state/tables
 import ../state/tour
