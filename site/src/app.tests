@@ -1,13 +1,13 @@
 import test_tabs { BrowserTab, css, wait }
 import ./examples
 import ./helpers {
-  Axes, Paint, canvas_size, link_to, open_still_page, paint_at, point_on, press, raffle_point,
-  rare_table, row, three_years,
+  Axes, Paint, canvas_size, link_to, open_still_page, paint_at, point_on, press, raffle_point, row,
 }
 import ./link
 import ./rules/league { Headings, League, Place, max_places }
 import ./rules/ledger { Ledger }
 import ./rules/score { Score }
+import ./samples { rare_table, three_years }
 
 with test_tabs
 

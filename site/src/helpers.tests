@@ -2,33 +2,7 @@
 // look at the canvas's pixels there.
 import test_tabs { BrowserTab, css, open_blank_tab, role, wait }
 import ./link
-import ./rules/guess { Choices }
-import ./rules/reading { Reading }
-import ./rules/sheet { split_rows }
-import ./rules/table_text { read_table, reading_from }
-
-pub const rare_table =
-  "Hamlet,5,0\nAsh,200000,12\nBirch,400000,20\nCedar,800000,72\nDale,1600000,48"
-
-pub const schools = "School,Pupils,Passed\nEly,12,75%\nRye,200,61.5 %\nHay,90,58.9"
-
-pub const three_years = """
-  Village,Year,Tickets,Prizes
-  Ely,2025,20,9
-  Rye,2025,200,20
-  Ely,2023,10,3
-  Rye,2023,200,20
-  Hay,2023,90,1
-  Ely,2024,10,0
-  Rye,2024,200,60
-  Hay,2024,100,30
-  """
-
-// A wins narrowly, with the same counts every year.
-pub fn steady_years(count: Int) -> Text {
-  years = List.filled_by(count, i => "A,{i},100,13\nB,{i},100,10\nC,{i},100,9\nD,{i},100,8\n")
-  "Place,Year,Tries,Successes\n{years.join("")}"
-}
+import ./rules/table_text { read_table }
 
 // The page skips its animations here, so a test sees each picture as it ends up.
 pub fn open_still_page(address: Str = "/", browser: Str = "tab") -> BrowserTab {
@@ -66,8 +40,6 @@ pub fn rewrite(tab: BrowserTab, table: Str) {
   tab.type("The table as text", table)
   tab.click("Use this table")
 }
-
-pub fn reading_of(text: Str) -> Reading { reading_from(split_rows(text), Choices {}) }
 
 pub fn link_to(table: Str) -> Text { "/#{link.pack(read_table(table))}" }
 

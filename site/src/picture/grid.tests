@@ -1,8 +1,8 @@
 import test_tabs { BrowserTab, css }
 import ../helpers {
   Paint, canvas_size, choose_year, let_it_paint, link_to, open_still_page, paint_at, press,
-  three_years,
 }
+import ../samples { three_years }
 
 test "a long record keeps its top, and folds the rest into one line" {
   canvas = Area { right: 800.0, bottom: 440.0 }

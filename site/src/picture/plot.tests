@@ -1,10 +1,10 @@
 import ../examples
-import ../helpers { rare_table }
 import ../rules/chance { ChanceRange, Level }
 import ../rules/funnel { Funnel }
 import ../rules/league { Headings, League, Place }
 import ../rules/odds { Odds }
 import ../rules/table_text { read_table }
+import ../samples { rare_table }
 
 fn plot_of(scores: [Score], level: Level = :usual, scene: Scene = :funnel) -> Plot {
   var league = League(Headings {})

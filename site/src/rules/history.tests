@@ -1,5 +1,5 @@
 import ./table_text { read_table }
-import ../helpers { rare_table }
+import ../samples { rare_table }
 
 fn played(real: [Score], years: Int) -> History {
   var history = History(real), rng = random.new(3)

@@ -1,5 +1,5 @@
 import ./table_text { read_table }
-import ../helpers { steady_years, three_years }
+import ../samples { steady_years, three_years }
 
 fn played(text: Str, count: Int) -> Runs {
   var runs = Runs(TrackRecord(read_table(text))), rng = random.new(7)

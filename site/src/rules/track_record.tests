@@ -2,8 +2,8 @@ import ./league { Headings, League }
 import ./score { Score }
 import ./standings { standings_of }
 import ./table_text { read_table }
-import ../helpers { three_years }
 import ./finish
+import ../samples { three_years }
 
 fn record_of(text: Str) -> TrackRecord { TrackRecord(read_table(text)) }
 

@@ -1,9 +1,9 @@
 import test_tabs { BrowserTab, css }
-import ../helpers { choose_year, message, open_form, row, schools, table_shown }
+import ../helpers { choose_year, message, open_form, row, table_shown }
+import ../samples { hospitals, schools }
 
 with test_tabs
 
-const hospitals = "Rank,Hospital,Rate,30-day deaths,Operations\n1,Ely,30%,3,10\n2,Rye,10%,20,200"
 const headings_box = "The first line is the headings"
 const percentages_box = "The successes are percentages"
 

@@ -2,9 +2,10 @@ import json
 import test_tabs { BrowserTab, css }
 import ../helpers {
   choose_table, choose_year, chosen_year, column, link_to, open_own_table, open_still_page, rewrite,
-  table_shown, three_years, years_offered,
+  table_shown, years_offered,
 }
 import ../rules/table_text { read_table }
+import ../samples { three_years }
 import ../shelf { Shelf }
 
 with test_tabs

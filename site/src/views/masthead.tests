@@ -1,8 +1,9 @@
 import test_tabs { css }
 import ../helpers {
   choose_table, choose_year, chosen_year, column, link_to, open_own_table, open_still_page, press,
-  rewrite, row, table_shown, three_years, years_offered,
+  rewrite, row, table_shown, years_offered,
 }
+import ../samples { three_years }
 
 with test_tabs
 

@@ -1,8 +1,8 @@
 import test_tabs { BrowserTab, css, role, wait }
 import ../helpers {
   choose_table, choose_year, headline, link_to, open_own_table, open_still_page, press,
-  steady_years, three_years,
 }
+import ../samples { steady_years, three_years }
 
 with test_tabs
 

@@ -1,8 +1,8 @@
 import test_tabs { BrowserTab, css }
 import ../helpers {
-  choose_table, column, link_to, open_own_table, open_still_page, press, rare_table, rewrite, row,
-  table_shown,
+  choose_table, column, link_to, open_own_table, open_still_page, press, rewrite, row, table_shown,
 }
+import ../samples { rare_table }
 import ../shelf { Source }
 
 with test_tabs

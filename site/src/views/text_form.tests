@@ -1,9 +1,11 @@
 import test_tabs { BrowserTab, css, role }
 import ../helpers {
-  choose_table, column, message, open_empty_form, open_form, open_own_table, open_still_page,
-  reading_of, row, table_shown, three_years,
+  choose_table, column, message, open_empty_form, open_form, open_own_table, open_still_page, row,
+  table_shown,
 }
 import ../rules/league { max_places }
+import ../rules/text_helpers { reading_of }
+import ../samples { three_years }
 
 with test_tabs
 
