@@ -4,7 +4,8 @@ import ./helpers {
   Axes, Paint, canvas_size, link_to, open_still_page, paint_at, point_on, press, raffle_point, row,
 }
 import ./link
-import ./rules/league { Headings, League, Place, max_places }
+import ./rules/heading { Headings }
+import ./rules/league { League, Place, max_places }
 import ./rules/ledger { Ledger }
 import ./rules/score { Score }
 import ./samples { rare_table, three_years }

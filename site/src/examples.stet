@@ -1,6 +1,6 @@
 // The tables that come with the page. Every name and number in them is made up.
-import ./rules/heading { Heading }
-import ./rules/league { Headings, League, Name, Place }
+import ./rules/heading { Heading, Headings }
+import ./rules/league { League, Name, Place }
 import ./rules/ledger { Ledger }
 import ./rules/score { Score }
 

@@ -1,6 +1,7 @@
 import ./examples
-import ./rules/entry { read_place }
-import ./rules/league { Headings, League }
+import ./rules/entry { Field, read_place }
+import ./rules/heading { Headings }
+import ./rules/league { League }
 
 test "a link reads back whole, or not at all" {
   fragment = pack(Ledger(examples.exams()))
@@ -10,7 +11,7 @@ test "a link reads back whole, or not at all" {
 
 test "any name that the form accepts comes through a link" (name: Text) {
   var league = League(Headings {})
-  league.add(read_place(name, "9", "3", league.headings.written()) catch _ { return })
+  league.add(read_place(name, Field("Tries", "9"), Field("Successes", "3")) catch _ { return })
   expect unpack(pack(Ledger(league))) == Ledger(league)
 }
 

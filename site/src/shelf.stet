@@ -1,7 +1,8 @@
 // The tables that the reader can choose from, and the changes that they've made to each.
 import json { Json }
 import ./examples
-import ./rules/league { Headings, League }
+import ./rules/heading { Headings }
+import ./rules/league { League }
 import ./rules/ledger { Ledger }
 
 pub table Source | title: Str                 | blurb: Str {

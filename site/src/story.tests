@@ -1,5 +1,6 @@
 import random
-import ./rules/league { Headings, League, Name, Place }
+import ./rules/heading { Headings }
+import ./rules/league { League, Name, Place }
 import ./rules/replay { replay }
 import ./rules/standings { standings_of }
 import ./rules/table_text { read_table }

@@ -3,7 +3,7 @@ import ./cabinet { Cabinet }
 import ./geometry { Area }
 import ./ladder { Ladder }
 import ./plot { Plot }
-import ../rules/league { Headings }
+import ../rules/heading { Headings }
 import ../rules/survey { Survey }
 import ../scene { Scene }
 

@@ -1,7 +1,8 @@
 import ./geometry { Area }
 import ./labels { labels_for }
 import ../rules/chance { Level }
-import ../rules/league { Headings, League, Place }
+import ../rules/heading { Headings }
+import ../rules/league { League, Place }
 import ../rules/score { max_tries }
 import ../rules/survey { Survey }
 import ../rules/table_text { read_table }

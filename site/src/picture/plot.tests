@@ -1,7 +1,8 @@
 import ../examples
 import ../rules/chance { ChanceRange, Level }
 import ../rules/funnel { Funnel }
-import ../rules/league { Headings, League, Place }
+import ../rules/heading { Headings }
+import ../rules/league { League, Place }
 import ../rules/odds { Odds }
 import ../rules/table_text { read_table }
 import ../samples { rare_table }

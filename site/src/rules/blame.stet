@@ -2,8 +2,8 @@
 import ./column { Column }
 import ./entry { Mistake, has_letters }
 import ./guess { Choices }
+import ./heading { worded }
 import ./layout { Layout, Role, percentages_label }
-import ./reading { worded }
 import ./sheet { BadLine, Row, place_heading, width_of }
 
 pub const about_swap =

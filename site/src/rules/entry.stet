@@ -1,6 +1,6 @@
 // Reads a place from what someone typed, or says what's wrong with it.
 import unicode
-import ./league { Name, Place, Refusal, WrittenHeadings, max_places }
+import ./league { Name, Place, Refusal, max_places }
 import ./ledger { Year, max_years }
 import ./percentage { Percentage, max_decimals, percentage_in, share_of }
 import ./score { Score, Successes, Tries, max_tries }
@@ -11,33 +11,27 @@ pub spec fn spells(text: Str, count: Int) -> Bool {
   digits_of(text) is some(digits) and digits.to_int() == count
 }
 
-pub fn read_place(
-  name: Str,
-  tries: Str,
-  successes: Str,
-  headings: WrittenHeadings,
-  is_percentage: Bool = false,
-) -> Place {
+// What was typed for a count, and the heading that a mistake in it is known by.
+pub data Field { heading: Str, text: Str }
+
+pub fn Field.new(heading: Str, text: Str) -> Field { Field { heading, text } }
+
+pub fn read_place(name: Str, tries: Field, successes: Field, is_percentage: Bool = false) -> Place {
   tidy_name = Name.of(tidied(name)) else fail Mistake { message: "The place needs a name." }
-  Place { name: tidy_name, score: read_score(tries, successes, headings, is_percentage) }
+  Place { name: tidy_name, score: read_score(tries, successes, is_percentage) }
 }
 
-pub fn read_score(
-  tries: Str,
-  successes: Str,
-  headings: WrittenHeadings,
-  is_percentage: Bool,
-) -> Score {
-  tried = Tries.of(read_count(tries, headings.tries))
-    else fail Mistake { message: "“{headings.tries}” must be at least 1, or there's no rate." }
+pub fn read_score(tries: Field, successes: Field, is_percentage: Bool) -> Score {
+  tried = Tries.of(read_count(tries))
+    else fail Mistake { message: "“{tries.heading}” must be at least 1, or there's no rate." }
   won = if is_percentage {
-    share_of(tried, read_percentage(successes, headings.successes))
+    share_of(tried, read_percentage(successes))
   } else {
-    read_count(successes, headings.successes)
+    read_count(successes)
   }
 
   if won > tried {
-    fail Mistake { message: "“{headings.successes}” can't be more than “{headings.tries}”." }
+    fail Mistake { message: "“{successes.heading}” can't be more than “{tries.heading}”." }
   }
 
   Score(won, tried)
@@ -72,17 +66,18 @@ pub fn mistake_for(refusal: Refusal, name: Str, year: Text? = none) -> Mistake {
   }
 }
 
-fn read_count(text: Str, heading: Str) -> Successes {
+fn read_count(field: Field) -> Successes {
   claim never panics
 
-  digits = digits_of(text) else fail Mistake { message: "“{heading}” must be a whole number." }
+  digits = digits_of(field.text)
+    else fail Mistake { message: "“{field.heading}” must be a whole number." }
   if digits.to_int() is some(count) and count <= max_tries { return count }
-  fail Mistake { message: "“{heading}” can be at most {max_tries.with_commas()}." }
+  fail Mistake { message: "“{field.heading}” can be at most {max_tries.with_commas()}." }
 }
 
-fn read_percentage(text: Str, heading: Str) -> Percentage {
-  percentage_in(text) else fail Mistake {
-    message: "“{heading}” must be a percentage from 0 to 100, with up to {max_decimals} decimals after a point.",
+fn read_percentage(field: Field) -> Percentage {
+  percentage_in(field.text) else fail Mistake {
+    message: "“{field.heading}” must be a percentage from 0 to 100, with up to {max_decimals} decimals after a point.",
   }
 }
 

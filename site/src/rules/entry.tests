@@ -1,14 +1,16 @@
+fn place_from(name: Str, tries: Str, successes: Str) -> Place {
+  read_place(name, Field("Tries", tries), Field("Successes", successes))
+}
+
 fn complaint(name: Str, tries: Str, successes: Str) -> Text {
-  _ = read_place(name, tries, successes, WrittenHeadings {}) catch mistake {
-    return mistake.message
-  }
+  _ = place_from(name, tries, successes) catch mistake { return mistake.message }
 
   ""
 }
 
 test "spaces are tidied, and thousands may be marked" {
   tries = each("1200", " 1,200 ", "1 200", "1\u{a0}200")
-  expect read_place(" Long \n Barrow ", tries, "0", WrittenHeadings {})
+  expect place_from(" Long \n Barrow ", tries, "0")
     == Place { name: "Long Barrow", score: Score(0, 1200) }
 }
 
@@ -17,7 +19,7 @@ test "any count reads as itself, however its thousands are marked" (score: Score
   mark = each("", ",", " ", "\u{202f}")
   tries = score.tries.with_commas().replace(",", mark)
   successes = score.successes.with_commas().replace(",", mark)
-  expect read_place("Ely", tries, successes, WrittenHeadings {}).score == score
+  expect place_from("Ely", tries, successes).score == score
 }
 
 test "a count has to be a whole number" {

@@ -1,9 +1,9 @@
 // Guesses whatever someone hasn't said about their table's layout.
 import unicode
 import ./column { Column }
-import ./entry { has_letters, number_in, read_score }
+import ./entry { Field, has_letters, number_in, read_score }
+import ./heading { Headings }
 import ./layout { Columns, Layout, Line, Role, in_order, lines_of }
-import ./league { Headings, WrittenHeadings }
 import ./sheet { Row, below_headings, place_heading, width_of }
 
 // What someone has said about their table. Whatever is none is left to be guessed.
@@ -145,7 +145,7 @@ fn lines_against(layout: Layout, rows: [Row], choices: Choices) -> Int {
 }
 
 fn has_bad_counts(line: Line, is_percentage: Bool) -> Bool {
-  _ = read_score(line.tries, line.successes, WrittenHeadings {}, is_percentage) catch _ {
+  _ = read_score(Field("", line.tries), Field("", line.successes), is_percentage) catch _ {
     return true
   }
 

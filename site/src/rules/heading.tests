@@ -15,3 +15,9 @@ test marked_as_count {
   "Passed (count)"         => "Passed (count)"
   "Passed (Count) in 2024" => "Passed in 2024 (count)"
 }
+
+test "a heading gets a word, loses its %, and is marked if it was over percentages" {
+  expect Headings.from("2024", "Passed (%)", true)
+    == Headings { tries: "Tries 2024", successes: "Passed (count)" }
+  expect Headings.from("", "Passed (%)", false) == Headings { tries: "Tries", successes: "Passed" }
+}

@@ -1,6 +1,6 @@
 // A league is some places, and a score for each, in one year or in all of them together.
 import json { Json }
-import ./heading { Heading, without_percent_signs }
+import ./heading { Headings }
 import ./score { Score }
 
 // With more than this, the dots would hide each other, and the replays would lag.
@@ -9,28 +9,6 @@ pub const max_places = 1000
 pub type Name = Text where not it.is_empty()
 
 pub data Place { name: Name, score: Score }
-
-// What the tries and the successes are called, such as "Tickets bought" and "Prizes won".
-pub data Headings { tries: Heading = "Tries", successes: Heading = "Successes" }
-
-// The headings as someone wrote them, or as an older page saved them.
-pub data WrittenHeadings { tries: Text = "Tries", successes: Text = "Successes" }
-
-pub fn Headings.from(written: WrittenHeadings) -> Headings {
-  Headings {
-    tries: without_percent_signs(written.tries),
-    successes: without_percent_signs(written.successes),
-  }
-}
-
-pub fn Headings.written(self) -> WrittenHeadings {
-  WrittenHeadings { tries: @tries, successes: @successes }
-}
-
-pub Headings is StandIn {
-  fn stand_in(self) -> WrittenHeadings { @written() }
-  fn from_stand_in(take written: WrittenHeadings) -> Headings? { Headings.from(written) }
-}
 
 pub type League { pub readonly headings: Headings, pub readonly places: List<Place> }
   claim @places.size <= max_places
@@ -41,7 +19,6 @@ pub type League { pub readonly headings: Headings, pub readonly places: List<Pla
   }
 
 pub Place is Json
-pub WrittenHeadings is Json
 pub League is Json
 
 pub type Refusal = name_taken | full | too_many_years | too_many_tries | mixed_years | out_of_date

@@ -2,7 +2,8 @@
 // else one league with no year.
 import format { Flat }
 import json { Json }
-import ./league { Headings, League, Place, Refusal }
+import ./heading { Headings }
+import ./league { League, Place, Refusal }
 import ./pool { pool_of, pooled, successes_of, tries_of }
 
 pub const max_years = 20

@@ -1,4 +1,5 @@
-import ./league { Name, WrittenHeadings, max_places }
+import ./heading { SavedHeadings }
+import ./league { Name, max_places }
 import ./score { Score, max_tries }
 
 fn place(name: Name, successes: Int, tries: Int) -> Place {
@@ -108,7 +109,7 @@ test "a table without years is saved so that the page's last version can still r
 test "a save opens with its counts, whatever its headings were" (tries: Text, successes: Text) {
   var ledger = empty()
   ledger.save(each(none, some(Year("2024"))), none, place("Ely", 90, 120))
-  written = WrittenHeadings { tries: "{tries}%", successes: "({successes} %)" }
+  written = SavedHeadings { tries: "{tries}%", successes: "({successes} %)" }
   saved = json.encode(ledger).replace(json.encode(Headings {}), json.encode(written))
   opened = json.decode<Ledger>(saved)
   expect saved.has('%') and not json.encode(opened).has('%')

@@ -1,5 +1,6 @@
 // Each place's counts, added up over several years.
-import ./league { Headings, League, Name, Place, Refusal, max_places }
+import ./heading { Headings }
+import ./league { League, Name, Place, Refusal, max_places }
 import ./score { Score, max_tries }
 
 pub spec fn tries_of(name: Text, places: [Place]) -> Int {

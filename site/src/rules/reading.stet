@@ -1,8 +1,8 @@
 // Reads a table's rows into places, once its layout is known.
-import ./entry { mistake_for, has_letters, read_place, read_year, spells, tidied }
-import ./heading { marked_as_count }
-import ./layout { Layout, Line, Role, lines_of }
-import ./league { Headings, League, Place, Refusal, WrittenHeadings }
+import ./entry { Field, mistake_for, read_place, read_year, spells, tidied }
+import ./heading { Headings, worded }
+import ./layout { Layout, Line, lines_of }
+import ./league { League, Place, Refusal }
 import ./ledger { Ledger, Year, max_years }
 import ./percentage { is_share, percentage_in }
 import ./pool { Pool }
@@ -31,36 +31,15 @@ pub fn read_rows(rows: [Row], layout: Layout, author: Author) -> Reading {
 
   lines = lines_of(rows, layout.columns)
   if layout.has_headings and lines.first() is some(first) {
-    return read_lines(lines[1..], headings_in(first), layout.has_percentages, author)
+    return read_lines(lines[1..], first, layout.has_percentages, author)
   }
 
-  read_lines(lines, WrittenHeadings {}, layout.has_percentages, author)
-}
-
-// Each heading gets a word, so that the page can tell it from a count when it reads its own text.
-fn headings_in(line: Line) -> WrittenHeadings {
-  WrittenHeadings {
-    tries: worded(line.tries, :tries),
-    successes: worded(line.successes, :successes),
-  }
-}
-
-pub fn worded(heading: Str, role: Role) -> Text {
-  if has_letters(heading) { heading } else { "{role.label} {heading}".trim() }
-}
-
-fn headings_over_counts(written: WrittenHeadings, has_percentages: Bool) -> Headings {
-  plain = Headings.from(written)
-  if has_percentages {
-    Headings { ..plain, successes: marked_as_count(plain.successes) }
-  } else {
-    plain
-  }
+  read_lines(lines, none, layout.has_percentages, author)
 }
 
 fn read_lines(
   lines: [Line],
-  written: WrittenHeadings,
+  heading_line: Line?,
   has_percentages: Bool,
   author: Author,
 ) -> Reading {
@@ -72,7 +51,10 @@ fn read_lines(
   claim if succeeds and author == :person { result.has_no_year_of_totals() }
   claim if succeeds { result.guessed_heading is none }
 
-  headings = headings_over_counts(written, has_percentages)
+  (over_tries, over_successes) = (heading_line?.tries else "", heading_line?.successes else "")
+  headings = Headings.from(over_tries, over_successes, has_percentages)
+  quoted_tries = worded(over_tries, :tries)
+  quoted_successes = worded(over_successes, :successes)
   var leagues = Map<Year?, League>(), totals = Map<Year?, Text>()
 
   // The ledger has these limits too, but only a running count can tell which line broke one.
@@ -107,9 +89,8 @@ fn read_lines(
 
     place = read_place(
       line.name,
-      line.tries,
-      line.successes,
-      written,
+      Field(quoted_tries, line.tries),
+      Field(quoted_successes, line.successes),
       is_percentage: has_percentages,
     ) catch mistake {
       fail BadLine { line: line.number, mistake }

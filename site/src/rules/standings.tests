@@ -1,4 +1,5 @@
-import ./league { Headings, Place }
+import ./heading { Headings }
+import ./league { Place }
 
 test "the same rate is luck in a small place, and isn't in a large one" {
   var league = League(Headings {})

@@ -1,5 +1,6 @@
 import ./entry { tidied }
-import ./league { Headings, League, Name, Place }
+import ./heading { Headings }
+import ./league { League, Name, Place }
 import ./score { Score }
 import ./text_helpers { complaint, read_with, reading_of }
 

@@ -1,4 +1,5 @@
-import ./league { Headings, League }
+import ./heading { Headings }
+import ./league { League }
 import ./score { Score }
 import ./standings { standings_of }
 import ./table_text { read_table }

@@ -1,6 +1,6 @@
 // The form for adding a place, or changing one.
 import ./form_dialog { FormDialog, may_discard }
-import ../rules/entry { mistake_for, read_place }
+import ../rules/entry { Field, mistake_for, read_place }
 import ../rules/league { Place }
 import ../rules/ledger { Year }
 import ../shelf { Source }
@@ -23,11 +23,13 @@ pub view PlaceForm(source: Source, year: Year?, original: Place?, on.close) {
   var last_added = ""
 
   live has_typing = @typed != typed_for(original)
-  live headings = tables.ledger_at(source).headings().written()
+  live headings = tables.ledger_at(source).headings()
   live title = title_for(original?.name) + (year.map(label => " in {label}") else "")
 
   fn save() {
-    place = read_place(@typed.name, @typed.tries, @typed.successes, @headings) catch mistake {
+    tries = Field(@headings.tries, @typed.tries)
+    successes = Field(@headings.successes, @typed.successes)
+    place = read_place(@typed.name, tries, successes) catch mistake {
       @problem = mistake.message
       return
     }
