@@ -1,14 +1,12 @@
 // Where each place's dot belongs in a scene, and what's said about it there.
 import ./chart { Chart }
 import ./geometry { Point, mix }
-import ./grid { Grid }
 import ./plot { Plot }
 import ../rules/chance { ChanceRange, Verdict }
 import ../rules/finish { Finish, finishes }
 import ../rules/history { History }
 import ../rules/odds { surprise_of }
 import ../rules/score { Score }
-import ../rules/track_record { TrackRecord }
 import ../scene { Scene }
 
 const pointer_reach = 28.0
@@ -34,12 +32,17 @@ pub spec fn have_different_names(marks: [Mark]) -> Bool {
   }
 }
 
-// The marks are in the league's order. Track record isn't of one league, so it has its own.
+// The marks are in the league's order, or in Track record's, which has the places of every year.
 pub fn marks_for(chart: Chart, scene: Scene, history: History) -> List<Mark> {
-  require scene != :record
   require history.real == chart.survey.standings.map(it => it.score)
   spec standings = chart.survey.standings
-  claim result.size == standings.size and every i, mark in result { mark.name == standings[i].name }
+  spec names = if scene == :record {
+    chart.record.careers.map(it => it.name)
+  } else {
+    standings.map(it => it.name)
+  }
+
+  claim result.size == names.size and every i, mark in result { mark.name == names[i] }
   claim have_different_names(result)
 
   // On the plot, a mark has its own place's verdict on the score that it's drawn at.
@@ -55,16 +58,9 @@ pub fn marks_for(chart: Chart, scene: Scene, history: History) -> List<Mark> {
     :ranking => on_ladder(chart)
     :funnel => in_funnel(chart, history.real)
     :replay => in_funnel(chart, history.latest())
-    else => in_cabinet(chart)
+    :trophies => in_cabinet(chart)
+    :record => on_grid(chart)
   }
-}
-
-pub fn marks_on_grid(grid: Grid, record: TrackRecord) -> List<Mark> {
-  claim have_different_names(result) and every mark in result { mark.verdict == :within }
-
-  List.filled_by(record.careers.size, i => {
-    Mark { name: record.careers[i].name, at: grid.bullet(i), radius: 2.5 }
-  })
 }
 
 fn on_ladder(chart: Chart) -> List<Mark> {
@@ -79,6 +75,12 @@ fn in_cabinet(chart: Chart) -> List<Mark> {
   radius = (chart.cabinet.spacing * 0.22).clamp(1.5, 6.0)
   List.filled_by(chart.survey.standings.size, i => {
     Mark { name: chart.survey.standings[i].name, at: chart.cabinet.point(i), radius }
+  })
+}
+
+fn on_grid(chart: Chart) -> List<Mark> {
+  List.filled_by(chart.record.careers.size, i => {
+    Mark { name: chart.record.careers[i].name, at: chart.grid.bullet(i), radius: 2.5 }
   })
 }
 

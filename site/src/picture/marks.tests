@@ -2,15 +2,20 @@ import ./geometry { Area }
 import ./labels { labels_for }
 import ../rules/chance { Level }
 import ../rules/heading { Headings }
+import ../rules/judged_record { JudgedRecord }
 import ../rules/league { League, Place }
 import ../rules/score { max_tries }
 import ../rules/survey { Survey }
 import ../rules/table_text { read_table }
 
+fn chart_of(league: League, level: Level, plotted: Scene) -> Chart {
+  canvas = Area { right: 800.0, bottom: 600.0 }
+  Chart(league.headings, Survey(league, level), JudgedRecord.empty(), plotted, canvas)
+}
+
 test "a freak year stays at the plot's edge, and is marked as going past it" {
   league = read_table("Ely,10,1\nRye,990,99").all_years()
-  chart =
-    Chart(league.headings, Survey(league, :usual), :replay, Area { right: 800.0, bottom: 600.0 })
+  chart = chart_of(league, :usual, :replay)
   marks = in_funnel(chart, [Score(9, 10), Score(99, 990)])
   expect marks.map(it => (it.verdict, it.is_off_scale)) == [(:above, true), (:within, false)]
   expect marks[0].at.y == chart.plot.area.top
@@ -22,8 +27,7 @@ test "the least likely outliers are named, and get the first choice of room, whe
   wards = List.filled_by(12, i => "Ward {i},10000,{2000 + 10 * i}")
   lines = ["Upper,10,9", "Lower,10,5"] + wards + ["City,10000000,1000000", "Hamlet,3,0"]
   league = read_table(each(lines, lines.reversed()).join("\n")).all_years()
-  chart =
-    Chart(league.headings, Survey(league, :usual), :funnel, Area { right: 800.0, bottom: 600.0 })
+  chart = chart_of(league, :usual, :funnel)
   marks = marks_for(chart, :funnel, History(league.scores()))
   expected: List<Text> = ["Upper", "Hamlet"] + List.filled_by(8, i => "Ward {11 - i}")
   expect labels_for(marks, _ => false).map(it => it.mark.name) == expected
@@ -40,8 +44,7 @@ test "at any size, a result at the edge of its range is drawn on the right side 
   var league = League(Headings {})
   league.add(Place { name: "Ely", score: ely })
   league.add(Place { name: "Rye", score: rye })
-  chart =
-    Chart(league.headings, Survey(league, level), :replay, Area { right: 800.0, bottom: 600.0 })
+  chart = chart_of(league, level, :replay)
   range = chart.survey.standings[0].range
   section =
     chart.survey.funnel.sections.first_where(it => it.tries == ely.tries) else panic("no section")
@@ -79,8 +82,7 @@ test "in Funnel, the real dots are at their true rates, and have room unless the
 ) {
   set_time_limit(120s)
   league = lopsided_league(places, are_failures_few)
-  chart =
-    Chart(league.headings, Survey(league, level), :funnel, Area { right: 800.0, bottom: 600.0 })
+  chart = chart_of(league, level, :funnel)
   (area, axis) = (chart.plot.area, chart.plot.rates)
   rates = league.scores().map(it => it.rate())
   for i, mark in marks_for(chart, :funnel, History(league.scores())) {

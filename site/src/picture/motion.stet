@@ -33,7 +33,7 @@ pub data Layers {
   axes: F64 = 0.0,
   funnel: F64 = 0.0,
   cabinet: F64 = 0.0,
-  board: F64 = 0.0,
+  grid: F64 = 0.0,
 }
 
 pub data Motion {
@@ -45,7 +45,7 @@ pub data Motion {
 
 // Returns whether anything has still to move.
 pub fn Motion.advance(edit self, seconds: F64, scene: Scene, marks: [Mark]) -> Bool {
-  // `marks_for` and `marks_on_grid` claim that their names are different.
+  // `marks_for` claims that the names are different.
   claim if have_different_names(marks) {
     every mark in marks { @dots.get(mark.name) is some(dot) and dot.is_true_to(mark) }
   }
@@ -88,7 +88,7 @@ fn Layers.after(self, seconds: F64, scene: Scene) -> Layers {
     axes: faded(@axes, seconds / (if is_plot { 1.0 } else { -0.3 })),
     funnel: faded(@funnel, seconds / (if is_plot { 1.6 } else { -0.4 })),
     cabinet: faded(@cabinet, seconds / (if scene == :trophies { 1.5 } else { -0.3 })),
-    board: faded(@board, seconds / (if scene == :record { 1.2 } else { -0.3 })),
+    grid: faded(@grid, seconds / (if scene == :record { 1.2 } else { -0.3 })),
   }
 }
 

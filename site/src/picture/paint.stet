@@ -9,7 +9,7 @@ import ./motion { Motion }
 import ./paint_cabinet { paint_cabinet }
 import ./paint_dots { paint_dot }
 import ./paint_focus { Focus, paint_odds, paint_ring }
-import ./paint_grid { Board, paint_board }
+import ./paint_grid { paint_grid }
 import ./paint_labels { paint_labels }
 import ./paint_ladder { paint_ladder }
 import ./paint_plot {
@@ -18,7 +18,7 @@ import ./paint_plot {
 import ../rules/history { History }
 
 // What the picture should show, once it has stopped moving.
-pub data Subject { chart: Chart, marks: List<Mark>, focus: Focus?, history: History, board: Board? }
+pub data Subject { chart: Chart, marks: List<Mark>, focus: Focus?, history: History }
 
 pub fn paint(pen: Pen, subject: Subject, motion: Motion) {
   // A halo goes only round a dot that's glowing. It's gold above the range, and rose below it.
@@ -57,10 +57,7 @@ fn paint_backdrop(pen: Pen, subject: Subject, motion: Motion) {
 
   growth = eased(layers.cabinet, 0.3, 1.0)
   with_opacity(pen, growth, () => paint_cabinet(pen, chart, subject.history, growth))
-  if subject.board is some(board) {
-    with_opacity(pen, eased(layers.board, 0.3, 1.0), () => paint_board(pen, board))
-  }
-
+  with_opacity(pen, eased(layers.grid, 0.3, 1.0), () => paint_grid(pen, chart))
   if layers.ladder > 0.0 { paint_ladder(pen, chart, 1.0 - layers.ladder) }
 }
 

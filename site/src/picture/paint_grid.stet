@@ -1,25 +1,19 @@
 // Paints the track record, apart from its dots.
 import browser
 import math { tau }
+import ./chart { Chart }
 import ./geometry { Area, Point }
 import ./grid { Grid }
 import ./ink { Ink, Pen, fitted, font, ink_for, line, write }
 import ../rules/season { Outing }
 import ../rules/track_record { Career }
 
-// `outings` has a list for each place that's shown, with one for each year.
-pub data Board {
-  grid: Grid,
-  years: List<Text>,
-  careers: List<Career>,
-  outings: List<List<Outing?>>,
-}
-
-pub fn paint_board(pen: Pen, board: Board) {
-  grid = board.grid
-  paint_years(pen, grid, board.years)
-  for place, outings in board.outings {
-    paint_career(pen, grid, board.careers[place], grid.bullet(place))
+pub fn paint_grid(pen: Pen, chart: Chart) {
+  (grid, record) = (chart.grid, chart.record)
+  if record.careers.is_empty() { return }
+  paint_years(pen, grid, record.years)
+  for place, outings in record.outings {
+    paint_career(pen, grid, record.careers[place], grid.bullet(place))
     for year, outing in outings {
       center = Point(grid.x(year), grid.y(place))
       if outing is some(present) {
@@ -30,7 +24,7 @@ pub fn paint_board(pen: Pen, board: Board) {
     }
   }
 
-  folded = board.careers.size - grid.shown
+  folded = record.careers.size - grid.shown
   if folded > 0 {
     at = grid.bullet(grid.shown)
     write(pen, "… {folded} more …", Point(at.x + 12.0, at.y), :mist)

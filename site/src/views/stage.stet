@@ -1,14 +1,13 @@
 // The canvas, and the loop that paints it.
 import browser
-import ../picture/chart { Chart }
+import ../picture/chart { Chart, places_on_grid }
 import ../picture/geometry { Area, Point }
-import ../picture/grid { Grid }
 import ../picture/ink { Pen }
-import ../picture/marks { marks_for, marks_on_grid, name_near }
+import ../picture/marks { marks_for, name_near }
 import ../picture/motion { Motion }
 import ../picture/paint { Subject, paint }
 import ../picture/paint_focus { Focus }
-import ../picture/paint_grid { Board }
+import ../rules/judged_record { JudgedRecord }
 import ../rules/odds { Odds }
 import ../state/pointing
 import ../state/replays
@@ -18,39 +17,20 @@ import ../state/tour
 var bounds = Area { right: 800.0, bottom: 560.0 }
 var needs_paint = true
 
-live chart = Chart(tables.league.headings, tables.survey, tour.plotted, @bounds)
-live grid = Grid(tables.record.careers.size, tables.years, @bounds)
+// Judging is slow, so it waits for Track record, and is done again only if the places shown change.
+live places_shown = places_on_grid(tables.record, @bounds)
+live judged = JudgedRecord(tables.record, @places_shown, tables.level)
+live record = if tour.scene == :record { @judged } else { JudgedRecord.empty() }
 
-live marks = if tour.scene == :record {
-  marks_on_grid(@grid, tables.record)
-} else {
-  marks_for(@chart, tour.scene, replays.history)
-}
+live chart = Chart(tables.league.headings, tables.survey, @record, tour.plotted, @bounds)
+live marks = marks_for(@chart, tour.scene, replays.history)
 
 live focus = pointing.name.map(name => Focus {
   name,
   odds: pointing.index.map(index => Odds(tables.scores[index].tries, tables.funnel.chance)),
 })
 
-// Judging is slow, so it's done only for the lines that are shown, and again only if those change.
-live lines_shown = @grid.shown
-
-live outings =
-  tables.record.careers[..@lines_shown].map(it => tables.record.outings_of(it.name, tables.level))
-
-live board: Board? = if tour.scene == :record {
-  Board { grid: @grid, years: tables.years, careers: tables.record.careers, outings: @outings }
-} else {
-  none
-}
-
-live subject = Subject {
-  chart: @chart,
-  marks: @marks,
-  focus: @focus,
-  history: replays.history,
-  board: @board,
-}
+live subject = Subject { chart: @chart, marks: @marks, focus: @focus, history: replays.history }
 
 task notice_changes {
   restart on @subject, tour.scene
