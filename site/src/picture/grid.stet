@@ -1,8 +1,7 @@
 // Lays out the track record, which has a line for each place and a column for each year.
 import ./geometry { Area, Point }
+import ./lines { line_spacing, lines_bottom, lines_that_fit, lines_top }
 
-const thinnest_line = 19.0
-const thickest_line = 44.0
 const widest_column = 120.0
 const letter_width = 7.5
 
@@ -22,14 +21,14 @@ pub fn Grid.new(places: Size, years: [Text], canvas: Area) -> Grid {
   column = ((canvas.right - 12.0 - left) / F64(max(years.size, 1))).clamp(1.0, widest_column)
   longest = years.map(year => year.char_count()).max() else 0
   is_turned = column < min(4.0 + letter_width * F64(longest), 80.0)
-  top = if is_turned { 80.0 } else { 44.0 }
-  height = canvas.bottom - 16.0 - top
-  lines = min(places, (height / thinnest_line).floor().to_int_clamped(3, 100))
+  top = if is_turned { 80.0 } else { lines_top }
+  height = lines_bottom(canvas) - top
+  lines = lines_that_fit(places, height)
   Grid {
     canvas,
     corner: Point(left, top),
     column,
-    spacing: min(height / F64(lines), thickest_line),
+    spacing: line_spacing(lines, height),
     shown: if places > lines { lines - 1 } else { places },
     is_turned,
   }

@@ -1,10 +1,9 @@
 // Lays out the ranked list, which has a rung for each place.
 import ./geometry { Area, Point, mix }
+import ./lines { line_spacing, lines_bottom, lines_that_fit, lines_top }
 import ../rules/standings { Standing }
 import ../wording
 
-const thinnest_rung = 19.0
-const thickest_rung = 44.0
 const shortest_bars = 40.0
 const digit_width = 7.5
 
@@ -18,9 +17,9 @@ pub data Ladder { bars: Area, rungs: List<Rung> }
 pub fn Ladder.new(standings: [Standing], canvas: Area) -> Ladder {
   left = if canvas.is_narrow() { 146.0 } else { 196.0 }
   right = max(canvas.right - room_for_figures(standings, canvas), left + shortest_bars)
-  bars = Area { left, top: 44.0, right, bottom: canvas.bottom - 16.0 }
-  lines = min(standings.size, (bars.height() / thinnest_rung).floor().to_int_clamped(3, 100))
-  spacing = min(bars.height() / F64(lines), thickest_rung)
+  bars = Area { left, top: lines_top, right, bottom: lines_bottom(canvas) }
+  lines = lines_that_fit(standings.size, bars.height())
+  spacing = line_spacing(lines, bars.height())
   best = standings.map(it => it.score.rate()).max() else 0.0
 
   var rungs = List.filled(standings.size, Rung { tip: Point {}, is_folded: false })

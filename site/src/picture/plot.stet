@@ -1,6 +1,7 @@
 // The axes of the plot of rate against size. Sizes are on a log scale, which gives the small places
 // as much room as the large ones.
 import ./geometry { Area, Point, mix }
+import ../rules/funnel { high_size_margin, low_size_margin }
 import ../rules/score { Score }
 import ../rules/survey { Survey }
 import ../scene { Scene }
@@ -27,8 +28,8 @@ pub fn Plot.new(survey: Survey, scene: Scene, canvas: Area) -> Plot {
 
   sizes = survey.standings.map(it => F64(it.score.tries))
   log_sizes = Span {
-    low: ((sizes.min() else 1.0) * 0.8).log10(),
-    high: ((sizes.max() else 1.0) * 1.4).log10(),
+    low: ((sizes.min() else 1.0) * low_size_margin).log10(),
+    high: ((sizes.max() else 1.0) * high_size_margin).log10(),
   }
 
   area = Area { top: 56.0, right: canvas.right - 18.0, bottom: canvas.bottom - 64.0 }

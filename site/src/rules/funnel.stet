@@ -6,6 +6,11 @@ import ./score { Chance, Score, Successes, Tries, max_tries, overall_rate }
 
 const steps = 140
 
+// The funnel reaches from this much of the smallest size to this much of the largest. So does the
+// plot's axis, which the glow has to fill.
+pub const low_size_margin = 0.8
+pub const high_size_margin = 1.4
+
 pub type Thousandths = Int where 0 <= it <= max_tries * 1000
 
 // A cut through the funnel at one size. Its ends are in thousandths of a success.
@@ -45,8 +50,9 @@ fn sizes_for(scores: [Score]) -> List<Tries> {
   claim every i in 1..result.size { result[i - 1] < result[i] }
 
   own_sizes = scores.map(score => score.tries)
-  smallest = (F64(own_sizes.min() else return []) * 0.8).floor().clamp(1.0, F64(max_tries))
-  largest = (F64(own_sizes.max() else return []) * 1.4).ceil()
+  smallest =
+    (F64(own_sizes.min() else return []) * low_size_margin).floor().clamp(1.0, F64(max_tries))
+  largest = (F64(own_sizes.max() else return []) * high_size_margin).ceil()
 
   var sizes = Set.of(own_sizes)
   for step in 0..=steps {
