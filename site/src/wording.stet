@@ -27,8 +27,8 @@ pub fn how_often(chance: F64) -> Text {
 }
 
 // As on a results board, an equals sign marks a shared rank.
-pub fn rank_label(rank: Int, is_shared: Bool) -> Text {
-  if is_shared { "={rank}" } else { "{rank}" }
+pub fn rank_label(rank: Int, is_tied: Bool) -> Text {
+  if is_tied { "={rank}" } else { "{rank}" }
 }
 
 pub fn ordinal(number: Int) -> Text { "{number}{ordinal_ending(number / 10 % 10, number % 10)}" }

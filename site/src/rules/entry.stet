@@ -1,8 +1,9 @@
 // Reads a place from what someone typed, or says what's wrong with it.
 import unicode
-import ./league { Name, Place, Refusal, max_places }
+import ./league { Name, Place, max_places }
 import ./ledger { Year, max_years }
-import ./percentage { Percentage, max_decimals, percentage_in, share_of }
+import ./percentage { Percentage, max_decimals, nearest_count, percentage_in }
+import ./refusal { Refusal }
 import ./score { Score, Successes, Tries, max_tries }
 
 pub data Mistake { message: Text }
@@ -25,7 +26,7 @@ pub fn read_score(tries: Field, successes: Field, is_percentage: Bool) -> Score 
   tried = Tries.of(read_count(tries))
     else fail Mistake { message: "“{tries.heading}” must be at least 1, or there's no rate." }
   won = if is_percentage {
-    share_of(tried, read_percentage(successes))
+    nearest_count(tried, read_percentage(successes))
   } else {
     read_count(successes)
   }

@@ -1,6 +1,7 @@
 // A league is some places, and a score for each, in one year or in all of them together.
 import json { Json }
 import ./heading { Headings }
+import ./refusal { Refusal }
 import ./score { Score }
 
 // With more than this, the dots would hide each other, and the replays would lag.
@@ -20,8 +21,6 @@ pub type League { pub readonly headings: Headings, pub readonly places: List<Pla
 
 pub Place is Json
 pub League is Json
-
-pub type Refusal = name_taken | full | too_many_years | too_many_tries | mixed_years | out_of_date
 
 pub fn League.new(take headings: Headings) -> League { League { headings, places: [] } }
 

@@ -3,8 +3,9 @@
 import format { Flat }
 import json { Json }
 import ./heading { Headings }
-import ./league { League, Place, Refusal }
+import ./league { League, Place }
 import ./pool { pool_of, pooled, successes_of, tries_of }
+import ./refusal { Refusal }
 
 pub const max_years = 20
 

@@ -22,7 +22,7 @@ pub fn percentage_in(cell: Str) -> Percentage? {
 }
 
 // The count is within a half of that share of the tries, and an exact half has gone up.
-pub spec fn is_share(cell: Str, tries: Int, count: Int) -> Bool {
+pub spec fn is_nearest_count(cell: Str, tries: Int, count: Int) -> Bool {
   percentage = Exact.read(without_percent_sign(cell)) else return false
   excess_in_millionths = count * 100 * 1_000_000 - tries * percentage.units
   -50_000_000 < excess_in_millionths <= 50_000_000
@@ -30,7 +30,7 @@ pub spec fn is_share(cell: Str, tries: Int, count: Int) -> Bool {
 
 fn without_percent_sign(cell: Str) -> Str { unicode.trim(cell.strip_suffix("%") else cell) }
 
-pub fn share_of(tries: Tries, percentage: Percentage) -> Successes {
+pub fn nearest_count(tries: Tries, percentage: Percentage) -> Successes {
   // Rounding never gives a place more than it tried for, or spoils a clean sheet or a full house.
   claim result <= tries
   claim if percentage == 0 { result == 0 }

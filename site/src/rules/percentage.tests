@@ -1,4 +1,4 @@
-fn count_for(cell: Str, tries: Tries) -> Int? { share_of(tries, try percentage_in(cell)) }
+fn count_for(cell: Str, tries: Tries) -> Int? { nearest_count(tries, try percentage_in(cell)) }
 
 test count_for {
   "25%", 10                   => 3

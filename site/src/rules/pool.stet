@@ -1,6 +1,7 @@
 // Each place's counts, added up over several years.
 import ./heading { Headings }
-import ./league { League, Name, Place, Refusal, max_places }
+import ./league { League, Name, Place, max_places }
+import ./refusal { Refusal }
 import ./score { Score, max_tries }
 
 pub spec fn tries_of(name: Text, places: [Place]) -> Int {

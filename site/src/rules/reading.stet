@@ -2,10 +2,11 @@
 import ./entry { Field, mistake_for, read_place, read_year, spells, tidied }
 import ./heading { Headings, worded }
 import ./layout { Layout, Line, lines_of }
-import ./league { League, Place, Refusal }
+import ./league { League, Place }
 import ./ledger { Ledger, Year, max_years }
-import ./percentage { is_share, percentage_in }
+import ./percentage { is_nearest_count, percentage_in }
 import ./pool { Pool }
+import ./refusal { Refusal }
 import ./sheet { BadLine, Row }
 import ./total { adds_up, is_a_total_name, total_as_year }
 
@@ -181,7 +182,7 @@ spec fn gives(line: Line, place: Place, has_percentages: Bool) -> Bool {
   place.name == tidied(line.name)
     and spells(line.tries, place.score.tries)
     and if has_percentages {
-      is_share(line.successes, place.score.tries, place.score.successes)
+      is_nearest_count(line.successes, place.score.tries, place.score.successes)
     } else {
       spells(line.successes, place.score.successes)
     }

@@ -56,11 +56,11 @@ pub fn standings_of(league: League, level: Level) -> List<Standing> {
   for i, place in league.places {
     invariant standings.size == i
     invariant every at, done in standings {
-      done.score == scores[at] and done.is_tied == is_shared(at, ranks)
+      done.score == scores[at] and done.is_tied == has_a_tie(at, ranks)
     }
 
     odds = Odds(place.score.tries, chance)
-    is_tied = is_shared(i, ranks)
+    is_tied = has_a_tie(i, ranks)
     standings.push(Standing {
       name: place.name,
       score: place.score,
@@ -74,7 +74,7 @@ pub fn standings_of(league: League, level: Level) -> List<Standing> {
   standings
 }
 
-fn is_shared(index: Size, ranks: [Int]) -> Bool {
+fn has_a_tie(index: Size, ranks: [Int]) -> Bool {
   require index < ranks.size
   claim result == any other, rank in ranks { other != index and rank == ranks[index] }
 

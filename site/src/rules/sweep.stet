@@ -17,7 +17,7 @@ pub spec fn is_small(score: Score, scores: [Score]) -> Bool {
     and any other in scores { other.tries > score.tries }
 }
 
-spec fn is_share_of(share: Share, amounts: [Int], scores: [Score]) -> Bool {
+spec fn is_small_places_share(share: Share, amounts: [Int], scores: [Score]) -> Bool {
   amounts.size == scores.size
     and share.whole == amounts.sum()
     and share.part
@@ -37,9 +37,9 @@ pub fn sweep_of(history: History) -> Sweep? {
   claim (result is none) == (history.years == 0 or are_all_one_size(real))
   claim if result is some(sweep) {
     sweep.places == real.count(score => is_small(score, real))
-      and is_share_of(sweep.tries, real.map(score => Int(score.tries)), real)
-      and is_share_of(sweep.firsts, history.trophies.map(won => won.firsts), real)
-      and is_share_of(sweep.lasts, history.trophies.map(won => won.lasts), real)
+      and is_small_places_share(sweep.tries, real.map(score => Int(score.tries)), real)
+      and is_small_places_share(sweep.firsts, history.trophies.map(won => won.firsts), real)
+      and is_small_places_share(sweep.lasts, history.trophies.map(won => won.lasts), real)
   }
 
   // The story never speaks of no places, or calls them all small.
