@@ -58,7 +58,6 @@ pub spec fn ChanceRange.gives(self, score: Score, verdict: Verdict) -> Bool {
 pub fn ChanceRange.verdict(self, score: Score) -> Verdict {
   // A place is never judged by the range for some other size.
   require score.tries == @tries
-  claim (result == :within) == (@low <= score.successes <= @high)
   claim @gives(score, result)
 
   if score.successes < @low { return :below }

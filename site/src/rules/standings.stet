@@ -82,7 +82,6 @@ fn has_a_tie(index: Size, ranks: [Int]) -> Bool {
 }
 
 pub fn Standing.verdict(self) -> Verdict {
-  claim (result == :within) == (@range.low <= @score.successes <= @range.high)
   claim @range.gives(@score, result)
 
   @range.verdict(@score)
