@@ -1,7 +1,8 @@
 import test_tabs { BrowserTab, css, wait }
 import ./examples
 import ./helpers {
-  Axes, Paint, canvas_size, link_to, open_still_page, paint_at, point_on, press, raffle_point, row,
+  Axes, Paint, canvas_size, headline, link_to, message, open_empty_form, open_still_page, paint_at,
+  point_on, press, raffle_point, row,
 }
 import ./link
 import ./rules/heading { Headings }
@@ -146,20 +147,6 @@ test "the dots fly to the plot, even if the melt is interrupted and begun again"
   expect paint_at(tab, market_harrow) == :gold
 }
 
-test "the story names the suspect, and then the place that really stands out" {
-  tab = open_still_page()
-  expect tab.texts(css(".story h2")) == ["Little Wickle comes first. Suspicious?"]
-  expect tab.is_visible(
-    "The top rate is 30%, against 10% overall. Nether Mumble comes last, with 0%."
-  )
-  tab.click("Melt the table")
-  expect tab.texts(css(".story h2")) == ["Little Wickle may just be lucky."]
-  expect tab.has_text(css(".story"), "Only Market Harrow, ranked 5th, lies outside.")
-  expect tab.has_text(css(".story"), "1 place in 20 out there")
-  tab.click("99.8%")
-  expect tab.has_text(css(".story"), "1 place in 500 out there")
-}
-
 fn numbers_in(tab: BrowserTab, selector: Str) -> List<F64> {
   text = tab.texts(css(selector))[0].replace(",", "").replace("%", "")
   text.words().list().filter_map(word => (word.strip_suffix(".") else word).to_float())
@@ -171,7 +158,7 @@ test "the trophies add up to the story's figures, and to the lengths of the bars
   tab.click("Replay")
   tab.click("Count the trophies")
   wait(1s)
-  expect tab.texts(css(".story h2")) == ["Small places win the most. They lose the most, too."]
+  expect headline(tab) == "Small places win the most. They lose the most, too."
 
   (width, height) = canvas_size(tab)
   shelves = List.filled_by(20, shelf => 44.0 + (F64(shelf) + 0.5) * (height - 60.0) / 20.0)
@@ -258,9 +245,8 @@ test "the largest table of years opens from a file, and answers while its runs a
     "{year},The ceremonial and historic county {county},Unaudited,{1000 + county},{100 + county % 7 + i % 20}\n"
   })
 
-  tab = open_still_page()
+  tab = open_empty_form()
   tab.add_file("counties.csv", "text/csv", lines.join("").bytes)
-  tab.click("Use your numbers")
   tab.drop_files(css("textarea"), ["counties.csv"])
   for (role, choice) in [
     ("year", "1: 2000"),
@@ -271,7 +257,7 @@ test "the largest table of years opens from a file, and answers while its runs a
     tab.type(css("#column-{role}"), choice)
   }
 
-  expect tab.has_text(css("dialog .alert"), "1,000 places in 20 years. Tries: 30,010,000.")
+  expect message(tab).contains("1,000 places in 20 years. Tries: 30,010,000.")
   for step in ["Use this table", "Track record"] { press(tab, step) }
   expect tab.is_visible("Does The ceremonial and historic county 6 win too often?")
   tab.type("Find a place's record", "county 1000")

@@ -1,8 +1,12 @@
 // What the page tests share. They work out where things should be from their own sums, and then
 // look at the canvas's pixels there.
+import json
 import test_tabs { BrowserTab, css, open_blank_tab, role, wait }
 import ./link
 import ./rules/table_text { read_table }
+import ./shelf { Shelf }
+
+pub const percentages_box = "The successes are percentages"
 
 // The page skips its animations here, so a test sees each picture as it ends up.
 pub fn open_still_page(address: Str = "/", browser: Str = "tab") -> BrowserTab {
@@ -39,6 +43,14 @@ pub fn rewrite(tab: BrowserTab, table: Str) {
   tab.click("Edit as text")
   tab.type("The table as text", table)
   tab.click("Use this table")
+}
+
+// The page hears this as another tab's save, and it's much quicker than opening one.
+pub fn save_elsewhere(tab: BrowserTab, own: Str, shared: Text? = none) {
+  var saved = Shelf()
+  saved.put(:own, read_table(own))
+  if shared is some(table) { saved.put(:shared, read_table(table)) }
+  tab.store(:local, "villages.tables", json.encode(saved))
 }
 
 pub fn link_to(table: Str) -> Text { "/#{link.pack(read_table(table))}" }

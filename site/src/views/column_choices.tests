@@ -1,11 +1,10 @@
 import test_tabs { BrowserTab, css }
-import ../helpers { choose_year, message, open_form, row, table_shown }
+import ../helpers { choose_year, message, open_form, percentages_box, row, table_shown }
 import ../samples { hospitals, schools }
 
 with test_tabs
 
 const headings_box = "The first line is the headings"
-const percentages_box = "The successes are percentages"
 
 fn pick(tab: BrowserTab, role: Role, choice: Str) { tab.type(css("#column-{role.name}"), choice) }
 

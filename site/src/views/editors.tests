@@ -1,12 +1,9 @@
-import json
 import test_tabs { BrowserTab, css }
 import ../helpers {
-  choose_table, choose_year, chosen_year, column, link_to, open_own_table, open_still_page, rewrite,
-  table_shown, years_offered,
+  choose_table, choose_year, chosen_year, column, link_to, message, open_own_table, open_still_page,
+  rewrite, save_elsewhere, table_shown, years_offered,
 }
-import ../rules/table_text { read_table }
 import ../samples { three_years }
-import ../shelf { Shelf }
 
 with test_tabs
 
@@ -84,13 +81,6 @@ table button_for(change: Change) -> Str {
   :recount_ely => "Save"
   :remove_ely  => "Remove"
   :retype      => "Use this table"
-}
-
-// The page hears this as another tab's save, and it's much quicker than opening one.
-fn save_elsewhere(tab: BrowserTab, table: Str) {
-  var saved = Shelf()
-  saved.put(:own, read_table(table))
-  tab.store(:local, "villages.tables", json.encode(saved))
 }
 
 test "whatever another tab does while a form is open, both changes are kept or the form says why" {
@@ -225,7 +215,7 @@ test "under All years, the page asks which year, of those that the place has" {
   for button in ["Save", "Add a place", "2025"] { tab.click(button) }
   expect tab.texts(css("dialog h2")) == ["Add a place in 2025"]
 
-  for (name, tries, message) in [
+  for (name, tries, answer) in [
     ("Rye", "6", "There's already a place called Rye in 2025."),
     ("Hay", "1999999911", "Hay can have at most 2,000,000,000 tries in all its years together."),
     ("Hay", "6", "Added Hay."),
@@ -234,7 +224,7 @@ test "under All years, the page asks which year, of those that the place has" {
     tab.type(css("#tries"), tries)
     tab.type(css("#successes"), "0")
     tab.click("Add")
-    expect tab.texts(css("dialog .alert")) == [message]
+    expect message(tab) == answer
   }
 
   tab.click("Close")

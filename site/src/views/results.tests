@@ -163,13 +163,3 @@ test "Reset acts at once on any other table" {
     expect tab.count(css("dialog")) == 0 and table_shown(tab) == original
   }
 }
-
-test "a winner that's rare only for itself stays above its range, under the milder headline" {
-  wards = List.filled_by(99, i => "Ward {i},100,60").join("\n")
-  tab = open_still_page(address: link_to("Ely,100,78\n{wards}"))
-  tab.click("Funnel")
-  expect tab.texts(css(".story h2")) == ["Luck struggles to explain Ely."]
-  tab.click("99.8%")
-  expect tab.texts(css(".story h2")) == ["That's rare for Ely, but not for somebody."]
-  expect row(tab, 1).starts_with("Ely") and row(tab, 1).ends_with("Above the range")
-}

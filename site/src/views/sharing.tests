@@ -1,8 +1,8 @@
-import json
 import test_tabs { BrowserTab, css }
-import ../helpers { choose_table, column, link_to, open_still_page, rewrite, table_shown }
-import ../rules/table_text { read_table }
-import ../shelf { Shelf }
+import ../helpers {
+  choose_table, column, link_to, open_own_table, open_still_page, percentages_box, rewrite,
+  save_elsewhere, table_shown,
+}
 
 with test_tabs
 
@@ -21,10 +21,7 @@ test "a friend gets the same table from a link, and keeps their changes to it" {
 }
 
 test "a link takes the place of the last one, and leaves your own table alone" {
-  tab = open_still_page()
-  tab.click("Use your numbers")
-  tab.type("The table as text", "Ely,9,3")
-  tab.click("Use this table")
+  tab = open_own_table("Ely,9,3")
   for name in ["Rye", "Usk"] {
     tab.visit(link_to("{name},8,1"))
     expect column(tab, 1) == [name]
@@ -132,7 +129,7 @@ test "an older link or save keeps its counts, and loses the % in its heading" {
   expect table_shown(tab) == "Ely,120,90" and tab.texts(css("thead th"))[3] == "Passed"
   tab.click("Edit as text")
   expect tab.value("The table as text") == "Place,Pupils,Passed\nEly,120,90\n"
-  expect not tab.is_checked("The successes are percentages")
+  expect not tab.is_checked(percentages_box)
 }
 
 test "a link or a saved table keeps a place that looks like a total" {
@@ -140,9 +137,7 @@ test "a link or a saved table keeps a place that looks like a total" {
   tab = open_still_page(address: link_to(table))
   expect table_shown(tab) == table
 
-  var saved = Shelf()
-  saved.put(:own, read_table(table))
-  tab.store(:local, "villages.tables", json.encode(saved))
+  save_elsewhere(tab, table)
   choose_table(tab, "Your own table")
   tab.reload()
   expect table_shown(tab) == table
@@ -174,13 +169,8 @@ table Question | words: Str {
   replace      | "Replace your changes?"
 }
 
-// Your own table is Usk alone, and the shared one has been changed to Rye alone.
-fn save_tables(tab: BrowserTab, own: Str = "Usk,7,2") {
-  var saved = Shelf()
-  saved.put(:own, read_table(own))
-  saved.put(:shared, read_table("Rye,8,1"))
-  tab.store(:local, "villages.tables", json.encode(saved))
-}
+// The shared table is saved as this with no link behind it, so it counts as changed.
+const changed_table = "Rye,8,1"
 
 fn bring_up(tab: BrowserTab, question: Question) {
   if question is :discard | :overwrite {
@@ -191,9 +181,9 @@ fn bring_up(tab: BrowserTab, question: Question) {
   match question {
     :discard => tab.press("escape")
     :overwrite => {
-      save_tables(tab, own: "Usk,7,3")
+      save_elsewhere(tab, "Usk,7,3", shared: changed_table)
       tab.click("Use this table")
-      save_tables(tab)
+      save_elsewhere(tab, "Usk,7,2", shared: changed_table)
     }
     :empty => tab.click("Reset")
     :replace => tab.visit(link_to("Wem,4,1"))
@@ -208,7 +198,7 @@ test "whatever is being asked, a link declines it, and then opens or asks as it 
     ("Wye,6,1", some("Keep my changes"), "Rye,8,1"),
     ("Rye,8,1", none, "Rye,8,1"),
   ] {
-    save_tables(tab)
+    save_elsewhere(tab, "Usk,7,2", shared: changed_table)
     choose_table(tab, "Your own table")
     bring_up(tab, question)
     expect tab.is_visible(question.words)

@@ -1,7 +1,7 @@
 import test_tabs { BrowserTab, css, role }
 import ../helpers {
-  choose_table, column, message, open_empty_form, open_form, open_own_table, open_still_page, row,
-  table_shown,
+  choose_table, column, message, open_empty_form, open_form, open_own_table, open_still_page,
+  percentages_box, row, table_shown,
 }
 import ../rules/league { max_places }
 import ../rules/text_helpers { reading_of }
@@ -10,8 +10,7 @@ import ../samples { three_years }
 with test_tabs
 
 test "a pasted table becomes your own, and leaves the example as it was" {
-  tab = open_still_page()
-  tab.click("Use your numbers")
+  tab = open_empty_form()
   expect tab.is_disabled("Use this table")
   tab.paste("The table as text", "Club\tShots\tGoals\nRovers\t10\t9\nUnited\t100\t46")
   expect tab.is_visible(
@@ -53,8 +52,7 @@ test "a slip in the county raffle's first place is blamed on its own line" {
 }
 
 test "a first line that may be a place is refused, until it's marked as the headings" {
-  tab = open_still_page()
-  tab.click("Use your numbers")
+  tab = open_empty_form()
   tab.type("The table as text", "Ely,2026 tickets,2026 prizes\nRye,8,1")
   expect tab.has_text(role(:alert), "begin it with “Place”") and tab.is_disabled("Use this table")
   tab.type("The table as text", "Place,2026 tickets,2026 prizes\nRye,8,1")
@@ -62,10 +60,9 @@ test "a first line that may be a place is refused, until it's marked as the head
 }
 
 test "a dropped file fills the form, unless it isn't text" {
-  tab = open_still_page()
+  tab = open_empty_form()
   tab.add_file("photo.png", "image/png", [137, 80, 255, 254])
   tab.add_file("wards.csv", "text/csv", "North,40,3\nSouth,9,2".bytes)
-  tab.click("Use your numbers")
   tab.drop_files(css("textarea"), ["photo.png"])
   expect tab.has_text(role(:alert), "That file can't be read.")
   tab.drop_files(css("textarea"), ["wards.csv"])
@@ -84,9 +81,8 @@ test "a file that's too large is refused, until something is typed" {
 }
 
 test "a file takes the place of what was typed, once that's agreed to" {
-  tab = open_still_page()
+  tab = open_empty_form()
   tab.add_file("wards.csv", "text/csv", "North,40,3".bytes)
-  tab.click("Use your numbers")
   tab.type("The table as text", "Ely")
   tab.drop_files(css("textarea"), ["wards.csv"])
   tab.click("Discard")
@@ -94,61 +90,49 @@ test "a file takes the place of what was typed, once that's agreed to" {
 }
 
 test "Escape doesn't throw away a table that's being typed" {
-  tab = open_still_page()
-  tab.click("Use your numbers")
+  tab = open_empty_form()
   tab.type("The table as text", "Ely,9,3")
   tab.press("escape")
   expect tab.count(css("textarea")) == 1 and tab.value(css("textarea")) == "Ely,9,3"
 }
 
 test "a slip that makes the columns change places is pointed out" {
-  tab = open_still_page()
-  tab.click("Use your numbers")
-  tab.paste("The table as text", "Place,Tickets,Prizes\nEly,10,10\nRye,5,50")
-  expect tab.texts(css("dialog .alert")) == [
-    "2 places. Prizes: 60. Tickets: 15. The columns are read the other way round, with the successes first and the tries second.",
-  ]
+  tab = open_form("Place,Tickets,Prizes\nEly,10,10\nRye,5,50")
+  expect message(tab)
+    == "2 places. Prizes: 60. Tickets: 15. The columns are read the other way round, with the successes first and the tries second."
 }
 
 test "a slip in a saved table is refused, even if every line would make sense the other way round" {
   tab = open_own_table("Place,Tickets,Prizes\nEly,10,10\nRye,50,45")
   tab.click("Edit as text")
   tab.type("The table as text", "Place,Tickets,Prizes\nEly,10,10\nRye,50,54")
-  expect tab.texts(css("dialog .alert")) == ["Line 3: “Prizes” can't be more than “Tickets”."]
+  expect message(tab) == "Line 3: “Prizes” can't be more than “Tickets”."
 }
 
 test "a line that's taken for the headings is pointed out, even if it's the only one" {
-  tab = open_still_page()
-  tab.click("Use your numbers")
-  tab.paste("The table as text", "Ely,ten,three")
+  tab = open_form("Ely,ten,three")
   expect tab.has_text(css("dialog"), "The “Ely” line is read as the headings")
   expect tab.is_disabled("Use this table")
 }
 
 test "a spreadsheet's total is left out, and the form says so" {
-  tab = open_still_page()
-  tab.click("Use your numbers")
   villages = "Place,Tickets,Prizes\nEly,10,3\nRye,200,20\nHay,90,2"
-  tab.paste("The table as text", "{villages}\nTotal,300,25")
-  expect tab.texts(css("dialog .alert")) == [
-    "3 places. Tickets: 300. Prizes: 25. The “Total” line is left out, since it's the total of the places above it.",
-  ]
+  tab = open_form("{villages}\nTotal,300,25")
+  expect message(tab)
+    == "3 places. Tickets: 300. Prizes: 25. The “Total” line is left out, since it's the total of the places above it."
   tab.click("Use this table")
   expect column(tab, 1) == ["Ely", "Rye", "Hay"] and column(tab, 2) == ["1", "2", "3"]
 
   tab.click("Edit as text")
   tab.type("The table as text", "{villages}\nTotal,300,26")
-  expect tab.texts(css("dialog .alert")) == ["4 places. Tickets: 600. Prizes: 51."]
+  expect message(tab) == "4 places. Tickets: 600. Prizes: 51."
 }
 
 test "headings with an empty corner are called the first line" {
-  tab = open_still_page()
-  tab.click("Use your numbers")
-  tab.paste("The table as text", ",Tickets,Prizes\nEly,10,3\nRye,200,20\nHay,90,2\nTotal,300,25")
-  expect tab.texts(css("dialog .alert")) == [
-    "3 places. Tickets: 300. Prizes: 25. The first line is read as the headings, and not as a place. "
-      + "The “Total” line is left out, since it's the total of the places above it.",
-  ]
+  tab = open_form(",Tickets,Prizes\nEly,10,3\nRye,200,20\nHay,90,2\nTotal,300,25")
+  expect message(tab)
+    == "3 places. Tickets: 300. Prizes: 25. The first line is read as the headings, and not as a place. "
+      + "The “Total” line is left out, since it's the total of the places above it."
 }
 
 test "whatever the corner and the separator, the form names the headings in a way that can be read" {
@@ -168,13 +152,10 @@ test "whatever the corner and the separator, the form names the headings in a wa
 }
 
 test "a table of years is accepted with nothing to choose, and the form names each total left out" {
-  tab = open_still_page()
-  tab.click("Use your numbers")
-  tab.paste("The table as text", "{three_years}\nTotal,2023,300,24\nTotal,2025,220,29")
-  expect tab.texts(css("dialog .alert")) == [
-    "3 places in 3 years. Tickets: 830. Prizes: 143. The “Village” line is read as the headings, and not as a place. "
-      + "The “Total” line is left out of 2023 and 2025, since it's the year's total.",
-  ]
+  tab = open_form("{three_years}\nTotal,2023,300,24\nTotal,2025,220,29")
+  expect message(tab)
+    == "3 places in 3 years. Tickets: 830. Prizes: 143. The “Village” line is read as the headings, and not as a place. "
+      + "The “Total” line is left out of 2023 and 2025, since it's the year's total."
   tab.click("Use this table")
   expect row(tab, 1) == "Ely | 1 | 40 | 12 | 30% | 3 to 12 | Within luck"
   expect row(tab, 2) == "Rye | 2 | 600 | 100 | 16.7% | 86 to 122 | Within luck"
@@ -192,21 +173,17 @@ test "totals with different names get a sentence each" {
 }
 
 test "a place's own total is refused until it's deleted, so that All years doesn't count it twice" {
-  tab = open_still_page()
-  tab.click("Use your numbers")
   ely = "Place,Year,Tickets,Won\nEly,2024,20,4\nEly,2025,20,4"
   rye = "Rye,2024,500,50\nRye,2025,500,50"
   advice = "isn't a year, and its counts would be added twice. Delete this line."
-  tab.paste("The table as text", "{ely}\nEly,Total,40,8\n{rye}\nRye,TOTAL,1000,100")
-  expect tab.texts(css("dialog .alert")) == ["Line 4: “Total” {advice}"]
+  tab = open_form("{ely}\nEly,Total,40,8\n{rye}\nRye,TOTAL,1000,100")
+  expect message(tab) == "Line 4: “Total” {advice}"
   tab.type("The table as text", "{ely}\n{rye}\nRye,TOTAL,1000,100")
-  expect tab.texts(css("dialog .alert")) == ["Line 6: “TOTAL” {advice}"]
+  expect message(tab) == "Line 6: “TOTAL” {advice}"
   tab.type("The table as text", "{ely}\n{rye}\nTotal,2024,520,54")
   tab.click("Use this table")
   expect table_shown(tab) == "Ely,40,8\nRye,1,000,100" and row(tab, 1).ends_with("Within luck")
 }
-
-const percentages_box = "The successes are percentages"
 
 // The counts that come of this, 90 and 48, could both be read as percentages again.
 const pass_rates = "Place,Pupils,Passed (%)\nEly,120,75\nRye,80,60"
@@ -238,7 +215,7 @@ test "a saved table keeps its counts when it gains a Year column, and is cut and
   expect not tab.is_checked(percentages_box)
   tab.type("The table as text", "")
   tab.paste("The table as text", with_years)
-  expect not tab.is_checked(percentages_box) and tab.has_text(css("dialog .alert"), ": 138.")
+  expect not tab.is_checked(percentages_box) and message(tab).contains(": 138.")
   tab.click("Use this table")
   expect row(tab, 1) == "Ely | 1 | 120 | 90 | 75% | 73 to 93 | Within luck"
   expect row(tab, 2) == "Rye | 2 | 80 | 48 | 60% | 47 to 63 | Within luck"
@@ -248,16 +225,14 @@ test "new percentages that are typed under the saved table's old heading tick th
   tab = reopen_pass_rates()
   tab.type("The table as text", "Place,Pupils,Passed (%)\nHay,200,50\nWye,150,80")
   expect tab.is_checked(percentages_box)
-  expect tab.has_text(css("dialog .alert"), "Passed (count): 220.")
+  expect message(tab).contains("Passed (count): 220.")
   tab.click(percentages_box)
-  expect tab.has_text(css("dialog .alert"), "Passed: 130.")
+  expect message(tab).contains("Passed: 130.")
 }
 
 test "counts that came from percentages are labelled as counts" {
-  tab = open_still_page()
-  tab.click("Use your numbers")
-  tab.paste("The table as text", pass_rates.replace("Place", "School"))
-  expect tab.has_text(css("dialog .alert"), "Passed (count): 138.")
+  tab = open_form(pass_rates.replace("Place", "School"))
+  expect message(tab).contains("Passed (count): 138.")
   tab.click("Use this table")
   expect tab.has_text(css("thead"), "Passed (count)")
   tab.click("Add a place")
@@ -276,12 +251,12 @@ test "one percentage among saved counts is refused, and doesn't tick the box" {
       + "Ticking “{percentages_box}” reads every line as a percentage.",
   ]
   tab.type("The table as text", "{pass_counts}Hay,90,50")
-  expect tab.has_text(css("dialog .alert"), "Passed (count): 188.")
+  expect message(tab).contains("Passed (count): 188.")
 }
 
 type Arrival = pasted | typed | opened
 
-test "another table with the same heading ticks the box, until the page's own text is back" {
+test "a % in the heading ticks the box, however the table arrives, and only while it's there" {
   tab = reopen_pass_rates()
   match each(Arrival.all) {
     :pasted => {
@@ -295,8 +270,7 @@ test "another table with the same heading ticks the box, until the page's own te
     }
   }
 
-  expect tab.is_checked(percentages_box)
-    and tab.has_text(css("dialog .alert"), "Passed (count): 138.")
+  expect tab.is_checked(percentages_box) and message(tab).contains("Passed (count): 138.")
   tab.type("The table as text", pass_counts)
   expect not tab.is_checked(percentages_box)
 }
@@ -315,15 +289,13 @@ test "a % that's added to the page's own text ticks the box, if it's in the head
 // These products are past 2^53, where a browser's own numbers lose digits. The last is one
 // hundred-millionth of a success under a half.
 test "the browser works out the largest counts exactly" {
-  tab = open_still_page()
-  tab.click("Use your numbers")
   (line, count) = each(
     ("2000000000,0.000001%", "20"),
     ("2000000000,99.999999%", "1,999,999,980"),
     ("1950000001,99.999999%", "1,949,999,981"),
   )
-  tab.paste("The table as text", "Ely,{line}")
-  expect tab.has_text(css("dialog .alert"), "Successes (count): {count}.")
+  tab = open_form("Ely,{line}")
+  expect message(tab).contains("Successes (count): {count}.")
 }
 
 test "the largest table of percentages opens from a file, with a total for each year" {
@@ -333,12 +305,10 @@ test "the largest table of percentages opens from a file, with a total for each 
     max_years,
     i => "{schools}Total,YEAR,100000000000,61%\n".replace("YEAR", "{2000 + i}"),
   )
-  tab = open_still_page()
+  tab = open_empty_form()
   tab.add_file("schools.csv", "text/csv", "Place,Year,Pupils,Passed\n{years.join("")}".bytes)
-  tab.click("Use your numbers")
   tab.drop_files(css("textarea"), ["schools.csv"])
-  expect tab.has_text(
-    css("dialog .alert"),
-    "1,000 places in 20 years. Pupils: 2,000,000,000,000. Passed (count): 1,224,691,340,000.",
+  expect message(tab).contains(
+    "1,000 places in 20 years. Pupils: 2,000,000,000,000. Passed (count): 1,224,691,340,000."
   )
 }
