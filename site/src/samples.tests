@@ -1,4 +1,9 @@
-// Tables that tests of the rules and of the page share.
+// The tables, leagues and histories that tests share.
+import random
+import ./rules/heading { Headings }
+import ./rules/history { History }
+import ./rules/league { League, Name, Place }
+import ./rules/score { Score }
 
 pub const rare_table =
   "Hamlet,5,0\nAsh,200000,12\nBirch,400000,20\nCedar,800000,72\nDale,1600000,48"
@@ -24,4 +29,20 @@ pub const three_years = """
 pub fn steady_years(count: Int) -> Text {
   years = List.filled_by(count, i => "A,{i},100,13\nB,{i},100,10\nC,{i},100,9\nD,{i},100,8\n")
   "Place,Year,Tries,Successes\n{years.join("")}"
+}
+
+// The places that `names` doesn't reach are called Ward 0, Ward 1 and so on, by their positions.
+pub fn league_from(scores: [Score], names: [Name] = []) -> League {
+  var league = League(Headings {})
+  for i, score in scores {
+    league.add(Place { name: names.get(i) else "Ward {i}", score })
+  }
+
+  league
+}
+
+pub fn history_after(years: Int, real: [Score]) -> History {
+  var history = History(real), rng = random.new(5)
+  for _ in 0..years { history.play_year(edit rng) }
+  history
 }

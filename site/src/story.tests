@@ -1,16 +1,14 @@
 import random
-import ./rules/heading { Headings }
-import ./rules/league { League, Name, Place }
+import ./rules/league { Name, Place }
 import ./rules/replay { replay }
 import ./rules/standings { standings_of }
 import ./rules/table_text { read_table }
 import ./rules/track_record { TrackRecord }
+import ./samples { history_after, league_from }
 
-// The places are called A, B, C and so on.
+// The places are called A, B, C and D.
 fn lettered(scores: [Score]) -> List<Standing> {
-  var league = League(Headings {})
-  for i, score in scores { league.add(Place { name: "ABCDEFGH"[i..i + 1], score }) }
-  standings_of(league, :usual)
+  standings_of(league_from(scores, names: ["A", "B", "C", "D"]), :usual)
 }
 
 test "places that tie are named together" {
@@ -34,9 +32,7 @@ test "a winner that's outside the funnel isn't called lucky" {
 }
 
 fn funnel_headline(winners: [(Name, Score)], others: [Score], level: Level) -> Text {
-  var league = League(Headings {})
-  for (name, score) in winners { league.add(Place { name, score }) }
-  for i, score in others { league.add(Place { name: "Ward {i}", score }) }
+  league = league_from(winners.map(it => it.1) + others, names: winners.map(it => it.0))
   of_funnel(standings_of(league, level), level).headline
 }
 
@@ -88,9 +84,7 @@ test "a table with no outliers says so" {
 }
 
 fn trophies_after(years: Int, real: [Score]) -> Passage {
-  var history = History(real), rng = random.new(5)
-  for _ in 0..years { history.play_year(edit rng) }
-  of_trophies(history, years < 1000)
+  of_trophies(history_after(years, real), years < 1000)
 }
 
 const one_tiny_place = [Score(3, 10), Score(100, 1000), Score(95, 1000), Score(104, 1000)]

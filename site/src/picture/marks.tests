@@ -1,12 +1,12 @@
 import ./geometry { Area }
 import ./labels { labels_for }
 import ../rules/chance { Level }
-import ../rules/heading { Headings }
 import ../rules/judged_record { JudgedRecord }
-import ../rules/league { League, Place }
+import ../rules/league { League }
 import ../rules/score { max_tries }
 import ../rules/survey { Survey }
 import ../rules/table_text { read_table }
+import ../samples { league_from }
 
 fn chart_of(league: League, level: Level, plotted: Scene) -> Chart {
   canvas = Area { right: 800.0, bottom: 600.0 }
@@ -41,10 +41,7 @@ test "at any size, a result at the edge of its range is drawn on the right side 
   level: Level,
 ) {
   set_time_limit(120s)
-  var league = League(Headings {})
-  league.add(Place { name: "Ely", score: ely })
-  league.add(Place { name: "Rye", score: rye })
-  chart = chart_of(league, level, :replay)
+  chart = chart_of(league_from([ely, rye]), level, :replay)
   range = chart.survey.standings[0].range
   section =
     chart.survey.funnel.sections.first_where(it => it.tries == ely.tries) else panic("no section")
@@ -62,17 +59,13 @@ type Places = List<(u8, u8)> where 1 <= it.size <= 5
 
 // Sizes are spread over every order of magnitude, and either successes or failures are few.
 fn lopsided_league(places: Places, are_failures_few: Bool) -> League {
-  var league = League(Headings {})
-  for i, (magnitude, few) in places {
+  scores = places.map(((magnitude, few)) => {
     tries = min(Int(3).pow(magnitude % 21), max_tries)
     count = Int(few) % (tries + 1)
-    league.add(Place {
-      name: "Ward {i}",
-      score: Score(if are_failures_few { tries - count } else { count }, tries),
-    })
-  }
+    Score(if are_failures_few { tries - count } else { count }, tries)
+  })
 
-  league
+  league_from(scores)
 }
 
 test "in Funnel, the real dots are at their true rates, and have room unless they span nothing" (

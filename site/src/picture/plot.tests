@@ -1,16 +1,12 @@
 import ../examples
 import ../rules/chance { ChanceRange, Level }
 import ../rules/funnel { Funnel }
-import ../rules/heading { Headings }
-import ../rules/league { League, Place }
 import ../rules/odds { Odds }
 import ../rules/table_text { read_table }
-import ../samples { rare_table }
+import ../samples { league_from, rare_table }
 
 fn plot_of(scores: [Score], level: Level = :usual, scene: Scene = :funnel) -> Plot {
-  var league = League(Headings {})
-  for i, score in scores { league.add(Place { name: "Ward {i}", score }) }
-  Plot(Survey(league, level), scene, Area { right: 800.0, bottom: 600.0 })
+  Plot(Survey(league_from(scores), level), scene, Area { right: 800.0, bottom: 600.0 })
 }
 
 test "the axes are marked at round numbers" {

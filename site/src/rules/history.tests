@@ -1,24 +1,19 @@
 import ./table_text { read_table }
-import ../samples { rare_table }
-
-fn played(real: [Score], years: Int) -> History {
-  var history = History(real), rng = random.new(3)
-  for _ in 0..years { history.play_year(edit rng) }
-  history
-}
+import ../samples { history_after, rare_table }
 
 test "a long history counts every year, but keeps only the latest" {
-  history = played([Score(1, 4), Score(30, 90)], 100)
+  history = history_after(100, [Score(1, 4), Score(30, 90)])
   expect history.years == 100 and history.recent.size == 40
 }
 
 test "places that tie all get the trophy" {
   shared = Trophies { firsts: 7, lasts: 7 }
-  expect played([Score(0, 4), Score(0, 90)], 7).trophies == [shared, shared]
+  expect history_after(7, [Score(0, 4), Score(0, 90)]).trophies == [shared, shared]
 }
 
 test "a place with one try comes first when that succeeds, and otherwise last" {
-  [small, large] = played([Score(1, 1), Score(199, 999)], 4000).trophies else panic("two places")
+  [small, large] =
+    history_after(4000, [Score(1, 1), Score(199, 999)]).trophies else panic("two places")
   expect 720 < small.firsts < 880 and small.firsts + small.lasts == 4000
   expect large == Trophies { firsts: small.lasts, lasts: small.firsts }
 }
