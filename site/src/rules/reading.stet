@@ -79,11 +79,20 @@ fn read_lines(
     }
 
     year = year_of(line, author) catch mistake { fail BadLine { line: line.number, mistake } }
+    prove lines_in(year, lines[..i + 1]) == lines_in(year, lines[..i]) + [line]
+    prove accounts_for(lines_in(year, lines[..i]), places_in(year, leagues), none, has_percentages)
+
     is_total = author == :person
       and is_a_total_name(line.name)
       and adds_up(line, leagues.get(year) else League(headings), has_percentages)
       and lines[i + 1..].all(later => later.year != line.year)
     if is_total {
+      prove accounts_for(
+        lines_in(year, lines[..i + 1]),
+        places_in(year, leagues),
+        some(line.name),
+        has_percentages,
+      )
       totals[year] = line.name
       continue
     }
@@ -96,6 +105,8 @@ fn read_lines(
     ) catch mistake {
       fail BadLine { line: line.number, mistake }
     }
+
+    prove gives(line, place, has_percentages)
 
     {
       if leagues.size == max_years and not leagues.has(year) { fail Refusal.too_many_years }
