@@ -1,8 +1,8 @@
 import test_tabs { BrowserTab, css, wait }
 import ./examples
 import ./helpers {
-  Axes, Paint, canvas_size, headline, link_to, message, open_empty_form, open_still_page, paint_at,
-  point_on, press, raffle_point, row,
+  Axes, Paint, canvas_size, headline, link_to, message, open_empty_form, open_form, open_still_page,
+  paint_at, point_on, press, raffle_point, row,
 }
 import ./link
 import ./rules/heading { Headings }
@@ -12,6 +12,18 @@ import ./rules/score { Score }
 import ./samples { rare_table, three_years }
 
 with test_tabs
+
+test "the example in README.md runs as it's shown there" {
+  tab = open_form("Place,Tickets,Prizes\nEly,10,3\nRye,200,34\nHay,400,33\nWye,390,30")
+  expect message(tab) == "4 places. Tickets: 1,000. Prizes: 100."
+  tab.click("Use this table")
+  expect headline(tab) == "Ely comes first. Suspicious?"
+  tab.click("Funnel")
+  expect headline(tab) == "Ely may just be lucky."
+  expect tab.has_text(css(".story"), "Only Rye, ranked 2nd, lies outside.")
+  expect row(tab, 1) == "Ely | 1 | 10 | 3 | 30% | 0 to 3 | Within luck"
+  expect row(tab, 2) == "Rye | 2 | 200 | 34 | 17% | 12 to 29 | Above the range"
+}
 
 test "the page opens on the ranked list, with each bar as long as its rate" {
   tab = open_still_page()
